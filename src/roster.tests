@@ -1,0 +1,24 @@
+const header = "household,stove,kind,log\n"
+
+test "stoves are grouped by household, however its name is capitalized" {
+  households = parse("{header}Akinyi,jiko,new,a\nBaraka,jiko,NEW,b\n,,,\nakinyi, hearth ,old,c\n")
+  expect households.map(household => household.name) == ["Akinyi", "Baraka"]
+  expect households[0].stoves == [
+    Stove { name: "jiko", kind: :new, log: "a" },
+    Stove { name: "hearth", kind: :old, log: "c" },
+  ]
+}
+
+test "columns are found by name" {
+  households = parse("Log,Village,Kind,Stove,Household\r\na,Siaya,old,hearth,Akinyi\r\n")
+  expect households[0].stoves == [Stove { name: "hearth", kind: :old, log: "a" }]
+}
+
+test "a mistake names its line" {
+  row = each("A,hearth,older,b", "A,,old,b", "A,Jiko,old,b", "B,jiko,new,a", "A,hearth,old")
+  expect parse("{header}A,jiko,new,a\n{row}\n") fails Mistake { line: 3, .. }
+}
+
+test "a list with no stoves, or without a column, is refused" {
+  expect parse(each("", header, "household,stove,log\nA,jiko,a\n")) fails Mistake { line: 1, .. }
+}
