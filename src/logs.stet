@@ -1,0 +1,86 @@
+// Reads a logger's file, and leaves out what a dead or faulty logger wrote.
+import ./input { Mistake }
+import ./units { Minute, Temperature, degree }
+
+// A reading outside its sensor's range is an error code, such as -127, or 0 on a stove. A sensor
+// that repeats one value for `stuck_hours` is dead. The air can hold still through a night, but a
+// stove keeps drifting toward it.
+pub table Sensor | lowest: Temperature | highest: Temperature | stuck_hours: Int {
+  stove          | 1 * degree          | 1400 * degree        | 6
+  outdoor        | -20 * degree        | 70 * degree          | 24
+}
+
+pub data Reading { at: Minute, temperature: Temperature }
+
+pub data Log {
+  readings: List<Reading>,  // in order of time
+  faulty_count: Int,        // readings left out as blank, impossible or lone spikes
+  stuck_count: Int,         // readings left out because the logger was stuck
+}
+
+// Rows may be in any order and may repeat, as they do when downloads are pasted together.
+pub fn parse(text: Str, sensor: Sensor) -> Log {
+  var readings = List<Reading>(), faulty_count = 0
+  input.each_row(text, ["time", "celsius"], (line, cells) => {
+    [time_text, celsius] = cells else panic("there's a cell for each column")
+    at = units.parse_minute(time_text)
+      else fail Mistake { line, message: "\"{time_text}\" isn't a time like 2026-03-02 06:30" }
+    match parse_temperature(celsius, sensor, line) {
+      some(temperature) => readings.push(Reading { at, temperature })
+      none => faulty_count += 1
+    }
+  })
+
+  readings.sort_by(reading => (reading.at, reading.temperature))
+  readings.dedup_by(reading => reading.at)
+  smooth = without_spikes(readings)
+  live = without_stuck_runs(smooth, sensor)
+  Log {
+    readings: live,
+    faulty_count: faulty_count + readings.size - smooth.size,
+    stuck_count: smooth.size - live.size,
+  }
+}
+
+// Returns none for the ways in which a logger says that it has no reading.
+fn parse_temperature(text: Str, sensor: Sensor, line: Int) -> Temperature? {
+  if text.lower_ascii() is "" | "na" | "n/a" | "nan" { return none }
+  celsius = text.to_float() else fail Mistake { line, message: "\"{text}\" isn't a temperature" }
+  hundredths = try (celsius * F64(degree)).round().to_int(sensor.lowest, sensor.highest)
+  Temperature.of(hundredths)
+}
+
+// A fire leaves a stove warm, so one hot reading between two like cold ones is a glitch.
+fn is_spike(before: Temperature, reading: Temperature, after: Temperature) -> Bool {
+  neighbor = max(before, after)
+  neighbor < 50 * degree
+    and (after - before).abs() <= 3 * degree
+    and reading - neighbor >= 20 * degree
+}
+
+fn without_spikes(readings: [Reading]) -> List<Reading> {
+  var kept = List<Reading>()
+  for at, reading in readings {
+    if 0 < at < readings.size - 1
+        and is_spike(
+          readings[at - 1].temperature,
+          reading.temperature,
+          readings[at + 1].temperature,
+        ) {
+      continue
+    }
+
+    kept.push(reading)
+  }
+
+  kept
+}
+
+fn without_stuck_runs(readings: [Reading], sensor: Sensor) -> List<Reading> {
+  var kept = List<Reading>()
+  for run in readings.chunks_by(reading => reading.temperature) {
+    if run[run.size - 1].at - run[0].at < sensor.stuck_hours * 60 { kept.extend(run) }
+  }
+
+  kept
+}
