@@ -1,0 +1,75 @@
+// Learns how fast a stove cools once its fire is out.
+import ./trace { Step }
+import ./units { degree }
+
+// The minutes that a stove with no fire takes to lose half of its excess over the outdoor air.
+pub type HalfLife = Int where it >= 1
+
+// For a stove that was never seen cooling. It's slow, so that nearly any fall counts as a tail.
+pub const assumed_half_life: HalfLife = 240
+
+// A tail is followed for no longer than this many minutes.
+const longest_tail = 24 * 60
+
+// Thousandths of a stove's excess.
+pub type Loss = Int where 1 <= it <= 1000
+
+// How much of its excess a stove with no fire loses in this time.
+pub fn loss(half_life: HalfLife, minutes: Int) -> Loss {
+  kept = F64(0.5).pow(F64(minutes) / F64(half_life))
+  max((1000.0 * (1.0 - kept)).round().to_int(0, 1000) else panic("it's a fraction"), 1)
+}
+
+// Whether the stove climbs faster than the weather can explain. A stove in the sun can warm by more
+// than the air does, so twice the outdoor rise is set aside.
+pub fn is_surge(step: Step) -> Bool {
+  unexplained = step.rise() - 2 * max(step.outdoor_rise(), 0)
+
+  // That's at least 1.5 °C, which noise seldom gives, and 1 °C in every five minutes.
+  2 * unexplained >= 3 * degree and 5 * unexplained >= step.minutes() * degree
+}
+
+// Returns the median half-life of the tails that began at least `margin` above the outdoor air.
+pub fn learn(steps: [Step], margin: Int) -> HalfLife? {
+  var half_lives = List<F64>()
+  for at, step in steps {
+    if is_surge(step) and fastest_halving(tail_after(steps, at), margin) is some(minutes) {
+      half_lives.push(minutes)
+    }
+  }
+
+  half_lives.sort()
+  median = try half_lives.get(half_lives.size / 2)
+  max(median.round().to_int() else panic("a halving takes a finite time"), 1)
+}
+
+// The steps after the one at `at`, as far as the next surge or gap.
+fn tail_after(steps: [Step], at: Int) -> [Step] {
+  var end = at + 1
+  while end < steps.size
+      and steps[end].start == steps[end - 1].end
+      and steps[end].end - steps[at].end <= longest_tail
+      and not is_surge(steps[end]) {
+    end += 1
+  }
+
+  steps[at + 1..end]
+}
+
+// A simmer, embers and sunshine all slow a stove's fall, so the fastest halving in a tail is the
+// one with least of them. The cool end of the tail is left out, since the weather sways it.
+fn fastest_halving(tail: [Step], margin: Int) -> F64? {
+  peak = try tail.map(step => step.excess_before()).max()
+  var half_lives = List<F64>()
+  for at, first in tail {
+    from = first.excess_before()
+    if from < max(margin, peak / 4) { continue }
+    last = tail[at..].first_where(step => 2 * step.excess_after() <= from) else continue
+
+    // A stove can end up colder than the air, which no number of halvings reaches.
+    halvings = (F64(from) / F64(max(last.excess_after(), degree))).log2()
+    half_lives.push(F64(last.end - first.start) / halvings)
+  }
+
+  half_lives.min_by(minutes => minutes)
+}

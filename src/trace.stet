@@ -1,0 +1,73 @@
+// Sets a stove's readings beside the outdoor temperature.
+import ./logs { Reading }
+import ./units { Minute, Temperature }
+
+// Over less than this, a logger's noise would swamp the change in temperature.
+const shortest_step = 5
+
+// A longer silence could hide a whole meal, so the logger counts as dead for it.
+pub const longest_step = 30
+
+// A weather station may report only every three hours.
+const longest_outdoor_gap = 180
+
+// The time between two of a stove's readings. Only time that's inside a step was observed.
+pub data Step {
+  start: Minute,
+  end: Minute,
+  stove_before: Temperature,
+  stove_after: Temperature,
+  outdoor_before: Temperature,
+  outdoor_after: Temperature,
+} where start < end, end - start <= longest_step
+
+pub fn Step.minutes(self) -> Int { @end - @start }
+pub fn Step.rise(self) -> Int { @stove_after - @stove_before }
+pub fn Step.outdoor_rise(self) -> Int { @outdoor_after - @outdoor_before }
+
+// How much warmer the stove is than the air outside.
+pub fn Step.excess_before(self) -> Int { @stove_before - @outdoor_before }
+pub fn Step.excess_after(self) -> Int { @stove_after - @outdoor_after }
+
+// Both lists are in order of time.
+pub fn steps(stove: [Reading], outdoor: [Reading]) -> List<Step> {
+  // No time is observed twice, or without a reading of the stove at each end of it.
+  claim every i in 1..result.size { result[i - 1].end <= result[i].start }
+  claim every step in result {
+    stove.has(Reading { at: step.start, temperature: step.stove_before })
+      and stove.has(Reading { at: step.end, temperature: step.stove_after })
+  }
+
+  var found = List<Step>()
+  var before = stove.first() else return found
+  for after in stove {
+    if after.at - before.at < shortest_step { continue }
+    if step_between(before, after, outdoor) is some(step) { found.push(step) }
+    before = after
+  }
+
+  found
+}
+
+fn step_between(before: Reading, after: Reading, outdoor: [Reading]) -> Step? {
+  if not (0 < after.at - before.at <= longest_step) { return none }
+  Step {
+    start: before.at,
+    end: after.at,
+    stove_before: before.temperature,
+    stove_after: after.temperature,
+    outdoor_before: try outdoor_at(outdoor, before.at),
+    outdoor_after: try outdoor_at(outdoor, after.at),
+  }
+}
+
+// Interpolates between the readings on either side.
+fn outdoor_at(outdoor: [Reading], minute: Minute) -> Temperature? {
+  position = outdoor.partition_point(reading => reading.at < minute)
+  after = try outdoor.get(position)
+  if after.at == minute { return after.temperature }
+  before = try outdoor.get(position - 1)
+  gap = after.at - before.at
+  if gap > longest_outdoor_gap { return none }
+  before.temperature + (after.temperature - before.temperature) * (minute - before.at) / gap
+}
