@@ -20,6 +20,12 @@ pub fn loss(half_life: HalfLife, minutes: Int) -> Loss {
   max((1000.0 * (1.0 - kept)).round().to_int(0, 1000) else panic("it's a fraction"), 1)
 }
 
+// How far above the outdoor air the stove would settle if it went on as in this step. That's about
+// 0 all the way down a tail, however hot the stove still is.
+pub fn heat(step: Step, half_life: HalfLife) -> Int {
+  step.excess_before() + step.rise() * 1000 / loss(half_life, step.minutes())
+}
+
 // Whether the stove climbs faster than the weather can explain. A stove in the sun can warm by more
 // than the air does, so twice the outdoor rise is set aside.
 pub fn is_surge(step: Step) -> Bool {

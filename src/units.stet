@@ -13,6 +13,11 @@ pub type Minute = Int where 0 <= it < 2_932_897 * minutes_per_day
 // A local date, in days since the start of 1970.
 pub type Day = Int where 0 <= it < 2_932_897
 
+// The minutes from `start` up to, but not including, `end`.
+pub data Span { start: Minute, end: Minute } where start < end
+
+pub fn Span.minutes(self) -> Int { @end - @start }
+
 // Temperatures, and the differences between them, are in hundredths of a degree Celsius.
 pub const degree = 100
 

@@ -1,0 +1,77 @@
+import ./kitchen { Fire, Kitchen, steps_through, three_meals }
+
+const margin = 25 * degree
+
+// Loses half of its excess in each step.
+const light_stove = Behavior { margin, half_life: 10 }
+
+fn times(episodes: [Episode]) -> List<(Int, Int)> {
+  episodes.map(episode => (Int(episode.span.start), Int(episode.span.end)))
+}
+
+fn found_in(kitchen: Kitchen) -> List<Episode> { detect(kitchen.steps(), margin) }
+
+test "cooking runs from the lighting to the start of the tail" {
+  expect find(steps_through([20, 20, 80, 110, 120, 120, 70, 45, 33, 26]), light_stove) == [
+    Episode { span: Span { start: 10, end: 50 }, refuelings: [], peak: 12000, is_cut_short: false },
+  ]
+}
+
+test "the same fall is cooking on a light stove and a tail on a heavy one" {
+  steps = steps_through([20, 120, 110, 101, 93, 86])
+  expect times(find(steps, light_stove)) == [(0, 50)]
+  expect times(find(steps, Behavior { margin, half_life: 66 })) == [(0, 10)]
+}
+
+test "fuel within twenty minutes is a refueling, and after that a new lighting" {
+  refueled = find(steps_through([20, 100, 60, 40, 100, 60, 40, 30]), light_stove)
+  expect times(refueled) == [(0, 40)] and refueled[0].refuelings == [30]
+  relit = find(steps_through([20, 100, 60, 40, 30, 100, 60, 40, 30]), light_stove)
+  expect times(relit) == [(0, 10), (40, 50)] and relit[0].refuelings == []
+}
+
+test "a flicker isn't a refueling" {
+  expect find(steps_through([20, 100, 98, 102, 100]), light_stove)[0].refuelings == []
+}
+
+test "a fire has to reach the margin" {
+  expect times(find(steps_through([20, 44, 44, 32]), light_stove)) == []
+  expect times(find(steps_through([20, 45, 45, 32]), light_stove)) == [(0, 20)]
+}
+
+test "an episode stops where the readings do" {
+  var steps = steps_through([20, 100, 120, 120, 120, 120, 70, 45, 33])
+  _ = steps.remove(2)
+  episodes = find(steps, light_stove)
+  expect times(episodes) == [(0, 20)] and episodes[0].is_cut_short
+}
+
+test "a fire that's turned down to a simmer is still cooking" {
+  fires: List<Fire> = [
+    Fire { start: 400, end: 440, power: 240 },
+    Fire { start: 440, end: 600, power: 70 },
+  ]
+  expect times(found_in(Kitchen { fires })) == [(400, 600)]
+}
+
+test "a simulated refueling is found" {
+  fires: List<Fire> = [Fire { start: 400, end: 450 }, Fire { start: 465, end: 500 }]
+  expect found_in(Kitchen { fires, interval: 5 }).map(episode => episode.refuelings) == [[465]]
+}
+
+// The simulated logger lags by three minutes, and no step is shorter than five.
+test "simulated fires are found to within a reading and the logger's lag" (
+  half_life: kitchen.HalfLife,
+  interval: kitchen.Interval,
+  seed: u8,
+) {
+  fires = three_meals()
+  episodes = found_in(Kitchen { fires, half_life, interval, seed })
+  expect episodes.size == fires.size
+  step = Int(5).round_up(interval)
+  for at, fire in fires {
+    expect (episodes[at].span.start - fire.start).abs() <= step + 3
+    expect (episodes[at].span.end - fire.end).abs() <= step + 3
+    expect episodes[at].refuelings == []
+  }
+}
