@@ -11,6 +11,8 @@ pub const assumed_half_life: HalfLife = 240
 // A tail is followed for no longer than this many minutes.
 const longest_tail = 24 * 60
 
+pub const smallest_flare = 5 * degree
+
 // Thousandths of a stove's excess.
 pub type Loss = Int where 1 <= it <= 1000
 
@@ -26,6 +28,12 @@ pub fn heat(step: Step, half_life: HalfLife) -> Int {
   step.excess_before() + step.rise() * 1000 / loss(half_life, step.minutes())
 }
 
+// How much of a step's heat may be only the logger's rounding to half a degree. It's large for a
+// heavy stove, which moves little in one step.
+pub fn heat_error(step: Step, half_life: HalfLife) -> Int {
+  degree / 2 * 1000 / loss(half_life, step.minutes())
+}
+
 // Whether the stove climbs faster than the weather can explain. A stove in the sun can warm by more
 // than the air does, so twice the outdoor rise is set aside.
 pub fn is_surge(step: Step) -> Bool {
@@ -35,11 +43,22 @@ pub fn is_surge(step: Step) -> Bool {
   2 * unexplained >= 3 * degree and 5 * unexplained >= step.minutes() * degree
 }
 
+// Whether a run of surges starts here that's large enough to be fresh fuel. One small surge may be
+// only noise on top of the morning sun.
+pub fn starts_flare(steps: [Step], first: Int) -> Bool {
+  for at in first..steps.size {
+    if not is_surge(steps[at]) or (at > first and steps[at].start != steps[at - 1].end) { break }
+    if steps[at].stove_after - steps[first].stove_before >= smallest_flare { return true }
+  }
+
+  false
+}
+
 // Returns the median half-life of the tails that began at least `margin` above the outdoor air.
 pub fn learn(steps: [Step], margin: Int) -> HalfLife? {
   var half_lives = List<F64>()
-  for at, step in steps {
-    if is_surge(step) and fastest_halving(tail_after(steps, at), margin) is some(minutes) {
+  for at in 0..steps.size {
+    if starts_flare(steps, at) and fastest_halving(tail_after(steps, at), margin) is some(minutes) {
       half_lives.push(minutes)
     }
   }
@@ -49,13 +68,13 @@ pub fn learn(steps: [Step], margin: Int) -> HalfLife? {
   max(median.round().to_int() else panic("a halving takes a finite time"), 1)
 }
 
-// The steps after the one at `at`, as far as the next surge or gap.
+// The steps after the one at `at`, as far as the next flare or gap.
 fn tail_after(steps: [Step], at: Int) -> [Step] {
   var end = at + 1
   while end < steps.size
       and steps[end].start == steps[end - 1].end
       and steps[end].end - steps[at].end <= longest_tail
-      and not is_surge(steps[end]) {
+      and not starts_flare(steps, end) {
     end += 1
   }
 

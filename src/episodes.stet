@@ -1,18 +1,17 @@
 // Finds each time that a stove was lit, when it was refueled, and when the cooking ended.
 import ./cooling { HalfLife }
+import ./sunshine { Sunshine }
 import ./trace { Step }
 import ./units { Minute, Span, degree }
 
 // A fire that has given no heat for more minutes than this is out, and the next is a new lighting.
 const longest_lull = 20
 
-const smallest_refueling = 5 * degree
-
-// How far above the outdoor air a fire must take its stove.
+// How far a fire must take its stove above what the outdoor air and sunshine explain.
 pub type Margin = Int where 5 * degree <= it <= 1000 * degree
 
 // What's known of one stove.
-pub data Behavior { margin: Margin, half_life: HalfLife }
+pub data Behavior { margin: Margin, half_life: HalfLife, sunshine: Sunshine = Sunshine {} }
 
 pub data Episode {
   span: Span,
@@ -22,33 +21,37 @@ pub data Episode {
 }
 
 type Phase =
-  | stoked   // climbing, from a lighting or from fresh fuel
-  | burning  // holding up much better than it would with no fire
+  | burning  // climbing, or holding up much better than it would with no fire
   | easing   // falling fast, but toward a level that only a fire could hold
   | unheated
 
 fn phase(step: Step, behavior: Behavior) -> Phase {
-  heat = cooling.heat(step, behavior.half_life)
+  warmth = behavior.sunshine.during(step)
+  heat =
+    cooling.heat(step, behavior.half_life) - cooling.heat_error(step, behavior.half_life) - warmth
   if heat < behavior.margin { return :unheated }
-  if cooling.is_surge(step) { return :stoked }
 
   // This allows for a stove that cools at only half of the learned rate, as embers can make it.
-  if 2 * heat > step.excess_before() { return :burning }
+  if 2 * heat > step.excess_before() - warmth { return :burning }
   if heat >= 2 * behavior.margin { :easing } else { :unheated }
+}
+
+fn is_hot(step: Step, behavior: Behavior) -> Bool {
+  step.excess_after() - behavior.sunshine.during(step) >= behavior.margin
 }
 
 // Returns the episodes in order of time. `steps` is in that order too.
 pub fn find(steps: [Step], behavior: Behavior) -> List<Episode> {
   var episodes = List<Episode>(), at = 0
   while at < steps.size {
-    if phase(steps[at], behavior) is not :stoked {
+    if phase(steps[at], behavior) is not :burning or not cooling.starts_flare(steps, at) {
       at += 1
       continue
     }
 
     (last, is_cut_short) = follow_fire(steps, at, behavior)
     fire = steps[at..last + 1]
-    if fire.any(step => step.excess_after() >= behavior.margin) {
+    if fire.any(step => is_hot(step, behavior)) {
       episodes.push(Episode {
         span: Span { start: steps[at].start, end: steps[last].end },
         refuelings: refuelings(fire),
@@ -70,11 +73,11 @@ fn follow_fire(steps: [Step], lighting: Int, behavior: Behavior) -> (Int, Bool) 
   for at in lighting + 1..steps.size {
     if steps[at].start != steps[at - 1].end { break }
     match phase(steps[at], behavior) {
-      :stoked | :burning => {
+      :burning if lull == 0 or is_revival(steps, at, behavior) => {
         last = at
         lull = 0
       }
-      :easing => {}
+      :burning | :easing => {}
       :unheated => lull += steps[at].minutes()
     }
 
@@ -84,12 +87,17 @@ fn follow_fire(steps: [Step], lighting: Int, behavior: Behavior) -> (Int, Bool) 
   (last, true)
 }
 
+// One noisy reading can make a step of a tail look like burning, so it takes more to end a lull.
+fn is_revival(steps: [Step], at: Int, behavior: Behavior) -> Bool {
+  cooling.starts_flare(steps, at) or phase(steps[at - 1], behavior) is :burning
+}
+
 // The first climb is the lighting. A later one is a refueling if it's large and quick enough.
 fn refuelings(fire: [Step]) -> List<Minute> {
   var times = List<Minute>()
   for climb in fire.chunks_by(step => step.rise() > 0) {
     if climb[0].start == fire[0].start { continue }
-    is_large = climb.sum(step => step.rise()) >= smallest_refueling
+    is_large = climb.sum(step => step.rise()) >= cooling.smallest_flare
     if is_large and climb.any(step => cooling.is_surge(step)) { times.push(climb[0].start) }
   }
 
@@ -99,5 +107,5 @@ fn refuelings(fire: [Step]) -> List<Minute> {
 // Learns how the stove behaves from its own trace, and then finds its episodes.
 pub fn detect(steps: [Step], margin: Margin) -> List<Episode> {
   half_life = cooling.learn(steps, margin) else cooling.assumed_half_life
-  find(steps, Behavior { margin, half_life })
+  find(steps, Behavior { margin, half_life, sunshine: sunshine.learn(steps, half_life) })
 }

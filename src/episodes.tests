@@ -36,7 +36,8 @@ test "a flicker isn't a refueling" {
 
 test "a fire has to reach the margin" {
   expect times(find(steps_through([20, 44, 44, 32]), light_stove)) == []
-  expect times(find(steps_through([20, 45, 45, 32]), light_stove)) == [(0, 20)]
+  expect times(find(steps_through([20, 45, 45, 32]), light_stove)) == [(0, 10)]
+  expect times(find(steps_through([20, 46, 46, 33]), light_stove)) == [(0, 20)]
 }
 
 test "an episode stops where the readings do" {
@@ -74,4 +75,50 @@ test "simulated fires are found to within a reading and the logger's lag" (
     expect (episodes[at].span.end - fire.end).abs() <= step + 3
     expect episodes[at].refuelings == []
   }
+}
+
+type Sun = Int where 0 <= it <= 40
+
+test "an idle stove in the sun is never cooking" (
+  sun: Sun,
+  half_life: kitchen.HalfLife,
+  interval: kitchen.Interval,
+  seed: u8,
+) {
+  expect found_in(Kitchen { sun, half_life, interval, seed }) == []
+}
+
+test "sunshine doesn't keep a lunch going after its fire is out" (
+  sun: Sun,
+  half_life: kitchen.HalfLife,
+  interval: kitchen.Interval,
+  seed: u8,
+) {
+  fires: List<Fire> = [Fire { start: 1440 + 690, end: 1440 + 780 }]
+  episodes = found_in(Kitchen { fires, sun, half_life, interval, seed })
+  expect episodes.size == 1
+  expect (episodes[0].span.end - fires[0].end).abs() <= Int(5).round_up(interval) + 3
+}
+
+test "a low fire at the same hours every day isn't learned as sunshine" {
+  fires = three_meals(7).map(fire => Fire { ..fire, power: 42 })
+  expect found_in(Kitchen { fires, half_life: 15, days: 7 }).size == fires.size
+}
+
+test "noise on top of a steep morning sun isn't a lighting" {
+  expect found_in(Kitchen { sun: 39, half_life: 10, interval: 7, seed: 23 }) == []
+  fires: List<Fire> = [Fire { start: 1440 + 690, end: 1440 + 780 }]
+  expect found_in(Kitchen { fires, sun: 32, half_life: 33, interval: 6, seed: 162 }).size == 1
+}
+
+test "one noisy reading in a heavy stove's tail doesn't revive the fire" {
+  fires = three_meals()
+  episodes = found_in(Kitchen { fires, half_life: 85, interval: 1, seed: 129 })
+  for at, fire in fires { expect episodes[at].span.end <= fire.end + 8 }
+}
+
+test "the logger's rounding doesn't stretch a heavy stove's fire into its tail" {
+  fires: List<Fire> = [Fire { start: 1440 + 690, end: 1440 + 780 }]
+  expect found_in(Kitchen { fires, half_life: 89, interval: 5, seed: 42 })[0].span.end
+    <= fires[0].end + 8
 }

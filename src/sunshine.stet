@@ -1,0 +1,36 @@
+// Learns how much warmer than the air a stove sits with no fire, as it does in the sun or under a
+// tin roof. That warmth follows the outdoor reading, so it's learned for each band of readings.
+import ./cooling { HalfLife }
+import ./trace { Step }
+import ./units { degree }
+
+const band_width = 2 * degree
+
+// More heat than this is a fire.
+const strongest_sun = 50 * degree
+
+pub type Warmth = Int where 0 <= it <= strongest_sun
+
+pub data Sunshine { by_band: Map<Int, Warmth> = Map() }
+
+fn band(step: Step) -> Int { step.outdoor_before.floor_div(band_width) }
+
+// It goes by each step's heat, and not its temperature, so that tails don't add to the warmth.
+pub fn learn(steps: [Step], half_life: HalfLife) -> Sunshine {
+  var heats_by_band = Map<Int, List<Int>>()
+  for step in steps {
+    heat = cooling.heat(step, half_life)
+    if heat <= strongest_sun { heats_by_band.get_or_insert(band(step), []).push(heat) }
+  }
+
+  // The lower quartile is still sunshine when a low fire burns at the same hour every day.
+  var sunshine = Sunshine {}
+  for key, heats in heats_by_band {
+    sunshine.by_band[key] = max(heats.sorted()[heats.size / 4], 0)
+  }
+
+  sunshine
+}
+
+// A band in which the stove was always lit shows no warmth of its own.
+pub fn Sunshine.during(self, step: Step) -> Warmth { @by_band.get(band(step)) else 0 }
