@@ -46,6 +46,9 @@ pub fn is_surge(step: Step) -> Bool {
 // Whether a run of surges starts here that's large enough to be fresh fuel. One small surge may be
 // only noise on top of the morning sun.
 pub fn starts_flare(steps: [Step], first: Int) -> Bool {
+  require 0 <= first < steps.size
+  claim if result { is_surge(steps[first]) }
+
   for at in first..steps.size {
     if not is_surge(steps[at]) or (at > first and steps[at].start != steps[at - 1].end) { break }
     if steps[at].stove_after - steps[first].stove_before >= smallest_flare { return true }

@@ -26,6 +26,8 @@ type Phase =
   | unheated
 
 fn phase(step: Step, behavior: Behavior) -> Phase {
+  claim if result is :burning { not is_tail(step, behavior.half_life) }
+
   warmth = behavior.sunshine.during(step)
   heat =
     cooling.heat(step, behavior.half_life) - cooling.heat_error(step, behavior.half_life) - warmth
@@ -40,10 +42,50 @@ fn is_hot(step: Step, behavior: Behavior) -> Bool {
   step.excess_after() - behavior.sunshine.during(step) >= behavior.margin
 }
 
-// Returns the episodes in order of time. `steps` is in that order too.
+// The stove warmed, and by more than twice what the outdoor air did.
+spec fn outpaces_weather(step: Step) -> Bool {
+  rise = step.stove_after - step.stove_before
+  rise > 0 and rise > 2 * (step.outdoor_after - step.outdoor_before)
+}
+
+// The stove lost at least half of what it would have lost with no fire.
+spec fn is_tail(step: Step, half_life: HalfLife) -> Bool {
+  fall = step.stove_before - step.stove_after
+  free_fall =
+    (step.stove_before - step.outdoor_before) * cooling.loss(half_life, step.end - step.start)
+  2 * 1000 * fall >= free_fall
+}
+
+// Returns the episodes in order of time.
 pub fn find(steps: [Step], behavior: Behavior) -> List<Episode> {
+  require every i in 1..steps.size { steps[i - 1].end <= steps[i].start }
+
+  // Cooking never starts with warming that follows the outdoor reading.
+  claim every episode in result {
+    any step in steps { step.start == episode.span.start and outpaces_weather(step) }
+  }
+
+  // A stove that stays close to the outdoor temperature is never cooking.
+  claim if steps.all(step => step.stove_after - step.outdoor_after < behavior.margin) {
+    result.is_empty()
+  }
+
+  // Cooking never ends part of the way down a tail.
+  claim every episode in result {
+    any step in steps {
+      step.end == episode.span.end and not is_tail(step, behavior.half_life)
+    }
+  }
+
+  // No minute is in two episodes.
+  claim every i in 1..result.size { result[i - 1].span.end <= result[i].span.start }
+
   var episodes = List<Episode>(), at = 0
   while at < steps.size {
+    invariant if episodes.last() is some(latest) and at < steps.size {
+      latest.span.end <= steps[at].start
+    }
+
     if phase(steps[at], behavior) is not :burning or not cooling.starts_flare(steps, at) {
       at += 1
       continue
@@ -69,6 +111,10 @@ pub fn find(steps: [Step], behavior: Behavior) -> List<Episode> {
 // Returns the last step of the fire that was lit at `lighting`, and whether the readings stopped
 // before it was known to be out.
 fn follow_fire(steps: [Step], lighting: Int, behavior: Behavior) -> (Int, Bool) {
+  require 0 <= lighting < steps.size
+  claim lighting <= result.0 < steps.size
+  claim result.0 == lighting or not is_tail(steps[result.0], behavior.half_life)
+
   var last = lighting, lull = 0
   for at in lighting + 1..steps.size {
     if steps[at].start != steps[at - 1].end { break }
