@@ -2,7 +2,7 @@
 import ./cooling { HalfLife }
 import ./sunshine { Sunshine }
 import ./trace { Step }
-import ./units { Minute, Span, degree }
+import ./units { Minute, Span, Temperature, degree }
 
 // A fire that has given no heat for more minutes than this is out, and the next is a new lighting.
 const longest_lull = 20
@@ -16,7 +16,7 @@ pub data Behavior { margin: Margin, half_life: HalfLife, sunshine: Sunshine = Su
 pub data Episode {
   span: Span,
   refuelings: List<Minute>,
-  peak: Int,
+  peak: Temperature,
   is_cut_short: Bool,  // the readings stop before the fire is known to be out
 }
 
@@ -150,8 +150,8 @@ fn refuelings(fire: [Step]) -> List<Minute> {
   times
 }
 
-// Learns how the stove behaves from its own trace, and then finds its episodes.
-pub fn detect(steps: [Step], margin: Margin) -> List<Episode> {
-  half_life = cooling.learn(steps, margin) else cooling.assumed_half_life
+// Learns the stove's sunshine from its own trace, and then finds its episodes.
+pub fn detect(steps: [Step], margin: Margin, learned: HalfLife?) -> List<Episode> {
+  half_life = learned else cooling.assumed_half_life
   find(steps, Behavior { margin, half_life, sunshine: sunshine.learn(steps, half_life) })
 }

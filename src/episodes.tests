@@ -9,7 +9,10 @@ fn times(episodes: [Episode]) -> List<(Int, Int)> {
   episodes.map(episode => (Int(episode.span.start), Int(episode.span.end)))
 }
 
-fn found_in(kitchen: Kitchen) -> List<Episode> { detect(kitchen.steps(), margin) }
+fn found_in(kitchen: Kitchen) -> List<Episode> {
+  steps = kitchen.steps()
+  detect(steps, margin, cooling.learn(steps, margin))
+}
 
 test "cooking runs from the lighting to the start of the tail" {
   expect find(steps_through([20, 20, 80, 110, 120, 120, 70, 45, 33, 26]), light_stove) == [

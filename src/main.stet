@@ -3,16 +3,29 @@
 // Reads a trial's folder and prints the report. This is the only module that touches files.
 import cli
 import io
+import printf
 import system
+import ./episodes { Margin }
 import ./input { Mistake }
+import ./logs { Reading, Sensor }
+import ./report
 import ./roster
+import ./trace
+import ./units { degree }
+import ./usage { HouseholdUse }
 
 // Finds cooking and meals in stove temperature logs.
 data Options {
-  trial: cli.File,  // a folder with stoves.csv, outdoor.csv and the stoves' logs
+  trial: cli.File,               // a folder with stoves.csv, outdoor.csv and the stoves' logs
+  only: report.Table = :stoves,  // the table to print
+  margin: Degrees = 25,          // how many °C a fire must add to the outdoor air and sunshine
 }
 
-Options is cli.Cli { trial as "TRIAL" }
+type Degrees = Int where 5 <= it <= 1000
+
+Options is cli.Cli {
+  trial as "TRIAL", only as "--table", margin as "--margin DEGREES"
+}
 
 // The trial can't be read. The message says which file is at fault.
 data BadTrial { message: Text }
@@ -26,15 +39,48 @@ fn read_file<T: Owned>(folder: Path, name: Str, parse: fn(Str) -> T fails Mistak
   }
 }
 
-fn run(options: Options) -> Text {
-  var output = ""
-  for household in read_file(options.trial.path(), "stoves.csv", text => roster.parse(text)) {
-    for stove in household.stoves {
-      output.add("{household.name} {stove.name} {stove.kind.name}\n")
-    }
+fn say(message: Str) {
+  io.print_error("stove-meals: {printf.replace_control_chars(message)}")
+}
+
+fn read_log(folder: Path, name: Str, sensor: Sensor) -> List<Reading> {
+  log = read_file(folder, name, text => logs.parse(text, sensor))
+  if log.faulty_count > 0 {
+    say("{name}: left out {log.faulty_count.with_noun("reading", "readings")} as blank or faulty")
   }
 
-  output
+  if log.stuck_count > 0 {
+    say(
+      "{name}: left out {log.stuck_count} readings that held one value for {sensor.stuck_hours} hours or more"
+    )
+  }
+
+  log.readings
+}
+
+// Only one stove's readings are in memory at a time.
+fn read_trial(folder: Path, margin: Margin) -> List<HouseholdUse> {
+  households = read_file(folder, "stoves.csv", text => roster.parse(text))
+  outdoor = read_log(folder, "outdoor.csv", :outdoor)
+  households.map(household => {
+    stoves = household.stoves.map(stove => {
+      found = usage.study(stove, read_log(folder, stove.log, :stove), outdoor, margin)
+      if found.diary.observed.is_empty() {
+        say(
+          "{stove.log}: no data, which takes readings at most {trace.longest_step} minutes apart while outdoor.csv has them too"
+        )
+      }
+
+      found
+    })
+
+    HouseholdUse { name: household.name, stoves }
+  })
+}
+
+fn run(options: Options) -> Text {
+  trial = read_trial(options.trial.path(), options.margin * degree)
+  report.build(options.only, trial).aligned()
 }
 
 fn main() -> u8 {

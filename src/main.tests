@@ -1,25 +1,139 @@
 // These tests run the real main on a simulated machine.
 import server/scenarios { CommandResult, run_command, write_file }
+import ./kitchen { Fire, Kitchen }
 
 const stoves = "household,stove,kind,log\nAkinyi,jiko,new,jiko.csv\nAkinyi,hearth,old,hearth.csv\n"
 
-fn with_trial(scene: fn()) {
-  scenarios.run(main, autostart: false, files: [("trial/stoves.csv", stoves)], scene)
+// The trial's three days run from this Saturday into the next week.
+const trial_start = units.parse_minute("2026-03-07 00:00") else panic("it's a time")
+
+fn fire(day: Int, hour: Int, minutes: Int) -> Fire {
+  start = day * 1440 + hour * 60
+  Fire { start, end: start + minutes }
 }
+
+fn csv_of(readings: [Reading]) -> Text {
+  rows = readings.map(
+    each => "{units.minute_text(trial_start + each.at)},{F64(each.temperature) / 100.0}\n"
+  )
+  "time,celsius\n{rows.join("")}"
+}
+
+fn jiko() -> List<Reading> {
+  fires: List<Fire> = [
+    fire(0, 7, 30),
+    fire(0, 18, 90),
+    fire(1, 18, 60),
+    fire(2, 7, 30),
+    fire(2, 18, 120),
+  ]
+  Kitchen { fires, half_life: 20, sun: 20 }.stove()
+}
+
+// It's lit beside the jiko on Saturday night, rests on Sunday, and cooks Monday's lunch alone.
+fn hearth() -> List<Reading> {
+  Kitchen { fires: [fire(0, 19, 120), fire(2, 12, 50)], half_life: 40, seed: 1 }.stove()
+}
+
+fn with_trial(scene: fn()) {
+  files = [
+    ("trial/stoves.csv", Text(stoves)),
+    ("trial/outdoor.csv", csv_of(Kitchen {}.outdoor())),
+    ("trial/jiko.csv", csv_of(jiko())),
+    ("trial/hearth.csv", csv_of(hearth())),
+  ]
+  scenarios.run(main, autostart: false, files: files.map(file => (file.0[..], file.1[..])), scene)
+}
+
+fn printed(lines: Str) -> CommandResult { CommandResult { stdout: "{lines}\n" } }
 
 fn refusal(message: Str) -> CommandResult {
   CommandResult { exit_code: 1, stderr: "stove-meals: {message}\n" }
 }
 
-test "the stoves are listed" with scenarios {
+test "each stove's cooking is added up" with scenarios {
   with_trial(() => {
-    expect run_command("trial") == CommandResult { stdout: "Akinyi jiko new\nAkinyi hearth old\n" }
+    expect run_command("trial --table stoves") == printed("""
+      household  stove   kind  minutes  per day  lightings  refuelings  days used  unused  unknown  half-life
+      Akinyi     jiko    new       330      110          5           0          3       0        0         21
+      Akinyi     hearth  old       170       57          2           0          2       1        0         37
+      """)
+  })
+}
+
+test "each episode is listed" with scenarios {
+  with_trial(() => {
+    lines = run_command("trial --table episodes").stdout.lines().map(line => Text(line))
+    expect lines.size == 8
+    expect lines[7].starts_with("Akinyi     hearth  2026-03-09 12:00  2026-03-09 12:50       50")
+  })
+}
+
+// No simulated fire takes its stove more than 120 °C above the air.
+test "a higher margin leaves out the fires that don't reach it" with scenarios {
+  with_trial(() => {
+    expect run_command("trial --table episodes --margin 130") == printed("""
+      household  stove  lit  ended  minutes  peak  refueled  note
+      """)
+    expect run_command("trial --margin 4").exit_code == 2
+  })
+}
+
+// The ways in which the hearth's logger can die at noon on Sunday.
+type Death = falls_silent | writes_blanks | writes_error_codes | sticks
+
+fn hearth_log(death: Death) -> Text {
+  var text = csv_of(hearth().filter(reading => reading.at <= 2160))
+  value = match death {
+    :falls_silent => return text
+    :writes_blanks => ""
+    :writes_error_codes => "-127"
+    :sticks => "33"
+  }
+
+  for minute in 2170..=4320 by 10 {
+    text.add("{units.minute_text(trial_start + minute)},{value}\n")
+  }
+
+  text
+}
+
+test "however a logger dies, its days aren't unused" with scenarios {
+  death = each(Death.all)
+  with_trial(() => {
+    write_file("trial/hearth.csv", hearth_log(death))
+    result = run_command("trial --table days")
+    expect result.stdout == """
+      household  stove   date        status   observed  minutes
+      Akinyi     jiko    2026-03-07  used         1440      120
+      Akinyi     jiko    2026-03-08  used         1440       60
+      Akinyi     jiko    2026-03-09  used         1440      150
+      Akinyi     hearth  2026-03-07  used         1440      120
+      Akinyi     hearth  2026-03-08  partial       720        -
+      Akinyi     hearth  2026-03-09  no data         0        -
+
+      """
+    expect result.stderr.contains("hearth.csv: left out 216 readings")
+      == (death is not :falls_silent)
+  })
+}
+
+test "a stove that was never observed has no totals" with scenarios {
+  with_trial(() => {
+    write_file("trial/hearth.csv", "")
+    result = run_command("trial --table stoves")
+    expect result.stdout.lines()[2].words().list().join(" ") == "Akinyi hearth old - - - - 0 0 3 -"
+    expect result.stderr.contains("hearth.csv: no data")
   })
 }
 
 test "a trial that can't be read is refused, with the file and the line" with scenarios {
   with_trial(() => {
     expect run_command("other") == refusal("other/stoves.csv: no such file or folder")
+    write_file("trial/jiko.csv", "time,celsius\n2026-03-07 00:00,hot\n")
+    expect run_command("trial") == refusal("jiko.csv, line 2: \"hot\" isn't a temperature")
+    write_file("trial/stoves.csv", "household,stove,kind,log\nBaraka,jiko,new,../b.csv\n")
+    expect run_command("trial") == refusal("../b.csv is outside the trial's folder")
     write_file("trial/stoves.csv", "{stoves}Baraka,jiko,newer,b.csv\n")
     expect run_command("trial")
       == refusal("stoves.csv, line 4: the kind must be new or old, not \"newer\"")

@@ -1,0 +1,42 @@
+// Joins a household's overlapping episodes into meals.
+import ./units { Span }
+
+// An episode, with its stove's position in the household's list.
+pub data Burn { stove: Size, span: Span }
+
+pub data Meal { span: Span, burns: List<Burn> }
+
+// Returns the meals in order of time. An episode that starts just as another ends doesn't overlap
+// it.
+pub fn join(burns: [Burn]) -> List<Meal> {
+  // Every episode is in exactly one meal, and lies within it.
+  claim is_permutation(result.flat_map(meal => meal.burns), burns)
+  claim every meal in result {
+    every burn in meal.burns {
+      meal.span.start <= burn.span.start and burn.span.end <= meal.span.end
+    }
+  }
+
+  // No two meals overlap, so stoves that burn together are in the same one.
+  claim every i in 1..result.size { result[i - 1].span.end <= result[i].span.start }
+
+  in_order = burns.sorted_by(each => each.span.start)
+  var meals = List<Meal>()
+  for at, burn in in_order {
+    invariant meals.flat_map(meal => meal.burns) == in_order[..at]
+    invariant if meals.last() is some(latest) {
+      at > 0 and latest.span.start <= in_order[at - 1].span.start
+    }
+
+    var meal = Meal { span: burn.span, burns: [] }
+    if meals.last() is some(latest) and burn.span.start < latest.span.end {
+      meal = meals.remove(meals.size - 1)
+    }
+
+    meal.span = Span { start: meal.span.start, end: max(meal.span.end, burn.span.end) }
+    meal.burns.push(burn)
+    meals.push(meal)
+  }
+
+  meals
+}
