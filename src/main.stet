@@ -74,7 +74,7 @@ fn read_trial(folder: Path, margin: Margin) -> List<HouseholdUse> {
       found
     })
 
-    HouseholdUse { name: household.name, stoves }
+    HouseholdUse(household.name, stoves)
   })
 }
 

@@ -79,6 +79,28 @@ test "a higher margin leaves out the fires that don't reach it" with scenarios {
   })
 }
 
+test "two stoves burning together make one meal" with scenarios {
+  with_trial(() => {
+    expect run_command("trial --table meals") == printed("""
+      household  began             ended             minutes  cooked on  stoves
+      Akinyi     2026-03-07 07:00  2026-03-07 07:30       30  new only   jiko
+      Akinyi     2026-03-07 18:00  2026-03-07 21:00      180  both       jiko + hearth
+      Akinyi     2026-03-08 18:00  2026-03-08 19:00       60  new only   jiko
+      Akinyi     2026-03-09 07:00  2026-03-09 07:30       30  new only   jiko
+      Akinyi     2026-03-09 12:00  2026-03-09 12:50       50  old only   hearth
+      Akinyi     2026-03-09 18:00  2026-03-09 20:00      120  new only   jiko
+      """)
+  })
+}
+
+test "the stoves of different households never share a meal" with scenarios {
+  with_trial(() => {
+    write_file("trial/stoves.csv", stoves.replace("Akinyi,hearth", "Baraka,hearth"))
+    output = run_command("trial --table meals").stdout
+    expect output.lines().size == 8 and not output.contains("both")
+  })
+}
+
 // The ways in which the hearth's logger can die at noon on Sunday.
 type Death = falls_silent | writes_blanks | writes_error_codes | sticks
 
@@ -115,6 +137,14 @@ test "however a logger dies, its days aren't unused" with scenarios {
       """
     expect result.stderr.contains("hearth.csv: left out 216 readings")
       == (death is not :falls_silent)
+  })
+}
+
+test "a meal isn't called new only while the old stove's logger is dead" with scenarios {
+  with_trial(() => {
+    write_file("trial/hearth.csv", hearth_log(:falls_silent))
+    output = run_command("trial --table meals").stdout
+    expect [output.count("new only"), output.count("both"), output.count("unsure")] == [1, 1, 3]
   })
 }
 

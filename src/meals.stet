@@ -20,6 +20,13 @@ pub fn join(burns: [Burn]) -> List<Meal> {
   // No two meals overlap, so stoves that burn together are in the same one.
   claim every i in 1..result.size { result[i - 1].span.end <= result[i].span.start }
 
+  // Some stove is burning in every minute of a meal.
+  claim every meal in result {
+    every minute in meal.span.start..meal.span.end {
+      any burn in meal.burns { burn.span.start <= minute < burn.span.end }
+    }
+  }
+
   in_order = burns.sorted_by(each => each.span.start)
   var meals = List<Meal>()
   for at, burn in in_order {

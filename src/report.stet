@@ -4,11 +4,12 @@ import ./sheet { Sheet, figures, words }
 import ./units { degree }
 import ./usage { HouseholdUse, StoveUse }
 
-pub type Table = stoves | episodes | days
+pub type Table = stoves | meals | episodes | days
 
 pub fn build(which: Table, trial: [HouseholdUse]) -> Sheet {
   match which {
     :stoves => stoves_sheet(trial)
+    :meals => meals_sheet(trial)
     :episodes => episodes_sheet(trial)
     :days => days_sheet(trial)
   }
@@ -66,6 +67,36 @@ fn stoves_sheet(trial: [HouseholdUse]) -> Sheet {
 // A stove that was never observed has no total, since 0 would say that it wasn't used.
 fn total_cell(stove: StoveUse, amount: fn(Episode) -> Int) -> Text {
   if stove.diary.observed.is_empty() { "" } else { cell(stove.episodes.sum(amount)) }
+}
+
+fn meals_sheet(trial: [HouseholdUse]) -> Sheet {
+  var out = Sheet {
+    columns: [
+      words("household"),
+      words("began"),
+      words("ended"),
+      figures("minutes"),
+      words("cooked on"),
+      words("stoves"),
+    ],
+  }
+
+  for household in trial {
+    for meal in household.meals {
+      var names = List<Text>()
+      for burn in meal.burns { _ = names.push_unique(household.stoves[burn.stove].name) }
+      out.add([
+        household.name,
+        units.minute_text(meal.span.start),
+        units.minute_text(meal.span.end),
+        cell(meal.span.minutes()),
+        household.mix(meal).text,
+        names.join(" + "),
+      ])
+    }
+  }
+
+  out
 }
 
 fn episodes_sheet(trial: [HouseholdUse]) -> Sheet {

@@ -3,6 +3,7 @@ import ./cooling { HalfLife }
 import ./days { Diary }
 import ./episodes { Episode, Margin }
 import ./logs { Reading }
+import ./meals { Burn, Meal }
 import ./roster { Kind, Stove }
 import ./trace
 import ./units { Day, Span }
@@ -15,7 +16,15 @@ pub data StoveUse {
   diary: Diary,
 }
 
-pub data HouseholdUse { name: Text, stoves: List<StoveUse> }
+pub data HouseholdUse { name: Text, stoves: List<StoveUse>, meals: List<Meal> }
+
+// Which kinds of stove cooked a meal.
+pub table Mix | text: Str {
+  new_only    | "new only"
+  old_only    | "old only"
+  both        | "both"
+  unsure      | "unsure"
+}
 
 pub fn study(stove: Stove, readings: [Reading], outdoor: [Reading], margin: Margin) -> StoveUse {
   steps = trace.steps(readings, outdoor)
@@ -24,6 +33,32 @@ pub fn study(stove: Stove, readings: [Reading], outdoor: [Reading], margin: Marg
   observed = steps.map(step => Span { start: step.start, end: step.end })
   diary = Diary(observed, found.map(episode => episode.span))
   StoveUse { name: stove.name, kind: stove.kind, half_life, episodes: found, diary }
+}
+
+pub fn HouseholdUse.new(name: Str, take stoves: List<StoveUse>) -> HouseholdUse {
+  var burns = List<Burn>()
+  for at, stove in stoves {
+    for episode in stove.episodes { burns.push(Burn { stove: at, span: episode.span }) }
+  }
+
+  HouseholdUse { name, stoves, meals: meals.join(burns) }
+}
+
+// A meal that was seen on one kind of stove is unsure if a logger on the other kind was dead that
+// day.
+pub fn HouseholdUse.mix(self, meal: Meal) -> Mix {
+  has_new = meal.burns.any(burn => @stoves[burn.stove].kind is :new)
+  has_old = meal.burns.any(burn => @stoves[burn.stove].kind is :old)
+  if has_new and has_old { return :both }
+
+  other_kind: Kind = if has_new { :old } else { :new }
+  for day in units.day_of(meal.span.start)..=units.day_of(meal.span.end - 1) {
+    if @stoves.any(stove => stove.kind == other_kind and not stove.diary.status(day).is_complete) {
+      return :unsure
+    }
+  }
+
+  if has_new { :new_only } else { :old_only }
 }
 
 // Every day from the first on which any stove was observed to the last.
