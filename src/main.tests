@@ -101,6 +101,20 @@ test "the stoves of different households never share a meal" with scenarios {
   })
 }
 
+test "the new stove's share is given by household and by week" with scenarios {
+  with_trial(() => {
+    expect run_command("trial --table households") == printed("""
+      household  days  left out  new only  old only  both  new min  old min  new %
+      Akinyi        3         0         4         1     1      330      170     66
+      """)
+    expect run_command("trial --table weeks") == printed("""
+      week of     days  left out  new only  old only  both  new min  old min  new %  change
+      2026-03-02     2         0         2         0     1      180      120     60       -
+      2026-03-09     1         0         2         1     0      150       50     75     +15
+      """)
+  })
+}
+
 // The ways in which the hearth's logger can die at noon on Sunday.
 type Death = falls_silent | writes_blanks | writes_error_codes | sticks
 
@@ -145,6 +159,39 @@ test "a meal isn't called new only while the old stove's logger is dead" with sc
     write_file("trial/hearth.csv", hearth_log(:falls_silent))
     output = run_command("trial --table meals").stdout
     expect [output.count("new only"), output.count("both"), output.count("unsure")] == [1, 1, 3]
+  })
+}
+
+test "a dead logger on the old stove doesn't raise the new one's share, or touch a neighbor's"
+    with scenarios {
+  with_trial(() => {
+    write_file("trial/hearth.csv", hearth_log(:sticks))
+    write_file("trial/neighbor.csv", csv_of(hearth()))
+    write_file("trial/stoves.csv", "{stoves}Baraka,hearth,old,neighbor.csv\n")
+    expect run_command("trial --table household-weeks").stdout == """
+      household  week of     days  left out  new only  old only  both  new min  old min  new %  change
+      Akinyi     2026-03-02     1         1         1         0     1      120      120     50       -
+      Akinyi     2026-03-09     0         1         -         -     -        -        -      -       -
+      Baraka     2026-03-02     2         0         0         1     0        0      120      0       -
+      Baraka     2026-03-09     1         0         0         1     0        0       50      0       0
+
+      """
+    expect run_command("trial --table weeks").stdout == """
+      week of     days  left out  new only  old only  both  new min  old min  new %  change
+      2026-03-02     3         1         1         1     1      120      240     33       -
+      2026-03-09     1         1         0         1     0        0       50      0     -33
+
+      """
+  })
+}
+
+test "a day without the outdoor logger is left out" with scenarios {
+  with_trial(() => {
+    write_file(
+      "trial/outdoor.csv",
+      csv_of(Kitchen {}.outdoor().filter(each => not (2000 < each.at < 2400))),
+    )
+    expect run_command("trial --table days").stdout.count("2026-03-08  partial") == 2
   })
 }
 

@@ -1,14 +1,18 @@
 // Lays out each of the tables.
 import ./episodes { Episode }
-import ./sheet { Sheet, figures, words }
-import ./units { degree }
+import ./shares { Tally }
+import ./sheet { Column, Sheet, figures, words }
+import ./units { Day, degree }
 import ./usage { HouseholdUse, StoveUse }
 
-pub type Table = stoves | meals | episodes | days
+pub type Table = stoves | households | weeks | household_weeks | meals | episodes | days
 
 pub fn build(which: Table, trial: [HouseholdUse]) -> Sheet {
   match which {
     :stoves => stoves_sheet(trial)
+    :households => households_sheet(trial)
+    :weeks => weeks_sheet(trial)
+    :household_weeks => household_weeks_sheet(trial)
     :meals => meals_sheet(trial)
     :episodes => episodes_sheet(trial)
     :days => days_sheet(trial)
@@ -67,6 +71,84 @@ fn stoves_sheet(trial: [HouseholdUse]) -> Sheet {
 // A stove that was never observed has no total, since 0 would say that it wasn't used.
 fn total_cell(stove: StoveUse, amount: fn(Episode) -> Int) -> Text {
   if stove.diary.observed.is_empty() { "" } else { cell(stove.episodes.sum(amount)) }
+}
+
+const tally_columns: List<Column> = [
+  figures("days"),
+  figures("left out"),
+  figures("new only"),
+  figures("old only"),
+  figures("both"),
+  figures("new min"),
+  figures("old min"),
+  figures("new %"),
+]
+
+fn tally_cells(tally: Tally) -> List<Text> {
+  amounts = [
+    tally.new_only_meals,
+    tally.old_only_meals,
+    tally.both_meals,
+    tally.new_minutes,
+    tally.old_minutes,
+  ]
+  var cells: List<Text> = [cell(tally.days_counted), cell(tally.days_left_out)]
+  for amount in amounts {
+    cells.push(if tally.days_counted == 0 { "" } else { cell(amount) })
+  }
+
+  cells.push(cell(tally.new_percent()))
+  cells
+}
+
+fn households_sheet(trial: [HouseholdUse]) -> Sheet {
+  var out = Sheet { columns: [words("household")] + tally_columns }
+  all_days = usage.trial_days(trial)
+  for household in trial {
+    out.add([household.name] + tally_cells(shares.tally(household, all_days)))
+  }
+
+  out
+}
+
+// A row for each week, with these households pooled.
+fn week_rows(households: [HouseholdUse], all_days: [Day]) -> List<List<Text>> {
+  var rows = List<List<Text>>()
+  var previous: Int? = none
+  for week in all_days.chunks_by(day => units.week_of(day)) {
+    var tally = Tally {}
+    for household in households { tally.add(shares.tally(household, week)) }
+    percent = tally.new_percent()
+    rows.push(["{units.week_of(week[0])}"] + tally_cells(tally) + [change_cell(previous, percent)])
+    previous = percent
+  }
+
+  rows
+}
+
+fn change_cell(previous: Int?, current: Int?) -> Text {
+  (some(before), some(after)) = (previous, current) else return ""
+  if after > before { "+{after - before}" } else { "{after - before}" }
+}
+
+fn weeks_sheet(trial: [HouseholdUse]) -> Sheet {
+  Sheet {
+    columns: [words("week of")] + tally_columns + [figures("change")],
+    rows: week_rows(trial, usage.trial_days(trial)),
+  }
+}
+
+fn household_weeks_sheet(trial: [HouseholdUse]) -> Sheet {
+  var out = Sheet {
+    columns: [words("household"), words("week of")] + tally_columns + [figures("change")],
+  }
+
+  all_days = usage.trial_days(trial)
+  for at, household in trial {
+    for row in week_rows(trial[at..at + 1], all_days) { out.add([household.name] + row) }
+  }
+
+  out
 }
 
 fn meals_sheet(trial: [HouseholdUse]) -> Sheet {

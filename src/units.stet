@@ -36,6 +36,9 @@ pub fn parse_minute(text: Str) -> Minute? {
 
 pub fn day_of(minute: Minute) -> Day { minute / minutes_per_day }
 
+// The Monday that starts this day's week.
+pub fn week_of(day: Day) -> time.Date { time.Date.from_day_number(day).monday() }
+
 pub fn date_text(day: Day) -> Text { "{time.Date.from_day_number(day)}" }
 
 pub fn clock_text(minute: Minute) -> Text {

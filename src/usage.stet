@@ -44,6 +44,12 @@ pub fn HouseholdUse.new(name: Str, take stoves: List<StoveUse>) -> HouseholdUse 
   HouseholdUse { name, stoves, meals: meals.join(burns) }
 }
 
+pub fn HouseholdUse.meals_begun_on(self, day: Day) -> [Meal] {
+  from = @meals.partition_point(meal => units.day_of(meal.span.start) < day)
+  to = @meals.partition_point(meal => units.day_of(meal.span.start) <= day)
+  @meals[from..to]
+}
+
 // A meal that was seen on one kind of stove is unsure if a logger on the other kind was dead that
 // day.
 pub fn HouseholdUse.mix(self, meal: Meal) -> Mix {

@@ -1,0 +1,84 @@
+// Adds up how a household's cooking divides between its new and old stoves.
+import ./roster { Kind }
+import ./units { Day }
+import ./usage { HouseholdUse }
+
+// Minutes and meals come only from the days that were counted.
+pub data Tally {
+  days_counted: Int = 0,
+  days_left_out: Int = 0,
+  new_minutes: Int = 0,
+  old_minutes: Int = 0,
+  new_only_meals: Int = 0,
+  old_only_meals: Int = 0,
+  both_meals: Int = 0,
+}
+
+pub fn Tally.add(edit self, other: Tally) {
+  @days_counted += other.days_counted
+  @days_left_out += other.days_left_out
+  @new_minutes += other.new_minutes
+  @old_minutes += other.old_minutes
+  @new_only_meals += other.new_only_meals
+  @old_only_meals += other.old_only_meals
+  @both_meals += other.both_meals
+}
+
+// Counting just the stoves whose loggers were alive would hand them the share of the dead one.
+fn is_counted(household: HouseholdUse, day: Day) -> Bool {
+  household.stoves.all(stove => stove.diary.status(day).is_complete)
+}
+
+fn minutes(household: HouseholdUse, kind: Kind, day: Day) -> Int {
+  household.stoves.sum(stove => if stove.kind == kind { stove.diary.cooking_on(day) } else { 0 })
+}
+
+// The cooking of one kind of stove, on a day when every logger in the household was alive.
+spec fn comparable_minutes(household: HouseholdUse, kind: Kind, day: Day) -> Int {
+  if any stove in household.stoves { (stove.diary.observed.get(day) else 0) < 1410 } { return 0 }
+  household.stoves.sum(stove => if stove.kind == kind {
+    stove.diary.cooking.get(day) else 0
+  } else {
+    0
+  })
+}
+
+pub fn tally(household: HouseholdUse, days: [Day]) -> Tally {
+  // A day with a dead logger adds nothing to either side, and every other day adds all its minutes.
+  claim result.new_minutes == days.sum(day => comparable_minutes(household, :new, day))
+  claim result.old_minutes == days.sum(day => comparable_minutes(household, :old, day))
+  claim result.days_counted + result.days_left_out == days.size
+
+  var total = Tally {}
+  for day in days {
+    if not is_counted(household, day) {
+      total.days_left_out += 1
+      continue
+    }
+
+    total.days_counted += 1
+    total.new_minutes += minutes(household, :new, day)
+    total.old_minutes += minutes(household, :old, day)
+    for meal in household.meals_begun_on(day) {
+      match household.mix(meal) {
+        :new_only => total.new_only_meals += 1
+        :old_only => total.old_only_meals += 1
+        :both => total.both_meals += 1
+        :unsure => {}  // It ran past midnight, into a day with a dead logger.
+      }
+    }
+  }
+
+  total
+}
+
+// The new stoves' part of the cooking minutes, to the nearest percent. With no cooking, there's
+// none.
+pub fn Tally.new_percent(self) -> Int? {
+  total = @new_minutes + @old_minutes
+  if total == 0 { none } else { (200 * @new_minutes + total) / (2 * total) }
+}
+
+expect Tally { new_minutes: 2, old_minutes: 1 }.new_percent() == 67
+expect Tally { old_minutes: 1 }.new_percent() == 0
+expect Tally { days_counted: 7 }.new_percent() is none
