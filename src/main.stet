@@ -1,4 +1,4 @@
-// stove-meals TRIAL
+// stove-meals TRIAL [--table NAME [--csv]] [--margin DEGREES]
 //
 // Reads a trial's folder and prints the report. This is the only module that touches files.
 import cli
@@ -16,10 +16,11 @@ import ./usage { HouseholdUse }
 
 // Finds cooking and meals in stove temperature logs.
 data Options {
-  trial: cli.File,               // a folder with stoves.csv, outdoor.csv and the stoves' logs
-  only: report.Table = :stoves,  // the table to print
-  margin: Degrees = 25,          // how many °C a fire must add to the outdoor air and sunshine
-}
+  trial: cli.File,       // a folder with stoves.csv, outdoor.csv and the stoves' logs
+  only: report.Table?,   // print just this table
+  csv: Bool,             // print that table as CSV
+  margin: Degrees = 25,  // how many °C a fire must add to the outdoor air and sunshine
+} where only is not none or not csv, "--csv needs a --table"
 
 type Degrees = Int where 5 <= it <= 1000
 
@@ -80,7 +81,9 @@ fn read_trial(folder: Path, margin: Margin) -> List<HouseholdUse> {
 
 fn run(options: Options) -> Text {
   trial = read_trial(options.trial.path(), options.margin * degree)
-  report.build(options.only, trial).aligned()
+  which = options.only else return report.summary(trial)
+  sheet = report.build(which, trial)
+  if options.csv { sheet.csv() } else { sheet.aligned() }
 }
 
 fn main() -> u8 {

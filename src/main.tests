@@ -115,6 +115,29 @@ test "the new stove's share is given by household and by week" with scenarios {
   })
 }
 
+test "the report has the stoves, the households and the weeks" with scenarios {
+  with_trial(() => {
+    output = run_command("trial").stdout
+    for name in ["stoves", "households", "weeks"] {
+      expect output.contains(run_command("trial --table {name}").stdout)
+    }
+  })
+}
+
+// The writer quotes every cell of a row that has a sign in it.
+test "a table can be CSV, where an unknown is empty and a name is never a formula" with scenarios {
+  with_trial(() => {
+    expect run_command("trial --table household-weeks --csv") == printed("""
+      household,week of,days,left out,new only,old only,both,new min,old min,new %,change
+      Akinyi,2026-03-02,2,0,2,0,1,180,120,60,
+      "Akinyi","2026-03-09","1","0","2","1","0","150","50","75","+15"
+      """)
+    write_file("trial/stoves.csv", stoves.replace("Akinyi", "=A1"))
+    expect run_command("trial --table households --csv").stdout.contains("\n\"'=A1\",")
+    expect run_command("trial --csv").exit_code == 2
+  })
+}
+
 // The ways in which the hearth's logger can die at noon on Sunday.
 type Death = falls_silent | writes_blanks | writes_error_codes | sticks
 

@@ -7,6 +7,26 @@ import ./usage { HouseholdUse, StoveUse }
 
 pub type Table = stoves | households | weeks | household_weeks | meals | episodes | days
 
+// The three tables that sum up a trial, each under a few words on how to read it.
+pub fn summary(trial: [HouseholdUse]) -> Text {
+  """
+    COOKING ON EACH STOVE
+    A day is unknown, and not in the minutes per day, if a logger was dead for part of it.
+    The half-life is the minutes that the stove takes to cool halfway to the outdoor air.
+
+    {stoves_sheet(trial).aligned()}
+    MEALS IN EACH HOUSEHOLD
+    Meals cooked on the new stove only, on the old only, or on both at once.
+    A day is left out unless all of the household's loggers were alive.
+
+    {households_sheet(trial).aligned()}
+    THE NEW STOVE'S SHARE BY WEEK
+    The same days, with all households together. The change is in percentage points.
+
+    {weeks_sheet(trial).aligned()}
+    """
+}
+
 pub fn build(which: Table, trial: [HouseholdUse]) -> Sheet {
   match which {
     :stoves => stoves_sheet(trial)

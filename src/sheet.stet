@@ -1,4 +1,5 @@
 // A table of results, and how it's written out.
+import csv
 import unicode { Align }
 
 pub data Column { heading: Text, align: Align }
@@ -22,4 +23,12 @@ pub fn Sheet.aligned(self) -> Text {
   }
 
   unicode.format_table(lines, @columns.map(column => column.align))
+}
+
+// Names come from a file, so they're written in a way that no spreadsheet will run as a formula.
+pub fn Sheet.csv(self) -> Text {
+  var writer = csv.Writer.for_people(',', line_ending: :lf)
+  writer.write_row(@columns.map(column => column.heading))
+  for row in @rows { writer.write_row(row) }
+  writer.take_text()
 }
