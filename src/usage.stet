@@ -5,7 +5,7 @@ import ./episodes { Episode, Margin }
 import ./logs { Reading }
 import ./meals { Burn, Meal }
 import ./roster { Kind, Stove }
-import ./trace
+import ./trace { Step }
 import ./units { Day, Span }
 
 pub data StoveUse {
@@ -30,9 +30,21 @@ pub fn study(stove: Stove, readings: [Reading], outdoor: [Reading], margin: Marg
   steps = trace.steps(readings, outdoor)
   half_life = cooling.learn(steps, margin)
   found = episodes.detect(steps, margin, half_life)
-  observed = steps.map(step => Span { start: step.start, end: step.end })
-  diary = Diary(observed, found.map(episode => episode.span))
+  diary = Diary(observed(steps, margin), found.map(episode => episode.span))
   StoveUse { name: stove.name, kind: stove.kind, half_life, episodes: found, diary }
+}
+
+// A logger that wakes on a hot stove has missed the lighting, so no episode can show that fire.
+// That time is unobserved too, until the stove cools or gets fresh fuel.
+fn observed(steps: [Step], margin: Margin) -> List<Span> {
+  var spans = List<Span>(), is_blind = true
+  for at, step in steps {
+    if at > 0 and step.start != steps[at - 1].end { is_blind = true }
+    if step.excess_before() < margin or cooling.starts_flare(steps, at) { is_blind = false }
+    if not is_blind { spans.push(Span { start: step.start, end: step.end }) }
+  }
+
+  spans
 }
 
 pub fn HouseholdUse.new(name: Str, take stoves: List<StoveUse>) -> HouseholdUse {
