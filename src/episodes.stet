@@ -86,7 +86,7 @@ pub fn find(steps: [Step], behavior: Behavior) -> List<Episode> {
       latest.span.end <= steps[at].start
     }
 
-    if phase(steps[at], behavior) is not :burning or not cooling.starts_flare(steps, at) {
+    if not is_lighting(steps, at, behavior) {
       at += 1
       continue
     }
@@ -106,6 +106,21 @@ pub fn find(steps: [Step], behavior: Behavior) -> List<Episode> {
   }
 
   episodes
+}
+
+fn is_lighting(steps: [Step], at: Int, behavior: Behavior) -> Bool {
+  phase(steps[at], behavior) is :burning
+    and cooling.starts_flare(steps, at)
+    and not is_mostly_unlit(steps, at, behavior.half_life)
+}
+
+// A step with under half of the next one's heat was lit in its second half, so the next reading is
+// the nearer to the lighting. Counting it would add half a step to the average episode.
+fn is_mostly_unlit(steps: [Step], at: Int, half_life: HalfLife) -> Bool {
+  next = steps.get(at + 1) else return false
+  next.start == steps[at].end
+    and cooling.starts_flare(steps, at + 1)
+    and 2 * cooling.heat(steps[at], half_life) < cooling.heat(next, half_life)
 }
 
 // Returns the last step of the fire that was lit at `lighting`, and whether the readings stopped

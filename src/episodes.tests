@@ -20,6 +20,11 @@ test "cooking runs from the lighting to the start of the tail" {
   ]
 }
 
+test "a lighting is dated to the nearer reading" {
+  expect times(find(steps_through([20, 60, 100, 120, 70]), light_stove)) == [(0, 30)]
+  expect times(find(steps_through([20, 40, 90, 115, 68]), light_stove)) == [(10, 30)]
+}
+
 test "the same fall is cooking on a light stove and a tail on a heavy one" {
   steps = steps_through([20, 120, 110, 101, 93, 86])
   expect times(find(steps, light_stove)) == [(0, 50)]
