@@ -3,8 +3,10 @@
 ## Open questions
 SPEC.md is a short brief, so these were decided without the team.
 - **What do the loggers export?** Plain CSV with a time and a Celsius reading is assumed, with one outdoor log for the whole trial.
-- **How hot do the loggers get?** A fire is taken to put its logger at least 25 °C above the outdoor reading. That hasn't been tried on real logs.
+- **How hot do the loggers get?** The default margin of 25 °C hasn't been tried on real logs. A brief or low fire in a heavy stove can stay under it, and is then missed.
 - **Is a short lull before a refueling cooking?** It's counted, since only the cooling after the last fuel is a tail.
+- **Can a live logger read the same for six hours?** It's taken to be stuck. One that rounds to whole degrees may lose some still nights that way.
+- **Should a household with no new stove be in the weekly share?** Every listed household is, so leave a control group out of stoves.csv.
 
 ## Rules that must always hold
 1. Warming that merely follows the outdoor reading never counts as cooking.
@@ -13,3 +15,25 @@ SPEC.md is a short brief, so these were decided without the team.
 4. A day with a dead logger is never counted as a day without use.
 5. A dead logger on one stove never makes another stove's share look larger.
 6. No minute of a stove's cooking is lost or counted twice.
+
+## Other rules
+Readings
+- Rows may be in any order. Seconds are dropped, and of several readings in one minute the lowest is kept. Readings under five minutes apart are thinned.
+- A blank, NA, N/A or NaN is no reading. Nor is one outside 1 to 1,400 °C on a stove, or -20 to 70 °C outdoors, or a lone spike of 20 °C between two like readings under 50 °C. Any other cell that can't be read stops the run, as does a missing file.
+- A logger is dead while it's silent for over 30 minutes or repeats one value for 6 hours. Outdoors, those are 3 hours and 24 hours. No stove is observed while the outdoor logger is dead.
+- A logger that starts or comes back on a hot stove doesn't observe it until it cools or is refueled.
+- Names of households and stoves ignore case. Two stoves can't name the same log.
+
+Episodes and meals
+- A lighting or a refueling is a climb of at least 5 °C. A lighting also has to keep up 1 °C in five minutes, beyond twice the outdoor rise.
+- A fire that gives no heat for over 20 minutes is out, and fuel after that is a new lighting. A fire that's turned down to a simmer is still cooking.
+- An episode ends at the last reading before a logger dies, and is noted as `readings stop`.
+- A stove that was never seen cooling shows no half-life, and is treated as having one of four hours.
+- Episodes that only touch are separate meals. A chain of overlapping ones is a single meal.
+- A meal seen on one kind of stove is `unsure` if a stove of the other kind has an incomplete day then. It isn't counted as new only, old only or both.
+
+Days and shares
+- The trial runs from the first day on which any stove was observed to the last, so a household that joins late has unknown days before it.
+- A day is complete if it lacks at most 30 minutes. A stove's total minutes include cooking seen on partial days, and its days used and minutes per day don't.
+- Cooking past midnight is split between its days, and a meal belongs to the day on which it began.
+- The share is of stove minutes, so two stoves burning together both count. A week's change is from the week before's rounded percent, and is unknown if either has none.
