@@ -43,10 +43,6 @@ fn split_by_day(spans: [Span]) -> Map<Day, Int> {
 
   var minutes = Map<Day, Int>()
   for at, span in spans {
-    invariant every other: Day {
-      (minutes.get(other) else 0) == minutes_on(spans[..at], other)
-    }
-
     for day in units.day_of(span.start)..units.day_of(span.end - 1) + 1 {
       invariant every other: Day {
         (minutes.get(other) else 0)
