@@ -46,15 +46,15 @@ Stoves need a reading at least every 30 minutes, and the outdoor log every three
 
 ## What's proved
 - Every episode starts with the stove warming by more than twice what the outdoor air did. A stove that never gets the margin above the air has no episodes.
-- No episode ends between two readings in which the stove lost half or more of what it would with no fire, at its learned half-life.
+- An episode never runs on into its tail: between its last two readings, the stove lost less than half of what it would have with no fire.
 - A stove's episodes never overlap, and each day gets exactly the cooking minutes that fall in it.
 - Every episode is in exactly one meal, meals never overlap, and a meal has no minute outside its episodes.
 - A day is `unused` exactly when it has at least 23½ observed hours and no cooking.
 - A household's new and old minutes come from exactly the days on which each of its stoves has that many observed hours.
 
 ## What's only tested
-Those proofs take the cleaned readings and the learned half-life as given. These are only tested, on simulated stoves and never on real logs:
+Those proofs are about each stage alone, and take the cleaned readings and the learned cooling as given. These are only tested, on simulated stoves and never on real logs:
 - Reading the files, telling that a logger is dead, and so which hours were observed.
-- Learning the half-life and the sunshine, and keeping sunshine from prolonging a fire.
+- Learning the half-life and the sunshine, working out what a stove loses with no fire, and keeping sunshine from prolonging a fire.
 - That real fires are found, and how closely they and their refuelings are timed. On a made-up trial of 48 stoves and 12 weeks, every fire on a complete day is found to within 10 minutes, and no false one. A refueling only shows if the temperature dips before it, which it often doesn't on a heavy stove.
-- Labeling and counting meals, the percentages, and the printed tables.
+- Passing each stage's results to the next, labeling and counting meals, the percentages, and the printed tables.
