@@ -239,3 +239,62 @@ test "a trial that can't be read is refused, with the file and the line" with sc
       == refusal("stoves.csv, line 4: the kind must be new or old, not \"newer\"")
   })
 }
+
+// The trials below are tidy ones, whose minutes come out exactly. Their days count from this
+// Monday.
+const first_monday = units.parse_minute("2026-03-02 00:00") else panic("it's a time")
+
+// The days on which a stove's logger was alive, each with the minutes that it cooked from noon.
+type Lunches = List<(Int, Int)>
+
+data Home { name: Text, jiko: Lunches, hearth: Lunches }
+
+// A cold stove wavers by a degree, so that its logger doesn't look stuck.
+fn tidy_log(lunches: Lunches, interval: Int) -> Text {
+  var text = "time,celsius\n"
+  for (day, cooked) in lunches {
+    for minute in 0..=1440 by interval {
+      cold = 20 + day / 7 % 2 + minute / interval % 2
+      celsius = if cooked == 0 or minute <= 720 {
+        cold
+      } else if minute <= 720 + cooked {
+        120
+      } else {
+        [70, 45, 32, 26].get((minute - 750 - cooked) / 30) else cold
+      }
+
+      text.add("{units.minute_text(first_monday + day * 1440 + minute)},{celsius}\n")
+    }
+  }
+
+  text
+}
+
+// The outdoor logger is alive whenever the first household's jiko's is.
+fn with_homes(homes: [Home], scene: fn()) {
+  var list = "household,stove,kind,log\n"
+  outdoor = tidy_log(homes[0].jiko.map(((day, _)) => (day, 0)), 180)
+  var files: List<(Text, Text)> = [("trial/outdoor.csv", outdoor)]
+  for home in homes {
+    for (stove, kind, lunches) in [("jiko", "new", home.jiko), ("hearth", "old", home.hearth)] {
+      log = "{home.name.lower_ascii()}-{stove}.csv"
+      list.add("{home.name},{stove},{kind},{log}\n")
+      files.push(("trial/{log}", tidy_log(lunches, 30)))
+    }
+  }
+
+  files.push(("trial/stoves.csv", list))
+  scenarios.run(main, autostart: false, files: files.map(file => (file.0[..], file.1[..])), scene)
+}
+
+// Nobody cooks differently in the second week, when the logger on Baraka's hearth is dead.
+const steady_homes: List<Home> = [
+  Home { name: "Akinyi", jiko: [(0, 90), (7, 90)], hearth: [(0, 0), (7, 0)] },
+  Home { name: "Baraka", jiko: [(0, 0), (7, 0)], hearth: [(0, 90)] },
+]
+
+test "a dead logger isn't a change in the weekly share" with scenarios {
+  with_homes(steady_homes, () => {
+    expect run_command("trial --table weeks").stdout.words().last() == "0"
+  })
+}
