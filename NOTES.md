@@ -13,8 +13,9 @@ SPEC.md is a short brief, so these were decided without the team.
 2. A stove's cooling tail never counts as cooking.
 3. Two stoves burning together make one meal, and every episode is in exactly one meal.
 4. A day with a dead logger is never counted as a day without use.
-5. A dead logger on one stove never makes another stove's share look larger.
-6. No minute of a stove's cooking is lost or counted twice.
+5. If every household cooks just as it did seven days before, `change` is 0 or unknown, whichever days dead loggers cause to be left out.
+6. A household's day counts toward a share for all of its stoves, or for none.
+7. No minute of a stove's cooking is lost or counted twice.
 
 ## Other rules
 Readings
@@ -36,4 +37,5 @@ Days and shares
 - The trial runs from the first day on which any stove was observed to the last, so a household that joins late has unknown days before it.
 - A day is complete if it lacks at most 30 minutes. A stove's total minutes include cooking seen on partial days, and its days used and minutes per day don't.
 - Cooking past midnight is split between its days, and a meal belongs to the day on which it began.
-- The share is of stove minutes, so two stoves burning together both count. A week's change is from the week before's rounded percent, and is unknown if either has none.
+- The share is of stove minutes, so two stoves burning together both count.
+- Percents are rounded to whole numbers, halves up, and `change` subtracts the rounded ones.

@@ -9,13 +9,17 @@ Finds cooking in the temperature logs of a cookstove trial. It compares each sto
 
 The report on that trial ends with:
 
-    week of     days  left out  new only  old only  both  new min  old min  new %  change
-    2026-03-02    21         0        16        31     8     1455     2585     36       -
-    2026-03-09    18         3        18        20     9     1665     1915     47     +11
-    2026-03-16    18         3        27        14     6     2025     1165     63     +16
-    2026-03-23    21         0        35         9     9     2935     1175     71      +8
+    week of     days  left out  new only  old only  both  new min  old min  new %  compared  change
+    2026-03-02    21         0        16        31     8     1455     2585     36         0       -
+    2026-03-09    18         3        18        20     9     1665     1915     47        18     +10
+    2026-03-16    18         3        27        14     6     2025     1165     63        15     +18
+    2026-03-23    21         0        35         9     9     2935     1175     71        18     +12
 
 `days` counts each household's days on which all of its loggers were alive, and the rest are `left out`. `new only`, `old only` and `both` count meals. A `-` is unknown, and is an empty cell in CSV.
+
+`new %` describes only the counted days, since nobody can know what a left-out day held. So it can move when days are left out, even if nobody cooks differently.
+
+To see whether the cooking changed, read `change`. A household's day is `compared` if it's counted, and so was that household's day seven days earlier. `change` is the new stove's percent of the minutes on the compared days, less its percent on the days seven days before those, with the row's households pooled. It needn't equal the difference between two rows' `new %`. It's unknown if no day is compared, or if either side has no cooking.
 
 | `--table` | Has a row for each |
 |-|-|

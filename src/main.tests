@@ -108,9 +108,9 @@ test "the new stove's share is given by household and by week" with scenarios {
       Akinyi        3         0         4         1     1      330      170     66
       """)
     expect run_command("trial --table weeks") == printed("""
-      week of     days  left out  new only  old only  both  new min  old min  new %  change
-      2026-03-02     2         0         2         0     1      180      120     60       -
-      2026-03-09     1         0         2         1     0      150       50     75     +15
+      week of     days  left out  new only  old only  both  new min  old min  new %  compared  change
+      2026-03-02     2         0         2         0     1      180      120     60         0       -
+      2026-03-09     1         0         2         1     0      150       50     75         0       -
       """)
   })
 }
@@ -124,13 +124,12 @@ test "the report has the stoves, the households and the weeks" with scenarios {
   })
 }
 
-// The writer quotes every cell of a row that has a sign in it.
 test "a table can be CSV, where an unknown is empty and a name is never a formula" with scenarios {
   with_trial(() => {
     expect run_command("trial --table household-weeks --csv") == printed("""
-      household,week of,days,left out,new only,old only,both,new min,old min,new %,change
-      Akinyi,2026-03-02,2,0,2,0,1,180,120,60,
-      "Akinyi","2026-03-09","1","0","2","1","0","150","50","75","+15"
+      household,week of,days,left out,new only,old only,both,new min,old min,new %,compared,change
+      Akinyi,2026-03-02,2,0,2,0,1,180,120,60,0,
+      Akinyi,2026-03-09,1,0,2,1,0,150,50,75,0,
       """)
     write_file("trial/stoves.csv", stoves.replace("Akinyi", "=A1"))
     expect run_command("trial --table households --csv").stdout.contains("\n\"'=A1\",")
@@ -185,24 +184,24 @@ test "a meal isn't called new only while the old stove's logger is dead" with sc
   })
 }
 
-test "a dead logger on the old stove doesn't raise the new one's share, or touch a neighbor's"
+test "a dead logger takes its household's whole day out of the share, and not a neighbor's"
     with scenarios {
   with_trial(() => {
     write_file("trial/hearth.csv", hearth_log(:sticks))
     write_file("trial/neighbor.csv", csv_of(hearth()))
     write_file("trial/stoves.csv", "{stoves}Baraka,hearth,old,neighbor.csv\n")
     expect run_command("trial --table household-weeks").stdout == """
-      household  week of     days  left out  new only  old only  both  new min  old min  new %  change
-      Akinyi     2026-03-02     1         1         1         0     1      120      120     50       -
-      Akinyi     2026-03-09     0         1         -         -     -        -        -      -       -
-      Baraka     2026-03-02     2         0         0         1     0        0      120      0       -
-      Baraka     2026-03-09     1         0         0         1     0        0       50      0       0
+      household  week of     days  left out  new only  old only  both  new min  old min  new %  compared  change
+      Akinyi     2026-03-02     1         1         1         0     1      120      120     50         0       -
+      Akinyi     2026-03-09     0         1         -         -     -        -        -      -         0       -
+      Baraka     2026-03-02     2         0         0         1     0        0      120      0         0       -
+      Baraka     2026-03-09     1         0         0         1     0        0       50      0         0       -
 
       """
     expect run_command("trial --table weeks").stdout == """
-      week of     days  left out  new only  old only  both  new min  old min  new %  change
-      2026-03-02     3         1         1         1     1      120      240     33       -
-      2026-03-09     1         1         0         1     0        0       50      0     -33
+      week of     days  left out  new only  old only  both  new min  old min  new %  compared  change
+      2026-03-02     3         1         1         1     1      120      240     33         0       -
+      2026-03-09     1         1         0         1     0        0       50      0         0       -
 
       """
   })
@@ -295,6 +294,28 @@ const steady_homes: List<Home> = [
 
 test "a dead logger isn't a change in the weekly share" with scenarios {
   with_homes(steady_homes, () => {
-    expect run_command("trial --table weeks").stdout.words().last() == "0"
+    expect run_command("trial --table weeks") == printed("""
+      week of     days  left out  new only  old only  both  new min  old min  new %  compared  change
+      2026-03-02     2        12         1         1     0       90       90     50         0       -
+      2026-03-09     1         1         1         0     0       90        0    100         1       0
+      """)
+  })
+}
+
+// The writer quotes every cell of a row that has a sign in it.
+test "a real change has its sign" with scenarios {
+  home = Home {
+    name: "Akinyi",
+    jiko: [(0, 60), (7, 90), (14, 60)],
+    hearth: [(0, 60), (7, 30), (14, 90)],
+  }
+
+  with_homes([home], () => {
+    expect run_command("trial --table household-weeks --csv") == printed("""
+      household,week of,days,left out,new only,old only,both,new min,old min,new %,compared,change
+      Akinyi,2026-03-02,1,6,0,0,1,60,60,50,0,
+      "Akinyi","2026-03-09","1","6","0","0","1","90","30","75","1","+25"
+      "Akinyi","2026-03-16","1","0","0","0","1","60","90","40","1","-35"
+      """)
   })
 }

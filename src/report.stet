@@ -1,6 +1,6 @@
 // Lays out each of the tables.
 import ./episodes { Episode }
-import ./shares { Tally }
+import ./shares { Comparison, Tally }
 import ./sheet { Column, Sheet, figures, words }
 import ./units { Day, degree }
 import ./usage { HouseholdUse, StoveUse }
@@ -22,6 +22,7 @@ pub fn summary(trial: [HouseholdUse]) -> Text {
     {households_sheet(trial).aligned()}
     THE NEW STOVE'S SHARE BY WEEK
     The same days, with all households together. The change is in percentage points.
+    It compares only the days that a household also had counted seven days before.
 
     {weeks_sheet(trial).aligned()}
     """
@@ -134,33 +135,36 @@ fn households_sheet(trial: [HouseholdUse]) -> Sheet {
 // A row for each week, with these households pooled.
 fn week_rows(households: [HouseholdUse], all_days: [Day]) -> List<List<Text>> {
   var rows = List<List<Text>>()
-  var previous: Int? = none
   for week in all_days.chunks_by(day => units.week_of(day)) {
     var tally = Tally {}
     for household in households { tally.add(shares.tally(household, week)) }
-    percent = tally.new_percent()
-    rows.push(["{units.week_of(week[0])}"] + tally_cells(tally) + [change_cell(previous, percent)])
-    previous = percent
+    comparison = shares.compare(households, week)
+    rows.push(["{units.week_of(week[0])}"] + tally_cells(tally) + comparison_cells(comparison))
   }
 
   rows
 }
 
-fn change_cell(previous: Int?, current: Int?) -> Text {
-  (some(before), some(after)) = (previous, current) else return ""
-  if after > before { "+{after - before}" } else { "{after - before}" }
+const comparison_columns: List<Column> = [figures("compared"), figures("change")]
+
+fn comparison_cells(comparison: Comparison) -> List<Text> {
+  [cell(comparison.later.days_counted), change_cell(comparison.change())]
+}
+
+fn change_cell(change: Int?) -> Text {
+  if change is some(points) and points > 0 { "+{points}" } else { cell(change) }
 }
 
 fn weeks_sheet(trial: [HouseholdUse]) -> Sheet {
   Sheet {
-    columns: [words("week of")] + tally_columns + [figures("change")],
+    columns: [words("week of")] + tally_columns + comparison_columns,
     rows: week_rows(trial, usage.trial_days(trial)),
   }
 }
 
 fn household_weeks_sheet(trial: [HouseholdUse]) -> Sheet {
   var out = Sheet {
-    columns: [words("household"), words("week of")] + tally_columns + [figures("change")],
+    columns: [words("household"), words("week of")] + tally_columns + comparison_columns,
   }
 
   all_days = usage.trial_days(trial)

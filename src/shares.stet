@@ -82,3 +82,26 @@ pub fn Tally.new_percent(self) -> Int? {
 expect Tally { new_minutes: 2, old_minutes: 1 }.new_percent() == 67
 expect Tally { old_minutes: 1 }.new_percent() == 0
 expect Tally { days_counted: 7 }.new_percent() is none
+
+// The days that can be compared, beside the same households' days seven days before.
+pub data Comparison { later: Tally = Tally {}, earlier: Tally = Tally {} }
+
+// A day that's missing from one side is dropped from both. Otherwise, a change in whose cooking was
+// seen would pass for a change in the cooking.
+pub fn compare(households: [HouseholdUse], days: [Day]) -> Comparison {
+  var both = Comparison {}
+  for household in households {
+    for day in days {
+      week_before = Day.of(day - 7) else continue
+      if is_counted(household, day) and is_counted(household, week_before) {
+        both.later.add(tally(household, [day]))
+        both.earlier.add(tally(household, [week_before]))
+      }
+    }
+  }
+
+  both
+}
+
+// In percentage points. There's none unless both sides have cooking.
+pub fn Comparison.change(self) -> Int? { (try @later.new_percent()) - (try @earlier.new_percent()) }
