@@ -319,3 +319,98 @@ test "a real change has its sign" with scenarios {
       """)
   })
 }
+
+test "the report says which days are compared" with scenarios {
+  with_homes(steady_homes, () => {
+    expect run_command("trial").stdout.ends_with("""
+      THE NEW STOVE'S SHARE BY WEEK
+      The same days, with all households together. The change is in percentage points.
+      It compares only the days that a household also had counted seven days before.
+
+      {run_command("trial --table weeks").stdout}
+      """)
+  })
+}
+
+test "a day that's left out takes the day a week before it out of the change" with scenarios {
+  home = Home {
+    name: "Akinyi",
+    jiko: [(0, 60), (1, 0), (7, 60), (8, 0)],
+    hearth: [(0, 0), (1, 180), (7, 0)],
+  }
+
+  with_homes([home], () => {
+    expect run_command("trial --table household-weeks --csv") == printed("""
+      household,week of,days,left out,new only,old only,both,new min,old min,new %,compared,change
+      Akinyi,2026-03-02,2,5,1,1,0,60,180,25,0,
+      Akinyi,2026-03-09,1,1,1,0,0,60,0,100,1,0
+      """)
+  })
+}
+
+// Akinyi goes from 33⅓% to 66⅔%, which is +34 only if each is rounded first.
+test "a household that joins late isn't in that week's change" with scenarios {
+  homes = [
+    Home { name: "Akinyi", jiko: [(0, 60), (7, 120)], hearth: [(0, 120), (7, 60)] },
+    Home { name: "Baraka", jiko: [(7, 0)], hearth: [(7, 300)] },
+  ]
+  with_homes(homes, () => {
+    expect run_command("trial --table weeks") == printed("""
+      week of     days  left out  new only  old only  both  new min  old min  new %  compared  change
+      2026-03-02     1        13         0         0     1       60      120     33         0       -
+      2026-03-09     2         0         0         1     1      120      360     25         1     +34
+      """)
+  })
+}
+
+test "each week's change pools the minutes of the households that it can compare" with scenarios {
+  homes = [
+    Home {
+      name: "Akinyi",
+      jiko: [(0, 60), (7, 30), (14, 60)],
+      hearth: [(0, 60), (7, 90), (14, 60)],
+    },
+    Home { name: "Baraka", jiko: [(0, 180), (7, 0)], hearth: [(0, 0), (7, 120)] },
+  ]
+  with_homes(homes, () => {
+    expect run_command("trial --table weeks") == printed("""
+      week of     days  left out  new only  old only  both  new min  old min  new %  compared  change
+      2026-03-02     2        12         1         0     1      240       60     80         0       -
+      2026-03-09     2        12         0         1     1       30      210     13         2     -67
+      2026-03-16     1         1         0         0     1       60       60     50         1     +25
+      """)
+  })
+}
+
+test "a day is compared with the one seven days before, and no other" with scenarios {
+  home = Home {
+    name: "Akinyi",
+    jiko: [(0, 60), (8, 60), (14, 60)],
+    hearth: [(0, 60), (8, 0), (14, 180)],
+  }
+
+  with_homes([home], () => {
+    expect run_command("trial --table weeks") == printed("""
+      week of     days  left out  new only  old only  both  new min  old min  new %  compared  change
+      2026-03-02     1         6         0         0     1       60       60     50         0       -
+      2026-03-09     1         6         1         0     0       60        0    100         0       -
+      2026-03-16     1         0         0         0     1       60      180     25         0       -
+      """)
+  })
+}
+
+test "the change is unknown if the compared days had no cooking a week before" with scenarios {
+  home = Home {
+    name: "Akinyi",
+    jiko: [(0, 0), (1, 60), (7, 90)],
+    hearth: [(0, 0), (1, 60), (7, 0)],
+  }
+
+  with_homes([home], () => {
+    expect run_command("trial --table weeks --csv") == printed("""
+      week of,days,left out,new only,old only,both,new min,old min,new %,compared,change
+      2026-03-02,2,5,0,0,1,60,60,50,0,
+      2026-03-09,1,0,1,0,0,90,0,100,1,
+      """)
+  })
+}
