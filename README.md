@@ -55,10 +55,12 @@ Stoves need a reading at least every 30 minutes, and the outdoor log every three
 - Every episode is in exactly one meal, meals never overlap, and a meal has no minute outside its episodes.
 - A day is `unused` exactly when it has at least 23½ observed hours and no cooking.
 - A household's new and old minutes come from exactly the days on which each of its stoves has that many observed hours.
+- A day is `compared` exactly when each of the household's stoves has that many observed hours on it, and on the day seven days before.
+- If each stove's minutes on the compared days are what they were seven days before, `change` is 0 or unknown, whichever other days are left out. That's about the minutes that were found: like meals can be timed a little differently, and a counted day may lack half an hour.
 
 ## What's only tested
 Those proofs are about each stage alone, and take the cleaned readings and the learned cooling as given. These are only tested, on simulated stoves and never on real logs:
 - Reading the files, telling that a logger is dead, and so which hours were observed.
 - Learning the half-life and the sunshine, working out what a stove loses with no fire, and keeping sunshine from prolonging a fire.
 - That real fires are found, and how closely they and their refuelings are timed. On a made-up trial of 48 stoves and 12 weeks, every fire on a complete day is found to within 10 minutes, and no false one. A refueling only shows if the temperature dips before it, which it often doesn't on a heavy stove.
-- Passing each stage's results to the next, labeling and counting meals, the percentages, and the printed tables.
+- Passing each stage's results to the next, labeling and counting meals, the percentages, the size of a real change, and the printed tables.

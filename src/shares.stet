@@ -86,12 +86,53 @@ expect Tally { days_counted: 7 }.new_percent() is none
 // The days that can be compared, beside the same households' days seven days before.
 pub data Comparison { later: Tally = Tally {}, earlier: Tally = Tally {} }
 
+// Every logger in the household was alive on this day, and on the one seven days before.
+spec fn is_seen_twice(household: HouseholdUse, day: Day) -> Bool {
+  day >= 7 and every stove in household.stoves {
+    stove.diary.observed_on(day) >= 1410 and stove.diary.observed_on(day - 7) >= 1410
+  }
+}
+
+// This asks nothing of the other days, whose logs may show any part of their cooking.
+spec fn cooks_as_before(household: HouseholdUse, days: [Day]) -> Bool {
+  every day in days {
+    if is_seen_twice(household, day) {
+      every stove in household.stoves {
+        stove.diary.cooking_on(day) == stove.diary.cooking_on(day - 7)
+      }
+    }
+  }
+}
+
+spec fn has_equal_sides(both: Comparison) -> Bool {
+  both.later.new_minutes == both.earlier.new_minutes
+    and both.later.old_minutes == both.earlier.old_minutes
+}
+
 // A day that's missing from one side is dropped from both. Otherwise, a change in whose cooking was
 // seen would pass for a change in the cooking.
 pub fn compare(households: [HouseholdUse], days: [Day]) -> Comparison {
+  spec is_steady = every household in households { cooks_as_before(household, days) }
+
+  // If nobody cooks differently, no choice of left-out days shows a change.
+  claim if is_steady { result.change() is none or result.change() == 0 }
+
+  // No day that can be compared is passed over.
+  claim result.later.days_counted
+    == households.sum(household => days.count(day => is_seen_twice(household, day)))
+
   var both = Comparison {}
-  for household in households {
-    for day in days {
+  for at, household in households {
+    invariant if is_steady { has_equal_sides(both) }
+    invariant both.later.days_counted
+      == households[..at].sum(each => days.count(day => is_seen_twice(each, day)))
+
+    spec so_far = both.later.days_counted
+    for done, day in days {
+      invariant if is_steady { has_equal_sides(both) }
+      invariant both.later.days_counted
+        == so_far + days[..done].count(each => is_seen_twice(household, each))
+
       week_before = Day.of(day - 7) else continue
       if is_counted(household, day) and is_counted(household, week_before) {
         both.later.add(tally(household, [day]))
