@@ -1,12 +1,7 @@
 # Notes
 
 ## Open questions
-SPEC.md is a short brief, so these were decided without the team.
-- **What do the loggers export?** Plain CSV with a time and a Celsius reading is assumed, with one outdoor log for the whole trial.
-- **How hot do the loggers get?** The default margin of 25 °C hasn't been tried on real logs. A brief or low fire in a heavy stove can stay under it, and is then missed.
-- **Is a short lull before a refueling cooking?** It's counted, since only the cooling after the last fuel is a tail.
-- **Can a live logger read the same for six hours?** It's taken to be stuck. One that rounds to whole degrees may lose some still nights that way.
-- **Should a household with no new stove be in the weekly share?** Every listed household is, so leave a control group out of stoves.csv.
+- **Should a day be compared if its logger died in mid-fire, in the day's last half hour?** A counted day may lack 30 minutes, so it is, and the cooking that was missed can show in `change` although nobody cooked differently. The same goes for a day's first half hour. Rule 5 is taken to be about the days that are left out.
 
 ## Rules that must always hold
 1. Warming that merely follows the outdoor reading never counts as cooking.
@@ -27,7 +22,7 @@ Readings
 
 Episodes and meals
 - A lighting or a refueling is a climb of at least 5 °C. A lighting also has to keep up 1 °C in five minutes, beyond twice the outdoor rise.
-- A fire that gives no heat for over 20 minutes is out, and fuel after that is a new lighting. A fire that's turned down to a simmer is still cooking.
+- A fire that gives no heat for over 20 minutes is out, and fuel after that is a new lighting. A shorter lull before a refueling counts as cooking. A fire that's turned down to a simmer is still cooking.
 - An episode ends at the last reading before a logger dies, and is noted as `readings stop`.
 - A stove that was never seen cooling shows no half-life, and is treated as having one of four hours.
 - Episodes that only touch are separate meals. A chain of overlapping ones is a single meal.

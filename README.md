@@ -41,12 +41,16 @@ Warnings about faulty loggers go to standard error. It exits with 1 for a trial 
     Akinyi,jiko,new,logs/akinyi-jiko.csv
     Akinyi,three-stone,old,logs/akinyi-three-stone.csv
 
+Every listed household is in the share, even one with no new stove, so keep a control group out of this list.
+
 Each log, and `outdoor.csv`, looks like this. Times are Kenyan unless they have an offset. Use an empty file for a logger that was lost.
 
     time,celsius
     2026-03-02 06:30,18.5
 
 Stoves need a reading at least every 30 minutes, and the outdoor log every three hours. Every 5 or 10 minutes is best: on the made-up trial, cooking minutes come out about 2% high at 5, and over 10% high at 30.
+
+A stove's logger that holds one value for six hours is taken to be dead. One that rounds to whole degrees can do that on a still night, and so lose days.
 
 ## What's proved
 - Every episode starts with the stove warming by more than twice what the outdoor air did. A stove that never gets the margin above the air has no episodes.
