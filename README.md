@@ -59,7 +59,7 @@ A stove's logger that holds one value for six hours is taken to be dead. One tha
 - Every episode is in exactly one meal, meals never overlap, and a meal has no minute outside its episodes.
 - A day is `unused` exactly when it has at least 23½ observed hours and no cooking.
 - A household's new and old minutes come from exactly the days on which each of its stoves has that many observed hours.
-- A day is `compared` exactly when each of the household's stoves has that many observed hours on it, and on the day seven days before.
+- `compared` is exactly the number of days on which each of a household's stoves has that many observed hours, and had them seven days before.
 - If each stove's minutes on the compared days are what they were seven days before, `change` is 0 or unknown, whichever other days are left out. That's about the minutes that were found: like meals can be timed a little differently, and a counted day may lack half an hour.
 
 ## What's only tested
