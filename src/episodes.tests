@@ -108,6 +108,39 @@ test "sunshine doesn't keep a lunch going after its fire is out" (
   expect (episodes[0].span.end - fires[0].end).abs() <= Int(5).round_up(interval) + 3
 }
 
+// An hourly outdoor log can't show when this sun comes out, so the margin has to cover it, with the
+// 3 °C that the air gains just then and a degree of noise.
+test "sun between clouds is never cooking, under a margin that covers it" (
+  sun: Sun,
+  half_life: kitchen.HalfLife,
+  interval: kitchen.Interval,
+  seed: u8,
+) {
+  steps = Kitchen { sun, half_life, interval, seed, sky: :broken, outdoor_interval: 60 }.steps()
+  large = max(margin, (sun + 4) * degree)
+  expect detect(steps, large, cooling.learn(steps, large)) == []
+}
+
+type MildSun = Int where 0 <= it <= 21
+
+test "sun between clouds neither hides a fire nor adds one in its tail" (
+  sun: MildSun,
+  half_life: kitchen.HalfLife,
+  interval: kitchen.Interval,
+  seed: u8,
+) {
+  // At the usual power, breakfast barely takes the heaviest stove to the margin.
+  fires = three_meals().map(fire => Fire { ..fire, power: 150 })
+  episodes =
+    found_in(Kitchen { fires, sun, half_life, interval, seed, sky: :broken, outdoor_interval: 60 })
+  expect episodes.size == fires.size
+  step = Int(5).round_up(interval)
+  for at, fire in fires {
+    expect (episodes[at].span.start - fire.start).abs() <= step + 3
+    expect (episodes[at].span.end - fire.end).abs() <= step + 3
+  }
+}
+
 test "a low fire at the same hours every day isn't learned as sunshine" {
   fires = three_meals(7).map(fire => Fire { ..fire, power: 42 })
   expect found_in(Kitchen { fires, half_life: 15, days: 7 }).size == fires.size

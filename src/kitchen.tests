@@ -9,11 +9,16 @@ import ./trace { Step }
 // `power` is about how many degrees above the air the stove would settle.
 pub data Fire { start: Int, end: Int, power: Int = 120 }
 
+// Broken cloud comes and goes every 10 to 45 minutes, so an hourly outdoor log misses much of it.
+pub type Sky = clear | broken
+
 pub data Kitchen {
   fires: List<Fire> = [],
   half_life: Int = 30,  // in minutes
   interval: Int = 10,   // minutes between readings
   sun: Int = 0,         // degrees that the midday sun adds to the stove
+  sky: Sky = :clear,
+  outdoor_interval: Int = 30,
   days: Int = 3,
   seed: Int = 0,
 }
@@ -37,7 +42,27 @@ pub fn three_meals(days: Int = 3) -> List<Fire> {
 // Runs from 0 at 02:00 to 1 at 14:00.
 fn daylight(minute: Int) -> F64 { (1.0 - (tau * F64(minute - 120) / 1440.0).cos()) / 2.0 }
 
-fn air(minute: Int) -> F64 { 15.0 + 13.0 * daylight(minute) }
+const night_air = 15.0
+
+// Cloud cools the midday air by up to 3 °C.
+fn air(minute: Int, cloud: F64) -> F64 { night_air + (13.0 - 3.0 * cloud) * daylight(minute) }
+
+// The cover in each minute, from 0 to 1.
+fn Kitchen.cloud(self) -> List<F64> {
+  var rng = random.stream(@seed, 2), cover = 0.0, target = 0.0, changes_at = 0
+  var by_minute = List<F64>()
+  for minute in 0..=@days * 1440 {
+    if @sky is :broken and minute == changes_at {
+      target = F64(rng.below(2))
+      changes_at += 10 + rng.below(36)
+    }
+
+    cover += (target - cover) / 10.0
+    by_minute.push(cover)
+  }
+
+  by_minute
+}
 
 // Loggers commonly round to half a degree.
 fn reading(minute: Int, celsius: F64, edit rng: random.Rng) -> Reading {
@@ -47,17 +72,24 @@ fn reading(minute: Int, celsius: F64, edit rng: random.Rng) -> Reading {
 
 pub fn Kitchen.outdoor(self) -> List<Reading> {
   var rng = random.stream(@seed, 0), readings = List<Reading>()
-  for minute in 0..=@days * 1440 by 30 { readings.push(reading(minute, air(minute), edit rng)) }
+  for minute, cloud in @cloud() {
+    if minute % @outdoor_interval == 0 {
+      readings.push(reading(minute, air(minute, cloud), edit rng))
+    }
+  }
+
   readings
 }
 
 pub fn Kitchen.stove(self) -> List<Reading> {
   var rng = random.stream(@seed, 1), readings = List<Reading>()
-  var body = air(0), logger = air(0)
-  for minute in 0..=@days * 1440 {
+  var body = air(0, 0.0), logger = air(0, 0.0)
+  for minute, cloud in @cloud() {
+    outdoors = air(minute, cloud)
     if minute % @interval == 0 { readings.push(reading(minute, logger, edit rng)) }
+
     power = @fires.filter(fire => fire.start <= minute < fire.end).sum(fire => fire.power)
-    excess = body - air(minute) - F64(@sun) * daylight(minute).powi(2)
+    excess = body - outdoors - F64(@sun) * daylight(minute).powi(2) * (1.0 - 0.8 * cloud)
     body += (F64(power) - excess * (1.0 + excess / 600.0)) * 0.693 / F64(@half_life)
     logger += (body - logger) / 3.0
   }
