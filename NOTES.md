@@ -22,6 +22,7 @@ Readings
 
 Episodes and meals
 - A lighting or a refueling is a climb of at least 5 °C. A lighting also has to keep up 1 °C in five minutes, beyond twice the outdoor rise.
+- A stove that swings 3 to 10 times as far as the outdoor reading is measured from that line, in place of the air and the sunshine. So its lighting has to beat twice the line's rise. A log of under a day has a line only if it never strays 15 °C from it.
 - A fire that gives no heat for over 20 minutes is out, and fuel after that is a new lighting. A shorter lull before a refueling counts as cooking. A fire that's turned down to a simmer is still cooking.
 - An episode ends at the last reading before a logger dies, and is noted as `readings stop`.
 - A stove that was never seen cooling shows no half-life, and is treated as having one of four hours.

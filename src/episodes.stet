@@ -165,8 +165,10 @@ fn refuelings(fire: [Step]) -> List<Minute> {
   times
 }
 
-// Learns the stove's sunshine from its own trace, and then finds its episodes.
-pub fn detect(steps: [Step], margin: Margin, learned: HalfLife?) -> List<Episode> {
+// Learns the stove's sunshine from its own trace, and then finds its episodes. Steps that
+// `swing.lift` has raised have the sunshine in them already.
+pub fn detect(steps: [Step], margin: Margin, learned: HalfLife?, is_lifted: Bool) -> List<Episode> {
   half_life = learned else cooling.assumed_half_life
-  find(steps, Behavior { margin, half_life, sunshine: sunshine.learn(steps, half_life) })
+  warmth = if is_lifted { Sunshine {} } else { sunshine.learn(steps, half_life) }
+  find(steps, Behavior { margin, half_life, sunshine: warmth })
 }

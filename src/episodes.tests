@@ -1,4 +1,6 @@
 import ./kitchen { Fire, Kitchen, steps_through, three_meals }
+import ./roster
+import ./usage
 
 const margin = 25 * degree
 
@@ -9,9 +11,10 @@ fn times(episodes: [Episode]) -> List<(Int, Int)> {
   episodes.map(episode => (Int(episode.span.start), Int(episode.span.end)))
 }
 
-fn found_in(kitchen: Kitchen) -> List<Episode> {
-  steps = kitchen.steps()
-  detect(steps, margin, cooling.learn(steps, margin))
+// This goes by the same stages as main does.
+fn found_in(kitchen: Kitchen, at_margin: Margin = margin) -> List<Episode> {
+  stove = roster.Stove { name: "jiko", kind: :new, log: "" }
+  usage.study(stove, kitchen.stove(), kitchen.outdoor(), at_margin).episodes
 }
 
 test "cooking runs from the lighting to the start of the tail" {
@@ -116,9 +119,8 @@ test "sun between clouds is never cooking, under a margin that covers it" (
   interval: kitchen.Interval,
   seed: u8,
 ) {
-  steps = Kitchen { sun, half_life, interval, seed, sky: :broken, outdoor_interval: 60 }.steps()
-  large = max(margin, (sun + 4) * degree)
-  expect detect(steps, large, cooling.learn(steps, large)) == []
+  idle = Kitchen { sun, half_life, interval, seed, sky: :broken, outdoor_interval: 60 }
+  expect found_in(idle, max(margin, (sun + 4) * degree)) == []
 }
 
 type MildSun = Int where 0 <= it <= 21
@@ -139,6 +141,58 @@ test "sun between clouds neither hides a fire nor adds one in its tail" (
     expect (episodes[at].span.start - fire.start).abs() <= step + 3
     expect (episodes[at].span.end - fire.end).abs() <= step + 3
   }
+}
+
+test "an idle stove that reads four times the outdoor swing under broken cloud isn't cooking" {
+  expect found_in(Kitchen { gain: 4.0, sky: :broken, outdoor_interval: 60 }) == []
+}
+
+// In tenths. At six times, the swings that fall between hourly readings come near the margin.
+type Gain = Int where 10 <= it <= 60
+
+test "an idle stove that swings further than the air is never cooking" (
+  tenths: Gain,
+  interval: kitchen.Interval,
+  sky: kitchen.Sky,
+  seed: u8,
+) {
+  gain = F64(tenths) / 10.0
+  expect found_in(Kitchen { gain, half_life: 10, interval, sky, seed, outdoor_interval: 60 }) == []
+}
+
+// A heavier stove that cooks three meals is never at rest by day, so its line can't be seen.
+type LightHalfLife = Int where 10 <= it <= 40
+
+test "the fires on a stove that swings four times as far as the air are found, and no others" (
+  half_life: LightHalfLife,
+  interval: kitchen.Interval,
+  seed: u8,
+) {
+  fires = three_meals(7).map(fire => Fire { ..fire, power: 180 })
+  swinging = Kitchen { fires, half_life, interval, seed, gain: 4.0, sky: :broken, days: 7 }
+  step = Int(5).round_up(interval)
+
+  // A break in the cloud that falls between outdoor readings can pass for the start or end of a
+  // fire that's beside it, and the longest is 45 minutes.
+  for (outdoor_interval, unseen) in [(5, 0), (60, 45)] {
+    episodes = found_in(Kitchen { ..swinging, outdoor_interval })
+    expect episodes.size == fires.size
+    for at, fire in fires {
+      expect -step - 3 <= fire.start - episodes[at].span.start <= step + 3 + unseen
+      expect -step - 3 <= episodes[at].span.end - fire.end <= step + 3 + unseen
+    }
+  }
+}
+
+test "a stove with a steep line isn't charged for its sunshine twice" {
+  fires = three_meals().map(fire => Fire { ..fire, power: 150 })
+  sunny = Kitchen { fires, sun: 20, sky: :broken, outdoor_interval: 60 }
+  expect found_in(Kitchen { ..sunny, half_life: 88, interval: 7, seed: 12 }).size == fires.size
+}
+
+test "a heavy stove in the shade loses no fire to the slope of its tails" {
+  heavy = Kitchen { fires: three_meals(), half_life: 88, interval: 6, sky: :broken, seed: 144 }
+  expect found_in(heavy).size == heavy.fires.size
 }
 
 test "a low fire at the same hours every day isn't learned as sunshine" {

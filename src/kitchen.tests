@@ -17,6 +17,7 @@ pub data Kitchen {
   half_life: Int = 30,  // in minutes
   interval: Int = 10,   // minutes between readings
   sun: Int = 0,         // degrees that the midday sun adds to the stove
+  gain: F64 = 1.0,      // the stove's reading swings by this many times what the air does
   sky: Sky = :clear,
   outdoor_interval: Int = 30,
   days: Int = 3,
@@ -86,7 +87,9 @@ pub fn Kitchen.stove(self) -> List<Reading> {
   var body = air(0, 0.0), logger = air(0, 0.0)
   for minute, cloud in @cloud() {
     outdoors = air(minute, cloud)
-    if minute % @interval == 0 { readings.push(reading(minute, logger, edit rng)) }
+    if minute % @interval == 0 {
+      readings.push(reading(minute, logger + (@gain - 1.0) * (outdoors - night_air), edit rng))
+    }
 
     power = @fires.filter(fire => fire.start <= minute < fire.end).sum(fire => fire.power)
     excess = body - outdoors - F64(@sun) * daylight(minute).powi(2) * (1.0 - 0.8 * cloud)

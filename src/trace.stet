@@ -12,6 +12,7 @@ pub const longest_step = 30
 const longest_outdoor_gap = 180
 
 // The time between two of a stove's readings. Only time that's inside a step was observed.
+// `swing.lift` raises the outdoor temperatures for a stove that the weather swings further.
 pub data Step {
   start: Minute,
   end: Minute,

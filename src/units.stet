@@ -21,7 +21,9 @@ pub fn Span.minutes(self) -> Int { @end - @start }
 // Temperatures, and the differences between them, are in hundredths of a degree Celsius.
 pub const degree = 100
 
-pub type Temperature = Int where -100 * degree <= it <= 2000 * degree
+pub const hottest = 2000 * degree
+
+pub type Temperature = Int where -100 * degree <= it <= hottest
 
 // Reads an ISO 8601 date and time, and drops its seconds. It's local unless it has an offset.
 pub fn parse_minute(text: Str) -> Minute? {

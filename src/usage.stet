@@ -5,6 +5,7 @@ import ./episodes { Episode, Margin }
 import ./logs { Reading }
 import ./meals { Burn, Meal }
 import ./roster { Kind, Stove }
+import ./swing
 import ./trace { Step }
 import ./units { Day, Span }
 
@@ -27,9 +28,11 @@ pub table Mix | text: Str {
 }
 
 pub fn study(stove: Stove, readings: [Reading], outdoor: [Reading], margin: Margin) -> StoveUse {
-  steps = trace.steps(readings, outdoor)
+  measured = trace.steps(readings, outdoor)
+  line = swing.learn(measured)
+  steps = if line is some(steep) { swing.lift(measured, steep) } else { measured }
   half_life = cooling.learn(steps, margin)
-  found = episodes.detect(steps, margin, half_life)
+  found = episodes.detect(steps, margin, half_life, is_lifted: line is not none)
   diary = Diary(observed(steps, margin), found.map(episode => episode.span))
   StoveUse { name: stove.name, kind: stove.kind, half_life, episodes: found, diary }
 }

@@ -1,0 +1,54 @@
+import ./kitchen { Fire, Kitchen, three_meals }
+
+test "a stove's gain is learned through broken cloud" {
+  gain = each(1..=6)
+  steps = Kitchen { gain: F64(gain), sky: :broken, outdoor_interval: 60 }.steps()
+  expect best_line(steps)?.gain == gain
+  expect (learn(steps) is not none) == (gain >= 3)
+}
+
+test "a stove in the shade has no steep line, however it's used" (
+  half_life: kitchen.HalfLife,
+  interval: kitchen.Interval,
+  sky: kitchen.Sky,
+  seed: u8,
+) {
+  all_day = [0, 1, 2].map(day => Fire { start: day * 1440 + 480, end: day * 1440 + 1050 })
+  for fires in [List<Fire>(), three_meals(), all_day] {
+    expect learn(Kitchen { fires, half_life, interval, sky, seed }.steps()) is none
+  }
+}
+
+test "a short log's lunch isn't taken for a steep line" {
+  steps = Kitchen { fires: three_meals(), interval: 6 }.steps()
+  midday = steps.filter(step => 660 <= step.start < 840)
+  expect best_line(midday) is some(line) and line.gain >= least_steep
+  expect learn(midday) is none
+}
+
+test "a short log that keeps to a steep line has it" {
+  morning = Kitchen { gain: 4.0 }.steps().filter(step => 360 <= step.start < 840)
+  expect learn(morning)?.gain == 4
+}
+
+fn step_at(minute: Int, outdoor: Temperature, stove: Temperature) -> Step {
+  Step {
+    start: minute,
+    end: minute + 10,
+    stove_before: stove,
+    stove_after: stove,
+    outdoor_before: outdoor,
+    outdoor_after: outdoor,
+  }
+}
+
+test "a line stays between the air and the hottest temperature" {
+  steep = List.filled_by(30, at => step_at(10 * at, (20 + at) * degree, (10 + 4 * at) * degree))
+  line = Line { gain: 4, offset: -70 * degree }
+  expect learn(steep) == line
+  lifted_to = lift(steep, line).map(step => Int(step.outdoor_after) / degree)
+  expect lifted_to[..6] == [20, 21, 22, 23, 26, 30]
+  expect lifted(70 * degree, Line { gain: 10, offset: 1600 * degree }) == units.hottest
+}
+
+expect learn([]) is none
