@@ -28,6 +28,11 @@ type Phase =
 fn phase(step: Step, behavior: Behavior) -> Phase {
   claim if result is :burning { not is_tail(step, behavior.half_life) }
 
+  // A heavy stove seems to have great heat whenever it rises fast, even if it's only with the air.
+  if step.excess_after() < behavior.margin and step.rise() <= 2 * max(step.outdoor_rise(), 0) {
+    return :unheated
+  }
+
   warmth = behavior.sunshine.during(step)
   heat =
     cooling.heat(step, behavior.half_life) - cooling.heat_error(step, behavior.half_life) - warmth

@@ -58,6 +58,13 @@ test "an episode stops where the readings do" {
   expect times(episodes) == [(0, 20)] and episodes[0].is_cut_short
 }
 
+test "a doused fire isn't kept going by the air warming after the rain" {
+  stove = [20, 120, 21, 24, 27, 30, 33, 33, 33]
+  outdoor = [20, 20, 20, 23, 26, 29, 32, 32, 32]
+  steps = trace.steps(kitchen.readings_through(stove), kitchen.readings_through(outdoor))
+  expect times(find(steps, Behavior { margin, half_life: 90 })) == [(0, 10)]
+}
+
 test "a fire that's turned down to a simmer is still cooking" {
   fires: List<Fire> = [
     Fire { start: 400, end: 440, power: 240 },

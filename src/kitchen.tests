@@ -102,9 +102,12 @@ pub fn Kitchen.stove(self) -> List<Reading> {
 
 pub fn Kitchen.steps(self) -> List<Step> { trace.steps(@stove(), @outdoor()) }
 
-// Steps of ten minutes from minute 0, through these whole degrees, with 20 °C outdoors.
+// A reading every ten minutes from minute 0, through these whole degrees.
+pub fn readings_through(celsius: [Int]) -> List<Reading> {
+  List.filled_by(celsius.size, at => Reading { at: at * 10, temperature: celsius[at] * 100 })
+}
+
+// The steps between those readings, with 20 °C outdoors.
 pub fn steps_through(celsius: [Int]) -> List<Step> {
-  stove =
-    List.filled_by(celsius.size, at => Reading { at: at * 10, temperature: celsius[at] * 100 })
-  trace.steps(stove, stove.map(each => Reading { at: each.at, temperature: 2000 }))
+  trace.steps(readings_through(celsius), readings_through(celsius.map(_ => 20)))
 }
