@@ -47,7 +47,7 @@ def plan_fires(rng, days):
     return new, old
 
 
-def stove_temperatures(rng, fires, air, sun, time_constant):
+def stove_temperatures(rng, fires, air, sun, time_constant, exposures=(3, 8, 22)):
     power = [0.0] * len(air)
     for start, end in fires:
         strength, fed = rng.uniform(110, 190), start
@@ -58,7 +58,7 @@ def stove_temperatures(rng, fires, air, sun, time_constant):
         for after in range(60):
             power[end + after] += 0.2 * strength * math.exp(-after / 12)
 
-    exposure = rng.choice([3, 8, 22])
+    exposure = rng.choice(exposures)
     temperatures, body, logger = [], air[0], air[0]
     for minute, outdoors in enumerate(air):
         temperatures.append(logger)
