@@ -1,5 +1,5 @@
 // Sorts a stove's days into those with use, those without, and those that nobody can speak for.
-import ./units { Day, Span, minutes_per_day }
+import ./units { Day, Span, are_apart, covers, minutes_per_day }
 
 // Logs seldom begin and end at midnight exactly, so a day may lack this many minutes.
 const most_unobserved = 30
@@ -20,8 +20,47 @@ spec fn overlap(span: Span, day: Int) -> Int {
 
 spec fn minutes_on(spans: [Span], day: Int) -> Int { spans.sum(span => overlap(span, day)) }
 
-// The spans in each list mustn't overlap one another.
+// How many of the day's 1,440 minutes are in some span. This can't count a minute twice.
+pub spec fn minutes_covered(spans: [Span], day: Int) -> Int {
+  range_list(day * 1440, (day + 1) * 1440).count(minute => covers(spans, minute))
+}
+
+// Adding up spans that are apart counts each of their minutes once.
+proof fn counted_once(spans: [Span], day: Int) {
+  require are_apart(spans)
+  claim minutes_on(spans, day) == minutes_covered(spans, day)
+
+  if spans.last() is some(last) {
+    earlier = spans[..spans.size - 1]
+    counted_once(earlier, day)
+    prove every span in earlier { span.end <= last.start }
+    adds_its_own(earlier, last, day * 1440, (day + 1) * 1440)
+    prove spans == earlier + [last]
+  }
+}
+
+proof fn adds_its_own(earlier: [Span], last: Span, from: Int, to: Int) {
+  require from <= to, every span in earlier { span.end <= last.start }
+  claim range_list(from, to).count(minute => covers(earlier + [last], minute))
+    == range_list(from, to).count(minute => covers(earlier, minute))
+      + max(min(last.end, to) - max(last.start, from), 0)
+  decreases to - from
+
+  if from < to { adds_its_own(earlier, last, from, to - 1) }
+}
+
 pub fn Diary.new(observed: [Span], cooking: [Span]) -> Diary {
+  proved require are_apart(observed) and are_apart(cooking)
+
+  // No minute is lost or counted twice.
+  claim every day: Day {
+    result.observed_on(day) == minutes_covered(observed, day)
+      and result.cooking_on(day) == minutes_covered(cooking, day)
+  } by {
+    counted_once(observed, day)
+    counted_once(cooking, day)
+  }
+
   // A day gets exactly the minutes that fall in it, even from a fire that burns past midnight.
   claim every day: Day { result.cooking_on(day) == minutes_on(cooking, day) }
 

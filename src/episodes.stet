@@ -173,6 +173,9 @@ fn refuelings(fire: [Step]) -> List<Minute> {
 // Learns the stove's sunshine from its own trace, and then finds its episodes. Steps that
 // `swing.lift` has raised have the sunshine in them already.
 pub fn detect(steps: [Step], margin: Margin, learned: HalfLife?, is_lifted: Bool) -> List<Episode> {
+  proved require trace.are_in_order(steps)
+  claim units.are_apart(result.map(episode => episode.span))
+
   half_life = learned else cooling.assumed_half_life
   warmth = if is_lifted { Sunshine {} } else { sunshine.learn(steps, half_life) }
   find(steps, Behavior { margin, half_life, sunshine: warmth })

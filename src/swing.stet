@@ -86,6 +86,8 @@ fn lifted(outdoor: Temperature, line: Line) -> Temperature {
 // Puts the line's temperatures in place of the outdoor ones, so that the later stages measure the
 // stove from there.
 pub fn lift(steps: [Step], line: Line) -> List<Step> {
+  claim if trace.are_in_order(steps) { trace.are_in_order(result) }
+
   steps.map(step => Step {
     ..step,
     outdoor_before: lifted(step.outdoor_before, line),

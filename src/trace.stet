@@ -30,10 +30,14 @@ pub fn Step.outdoor_rise(self) -> Int { @outdoor_after - @outdoor_before }
 pub fn Step.excess_before(self) -> Int { @stove_before - @outdoor_before }
 pub fn Step.excess_after(self) -> Int { @stove_after - @outdoor_after }
 
+pub spec fn are_in_order(steps: [Step]) -> Bool {
+  every i in 1..steps.size { steps[i - 1].end <= steps[i].start }
+}
+
 // Both lists are in order of time.
 pub fn steps(stove: [Reading], outdoor: [Reading]) -> List<Step> {
   // No time is observed twice, or without a reading of the stove at each end of it.
-  claim every i in 1..result.size { result[i - 1].end <= result[i].start }
+  claim are_in_order(result)
   claim every step in result {
     stove.has(Reading { at: step.start, temperature: step.stove_before })
       and stove.has(Reading { at: step.end, temperature: step.stove_after })

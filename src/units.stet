@@ -18,6 +18,15 @@ pub data Span { start: Minute, end: Minute } where start < end
 
 pub fn Span.minutes(self) -> Int { @end - @start }
 
+// Each span starts after the one before it has ended.
+pub spec fn are_apart(spans: [Span]) -> Bool {
+  every i in 1..spans.size { spans[i - 1].end <= spans[i].start }
+}
+
+pub spec fn covers(spans: [Span], minute: Int) -> Bool {
+  any span in spans { span.start <= minute < span.end }
+}
+
 // Temperatures, and the differences between them, are in hundredths of a degree Celsius.
 pub const degree = 100
 

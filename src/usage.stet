@@ -27,7 +27,15 @@ pub table Mix | text: Str {
   unsure      | "unsure"
 }
 
+spec fn spans_of(found: [Episode]) -> [Span] { found.map(episode => episode.span) }
+
 pub fn study(stove: Stove, readings: [Reading], outdoor: [Reading], margin: Margin) -> StoveUse {
+  // Each day's cooking is exactly its minutes that are in an episode, and none is in two.
+  claim units.are_apart(spans_of(result.episodes))
+  claim every day: Day {
+    result.diary.cooking_on(day) == days.minutes_covered(spans_of(result.episodes), day)
+  }
+
   measured = trace.steps(readings, outdoor)
   line = swing.learn(measured)
   steps = if line is some(steep) { swing.lift(measured, steep) } else { measured }
@@ -40,8 +48,13 @@ pub fn study(stove: Stove, readings: [Reading], outdoor: [Reading], margin: Marg
 // A logger that wakes on a hot stove has missed the lighting, so no episode can show that fire.
 // That time is unobserved too, until the stove cools or gets fresh fuel.
 fn observed(steps: [Step], margin: Margin) -> List<Span> {
+  proved require trace.are_in_order(steps)
+  claim units.are_apart(result)
+
   var spans = List<Span>(), is_blind = true
   for at, step in steps {
+    invariant if spans.last() is some(latest) { at > 0 and latest.end <= steps[at - 1].end }
+
     if at > 0 and step.start != steps[at - 1].end { is_blind = true }
     if step.excess_before() < margin or cooling.starts_flare(steps, at) { is_blind = false }
     if not is_blind { spans.push(Span { start: step.start, end: step.end }) }
