@@ -27,6 +27,7 @@ type Phase =
 
 fn phase(step: Step, behavior: Behavior) -> Phase {
   claim if result is :burning { not is_tail(step, behavior.half_life) }
+  claim if is_fireless(step, behavior.margin, behavior.half_life) { result is :unheated }
 
   // A heavy stove seems to have great heat whenever it rises fast, even if it's only with the air.
   if step.excess_after() < behavior.margin and step.rise() <= 2 * max(step.outdoor_rise(), 0) {
@@ -61,25 +62,76 @@ spec fn is_tail(step: Step, half_life: HalfLife) -> Bool {
   2 * 1000 * fall >= free_fall
 }
 
+// The stove stayed close to the air, and warmed no faster than the weather can explain.
+spec fn follows_weather(step: Step, margin: Int) -> Bool {
+  step.stove_after - step.outdoor_after < margin and not outpaces_weather(step)
+}
+
+// The stove did no better than one with no fire would in air that's `margin` warmer.
+spec fn cools_freely(step: Step, margin: Int, half_life: HalfLife) -> Bool {
+  fall = step.stove_before - step.stove_after
+  above = step.stove_before - step.outdoor_before - margin
+  1000 * fall >= above * cooling.loss(half_life, step.end - step.start)
+}
+
+pub spec fn is_fireless(step: Step, margin: Int, half_life: HalfLife) -> Bool {
+  follows_weather(step, margin) or cools_freely(step, margin, half_life)
+}
+
+// Between these times, no run of fireless steps lasts over 20 minutes.
+pub spec fn lulls_are_short(
+  steps: [Step],
+  from: Int,
+  to: Int,
+  margin: Int,
+  half_life: HalfLife,
+) -> Bool {
+  every first in 0..steps.size {
+    every last in first..steps.size {
+      if from <= steps[first].start
+          and steps[last].end <= to
+          and steps[last].end - steps[first].start > 20 {
+        any at in first..last + 1 { not is_fireless(steps[at], margin, half_life) }
+      }
+    }
+  }
+}
+
+// Rules 1 and 2, of one episode from its first step to its last.
+pub spec fn is_fire(span: Span, steps: [Step], margin: Int, half_life: HalfLife) -> Bool {
+  // It never starts with warming that follows the outdoor reading.
+  starts = any step in steps { step.start == span.start and outpaces_weather(step) }
+
+  // It takes the stove the margin above the air.
+  gets_hot = any step in steps {
+    span.start < step.end <= span.end and step.stove_after - step.outdoor_after >= margin
+  }
+
+  // It never ends part of the way down a tail, or on the weather.
+  ends = any step in steps {
+    step.end == span.end
+      and not is_tail(step, half_life)
+      and not is_fireless(step, margin, half_life)
+  }
+
+  // Neither of those fills more than a short lull in its middle, and no gap in the log does.
+  starts
+    and gets_hot
+    and ends
+    and lulls_are_short(steps, span.start, span.end, margin, half_life)
+    and every minute in span.start..span.end { trace.is_watched(steps, minute) }
+}
+
 // Returns the episodes in order of time.
 pub fn find(steps: [Step], behavior: Behavior) -> List<Episode> {
   require every i in 1..steps.size { steps[i - 1].end <= steps[i].start }
-
-  // Cooking never starts with warming that follows the outdoor reading.
   claim every episode in result {
-    any step in steps { step.start == episode.span.start and outpaces_weather(step) }
+    is_fire(episode.span, steps, behavior.margin, behavior.half_life)
   }
 
   // A stove that stays close to the outdoor temperature is never cooking.
   claim if steps.all(step => step.stove_after - step.outdoor_after < behavior.margin) {
     result.is_empty()
-  }
-
-  // Cooking never ends part of the way down a tail.
-  claim every episode in result {
-    any step in steps {
-      step.end == episode.span.end and not is_tail(step, behavior.half_life)
-    }
   }
 
   // No minute is in two episodes.
@@ -99,6 +151,12 @@ pub fn find(steps: [Step], behavior: Behavior) -> List<Episode> {
     (last, is_cut_short) = follow_fire(steps, at, behavior)
     fire = steps[at..last + 1]
     if fire.any(step => is_hot(step, behavior)) {
+      spec span = Span { start: steps[at].start, end: steps[last].end }
+      proof trace.all_in_order(steps)
+      proof all_watched(steps, at, last)
+      prove not is_fireless(steps[at], behavior.margin, behavior.half_life)
+      prove lulls_are_short(steps, span.start, span.end, behavior.margin, behavior.half_life)
+      prove is_fire(span, steps, behavior.margin, behavior.half_life)
       episodes.push(Episode {
         span: Span { start: steps[at].start, end: steps[last].end },
         refuelings: refuelings(fire),
@@ -128,15 +186,52 @@ fn is_mostly_unlit(steps: [Step], at: Int, half_life: HalfLife) -> Bool {
     and 2 * cooling.heat(steps[at], half_life) < cooling.heat(next, half_life)
 }
 
+spec fn is_unbroken(steps: [Step], first: Int, last: Int) -> Bool {
+  0 <= first <= last < steps.size
+    and every at in first + 1..last + 1 { steps[at].start == steps[at - 1].end }
+}
+
+spec fn is_lull(steps: [Step], first: Int, last: Int, behavior: Behavior) -> Bool {
+  0 <= first <= last < steps.size
+    and every at in first..last + 1 { is_fireless(steps[at], behavior.margin, behavior.half_life) }
+}
+
+spec fn has_short_lulls(steps: [Step], after: Int, until: Int, behavior: Behavior) -> Bool {
+  every first in after + 1..until + 1 {
+    every last in first..until + 1 {
+      if is_lull(steps, first, last, behavior) { steps[last].end - steps[first].start <= 20 }
+    }
+  }
+}
+
+proof fn all_watched(steps: [Step], first: Int, last: Int) {
+  require is_unbroken(steps, first, last)
+  claim every minute in steps[first].start..steps[last].end { trace.is_watched(steps, minute) }
+  decreases last - first
+
+  if first < last { all_watched(steps, first, last - 1) }
+}
+
 // Returns the last step of the fire that was lit at `lighting`, and whether the readings stopped
 // before it was known to be out.
 fn follow_fire(steps: [Step], lighting: Int, behavior: Behavior) -> (Int, Bool) {
   require 0 <= lighting < steps.size
   claim lighting <= result.0 < steps.size
   claim result.0 == lighting or not is_tail(steps[result.0], behavior.half_life)
+  claim result.0 == lighting
+    or not is_fireless(steps[result.0], behavior.margin, behavior.half_life)
+  claim is_unbroken(steps, lighting, result.0)
+  claim has_short_lulls(steps, lighting, result.0, behavior)
 
   var last = lighting, lull = 0
   for at in lighting + 1..steps.size {
+    invariant lighting <= last < at and 0 <= lull <= 20
+    invariant is_unbroken(steps, lighting, at - 1)
+    invariant has_short_lulls(steps, lighting, at - 1, behavior)
+    invariant every first in lighting + 1..at {
+      if is_lull(steps, first, at - 1, behavior) { steps[at - 1].end - steps[first].start <= lull }
+    }
+
     if steps[at].start != steps[at - 1].end { break }
     match phase(steps[at], behavior) {
       :burning if lull == 0 or is_revival(steps, at, behavior) => {

@@ -34,6 +34,17 @@ pub spec fn are_in_order(steps: [Step]) -> Bool {
   every i in 1..steps.size { steps[i - 1].end <= steps[i].start }
 }
 
+pub proof fn all_in_order(steps: [Step]) {
+  require are_in_order(steps)
+  claim every i in 0..steps.size {
+    every j in i + 1..steps.size { steps[i].end <= steps[j].start }
+  }
+}
+
+pub spec fn is_watched(steps: [Step], minute: Int) -> Bool {
+  any step in steps { step.start <= minute < step.end }
+}
+
 // Both lists are in order of time.
 pub fn steps(stove: [Reading], outdoor: [Reading]) -> List<Step> {
   // No time is observed twice, or without a reading of the stove at each end of it.
