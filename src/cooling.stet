@@ -48,6 +48,7 @@ pub fn is_surge(step: Step) -> Bool {
 pub fn starts_flare(steps: [Step], first: Int) -> Bool {
   require 0 <= first < steps.size
   claim if result { is_surge(steps[first]) }
+  claim if is_surge(steps[first]) and steps[first].rise() >= 5 * degree { result }
 
   for at in first..steps.size {
     if not is_surge(steps[at]) or (at > first and steps[at].start != steps[at - 1].end) { break }

@@ -28,6 +28,7 @@ type Phase =
 fn phase(step: Step, behavior: Behavior) -> Phase {
   claim if result is :burning { not is_tail(step, behavior.half_life) }
   claim if is_fireless(step, behavior.margin, behavior.half_life) { result is :unheated }
+  claim if is_blaze(step, behavior) { result is :burning }
 
   // A heavy stove seems to have great heat whenever it rises fast, even if it's only with the air.
   if step.excess_after() < behavior.margin and step.rise() <= 2 * max(step.outdoor_rise(), 0) {
@@ -122,6 +123,20 @@ pub spec fn is_fire(span: Span, steps: [Step], margin: Int, half_life: HalfLife)
     and every minute in span.start..span.end { trace.is_watched(steps, minute) }
 }
 
+// The stove climbed 6 °C more than the weather explains, to a degree beyond the margin.
+spec fn is_blaze(step: Step, behavior: Behavior) -> Bool {
+  weather = 2 * max(step.outdoor_after - step.outdoor_before, 0)
+  unlit = max(step.outdoor_before, step.outdoor_after) + behavior.sunshine.during(step)
+  step.stove_after - step.stove_before >= weather + 600
+    and step.stove_after >= unlit + behavior.margin + 100
+}
+
+spec fn is_in_one(step: Step, episodes: [Episode]) -> Bool {
+  any episode in episodes {
+    episode.span.start <= step.start and step.end <= episode.span.end
+  }
+}
+
 // Returns the episodes in order of time.
 pub fn find(steps: [Step], behavior: Behavior) -> List<Episode> {
   require every i in 1..steps.size { steps[i - 1].end <= steps[i].start }
@@ -134,6 +149,13 @@ pub fn find(steps: [Step], behavior: Behavior) -> List<Episode> {
     result.is_empty()
   }
 
+  // A plain fire is never missed, though its lighting may be dated to the next reading.
+  claim every at, step in steps {
+    if is_blaze(step, behavior) and not is_mostly_unlit(steps, at, behavior.half_life) {
+      is_in_one(step, result)
+    }
+  }
+
   // No minute is in two episodes.
   claim every i in 1..result.size { result[i - 1].span.end <= result[i].span.start }
 
@@ -141,6 +163,12 @@ pub fn find(steps: [Step], behavior: Behavior) -> List<Episode> {
   while at < steps.size {
     invariant if episodes.last() is some(latest) and at < steps.size {
       latest.span.end <= steps[at].start
+    }
+
+    invariant every done in 0..min(at, steps.size) {
+      if is_blaze(steps[done], behavior) and not is_mostly_unlit(steps, done, behavior.half_life) {
+        is_in_one(steps[done], episodes)
+      }
     }
 
     if not is_lighting(steps, at, behavior) {
