@@ -123,6 +123,33 @@ pub spec fn is_fire(span: Span, steps: [Step], margin: Int, half_life: HalfLife)
     and every minute in span.start..span.end { trace.is_watched(steps, minute) }
 }
 
+// Raising the air only makes it harder to be a fire.
+pub proof fn is_fire_as_measured(
+  span: Span,
+  measured: [Step],
+  steps: [Step],
+  margin: Int,
+  half_life: HalfLife,
+) {
+  require trace.are_raised(measured, steps), is_fire(span, steps, margin, half_life)
+  claim is_fire(span, measured, margin, half_life)
+
+  prove every at in 0..steps.size {
+    if is_tail(measured[at], half_life) { is_tail(steps[at], half_life) }
+  }
+
+  prove every at in 0..steps.size {
+    if is_fireless(measured[at], margin, half_life) { is_fireless(steps[at], margin, half_life) }
+  }
+
+  prove every at in 0..steps.size {
+    if outpaces_weather(steps[at]) { outpaces_weather(measured[at]) }
+  }
+
+  prove lulls_are_short(measured, span.start, span.end, margin, half_life)
+  prove every minute in span.start..span.end { trace.is_watched(measured, minute) }
+}
+
 // The stove climbed 6 °C more than the weather explains, to a degree beyond the margin.
 spec fn is_blaze(step: Step, behavior: Behavior) -> Bool {
   weather = 2 * max(step.outdoor_after - step.outdoor_before, 0)
@@ -298,6 +325,9 @@ fn refuelings(fire: [Step]) -> List<Minute> {
 pub fn detect(steps: [Step], margin: Margin, learned: HalfLife?, is_lifted: Bool) -> List<Episode> {
   proved require trace.are_in_order(steps)
   claim units.are_apart(result.map(episode => episode.span))
+  claim every episode in result {
+    is_fire(episode.span, steps, margin, learned else cooling.assumed_half_life)
+  }
 
   half_life = learned else cooling.assumed_half_life
   warmth = if is_lifted { Sunshine {} } else { sunshine.learn(steps, half_life) }

@@ -79,14 +79,12 @@ pub fn learn(steps: [Step]) -> Line? {
 }
 
 // What the weather alone brings the stove to. It's never taken to be under the air.
-fn lifted(outdoor: Temperature, line: Line) -> Temperature {
-  line.at(outdoor).clamp(outdoor, units.hottest)
-}
+fn lifted(outdoor: Temperature, line: Line) -> Temperature { max(line.at(outdoor), outdoor) }
 
 // Puts the line's temperatures in place of the outdoor ones, so that the later stages measure the
 // stove from there.
 pub fn lift(steps: [Step], line: Line) -> List<Step> {
-  claim if trace.are_in_order(steps) { trace.are_in_order(result) }
+  claim trace.are_raised(steps, result)
 
   steps.map(step => Step {
     ..step,

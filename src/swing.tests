@@ -1,4 +1,5 @@
 import ./kitchen { Fire, Kitchen, three_meals }
+import ./logs
 
 test "a stove's gain is learned through broken cloud" {
   gain = each(1..=6)
@@ -42,13 +43,18 @@ fn step_at(minute: Int, outdoor: Temperature, stove: Temperature) -> Step {
   }
 }
 
-test "a line stays between the air and the hottest temperature" {
+test "a line is never under the air" {
   steep = List.filled_by(30, at => step_at(10 * at, (20 + at) * degree, (10 + 4 * at) * degree))
   line = Line { gain: 4, offset: -70 * degree }
   expect learn(steep) == line
   lifted_to = lift(steep, line).map(step => Int(step.outdoor_after) / degree)
   expect lifted_to[..6] == [20, 21, 22, 23, 26, 30]
-  expect lifted(70 * degree, Line { gain: 10, offset: 1600 * degree }) == units.hottest
+}
+
+test "the steepest line from the hottest reading is still a temperature" {
+  (stove, outdoor) = (logs.Sensor.stove, logs.Sensor.outdoor)
+  line = Line { gain: 10, offset: stove.highest - 10 * outdoor.lowest }
+  expect lifted(outdoor.highest, line) == 2300 * degree
 }
 
 expect learn([]) is none

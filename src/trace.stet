@@ -45,6 +45,19 @@ pub spec fn is_watched(steps: [Step], minute: Int) -> Bool {
   any step in steps { step.start <= minute < step.end }
 }
 
+// It's the same step, set against air that's no cooler, and that warms no less.
+pub spec fn is_raised(measured: Step, step: Step) -> Bool {
+  (step.start, step.end) == (measured.start, measured.end)
+    and (step.stove_before, step.stove_after) == (measured.stove_before, measured.stove_after)
+    and step.outdoor_before >= measured.outdoor_before
+    and step.outdoor_after >= measured.outdoor_after
+    and max(step.outdoor_rise(), 0) >= measured.outdoor_rise()
+}
+
+pub spec fn are_raised(measured: [Step], steps: [Step]) -> Bool {
+  steps.size == measured.size and every at in 0..steps.size { is_raised(measured[at], steps[at]) }
+}
+
 // Both lists are in order of time.
 pub fn steps(stove: [Reading], outdoor: [Reading]) -> List<Step> {
   // No time is observed twice, or without a reading of the stove at each end of it.

@@ -30,9 +30,8 @@ pub spec fn covers(spans: [Span], minute: Int) -> Bool {
 // Temperatures, and the differences between them, are in hundredths of a degree Celsius.
 pub const degree = 100
 
-pub const hottest = 2000 * degree
-
-pub type Temperature = Int where -100 * degree <= it <= hottest
+// There's room for the hottest reading of a stove, plus the most that `swing.lift` can add.
+pub type Temperature = Int where -100 * degree <= it <= 2500 * degree
 
 // Reads an ISO 8601 date and time, and drops its seconds. It's local unless it has an offset.
 pub fn parse_minute(text: Str) -> Minute? {

@@ -30,17 +30,37 @@ pub table Mix | text: Str {
 spec fn spans_of(found: [Episode]) -> [Span] { found.map(episode => episode.span) }
 
 pub fn study(stove: Stove, readings: [Reading], outdoor: [Reading], margin: Margin) -> StoveUse {
+  // No episode is only weather or a tail, by the outdoor log's own temperatures.
+  claim every episode in result.episodes {
+    half_life = result.half_life else cooling.assumed_half_life
+    episodes.is_fire(episode.span, trace.steps(readings, outdoor), margin, half_life)
+  }
+
   // Each day's cooking is exactly its minutes that are in an episode, and none is in two.
   claim units.are_apart(spans_of(result.episodes))
   claim every day: Day {
     result.diary.cooking_on(day) == days.minutes_covered(spans_of(result.episodes), day)
   }
 
-  measured = trace.steps(readings, outdoor)
-  line = swing.learn(measured)
-  steps = if line is some(steep) { swing.lift(measured, steep) } else { measured }
+  var steps = trace.steps(readings, outdoor)
+  spec measured = steps
+  line = swing.learn(steps)
+  if line is some(steep) { steps = swing.lift(steps, steep) }
   half_life = cooling.learn(steps, margin)
   found = episodes.detect(steps, margin, half_life, is_lifted: line is not none)
+  prove trace.are_raised(measured, steps)
+  prove every episode in found {
+    episodes.is_fire(episode.span, measured, margin, half_life else cooling.assumed_half_life)
+  } by {
+    episodes.is_fire_as_measured(
+      episode.span,
+      measured,
+      steps,
+      margin,
+      half_life else cooling.assumed_half_life,
+    )
+  }
+
   diary = Diary(observed(steps, margin), found.map(episode => episode.span))
   StoveUse { name: stove.name, kind: stove.kind, half_life, episodes: found, diary }
 }
