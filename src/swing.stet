@@ -1,6 +1,5 @@
 // Finds a stove that swings with the outdoor reading, but several times as far, as a logger on thin
 // metal in the sun does. Each break in the cloud would look like a lighting on it.
-import sorted
 import ./trace { Step }
 import ./units { Temperature, degree }
 
@@ -15,31 +14,77 @@ pub data Line { gain: Gain, offset: Int }
 
 pub fn Line.at(self, outdoor: Temperature) -> Int { @gain * outdoor + @offset }
 
+// At every reading, the stove is just where the line puts it.
+pub spec fn keeps_to(line: Line, steps: [Step]) -> Bool {
+  every step in steps {
+    step.stove_before == line.gain * step.outdoor_before + line.offset
+      and step.stove_after == line.gain * step.outdoor_after + line.offset
+  }
+}
+
+// The stove was seen steady or rising at two outdoor temperatures, a degree or more apart.
+pub spec fn shows_a_slope(steps: [Step]) -> Bool {
+  any cool in steps {
+    any warm in steps {
+      cool.rise() >= 0 and warm.rise() >= 0 and warm.outdoor_after >= cool.outdoor_after + 100
+    }
+  }
+}
+
 // A reading that's taken to have no fire in it.
 data Rest { outdoor: Temperature, stove: Temperature }
+
+spec fn is_on(line: Line, rest: Rest) -> Bool {
+  rest.stove == line.gain * rest.outdoor + line.offset
+}
+
+spec fn is_reading(rest: Rest, steps: [Step]) -> Bool {
+  any step in steps {
+    step.outdoor_after == rest.outdoor and step.stove_after == rest.stove
+  }
+}
 
 // Beyond this far above a line, a rest is taken to be a fire or a tail, and costs the line no more.
 const largest_miss = 8 * degree
 
 // Returns a rest for each degree outdoors: the reading at the stove's lower quartile.
 fn rests_of(steps: [Step]) -> List<Rest> {
+  claim every rest in result { is_reading(rest, steps) }
+  claim every step in steps {
+    if step.rise() >= 0 {
+      any rest in result {
+        rest.outdoor.floor_div(100) == step.outdoor_after.floor_div(100)
+      }
+    }
+  }
+
   var by_degree = Map<Int, List<Rest>>()
-  for step in steps {
+  for at, step in steps {
+    invariant every key, group in by_degree {
+      every rest in group {
+        is_reading(rest, steps) and rest.outdoor.floor_div(100) == key
+      }
+    }
+
+    invariant every done in steps[..at] {
+      if done.rise() >= 0 { by_degree.has(done.outdoor_after.floor_div(100)) }
+    }
+
     // A heavy stove's tails can fill the warm hours, and would look like a steep line.
     if step.rise() < 0 { continue }
     by_degree.get_or_insert(step.outdoor_after.floor_div(degree), [])
       .push(Rest { outdoor: step.outdoor_after, stove: step.stove_after })
   }
 
-  var rests = List<Rest>()
-  for _, readings in take by_degree {
-    var group = readings
-    quartile = group.size / 4
-    sorted.select_nth(edit group, quartile, (a, b) => a.stove < b.stove)
-    rests.push(group[quartile])
-  }
+  by_degree.values().map(group => lower_quartile(group))
+}
 
-  rests
+fn lower_quartile(group: [Rest]) -> Rest {
+  claim group.has(result)
+
+  var readings = copy group
+  readings.sort_by_int(reading => reading.stove)
+  readings[readings.size / 4]
 }
 
 fn miss(line: Line, rest: Rest) -> Int {
@@ -49,20 +94,64 @@ fn miss(line: Line, rest: Rest) -> Int {
 // Fires that burn through every warm afternoon can look a little like a steep line, so it has to
 // fit a quarter better than a stove that just keeps pace with the air.
 fn misfit(line: Line, rests: [Rest]) -> Int {
+  claim result >= 0
+  claim (result == 0) == every rest in rests { is_on(line, rest) }
+
   rests.sum(rest => miss(line, rest)) * if line.gain == 1 { 3 } else { 4 }
 }
 
 // Returns the line that fits the stove best, or none if it only ever falls.
 fn best_line(steps: [Step]) -> Line? {
+  claim every line: Line {
+    if keeps_to(line, steps) and shows_a_slope(steps) { result == line }
+  }
+
   rests = rests_of(steps)
-  var lines = List<Line>()
-  for gain in 1..11 {
-    for rest in rests {
-      lines.push(Line { gain, offset: rest.stove - gain * rest.outdoor })
+  best = lines_through(rests).min_by(line => misfit(line, rests))
+  prove every line: Line {
+    if keeps_to(line, steps) and shows_a_slope(steps) { best == line }
+  } by {
+    prove every rest in rests { is_on(line, rest) }
+    prove any a in rests {
+      any b in rests { a.outdoor < b.outdoor }
+    }
+
+    prove lines_through(rests).has(line)
+    prove misfit(line, rests) == 0
+    prove best is not none
+    if best is some(found) {
+      prove misfit(found, rests) == 0
+      only_one_line(line, found, rests)
     }
   }
 
-  lines.min_by(line => misfit(line, rests))
+  best
+}
+
+proof fn only_one_line(one: Line, other: Line, rests: [Rest]) {
+  require every rest in rests { is_on(one, rest) and is_on(other, rest) }
+  require any a in rests {
+    any b in rests { a.outdoor < b.outdoor }
+  }
+
+  claim one == other
+}
+
+fn lines_through(rests: [Rest]) -> List<Line> {
+  claim every line: Line {
+    if any rest in rests { is_on(line, rest) } { result.has(line) }
+  }
+
+  var lines = List<Line>()
+  for gain in 1..11 {
+    invariant every line: Line {
+      if line.gain < gain and any rest in rests { is_on(line, rest) } { lines.has(line) }
+    }
+
+    lines.append(rests.map(rest => Line { gain, offset: rest.stove - gain * rest.outdoor }))
+  }
+
+  lines
 }
 
 // In under a day, one fire and its tail can fill all the warm hours and pass for a steep line. So a
@@ -74,8 +163,12 @@ fn is_trusted(line: Line, steps: [Step]) -> Bool {
 
 // Returns the stove's line if it's steep, which most stoves' aren't.
 pub fn learn(steps: [Step]) -> Line? {
-  line = try best_line(steps)
-  if line.gain >= least_steep and is_trusted(line, steps) { line } else { none }
+  claim every line: Line {
+    if line.gain >= 3 and keeps_to(line, steps) and shows_a_slope(steps) { result == line }
+  }
+
+  best = try best_line(steps)
+  if best.gain >= least_steep and is_trusted(best, steps) { best } else { none }
 }
 
 // What the weather alone brings the stove to. It's never taken to be under the air.
@@ -85,6 +178,9 @@ fn lifted(outdoor: Temperature, line: Line) -> Temperature { max(line.at(outdoor
 // stove from there.
 pub fn lift(steps: [Step], line: Line) -> List<Step> {
   claim trace.are_raised(steps, result)
+  claim if keeps_to(line, steps) {
+    every step in result { step.stove_after <= step.outdoor_after }
+  }
 
   steps.map(step => Step {
     ..step,

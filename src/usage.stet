@@ -36,6 +36,12 @@ pub fn study(stove: Stove, readings: [Reading], outdoor: [Reading], margin: Marg
     episodes.is_fire(episode.span, trace.steps(readings, outdoor), margin, half_life)
   }
 
+  // A stove that only follows the outdoor reading is never cooking, at up to ten times its swing.
+  claim every line: swing.Line {
+    seen = trace.steps(readings, outdoor)
+    if swing.keeps_to(line, seen) and swing.shows_a_slope(seen) { result.episodes.is_empty() }
+  }
+
   // Each day's cooking is exactly its minutes that are in an episode, and none is in two.
   claim units.are_apart(spans_of(result.episodes))
   claim every day: Day {
@@ -59,6 +65,28 @@ pub fn study(stove: Stove, readings: [Reading], outdoor: [Reading], margin: Marg
       margin,
       half_life else cooling.assumed_half_life,
     )
+  }
+
+  prove every steep: swing.Line {
+    if swing.keeps_to(steep, measured) and swing.shows_a_slope(measured) { found.is_empty() }
+  } by {
+    if steep.gain >= 3 {
+      prove line == steep
+      prove every step in steps { step.stove_after <= step.outdoor_after }
+    } else {
+      prove every step in measured { step.rise() <= 2 * max(step.outdoor_rise(), 0) }
+    }
+
+    if found.first() is some(episode) {
+      prove episodes.is_fire(episode.span, steps, margin, half_life else cooling.assumed_half_life)
+      prove episodes.is_fire(
+        episode.span,
+        measured,
+        margin,
+        half_life else cooling.assumed_half_life,
+      )
+      prove false
+    }
   }
 
   diary = Diary(observed(steps, margin), found.map(episode => episode.span))
