@@ -36,6 +36,11 @@ test "a logger that repeats one value for too long is stuck" {
   expect log.stuck_count == hours + 1
 }
 
+test "a logger that comes back from six hours' silence with the same value is stuck" {
+  log = log_of(["21", "20", "", "", "", "", "", "20", "22"], :stove, 60)
+  expect log.temperatures() == [2100, 2200]
+}
+
 test "a file with no rows is a logger that never ran" {
   expect parse(each("", "time,celsius\n"), :stove).readings.is_empty()
 }

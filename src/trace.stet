@@ -58,6 +58,22 @@ pub spec fn are_raised(measured: [Step], steps: [Step]) -> Bool {
   steps.size == measured.size and every at in 0..steps.size { is_raised(measured[at], steps[at]) }
 }
 
+// The minute is at a reading, or between two that are at most `longest` minutes apart.
+pub spec fn is_alive(log: [Reading], minute: Int, longest: Int) -> Bool {
+  any before in log {
+    any after in log { before.at <= minute <= after.at <= before.at + longest }
+  }
+}
+
+spec fn is_between_readings(outdoor: [Reading], minute: Int, temperature: Int) -> Bool {
+  any a in outdoor {
+    any b in outdoor {
+      a.at <= minute <= b.at <= a.at + 180
+        and min(a.temperature, b.temperature) <= temperature <= max(a.temperature, b.temperature)
+    }
+  }
+}
+
 // Both lists are in order of time.
 pub fn steps(stove: [Reading], outdoor: [Reading]) -> List<Step> {
   // No time is observed twice, or without a reading of the stove at each end of it.
@@ -65,6 +81,19 @@ pub fn steps(stove: [Reading], outdoor: [Reading]) -> List<Step> {
   claim every step in result {
     stove.has(Reading { at: step.start, temperature: step.stove_before })
       and stove.has(Reading { at: step.end, temperature: step.stove_after })
+  }
+
+  // The air is never taken to be warmer or cooler than the readings on either side.
+  claim every step in result {
+    is_between_readings(outdoor, step.start, step.outdoor_before)
+      and is_between_readings(outdoor, step.end, step.outdoor_after)
+  }
+
+  // No minute is observed while either logger is dead.
+  claim every step in result {
+    every minute in step.start..step.end {
+      is_alive(stove, minute, 30) and is_alive(outdoor, minute, 180)
+    }
   }
 
   var found = List<Step>()
@@ -79,6 +108,15 @@ pub fn steps(stove: [Reading], outdoor: [Reading]) -> List<Step> {
 }
 
 fn step_between(before: Reading, after: Reading, outdoor: [Reading]) -> Step? {
+  claim if result is some(step) {
+    is_between_readings(outdoor, step.start, step.outdoor_before)
+      and is_between_readings(outdoor, step.end, step.outdoor_after)
+  }
+
+  claim if result is some(step) {
+    every minute in step.start..step.end { is_alive(outdoor, minute, 180) }
+  }
+
   if not (0 < after.at - before.at <= longest_step) { return none }
   Step {
     start: before.at,
@@ -92,6 +130,8 @@ fn step_between(before: Reading, after: Reading, outdoor: [Reading]) -> Step? {
 
 // Interpolates between the readings on either side.
 fn outdoor_at(outdoor: [Reading], minute: Minute) -> Temperature? {
+  claim if result is some(temperature) { is_between_readings(outdoor, minute, temperature) }
+
   position = outdoor.partition_point(reading => reading.at < minute)
   after = try outdoor.get(position)
   if after.at == minute { return after.temperature }

@@ -29,6 +29,14 @@ pub table Mix | text: Str {
 
 spec fn spans_of(found: [Episode]) -> [Span] { found.map(episode => episode.span) }
 
+spec fn are_alive(stove: [Reading], outdoor: [Reading], minute: Int) -> Bool {
+  trace.is_alive(stove, minute, 30) and trace.is_alive(outdoor, minute, 180)
+}
+
+spec fn minutes_alive(stove: [Reading], outdoor: [Reading], day: Int) -> Int {
+  range_list(day * 1440, (day + 1) * 1440).count(minute => are_alive(stove, outdoor, minute))
+}
+
 pub fn study(stove: Stove, readings: [Reading], outdoor: [Reading], margin: Margin) -> StoveUse {
   // No episode is only weather or a tail, by the outdoor log's own temperatures.
   claim every episode in result.episodes {
@@ -38,8 +46,20 @@ pub fn study(stove: Stove, readings: [Reading], outdoor: [Reading], margin: Marg
 
   // A stove that only follows the outdoor reading is never cooking, at up to ten times its swing.
   claim every line: swing.Line {
-    seen = trace.steps(readings, outdoor)
-    if swing.keeps_to(line, seen) and swing.shows_a_slope(seen) { result.episodes.is_empty() }
+    steps = trace.steps(readings, outdoor)
+    if swing.keeps_to(line, steps) and swing.shows_a_slope(steps) { result.episodes.is_empty() }
+  }
+
+  // A day is complete only if both loggers were alive for all but half an hour of it. It's unused
+  // only if no episode touches it either.
+  claim every day: Day {
+    if result.diary.status(day).is_complete { minutes_alive(readings, outdoor, day) >= 1410 }
+  }
+
+  claim every day: Day {
+    if result.diary.status(day) is :unused {
+      days.minutes_covered(spans_of(result.episodes), day) == 0
+    }
   }
 
   // Each day's cooking is exactly its minutes that are in an episode, and none is in two.
@@ -89,7 +109,16 @@ pub fn study(stove: Stove, readings: [Reading], outdoor: [Reading], margin: Marg
     }
   }
 
-  diary = Diary(observed(steps, margin), found.map(episode => episode.span))
+  seen = observed(steps, margin)
+  prove every span in seen {
+    every minute in span.start..span.end { are_alive(readings, outdoor, minute) }
+  }
+
+  prove every day: Day {
+    days.minutes_covered(seen, day) <= minutes_alive(readings, outdoor, day)
+  }
+
+  diary = Diary(seen, found.map(episode => episode.span))
   StoveUse { name: stove.name, kind: stove.kind, half_life, episodes: found, diary }
 }
 
@@ -98,6 +127,9 @@ pub fn study(stove: Stove, readings: [Reading], outdoor: [Reading], margin: Marg
 fn observed(steps: [Step], margin: Margin) -> List<Span> {
   proved require trace.are_in_order(steps)
   claim units.are_apart(result)
+  claim every span in result {
+    any step in steps { (step.start, step.end) == (span.start, span.end) }
+  }
 
   var spans = List<Span>(), is_blind = true
   for at, step in steps {

@@ -1,4 +1,5 @@
 import ./kitchen { Fire, Kitchen }
+import ./logs
 import ./units { degree }
 
 // Studies a stove whose logger is silent between these minutes.
@@ -27,5 +28,53 @@ test "wherever a silence falls, a day with a fire is never unused" (
     fire_minutes = min(lit + burning, (day + 1) * 1440) - max(lit, day * 1440)
     dead_minutes = min(died + dead, (day + 1) * 1440) - max(died, day * 1440)
     if fire_minutes > 40 or dead_minutes > 30 { expect stove.diary.status(day) != :unused }
+  }
+}
+
+// What a logger writes while it's dead.
+table Fault | cell: Str? {
+  silence   | none
+  blank     | "NA"
+  too_low   | "-127"
+  too_high  | "9999"
+  stuck     | "33"
+}
+
+fn log_with(
+  readings: [Reading],
+  sensor: logs.Sensor,
+  fault: Fault,
+  died: Int,
+  back: Int,
+) -> List<Reading> {
+  var text = "time,celsius\n"
+  for reading in readings {
+    working = "{F64(reading.temperature) / 100.0}"
+    cell = if died <= reading.at <= back { fault.cell else continue } else { working[..] }
+    text.add("{units.minute_text(reading.at)},{cell}\n")
+  }
+
+  logs.parse(text, sensor).readings
+}
+
+test "however and whenever either logger dies, its dead days aren't unused and others are" (
+  sensor: logs.Sensor,
+  fault: Fault,
+  died: Start,
+  longer: Length,
+) {
+  // This is long enough for a stuck logger to be found out.
+  back = died + longer + if sensor is :stove { 360 } else { 1470 }
+  idle = Kitchen { days: 5 }
+  var stove = idle.stove(), outdoor = idle.outdoor()
+  edit dying = if sensor is :stove { stove } else { outdoor }
+  dying = log_with(dying, sensor, fault, died, back)
+  diary = study(Stove { name: "jiko", kind: :new, log: "" }, stove, outdoor, 25 * degree).diary
+  for day in 0..5 {
+    dead_minutes = min(back, (day + 1) * 1440) - max(died, day * 1440)
+    if dead_minutes > 30 { expect diary.status(day) is :partial | :no_data }
+
+    // Equal readings on either side of a long silence are dropped too, as a stuck logger's.
+    if dead_minutes <= -360 { expect diary.status(day) is :unused }
   }
 }
