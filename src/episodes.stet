@@ -164,12 +164,25 @@ spec fn is_in_one(step: Step, episodes: [Episode]) -> Bool {
   }
 }
 
+// The span starts with fresh fuel, and the log has no gap in it.
+pub spec fn is_lit_in_view(span: Span, steps: [Step]) -> Bool {
+  any first in 0..steps.size {
+    any last in first..steps.size {
+      (span.start, span.end) == (steps[first].start, steps[last].end)
+        and trace.is_unbroken(steps, first, last)
+        and cooling.starts_flare(steps, first)
+    }
+  }
+}
+
 // Returns the episodes in order of time.
 pub fn find(steps: [Step], behavior: Behavior) -> List<Episode> {
   require every i in 1..steps.size { steps[i - 1].end <= steps[i].start }
   claim every episode in result {
     is_fire(episode.span, steps, behavior.margin, behavior.half_life)
   }
+
+  claim every episode in result { is_lit_in_view(episode.span, steps) }
 
   // A stove that stays close to the outdoor temperature is never cooking.
   claim if steps.all(step => step.stove_after - step.outdoor_after < behavior.margin) {
@@ -211,6 +224,7 @@ pub fn find(steps: [Step], behavior: Behavior) -> List<Episode> {
       proof all_watched(steps, at, last)
       prove not is_fireless(steps[at], behavior.margin, behavior.half_life)
       prove lulls_are_short(steps, span.start, span.end, behavior.margin, behavior.half_life)
+      prove is_lit_in_view(span, steps)
       prove is_fire(span, steps, behavior.margin, behavior.half_life)
       episodes.push(Episode {
         span: Span { start: steps[at].start, end: steps[last].end },
@@ -241,11 +255,6 @@ fn is_mostly_unlit(steps: [Step], at: Int, half_life: HalfLife) -> Bool {
     and 2 * cooling.heat(steps[at], half_life) < cooling.heat(next, half_life)
 }
 
-spec fn is_unbroken(steps: [Step], first: Int, last: Int) -> Bool {
-  0 <= first <= last < steps.size
-    and every at in first + 1..last + 1 { steps[at].start == steps[at - 1].end }
-}
-
 spec fn is_lull(steps: [Step], first: Int, last: Int, behavior: Behavior) -> Bool {
   0 <= first <= last < steps.size
     and every at in first..last + 1 { is_fireless(steps[at], behavior.margin, behavior.half_life) }
@@ -260,7 +269,7 @@ spec fn has_short_lulls(steps: [Step], after: Int, until: Int, behavior: Behavio
 }
 
 proof fn all_watched(steps: [Step], first: Int, last: Int) {
-  require is_unbroken(steps, first, last)
+  require trace.is_unbroken(steps, first, last)
   claim every minute in steps[first].start..steps[last].end { trace.is_watched(steps, minute) }
   decreases last - first
 
@@ -275,13 +284,13 @@ fn follow_fire(steps: [Step], lighting: Int, behavior: Behavior) -> (Int, Bool) 
   claim result.0 == lighting or not is_tail(steps[result.0], behavior.half_life)
   claim result.0 == lighting
     or not is_fireless(steps[result.0], behavior.margin, behavior.half_life)
-  claim is_unbroken(steps, lighting, result.0)
+  claim trace.is_unbroken(steps, lighting, result.0)
   claim has_short_lulls(steps, lighting, result.0, behavior)
 
   var last = lighting, lull = 0
   for at in lighting + 1..steps.size {
     invariant lighting <= last < at and 0 <= lull <= 20
-    invariant is_unbroken(steps, lighting, at - 1)
+    invariant trace.is_unbroken(steps, lighting, at - 1)
     invariant has_short_lulls(steps, lighting, at - 1, behavior)
     invariant every first in lighting + 1..at {
       if is_lull(steps, first, at - 1, behavior) { steps[at - 1].end - steps[first].start <= lull }
@@ -325,6 +334,7 @@ fn refuelings(fire: [Step]) -> List<Minute> {
 pub fn detect(steps: [Step], margin: Margin, learned: HalfLife?, is_lifted: Bool) -> List<Episode> {
   proved require trace.are_in_order(steps)
   claim units.are_apart(result.map(episode => episode.span))
+  claim every episode in result { is_lit_in_view(episode.span, steps) }
   claim every episode in result {
     is_fire(episode.span, steps, margin, learned else cooling.assumed_half_life)
   }

@@ -41,6 +41,11 @@ pub proof fn all_in_order(steps: [Step]) {
   }
 }
 
+pub spec fn is_unbroken(steps: [Step], first: Int, last: Int) -> Bool {
+  0 <= first <= last < steps.size
+    and every at in first + 1..last + 1 { steps[at].start == steps[at - 1].end }
+}
+
 pub spec fn is_watched(steps: [Step], minute: Int) -> Bool {
   any step in steps { step.start <= minute < step.end }
 }

@@ -62,6 +62,11 @@ pub fn study(stove: Stove, readings: [Reading], outdoor: [Reading], margin: Marg
     }
   }
 
+  // Cooking is only found in observed time, so none falls outside the trial's days.
+  claim every day: Day {
+    result.diary.cooking_on(day) <= result.diary.observed_on(day)
+  }
+
   // Each day's cooking is exactly its minutes that are in an episode, and none is in two.
   claim units.are_apart(spans_of(result.episodes))
   claim every day: Day {
@@ -118,8 +123,35 @@ pub fn study(stove: Stove, readings: [Reading], outdoor: [Reading], margin: Marg
     days.minutes_covered(seen, day) <= minutes_alive(readings, outdoor, day)
   }
 
+  prove every minute: Int {
+    if units.covers(spans_of(found), minute) { units.covers(seen, minute) }
+  }
+
+  prove every day: Day {
+    days.minutes_covered(spans_of(found), day) <= days.minutes_covered(seen, day)
+  }
+
   diary = Diary(seen, found.map(episode => episode.span))
   StoveUse { name: stove.name, kind: stove.kind, half_life, episodes: found, diary }
+}
+
+fn span_of(step: Step) -> Span { Span { start: step.start, end: step.end } }
+
+// Since the last gap in its log, the stove has been seen cool or given fresh fuel.
+spec fn is_in_view(steps: [Step], at: Int, margin: Int) -> Bool {
+  any first in 0..at + 1 {
+    trace.is_unbroken(steps, first, at)
+      and (steps[first].excess_before() < margin or cooling.starts_flare(steps, first))
+  }
+}
+
+proof fn all_covered(steps: [Step], first: Int, last: Int, seen: [Span]) {
+  require trace.is_unbroken(steps, first, last)
+  require every at in first..last + 1 { seen.has(span_of(steps[at])) }
+  claim every minute in steps[first].start..steps[last].end { units.covers(seen, minute) }
+  decreases last - first
+
+  if first < last { all_covered(steps, first, last - 1, seen) }
 }
 
 // A logger that wakes on a hot stove has missed the lighting, so no episode can show that fire.
@@ -127,17 +159,49 @@ pub fn study(stove: Stove, readings: [Reading], outdoor: [Reading], margin: Marg
 fn observed(steps: [Step], margin: Margin) -> List<Span> {
   proved require trace.are_in_order(steps)
   claim units.are_apart(result)
+  claim every span: Span {
+    if episodes.is_lit_in_view(span, steps) {
+      every minute in span.start..span.end { units.covers(result, minute) }
+    }
+  }
+
   claim every span in result {
-    any step in steps { (step.start, step.end) == (span.start, span.end) }
+    any at in 0..steps.size { span == span_of(steps[at]) and is_in_view(steps, at, margin) }
+  }
+
+  claim every at in 0..steps.size {
+    if is_in_view(steps, at, margin) { result.has(span_of(steps[at])) }
   }
 
   var spans = List<Span>(), is_blind = true
   for at, step in steps {
     invariant if spans.last() is some(latest) { at > 0 and latest.end <= steps[at - 1].end }
 
+    invariant is_blind == not is_in_view(steps, at - 1, margin)
+    invariant every span in spans {
+      any done in 0..at {
+        span == span_of(steps[done]) and is_in_view(steps, done, margin)
+      }
+    }
+
+    invariant every done in 0..at {
+      if is_in_view(steps, done, margin) { spans.has(span_of(steps[done])) }
+    }
+
     if at > 0 and step.start != steps[at - 1].end { is_blind = true }
     if step.excess_before() < margin or cooling.starts_flare(steps, at) { is_blind = false }
-    if not is_blind { spans.push(Span { start: step.start, end: step.end }) }
+    if not is_blind { spans.push(span_of(step)) }
+  }
+
+  prove every first in 0..steps.size {
+    every last in first..steps.size {
+      if trace.is_unbroken(steps, first, last) and cooling.starts_flare(steps, first) {
+        every minute in steps[first].start..steps[last].end { units.covers(spans, minute) }
+      }
+    }
+  } by {
+    prove every at in first..last + 1 { is_in_view(steps, at, margin) }
+    all_covered(steps, first, last, spans)
   }
 
   spans
@@ -177,12 +241,28 @@ pub fn HouseholdUse.mix(self, meal: Meal) -> Mix {
 
 // Every day from the first on which any stove was observed to the last.
 pub fn trial_days(households: [HouseholdUse]) -> List<Day> {
+  // No day is listed twice or skipped, and none that was observed is left off.
+  claim every i in 1..result.size { result[i] == result[i - 1] + 1 }
+  claim every household in households {
+    every stove in household.stoves {
+      every day: Day {
+        if stove.diary.observed_on(day) != 0 { result.has(day) }
+      }
+    }
+  }
+
   seen = households.flat_map(
     household => household.stoves.flat_map(stove => stove.diary.observed.keys())
   )
   var all = List<Day>()
   if seen.min() is some(first) and seen.max() is some(last) {
-    for day in first..=last { all.push(day) }
+    for day in first..last + 1 {
+      invariant all.size == day - first and every i in 0..all.size { all[i] == first + i }
+
+      all.push(day)
+    }
+
+    prove every day in seen { all[day - first] == day }
   }
 
   all
