@@ -6,6 +6,17 @@ pub data Burn { stove: Size, span: Span }
 
 pub data Meal { span: Span, burns: List<Burn> }
 
+// Every episode of a meal ends before any episode of a later one starts.
+pub spec fn are_separate(meals: [Meal]) -> Bool {
+  every i in 0..meals.size {
+    every j in i + 1..meals.size {
+      every earlier in meals[i].burns {
+        every later in meals[j].burns { earlier.span.end <= later.span.start }
+      }
+    }
+  }
+}
+
 // Returns the meals in order of time. An episode that starts just as another ends doesn't overlap
 // it.
 pub fn join(burns: [Burn]) -> List<Meal> {
@@ -19,6 +30,7 @@ pub fn join(burns: [Burn]) -> List<Meal> {
 
   // No two meals overlap, so stoves that burn together are in the same one.
   claim every i in 1..result.size { result[i - 1].span.end <= result[i].span.start }
+  claim are_separate(result)
 
   // Some stove is burning in every minute of a meal.
   claim every meal in result {

@@ -208,12 +208,42 @@ fn observed(steps: [Step], margin: Margin) -> List<Span> {
 }
 
 pub fn HouseholdUse.new(name: Str, take stoves: List<StoveUse>) -> HouseholdUse {
-  var burns = List<Burn>()
-  for at, stove in stoves {
-    for episode in stove.episodes { burns.push(Burn { stove: at, span: episode.span }) }
+  claim identical(result.stoves, old stoves)
+
+  // Every episode is in a meal, under its own stove, and the meals hold nothing else.
+  claim every at, stove in result.stoves {
+    every episode in stove.episodes {
+      any meal in result.meals { meal.burns.has(Burn { stove: at, span: episode.span }) }
+    }
   }
 
-  HouseholdUse { name, stoves, meals: meals.join(burns) }
+  claim result.meals.flat_map(meal => meal.burns).size
+    == result.stoves.sum(stove => stove.episodes.size)
+
+  // Two stoves that burn together are never in different meals.
+  claim meals.are_separate(result.meals)
+
+  joined = meals.join(burns_of(stoves))
+  HouseholdUse { name, stoves, meals: joined }
+}
+
+fn burns_of(stoves: [StoveUse]) -> List<Burn> {
+  claim result.size == stoves.sum(stove => stove.episodes.size)
+  claim every at, stove in stoves {
+    every episode in stove.episodes { result.has(Burn { stove: at, span: episode.span }) }
+  }
+
+  var burns = List<Burn>()
+  for at, stove in stoves {
+    invariant burns.size == stoves[..at].sum(each => each.episodes.size)
+    invariant every done in 0..at {
+      every episode in stoves[done].episodes { burns.has(Burn { stove: done, span: episode.span }) }
+    }
+
+    burns.append(stove.episodes.map(episode => Burn { stove: at, span: episode.span }))
+  }
+
+  burns
 }
 
 pub fn HouseholdUse.meals_begun_on(self, day: Day) -> [Meal] {
