@@ -136,8 +136,7 @@ fn households_sheet(trial: [HouseholdUse]) -> Sheet {
 fn week_rows(households: [HouseholdUse], all_days: [Day]) -> List<List<Text>> {
   var rows = List<List<Text>>()
   for week in all_days.chunks_by(day => units.week_of(day)) {
-    var tally = Tally {}
-    for household in households { tally.add(shares.tally(household, week)) }
+    tally = shares.pool(households, week)
     comparison = shares.compare(households, week)
     rows.push(["{units.week_of(week[0])}"] + tally_cells(tally) + comparison_cells(comparison))
   }

@@ -48,6 +48,8 @@ pub fn tally(household: HouseholdUse, days: [Day]) -> Tally {
   claim result.new_minutes == days.sum(day => comparable_minutes(household, :new, day))
   claim result.old_minutes == days.sum(day => comparable_minutes(household, :old, day))
   claim result.days_counted + result.days_left_out == days.size
+  claim result.days_counted
+    == days.count(day => household.stoves.all(stove => stove.diary.observed_on(day) >= 1410))
 
   var total = Tally {}
   for day in days {
@@ -72,9 +74,30 @@ pub fn tally(household: HouseholdUse, days: [Day]) -> Tally {
   total
 }
 
+spec fn is_nearest_percent(percent: Int, part: Int, whole: Int) -> Bool {
+  (2 * percent - 1) * whole <= 200 * part < (2 * percent + 1) * whole
+}
+
+// The same, with these households pooled.
+pub fn pool(households: [HouseholdUse], days: [Day]) -> Tally {
+  claim result.new_minutes
+    == households.sum(household => days.sum(day => comparable_minutes(household, :new, day)))
+  claim result.old_minutes
+    == households.sum(household => days.sum(day => comparable_minutes(household, :old, day)))
+
+  var total = Tally {}
+  for household in households { total.add(tally(household, days)) }
+  total
+}
+
 // The new stoves' part of the cooking minutes, to the nearest percent. With no cooking, there's
 // none.
 pub fn Tally.new_percent(self) -> Int? {
+  claim (result is none) == (@new_minutes + @old_minutes == 0)
+  claim if result is some(percent) and @new_minutes >= 0 and @old_minutes >= 0 {
+    is_nearest_percent(percent, @new_minutes, @new_minutes + @old_minutes)
+  }
+
   total = @new_minutes + @old_minutes
   if total == 0 { none } else { (200 * @new_minutes + total) / (2 * total) }
 }
@@ -109,6 +132,20 @@ spec fn has_equal_sides(both: Comparison) -> Bool {
     and both.later.old_minutes == both.earlier.old_minutes
 }
 
+// All the minutes on one kind of stove, `back` days before this one, if this day can be compared.
+spec fn side_minutes(household: HouseholdUse, kind: Kind, day: Day, back: Int) -> Int {
+  if not is_seen_twice(household, day) or not (0 <= back <= 7) { return 0 }
+  household.stoves.sum(stove => if stove.kind == kind {
+    stove.diary.cooking.get(day - back) else 0
+  } else {
+    0
+  })
+}
+
+spec fn side_total(households: [HouseholdUse], days: [Day], kind: Kind, back: Int) -> Int {
+  households.sum(household => days.sum(day => side_minutes(household, kind, day, back)))
+}
+
 // A day that's missing from one side is dropped from both. Otherwise, a change in whose cooking was
 // seen would pass for a change in the cooking.
 pub fn compare(households: [HouseholdUse], days: [Day]) -> Comparison {
@@ -121,23 +158,55 @@ pub fn compare(households: [HouseholdUse], days: [Day]) -> Comparison {
   claim result.later.days_counted
     == households.sum(household => days.count(day => is_seen_twice(household, day)))
 
+  // Each side has every stove's minutes from just those days, or from the ones seven days before.
+  claim result.later.new_minutes == side_total(households, days, :new, 0)
+  claim result.later.old_minutes == side_total(households, days, :old, 0)
+  claim result.earlier.new_minutes == side_total(households, days, :new, 7)
+  claim result.earlier.old_minutes == side_total(households, days, :old, 7)
+
   var both = Comparison {}
   for at, household in households {
     invariant if is_steady { has_equal_sides(both) }
     invariant both.later.days_counted
       == households[..at].sum(each => days.count(day => is_seen_twice(each, day)))
+    invariant both.later.new_minutes == side_total(households[..at], days, :new, 0)
+    invariant both.later.old_minutes == side_total(households[..at], days, :old, 0)
+    invariant both.earlier.new_minutes == side_total(households[..at], days, :new, 7)
+    invariant both.earlier.old_minutes == side_total(households[..at], days, :old, 7)
 
-    spec so_far = both.later.days_counted
-    for done, day in days {
-      invariant if is_steady { has_equal_sides(both) }
-      invariant both.later.days_counted
-        == so_far + days[..done].count(each => is_seen_twice(household, each))
+    own = compare_one(household, days)
+    both.later.add(own.later)
+    both.earlier.add(own.earlier)
+  }
 
-      week_before = Day.of(day - 7) else continue
-      if is_counted(household, day) and is_counted(household, week_before) {
-        both.later.add(tally(household, [day]))
-        both.earlier.add(tally(household, [week_before]))
-      }
+  both
+}
+
+fn compare_one(household: HouseholdUse, days: [Day]) -> Comparison {
+  claim if cooks_as_before(household, days) { has_equal_sides(result) }
+  claim result.later.days_counted == days.count(day => is_seen_twice(household, day))
+  claim result.later.new_minutes == days.sum(day => side_minutes(household, :new, day, 0))
+  claim result.later.old_minutes == days.sum(day => side_minutes(household, :old, day, 0))
+  claim result.earlier.new_minutes == days.sum(day => side_minutes(household, :new, day, 7))
+  claim result.earlier.old_minutes == days.sum(day => side_minutes(household, :old, day, 7))
+
+  var both = Comparison {}
+  for at, day in days {
+    invariant if cooks_as_before(household, days) { has_equal_sides(both) }
+    invariant both.later.days_counted == days[..at].count(each => is_seen_twice(household, each))
+    invariant both.later.new_minutes
+      == days[..at].sum(each => side_minutes(household, :new, each, 0))
+    invariant both.later.old_minutes
+      == days[..at].sum(each => side_minutes(household, :old, each, 0))
+    invariant both.earlier.new_minutes
+      == days[..at].sum(each => side_minutes(household, :new, each, 7))
+    invariant both.earlier.old_minutes
+      == days[..at].sum(each => side_minutes(household, :old, each, 7))
+
+    week_before = Day.of(day - 7) else continue
+    if is_counted(household, day) and is_counted(household, week_before) {
+      both.later.add(tally(household, [day]))
+      both.earlier.add(tally(household, [week_before]))
     }
   }
 
@@ -145,4 +214,11 @@ pub fn compare(households: [HouseholdUse], days: [Day]) -> Comparison {
 }
 
 // In percentage points. There's none unless both sides have cooking.
-pub fn Comparison.change(self) -> Int? { (try @later.new_percent()) - (try @earlier.new_percent()) }
+pub fn Comparison.change(self) -> Int? {
+  claim match (@later.new_percent(), @earlier.new_percent()) {
+    (some(now), some(then)) => result == now - then
+    else => result is none
+  }
+
+  (try @later.new_percent()) - (try @earlier.new_percent())
+}
