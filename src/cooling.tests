@@ -4,6 +4,14 @@ const margin = 25 * degree
 
 expect loss(10, 10) == 500 and loss(10, 20) == 750 and loss(1, 30) == 1000
 
+// The claims on tails take `loss` as given.
+test "a stove that loses this much in each step is halved in its half-life" {
+  (minutes, steps) = (each(5, 10, 15, 30), each(1..=8))
+  var excess = 1.0
+  for _ in 0..steps { excess *= 1.0 - F64(loss(minutes * steps, minutes)) / 1000.0 }
+  expect (excess - 0.5).abs() <= 0.0025
+}
+
 test "a clean tail gives its half-life" {
   expect learn(steps_through([20, 180, 100, 60, 40, 30]), margin) == 10
   expect learn(steps_through([20, 180, 133, 100, 77, 60, 48]), margin) == 20

@@ -69,6 +69,26 @@ test "each episode is listed" with scenarios {
   })
 }
 
+test "an episode that a dead logger cuts short says so" with scenarios {
+  with_trial(() => {
+    write_file("trial/hearth.csv", csv_of(hearth().filter(reading => reading.at <= 1200)))
+    output = run_command("trial --table episodes").stdout
+    expect output.count("readings stop") == 1
+    expect output.lines()[6].starts_with("Akinyi     hearth  2026-03-07 19:00  2026-03-07 20:00")
+    expect output.lines()[6].ends_with("readings stop")
+  })
+}
+
+test "an idle stove that reads four times the outdoor swing is unused" with scenarios {
+  idle = Kitchen { gain: 4.0, sky: :broken, outdoor_interval: 60 }
+  with_trial(() => {
+    write_file("trial/outdoor.csv", csv_of(idle.outdoor()))
+    write_file("trial/hearth.csv", csv_of(idle.stove()))
+    row = run_command("trial --table stoves").stdout.lines()[2].words().list().join(" ")
+    expect row == "Akinyi hearth old 0 0 0 0 0 3 0 -"
+  })
+}
+
 // No simulated fire takes its stove more than 120 °C above the air.
 test "a higher margin leaves out the fires that don't reach it" with scenarios {
   with_trial(() => {

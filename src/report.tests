@@ -1,4 +1,4 @@
-// These tests draw whole trials, and read the weekly tables that come of them.
+// These tests draw whole trials, and read the tables that come of them.
 import ./days { Diary }
 import ./roster { Kind }
 import ./units { Span }
@@ -120,4 +120,125 @@ test "the first days of 1970 have no week before them" {
   diary = Diary([Span { start: 0, end: 8 * 1440 }], [])
   stove = StoveUse { name: "jiko", kind: :new, half_life: none, episodes: [], diary }
   expect build(:weeks, [HouseholdUse("Akinyi", [stove])]).under("compared") == ["0", "1"]
+}
+
+// The trials below are drawn in slots of six hours, so fires often overlap, touch and pass
+// midnight. They run for ten days from a Monday.
+const slot_minutes = 360
+const slot_count = 40
+
+type Slot = Int where 0 <= it < slot_count
+type DeadSlots = List<Slot> where it.size <= 3
+
+data SlottedStove { kind: Kind, lit: [Bool; slot_count], dead: DeadSlots }
+type SlottedHome = List<SlottedStove> where 1 <= it.size <= 3
+type SlottedHomes = List<SlottedHome> where 1 <= it.size <= 2
+
+const all_slots: List<Int> = List.filled_by(slot_count, slot => slot)
+
+fn slots_of(day: Int) -> List<Int> { all_slots.filter(slot => slot / 4 == day) }
+
+fn SlottedStove.is_alive(self, slot: Int) -> Bool { not @dead.any(each => each == slot) }
+fn SlottedStove.is_complete(self, day: Int) -> Bool { slots_of(day).all(slot => @is_alive(slot)) }
+fn SlottedStove.burns(self, slot: Int) -> Bool { @lit.get(slot) == true and @is_alive(slot) }
+
+fn SlottedStove.minutes_on(self, day: Int) -> Int {
+  slot_minutes * slots_of(day).count(slot => @burns(slot))
+}
+
+// The spans in which this holds of every slot.
+fn runs(holds: fn(Int) -> Bool) -> List<Span> {
+  all_slots.chunks_by(slot => holds(slot)).filter_map(run => if holds(run[0]) {
+    start = monday * 1440 + run[0] * slot_minutes
+    some(Span { start, end: start + run.size * slot_minutes })
+  } else {
+    none
+  })
+}
+
+fn SlottedStove.studied(self) -> StoveUse {
+  spans = runs(slot => @burns(slot))
+  found = spans.map(span => Episode { span, refuelings: [], peak: 0, is_cut_short: false })
+  diary = Diary(runs(slot => @is_alive(slot)), spans)
+  StoveUse { name: "stove", kind: @kind, half_life: none, episodes: found, diary }
+}
+
+fn slotted_trial(homes: [SlottedHome]) -> List<HouseholdUse> {
+  homes.map(home => HouseholdUse("home", home.map(stove => stove.studied())))
+}
+
+fn Sheet.total(self, heading: Str) -> Int { @under(heading).sum(text => text.to_int() else 0) }
+
+test "every table has the same minutes, and leaves out the same days" (homes: SlottedHomes) {
+  var burned = 0, unused = 0, unknown = 0, counted = 0, on_new = 0, on_old = 0
+  for home in homes {
+    for day in 0..10 {
+      is_counted = home.all(stove => stove.is_complete(day))
+      if is_counted { counted += 1 }
+      for stove in home {
+        minutes = stove.minutes_on(day)
+        burned += minutes
+        if not stove.is_complete(day) { unknown += 1 } else if minutes == 0 { unused += 1 }
+        if is_counted and stove.kind is :new { on_new += minutes }
+        if is_counted and stove.kind is :old { on_old += minutes }
+      }
+    }
+  }
+
+  trial = slotted_trial(homes)
+  for which in [Table.stoves, :episodes, :days] {
+    expect build(which, trial).total("minutes") == burned
+  }
+
+  stoves = build(:stoves, trial)
+  expect (stoves.total("unused"), stoves.total("unknown")) == (unused, unknown)
+  expect build(:days, trial).under("status").count(status => status == "unused") == unused
+  for which in [Table.households, :weeks, :household_weeks] {
+    sheet = build(which, trial)
+    expect (sheet.total("new min"), sheet.total("old min")) == (on_new, on_old)
+    expect (sheet.total("days"), sheet.total("left out")) == (counted, 10 * homes.size - counted)
+  }
+}
+
+// Each meal's slots. It goes on into a slot if some fire burns in both that one and the one before.
+fn plain_meals(home: [SlottedStove]) -> List<List<Int>> {
+  var meals = List<List<Int>>()
+  for slot in all_slots {
+    if home.any(stove => stove.burns(slot) and stove.burns(slot - 1)) {
+      meals[meals.size - 1].push(slot)
+    } else if home.any(stove => stove.burns(slot)) {
+      meals.push([slot])
+    }
+  }
+
+  meals
+}
+
+fn plain_label(home: [SlottedStove], meal: [Int]) -> Text {
+  used = Kind.all.filter(
+    kind => home.any(stove => stove.kind == kind and meal.any(slot => stove.burns(slot)))
+  )
+  [kind] = used else return "both"
+  is_sure = home.all(stove => stove.kind == kind or meal.all(slot => stove.is_complete(slot / 4)))
+  if is_sure { "{kind.name} only" } else { "unsure" }
+}
+
+test "meals are labeled and counted as a plain model does" (homes: SlottedHomes) {
+  var lengths = List<Text>(), labels = List<Text>(), counted = List<Text>()
+  for home in homes {
+    for meal in plain_meals(home) {
+      lengths.push("{meal.size * slot_minutes}")
+      labels.push(plain_label(home, meal))
+      if home.all(stove => stove.is_complete(meal[0] / 4)) { counted.push(plain_label(home, meal)) }
+    }
+  }
+
+  trial = slotted_trial(homes)
+  expect build(:meals, trial).under("minutes") == lengths
+  expect build(:meals, trial).under("cooked on") == labels
+  for which in [Table.households, :weeks, :household_weeks] {
+    for heading in ["new only", "old only", "both"] {
+      expect build(which, trial).total(heading) == counted.count(label => label == heading)
+    }
+  }
 }
