@@ -33,9 +33,7 @@ proof fn counted_once(spans: [Span], day: Int) {
   if spans.last() is some(last) {
     earlier = spans[..spans.size - 1]
     counted_once(earlier, day)
-    prove every span in earlier { span.end <= last.start }
     adds_its_own(earlier, last, day * 1440, (day + 1) * 1440)
-    prove spans == earlier + [last]
   }
 }
 
@@ -57,6 +55,7 @@ pub fn Diary.new(observed: [Span], cooking: [Span]) -> Diary {
     result.observed_on(day) == minutes_covered(observed, day)
       and result.cooking_on(day) == minutes_covered(cooking, day)
   } by {
+    // This is where the spans have to be apart.
     counted_once(observed, day)
     counted_once(cooking, day)
   }

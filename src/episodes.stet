@@ -135,15 +135,7 @@ pub proof fn is_fire_as_measured(
   claim is_fire(span, measured, margin, half_life)
 
   prove every at in 0..steps.size {
-    if is_tail(measured[at], half_life) { is_tail(steps[at], half_life) }
-  }
-
-  prove every at in 0..steps.size {
     if is_fireless(measured[at], margin, half_life) { is_fireless(steps[at], margin, half_life) }
-  }
-
-  prove every at in 0..steps.size {
-    if outpaces_weather(steps[at]) { outpaces_weather(measured[at]) }
   }
 
   prove lulls_are_short(measured, span.start, span.end, margin, half_life)
@@ -290,7 +282,6 @@ fn follow_fire(steps: [Step], lighting: Int, behavior: Behavior) -> (Int, Bool) 
   var last = lighting, lull = 0
   for at in lighting + 1..steps.size {
     invariant lighting <= last < at and 0 <= lull <= 20
-    invariant trace.is_unbroken(steps, lighting, at - 1)
     invariant has_short_lulls(steps, lighting, at - 1, behavior)
     invariant every first in lighting + 1..at {
       if is_lull(steps, first, at - 1, behavior) { steps[at - 1].end - steps[first].start <= lull }

@@ -165,14 +165,8 @@ pub fn compare(households: [HouseholdUse], days: [Day]) -> Comparison {
   claim result.earlier.old_minutes == side_total(households, days, :old, 7)
 
   var both = Comparison {}
-  for at, household in households {
+  for household in households {
     invariant if is_steady { has_equal_sides(both) }
-    invariant both.later.days_counted
-      == households[..at].sum(each => days.count(day => is_seen_twice(each, day)))
-    invariant both.later.new_minutes == side_total(households[..at], days, :new, 0)
-    invariant both.later.old_minutes == side_total(households[..at], days, :old, 0)
-    invariant both.earlier.new_minutes == side_total(households[..at], days, :new, 7)
-    invariant both.earlier.old_minutes == side_total(households[..at], days, :old, 7)
 
     own = compare_one(household, days)
     both.later.add(own.later)

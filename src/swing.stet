@@ -117,24 +117,10 @@ fn best_line(steps: [Step]) -> Line? {
     }
 
     prove lines_through(rests).has(line)
-    prove misfit(line, rests) == 0
-    prove best is not none
-    if best is some(found) {
-      prove misfit(found, rests) == 0
-      only_one_line(line, found, rests)
-    }
+    if best is some(found) { prove misfit(found, rests) == 0 }
   }
 
   best
-}
-
-proof fn only_one_line(one: Line, other: Line, rests: [Rest]) {
-  require every rest in rests { is_on(one, rest) and is_on(other, rest) }
-  require any a in rests {
-    any b in rests { a.outdoor < b.outdoor }
-  }
-
-  claim one == other
 }
 
 fn lines_through(rests: [Rest]) -> List<Line> {

@@ -79,37 +79,28 @@ pub fn study(stove: Stove, readings: [Reading], outdoor: [Reading], margin: Marg
   if line is some(steep) { steps = swing.lift(steps, steep) }
   half_life = cooling.learn(steps, margin)
   found = episodes.detect(steps, margin, half_life, is_lifted: line is not none)
+
+  // What's a fire against the raised air is one against the real air too.
+  spec used_half_life = half_life else cooling.assumed_half_life
   prove trace.are_raised(measured, steps)
   prove every episode in found {
-    episodes.is_fire(episode.span, measured, margin, half_life else cooling.assumed_half_life)
+    episodes.is_fire(episode.span, measured, margin, used_half_life)
   } by {
-    episodes.is_fire_as_measured(
-      episode.span,
-      measured,
-      steps,
-      margin,
-      half_life else cooling.assumed_half_life,
-    )
+    episodes.is_fire_as_measured(episode.span, measured, steps, margin, used_half_life)
   }
 
-  prove every steep: swing.Line {
-    if swing.keeps_to(steep, measured) and swing.shows_a_slope(measured) { found.is_empty() }
+  // A stove on a steep line never gets hot, and one on a gentle line never outpaces the weather.
+  prove every exact: swing.Line {
+    if swing.keeps_to(exact, measured) and swing.shows_a_slope(measured) { found.is_empty() }
   } by {
-    if steep.gain >= 3 {
-      prove line == steep
-      prove every step in steps { step.stove_after <= step.outdoor_after }
+    if exact.gain >= 3 {
+      prove line == exact
     } else {
       prove every step in measured { step.rise() <= 2 * max(step.outdoor_rise(), 0) }
     }
 
     if found.first() is some(episode) {
-      prove episodes.is_fire(episode.span, steps, margin, half_life else cooling.assumed_half_life)
-      prove episodes.is_fire(
-        episode.span,
-        measured,
-        margin,
-        half_life else cooling.assumed_half_life,
-      )
+      prove episodes.is_fire(episode.span, measured, margin, used_half_life)
       prove false
     }
   }
@@ -125,10 +116,6 @@ pub fn study(stove: Stove, readings: [Reading], outdoor: [Reading], margin: Marg
 
   prove every minute: Int {
     if units.covers(spans_of(found), minute) { units.covers(seen, minute) }
-  }
-
-  prove every day: Day {
-    days.minutes_covered(spans_of(found), day) <= days.minutes_covered(seen, day)
   }
 
   diary = Diary(seen, found.map(episode => episode.span))
@@ -235,11 +222,6 @@ fn burns_of(stoves: [StoveUse]) -> List<Burn> {
 
   var burns = List<Burn>()
   for at, stove in stoves {
-    invariant burns.size == stoves[..at].sum(each => each.episodes.size)
-    invariant every done in 0..at {
-      every episode in stoves[done].episodes { burns.has(Burn { stove: done, span: episode.span }) }
-    }
-
     burns.append(stove.episodes.map(episode => Burn { stove: at, span: episode.span }))
   }
 
