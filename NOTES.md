@@ -1,6 +1,7 @@
 # Notes
 
 ## Open questions
+- **Does rule 1 cover sun that the outdoor log doesn't show?** It's taken not to. A burst between two outdoor readings looks just like a small fire, so only the margin keeps it out. README.md says where that shows.
 - **Should a day be compared if its logger died in mid-fire, in the day's last half hour?** A counted day may lack 30 minutes, so it is, and the cooking that was missed can show in `change` although nobody cooked differently. The same goes for a day's first half hour. Rule 5 is taken to be about the days that are left out.
 
 ## Rules that must always hold
@@ -22,8 +23,8 @@ Readings
 
 Episodes and meals
 - A lighting or a refueling is a climb of at least 5 °C. A lighting also has to keep up 1 °C in five minutes, beyond twice the outdoor rise.
-- A stove that swings 3 to 10 times as far as the outdoor reading is measured from that line, in place of the air and the sunshine. So its lighting has to beat twice the line's rise. A log of under a day has a line only if it never strays 15 °C from it.
-- A fire that gives no heat for over 20 minutes is out, and fuel after that is a new lighting. A shorter lull before a refueling counts as cooking. A fire that's turned down to a simmer is still cooking.
+- A steep line is a whole number from 3 to 10 times the outdoor swing, and takes the place of the air and the sunshine. So a lighting has to beat twice the line's rise. A log of under a day has a line only if it never strays 15 °C from it.
+- A fire that gives no heat for over 20 minutes is out, and fuel after that is a new lighting. A shorter lull before a refueling counts as cooking. A stove that's under the margin, and warms by at most twice the outdoor rise, gives no heat. A fire that's turned down to a simmer is still cooking.
 - An episode ends at the last reading before a logger dies, and is noted as `readings stop`.
 - A stove that was never seen cooling shows no half-life, and is treated as having one of four hours.
 - Episodes that only touch are separate meals. A chain of overlapping ones is a single meal.

@@ -30,7 +30,7 @@ To see whether the cooking changed, read `change`. A household's day is `compare
 | `episodes` | lighting, with its refuelings, its end and its peak in °C |
 | `days` | stove and day: `used`, `unused`, `partial` or `no data` |
 
-A fire has to take its logger 25 °C above what the air and the sun explain. Lower that with `--margin 15` if the loggers sit far from the fire. Raise it if sudden direct sun, which the outdoor logger doesn't see, can heat one by that much.
+A fire has to take its logger 25 °C above what the air and the sun explain. Lower that with `--margin 15` if the loggers sit far from the fire. Raise it if sudden direct sun, which the outdoor logger doesn't see, can heat one by that much. A stove that swings three or more times as far as the outdoor reading has a *steep line*, which is learned from its log, and its fires are measured from that.
 
 Warnings about faulty loggers go to standard error. It exits with 1 for a trial that can't be read, 2 for a wrong option and 3 if output was lost.
 
@@ -53,18 +53,34 @@ Stoves need a reading at least every 30 minutes, and the outdoor log every three
 A stove's logger that holds one value for six hours is taken to be dead. One that rounds to whole degrees can do that on a still night, and so lose days.
 
 ## What's proved
-- Every episode starts with the stove warming by more than twice what the outdoor air did. A stove that never gets the margin above the air has no episodes.
+Of each stove, from its cleaned readings and the outdoor ones to its episodes and days:
+- A stove whose readings are exactly a constant plus 1, 2 or any whole number up to 10 times the outdoor temperature has no episodes, at any margin. It has to have been seen steady or rising at two outdoor temperatures that are 1 °C or more apart.
+- Every episode starts with the stove warming by more than twice what the outdoor air did, and takes it the margin above the air.
 - An episode never runs on into its tail: between its last two readings, the stove lost less than half of what it would have with no fire.
-- A stove's episodes never overlap, and each day gets exactly the cooking minutes that fall in it.
-- Every episode is in exactly one meal, meals never overlap, and a meal has no minute outside its episodes.
-- A day is `unused` exactly when it has at least 23½ observed hours and no cooking.
-- A household's new and old minutes come from exactly the days on which each of its stoves has that many observed hours.
-- `compared` is exactly the number of days on which each of a household's stoves has that many observed hours, and had them seven days before.
+- No episode holds more than 20 minutes in a row of weather or tail, or ends on either. Weather is staying under the margin and warming by at most twice the outdoor rise. A tail here is falling as fast as an unlit stove would in air that's the margin warmer.
+- A stove's episodes never overlap, and never span a gap in the readings. A day's cooking is exactly the number of its minutes that are in an episode, and is never more than its observed minutes.
+- A day is `used` or `unused` only if, for 23½ hours of it, the stove had readings at most 30 minutes apart and the outdoor log at most three hours apart. It's `unused` only if no episode touches it either.
+
+Of single stages:
+- A plain fire is never missed. That's a climb between two readings of 6 °C beyond twice the outdoor rise, to 1 °C beyond the margin and the learned sunshine. It's in an episode unless the next step is a climb with over twice its heat. For a stove with a steep line, read that line for the outdoor temperature.
+- After a gap in the readings, time is observed from exactly the first reading at which the stove is under the margin or gets fresh fuel. A day is `unused` exactly when it has at least 23½ observed hours and no cooking.
+- Every episode of a household is in exactly one meal, and two that overlap are in the same one. Meals never overlap, and a meal has no minute outside its episodes.
+- The trial's days follow one another, and include every day on which any stove was observed.
+- `days` is the number of days on which each of a household's stoves has 23½ observed hours. Its new and old minutes come from exactly those, and a week's are the sum of its households'. `new %` is the nearest percent.
+- `compared` is exactly the number of days on which each of a household's stoves has that many observed hours, and had them seven days before. `change` is the percent of all the stoves' minutes on those days, less the percent of all their minutes seven days before.
 - If each stove's minutes on the compared days are what they were seven days before, `change` is 0 or unknown, whichever other days are left out. That's about the minutes that were found: like meals can be timed a little differently, and a counted day may lack half an hour.
 
+The proofs take the learned half-life as given, and what a stove with that half-life loses in a step. They share the code's tests for fresh fuel and for a step's heat. They cover runs that finish, and don't rule out a crash: indexes and overflow are checked at run time.
+
 ## What's only tested
-Those proofs are about each stage alone, and take the cleaned readings and the learned cooling as given. These are only tested, on simulated stoves and never on real logs:
-- Reading the files, telling that a logger is dead, and so which hours were observed.
-- Learning the half-life and the sunshine, working out what a stove loses with no fire, and keeping sunshine from prolonging a fire.
+These are tested on simulated stoves, and never on real logs:
+- Reading the files, and dropping blanks, error codes, spikes and a stuck logger's readings. Interpolating the outdoor temperature, which is only proved to lie between the readings on either side.
+- Learning the half-life and the sunshine, and working out what a stove loses with no fire.
+- That sunshine isn't cooking when a stove follows the air less than exactly, or is also used. With hourly outdoor readings and cloud that changes by the hour, that's tested for idle stoves at up to 10 times the outdoor swing, and for used ones in up to 40 °C of sun. With cloud that changes between readings, it's tested up to 6 times on an idle stove, 4 times on a light one in use, and 21 °C of sun.
 - That real fires are found, and how closely they and their refuelings are timed. On a made-up trial of 48 stoves and 12 weeks, every fire on a complete day is found to within 10 minutes, and no false one. A refueling only shows if the temperature dips before it, which it often doesn't on a heavy stove.
-- Passing each stage's results to the next, labeling and counting meals, the percentages, the size of a real change, and the printed tables.
+- That a stove with working loggers gets complete days.
+- Passing each stove's results to its household and to the tables, dividing days into weeks, labeling and counting meals, and the printed tables. These are compared with plain models.
+
+## Where sunshine can still pass for cooking
+- A break in the cloud that falls between two outdoor readings is cooking if it takes a stove the margin above what they explain. A smaller one can be too if the stove is still hot from a fire, and one beside a fire can be counted with it. Log the outdoor air more often, or raise `--margin`.
+- A heavy stove that cooks three meals a day is never at rest in daylight. If it also swings several times as far as the air, its line may be missed. From a half-life of about an hour, that gave up to 2 false episodes for each 100 fires, and up to 6 that were timed over half an hour wrong.
