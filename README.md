@@ -54,7 +54,7 @@ A stove's logger that holds one value for six hours is taken to be dead. One tha
 
 ## What's proved
 Of each stove, from its cleaned readings and the outdoor ones to its episodes and days:
-- A stove whose readings are exactly a constant plus 1, 2 or any whole number up to 10 times the outdoor temperature has no episodes, at any margin. It has to have been seen steady or rising at two outdoor temperatures that are 1 °C or more apart.
+- A stove whose readings are exactly a constant plus 1, 2 or any whole number up to 10 times the outdoor temperature, as interpolated from its log, has no episodes at any margin. It has to have been seen steady or rising at two outdoor temperatures that are 1 °C or more apart.
 - Every episode starts with the stove warming by more than twice what the outdoor air did, and takes it the margin above the air.
 - An episode never runs on into its tail: between its last two readings, the stove lost less than half of what it would have with no fire.
 - No episode holds more than 20 minutes in a row of weather or tail, or ends on either. Weather is staying under the margin and warming by at most twice the outdoor rise. A tail here is falling as fast as an unlit stove would in air that's the margin warmer.
