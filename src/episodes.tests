@@ -34,6 +34,14 @@ test "the same fall is cooking on a light stove and a tail on a heavy one" {
   expect times(find(steps, Behavior { margin, half_life: 66 })) == [(0, 10)]
 }
 
+test "a stove that's usually doused isn't cooking while it's left to cool" {
+  doused: List<Int> = [20, 120, 120, 120, 60, 36, 26, 22]
+  left: List<Int> = [20, 120, 120, 120, 107, 96, 86, 77, 70, 63, 58, 53, 49, 45, 42, 39, 36, 34, 32]
+  steps = steps_through(doused + doused + left)
+  expect times(detect(steps, margin, cooling.learn(steps, margin), is_lifted: false))
+    == [(0, 30), (80, 110), (160, 190)]
+}
+
 test "fuel within twenty minutes is a refueling, and after that a new lighting" {
   refueled = find(steps_through([20, 100, 60, 40, 100, 60, 40, 30]), light_stove)
   expect times(refueled) == [(0, 40)] and refueled[0].refuelings == [30]
