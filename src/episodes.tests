@@ -103,6 +103,24 @@ test "simulated fires are found to within a reading and the logger's lag" (
   }
 }
 
+type Glow = Int where 0 <= it <= 300
+
+test "no tail is cooking, however differently the stove cools from fire to fire or as it goes" (
+  doused: [Bool; 9],
+  glow: Glow,
+  half_life: kitchen.HalfLife,
+  interval: kitchen.Interval,
+  seed: u8,
+) {
+  var fires = three_meals()
+  for at, is_doused in doused { fires[at] = Fire { ..fires[at], power: 180, is_doused } }
+  episodes = found_in(Kitchen { fires, glow, half_life, interval, seed })
+  expect episodes.size == fires.size
+  for at, fire in fires {
+    expect (episodes[at].span.end - fire.end).abs() <= Int(5).round_up(interval) + 3
+  }
+}
+
 type Sun = Int where 0 <= it <= 40
 
 test "an idle stove in the sun is never cooking" (

@@ -6,8 +6,9 @@ import random
 import ./logs { Reading }
 import ./trace { Step }
 
-// `power` is about how many degrees above the air the stove would settle.
-pub data Fire { start: Int, end: Int, power: Int = 120 }
+// `power` is about how many degrees above the air the stove would settle. A stove cools in minutes
+// after a fire that's doused, whatever its half-life.
+pub data Fire { start: Int, end: Int, power: Int = 120, is_doused: Bool = false }
 
 // Broken cloud comes and goes every 10 to 45 minutes, so an hourly outdoor log misses much of it.
 pub type Sky = clear | broken
@@ -17,6 +18,7 @@ pub data Kitchen {
   half_life: Int = 30,  // in minutes
   interval: Int = 10,   // minutes between readings
   sun: Int = 0,         // degrees that the midday sun adds to the stove
+  glow: Int = 0,        // degrees that flames add to the logger alone, which fade in minutes
   gain: F64 = 1.0,      // the stove's reading swings by this many times what the air does
   sky: Sky = :clear,
   outdoor_interval: Int = 30,
@@ -84,7 +86,7 @@ pub fn Kitchen.outdoor(self) -> List<Reading> {
 
 pub fn Kitchen.stove(self) -> List<Reading> {
   var rng = random.stream(@seed, 1), readings = List<Reading>()
-  var body = air(0, 0.0), logger = air(0, 0.0)
+  var body = air(0, 0.0), logger = air(0, 0.0), radiant = 0.0
   for minute, cloud in @cloud() {
     outdoors = air(minute, cloud)
     if minute % @interval == 0 {
@@ -93,8 +95,11 @@ pub fn Kitchen.stove(self) -> List<Reading> {
 
     power = @fires.filter(fire => fire.start <= minute < fire.end).sum(fire => fire.power)
     excess = body - outdoors - F64(@sun) * daylight(minute).powi(2) * (1.0 - 0.8 * cloud)
-    body += (F64(power) - excess * (1.0 + excess / 600.0)) * 0.693 / F64(@half_life)
-    logger += (body - logger) / 3.0
+    is_wet = @fires.any(fire => fire.is_doused and fire.end <= minute < fire.end + 60)
+    half_life = if is_wet { 6 } else { @half_life }
+    body += (F64(power) - excess * (1.0 + excess / 600.0)) * 0.693 / F64(half_life)
+    radiant += (F64(if power > 0 { @glow } else { 0 }) - radiant) / 5.0
+    logger += (body + radiant - logger) / 3.0
   }
 
   readings
