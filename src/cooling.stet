@@ -11,6 +11,9 @@ pub const assumed_half_life: HalfLife = 240
 // A tail is followed for no longer than this many minutes.
 const longest_tail = 24 * 60
 
+// This many minutes show how fast one tail falls, before the weather has had time to sway it.
+const tail_sample = 30
+
 pub const smallest_flare = 5 * degree
 
 // Thousandths of a stove's excess.
@@ -28,10 +31,10 @@ pub fn heat(step: Step, half_life: HalfLife) -> Int {
   step.excess_before() + step.rise() * 1000 / loss(half_life, step.minutes())
 }
 
-// How much of a step's heat may be only the logger's rounding to half a degree. It's large for a
+// A step's heat, less what may be only the logger's rounding to half a degree. That's a lot for a
 // heavy stove, which moves little in one step.
-pub fn heat_error(step: Step, half_life: HalfLife) -> Int {
-  degree / 2 * 1000 / loss(half_life, step.minutes())
+pub fn least_heat(step: Step, half_life: HalfLife) -> Int {
+  heat(step, half_life) - degree / 2 * 1000 / loss(half_life, step.minutes())
 }
 
 // Whether the stove climbs faster than the weather can explain. A stove in the sun can warm by more
@@ -68,8 +71,22 @@ pub fn learn(steps: [Step], margin: Int) -> HalfLife? {
   }
 
   half_lives.sort()
-  median = try half_lives.get(half_lives.size / 2)
-  max(median.round().to_int() else panic("a halving takes a finite time"), 1)
+  rounded(try half_lives.get(half_lives.size / 2))
+}
+
+// How fast the stove cooled just after the step at `at`. There's none if it didn't, or if a flare
+// or a gap came too soon.
+pub fn half_life_after(steps: [Step], at: Int) -> HalfLife? {
+  tail = tail_after(steps, at)
+  first = try tail.first()
+  last =
+    try tail.first_where(step => has_halved(first, step) or step.end - first.start >= tail_sample)
+  if first.excess_before() <= max(last.excess_after(), degree) { return none }
+  rounded(halving_time(first, last))
+}
+
+fn rounded(minutes: F64) -> HalfLife {
+  max(minutes.round().to_int() else panic("a halving takes a finite time"), 1)
 }
 
 // The steps after the one at `at`, as far as the next flare or gap.
@@ -91,14 +108,19 @@ fn fastest_halving(tail: [Step], margin: Int) -> F64? {
   peak = try tail.map(step => step.excess_before()).max()
   var half_lives = List<F64>()
   for at, first in tail {
-    from = first.excess_before()
-    if from < max(margin, peak / 4) { continue }
-    last = tail[at..].first_where(step => 2 * step.excess_after() <= from) else continue
-
-    // A stove can end up colder than the air, which no number of halvings reaches.
-    halvings = (F64(from) / F64(max(last.excess_after(), degree))).log2()
-    half_lives.push(F64(last.end - first.start) / halvings)
+    if first.excess_before() < max(margin, peak / 4) { continue }
+    last = tail[at..].first_where(step => has_halved(first, step)) else continue
+    half_lives.push(halving_time(first, last))
   }
 
   half_lives.min_by(minutes => minutes)
+}
+
+fn has_halved(first: Step, last: Step) -> Bool { 2 * last.excess_after() <= first.excess_before() }
+
+// The minutes for each halving, as the stove falls from the start of `first` to the end of `last`.
+fn halving_time(first: Step, last: Step) -> F64 {
+  // A stove can end up colder than the air, which no number of halvings reaches.
+  halvings = (F64(first.excess_before()) / F64(max(last.excess_after(), degree))).log2()
+  F64(last.end - first.start) / halvings
 }

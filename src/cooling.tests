@@ -22,6 +22,16 @@ test "one doused fire doesn't sway it" {
   expect learn(steps_through(tail + [20, 180, 21] + tail), margin) == 20
 }
 
+test "one tail's own half-life comes from its first halving, or its first half hour" {
+  expect half_life_after(steps_through([20, 180, 100, 90, 85]), 0) == 10
+  expect half_life_after(steps_through([20, 180, 163, 147, 133, 40]), 0) == 60
+}
+
+test "a tail that's cut off or doesn't fall has no half-life of its own" {
+  after: List<Int> = each([], [163, 147], [163, 147, 200, 100], [180, 180, 180])
+  expect half_life_after(steps_through([20, 180] + after), 0) is none
+}
+
 test "nothing is learned from a stove that's never seen cooling from a fire" {
   expect learn(steps_through([20, 100, 150, 140]), margin) is none
   expect learn(Kitchen { sun: 35 }.steps(), margin) is none

@@ -36,8 +36,7 @@ fn phase(step: Step, behavior: Behavior) -> Phase {
   }
 
   warmth = behavior.sunshine.during(step)
-  heat =
-    cooling.heat(step, behavior.half_life) - cooling.heat_error(step, behavior.half_life) - warmth
+  heat = cooling.least_heat(step, behavior.half_life) - warmth
   if heat < behavior.margin { return :unheated }
 
   // This allows for a stove that cools at only half of the learned rate, as embers can make it.
@@ -208,14 +207,14 @@ pub fn find(steps: [Step], behavior: Behavior) -> List<Episode> {
       continue
     }
 
-    (last, is_cut_short) = follow_fire(steps, at, behavior)
+    (followed, is_cut_short) = follow_fire(steps, at, behavior)
+    last = before_slow_tail(steps, at, followed, behavior)
     fire = steps[at..last + 1]
     if fire.any(step => is_hot(step, behavior)) {
       spec span = Span { start: steps[at].start, end: steps[last].end }
       proof trace.all_in_order(steps)
       proof all_watched(steps, at, last)
-      prove not is_fireless(steps[at], behavior.margin, behavior.half_life)
-      prove lulls_are_short(steps, span.start, span.end, behavior.margin, behavior.half_life)
+      proof all_lulls_short(steps, at, last, followed, behavior)
       prove is_lit_in_view(span, steps)
       prove is_fire(span, steps, behavior.margin, behavior.half_life)
       episodes.push(Episode {
@@ -257,6 +256,32 @@ spec fn has_short_lulls(steps: [Step], after: Int, until: Int, behavior: Behavio
     every last in first..until + 1 {
       if is_lull(steps, first, last, behavior) { steps[last].end - steps[first].start <= 20 }
     }
+  }
+}
+
+// What `follow_fire` shows by position holds by the clock, however much is then cut off the end.
+proof fn all_lulls_short(
+  steps: [Step],
+  lighting: Int,
+  end: Int,
+  followed: Int,
+  behavior: Behavior,
+) {
+  require trace.are_in_order(steps), 0 <= lighting <= end <= followed < steps.size
+  require not is_fireless(steps[lighting], behavior.margin, behavior.half_life)
+  require has_short_lulls(steps, lighting, followed, behavior)
+  claim lulls_are_short(
+    steps,
+    steps[lighting].start,
+    steps[end].end,
+    behavior.margin,
+    behavior.half_life,
+  )
+
+  trace.all_in_order(steps)
+  prove every at in 0..steps.size {
+    (steps[lighting].start <= steps[at].start) == (lighting <= at)
+      and (steps[at].end <= steps[end].end) == (at <= end)
   }
 }
 
@@ -306,6 +331,25 @@ fn follow_fire(steps: [Step], lighting: Int, behavior: Behavior) -> (Int, Bool) 
 // One noisy reading can make a step of a tail look like burning, so it takes more to end a lull.
 fn is_revival(steps: [Step], at: Int, behavior: Behavior) -> Bool {
   cooling.starts_flare(steps, at) or phase(steps[at - 1], behavior) is :burning
+}
+
+// A tail that's far slower than the stove's usual one looks like burning. But a stove falls faster
+// once its fire is out, so this goes back to the last step that held up against the fall after it.
+fn before_slow_tail(steps: [Step], lighting: Int, followed: Int, behavior: Behavior) -> Int {
+  require 0 <= lighting <= followed < steps.size
+  claim lighting <= result <= followed
+  claim if lighting < result < followed {
+    not is_tail(steps[result], behavior.half_life)
+      and not is_fireless(steps[result], behavior.margin, behavior.half_life)
+  }
+
+  own_half_life = cooling.half_life_after(steps, followed) else return followed
+  for at in reverse lighting + 1..followed + 1 {
+    holds_up = 2 * cooling.least_heat(steps[at], own_half_life) > steps[at].excess_before()
+    if holds_up and phase(steps[at], behavior) is :burning { return at }
+  }
+
+  lighting
 }
 
 // The first climb is the lighting. A later one is a refueling if it's large and quick enough.
