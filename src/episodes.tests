@@ -81,6 +81,14 @@ test "a fire that's turned down to a simmer is still cooking" {
   expect times(found_in(Kitchen { fires })) == [(400, 600)]
 }
 
+test "a simmer at under twice the margin is still cooking after a hard boil" {
+  fires: List<Fire> = [
+    Fire { start: 400, end: 440, power: 240 },
+    Fire { start: 440, end: 620, power: 45 },
+  ]
+  expect times(found_in(Kitchen { fires })) == [(400, 620)]
+}
+
 test "a simulated refueling is found" {
   fires: List<Fire> = [Fire { start: 400, end: 450 }, Fire { start: 465, end: 500 }]
   expect found_in(Kitchen { fires, interval: 5 }).map(episode => episode.refuelings) == [[465]]
