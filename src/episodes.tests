@@ -89,6 +89,27 @@ test "a simmer at under twice the margin is still cooking after a hard boil" {
   expect times(found_in(Kitchen { fires })) == [(400, 620)]
 }
 
+type Boil = Int where 120 <= it <= 300
+
+// Nearer the margin than this, the logger's rounding blurs the end of a heavy stove's simmer.
+type Simmer = Int where 55 <= it <= 120
+
+test "a fire lasts to the end of its simmer, however far it's turned down" (
+  boil: Boil,
+  simmer: Simmer,
+  half_life: kitchen.HalfLife,
+  interval: kitchen.Interval,
+  seed: u8,
+) {
+  fires: List<Fire> = [
+    Fire { start: 400, end: 440, power: boil },
+    Fire { start: 440, end: 760, power: simmer },
+  ]
+  episodes = found_in(Kitchen { fires, half_life, interval, seed })
+  expect episodes.size == 1
+  expect (episodes[0].span.end - 760).abs() <= Int(5).round_up(interval) + 3
+}
+
 test "a simulated refueling is found" {
   fires: List<Fire> = [Fire { start: 400, end: 450 }, Fire { start: 465, end: 500 }]
   expect found_in(Kitchen { fires, interval: 5 }).map(episode => episode.refuelings) == [[465]]
