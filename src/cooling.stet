@@ -14,6 +14,9 @@ const longest_tail = 24 * 60
 // This many minutes show how fast one tail falls, before the weather has had time to sway it.
 const tail_sample = 30
 
+// The weather sways a tail that's under both this and a quarter of its peak.
+const cool_end = 25 * degree
+
 pub const smallest_flare = 5 * degree
 
 // Thousandths of a stove's excess.
@@ -103,12 +106,13 @@ fn tail_after(steps: [Step], at: Int) -> [Step] {
 }
 
 // A simmer, embers and sunshine all slow a stove's fall, so the fastest halving in a tail is the
-// one with least of them. The cool end of the tail is left out, since the weather sways it.
+// one with least of them. After a low simmer, that's the last one.
 fn fastest_halving(tail: [Step], margin: Int) -> F64? {
   peak = try tail.map(step => step.excess_before()).max()
+  coolest = max(margin, min(peak / 4, cool_end))
   var half_lives = List<F64>()
   for at, first in tail {
-    if first.excess_before() < max(margin, peak / 4) { continue }
+    if first.excess_before() < coolest { continue }
     last = tail[at..].first_where(step => has_halved(first, step)) else continue
     half_lives.push(halving_time(first, last))
   }

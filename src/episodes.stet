@@ -22,7 +22,7 @@ pub data Episode {
 
 type Phase =
   | burning  // climbing, or holding up much better than it would with no fire
-  | easing   // falling fast, but toward a level that only a fire could hold
+  | easing   // heading for a level that only a fire could hold, but not plainly burning
   | unheated
 
 fn phase(step: Step, behavior: Behavior) -> Phase {
@@ -36,12 +36,15 @@ fn phase(step: Step, behavior: Behavior) -> Phase {
   }
 
   warmth = behavior.sunshine.during(step)
-  heat = cooling.least_heat(step, behavior.half_life) - warmth
-  if heat < behavior.margin { return :unheated }
+  if cooling.heat(step, behavior.half_life) - warmth <= behavior.margin { return :unheated }
 
   // This allows for a stove that cools at only half of the learned rate, as embers can make it.
-  if 2 * heat > step.excess_before() - warmth { return :burning }
-  if heat >= 2 * behavior.margin { :easing } else { :unheated }
+  heat = cooling.least_heat(step, behavior.half_life) - warmth
+  if heat >= behavior.margin and 2 * heat > step.excess_before() - warmth {
+    :burning
+  } else {
+    :easing
+  }
 }
 
 fn is_hot(step: Step, behavior: Behavior) -> Bool {

@@ -82,11 +82,12 @@ test "a fire that's turned down to a simmer is still cooking" {
 }
 
 test "a simmer at under twice the margin is still cooking after a hard boil" {
+  (boil, simmer, half_life, interval) = each((240, 45, 30, 10), (247, 50, 10, 1))
   fires: List<Fire> = [
-    Fire { start: 400, end: 440, power: 240 },
-    Fire { start: 440, end: 620, power: 45 },
+    Fire { start: 400, end: 440, power: boil },
+    Fire { start: 440, end: 620, power: simmer },
   ]
-  expect times(found_in(Kitchen { fires })) == [(400, 620)]
+  expect times(found_in(Kitchen { fires, half_life, interval })) == [(400, 620)]
 }
 
 type Boil = Int where 120 <= it <= 300
