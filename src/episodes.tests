@@ -263,6 +263,11 @@ test "a low fire at the same hours every day isn't learned as sunshine" {
   expect found_in(Kitchen { fires, half_life: 15, days: 7 }).size == fires.size
 }
 
+test "a fire that burns all day, hotter than any sun, isn't learned as sunshine" {
+  fires = [0, 1, 2].map(day => Fire { start: day * 1440 + 540, end: day * 1440 + 1320, power: 65 })
+  expect found_in(Kitchen { fires, half_life: 49, interval: 1, seed: 16 }).size == fires.size
+}
+
 test "noise on top of a steep morning sun isn't a lighting" {
   expect found_in(Kitchen { sun: 39, half_life: 10, interval: 7, seed: 23 }) == []
   fires: List<Fire> = [Fire { start: 1440 + 690, end: 1440 + 780 }]

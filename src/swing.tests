@@ -20,6 +20,22 @@ test "a stove in the shade has no steep line, however it's used" (
   }
 }
 
+// These whole degrees, at half-hour intervals from 06:00, and the night's reading at other times.
+fn day_through(celsius: [Int]) -> List<logs.Reading> {
+  List.filled_by(49, at => logs.Reading {
+    at: at * 30,
+    temperature: (celsius.get(at - 12) else 14) * degree,
+  })
+}
+
+test "a stove that warms with the morning has no line if it stays hot as the evening cools" {
+  morning = List.filled_by(15, at => 14 + at)
+  air = day_through(morning + morning.reversed())
+  warming = morning.map(outdoor => 14 + 6 * (outdoor - 14))
+  expect learn(trace.steps(day_through(warming + warming.reversed()), air))?.gain == 6
+  expect learn(trace.steps(day_through(warming + List.filled(15, 98) + [56, 35, 24]), air)) is none
+}
+
 test "a short log's lunch isn't taken for a steep line" {
   steps = Kitchen { fires: three_meals(), interval: 6 }.steps()
   midday = steps.filter(step => 660 <= step.start < 840)
