@@ -1,0 +1,70 @@
+#!/usr/bin/env python3
+"""Runs the built program on stoves in the shade that burn through the warm hours of every day. Their
+fires mustn't be learned as weather, so it has to find each one, from its lighting to its end."""
+import collections
+import csv
+import datetime
+import itertools
+import os
+import pathlib
+import random
+import subprocess
+import sys
+
+sys.dont_write_bytecode = True
+sys.path.insert(0, str(pathlib.Path(__file__).resolve().parent.parent / "example"))
+import make_trial
+
+DAYS = 7
+HOURS = [(6, 21), (7, 18), (8, 20), (10, 15)]
+
+# Degrees above the air, and the stove's time constant. A weaker fire on the heaviest stove can warm
+# it too slowly to be a lighting, and under 50 °C a daily fire can't be told from the sun.
+STOVES = [(60, 30), (60, 80), (75, 30), (75, 80), (75, 130), (90, 130), (150, 130)]
+
+
+def stove_temperatures(air, fires, power, time_constant):
+    burning = {minute for start, end in fires for minute in range(start, end)}
+    temperatures, body = [], air[0]
+    for minute, outdoors in enumerate(air):
+        temperatures.append(body)
+        body += (outdoors + power * (minute in burning) - body) / time_constant
+    return temperatures
+
+
+def wrong_stoves(seed):
+    rng, folder = random.Random(seed), pathlib.Path(f"trial-{seed}")
+    air, _ = make_trial.weather(rng, DAYS)
+    times = [f"{make_trial.START + datetime.timedelta(minutes=n):%Y-%m-%d %H:%M}" for n in range(len(air))]
+    minute_of = {time: minute for minute, time in enumerate(times)}
+    folder.mkdir()
+    make_trial.write_log(folder / "outdoor.csv", rng, times, air, 30)
+
+    real = {}
+    for (first, last), (power, time_constant), interval in itertools.product(HOURS, STOVES, [5, 10]):
+        name = f"{seed}-hours-{first}-{last}-power-{power}-stove-{time_constant}-every-{interval}"
+        days = [day * make_trial.DAY + rng.randrange(30) for day in range(DAYS)]
+        real[name] = [(day + first * 60, day + last * 60) for day in days]
+        temperatures = stove_temperatures(air, real[name], power, time_constant)
+        make_trial.write_log(folder / f"{name}.csv", rng, times, temperatures, interval)
+
+    rows = [f"{name},jiko,new,{name}.csv\n" for name in real]
+    (folder / "stoves.csv").write_text("household,stove,kind,log\n" + "".join(rows))
+    command = [os.environ["PROGRAM"], folder, "--table", "episodes", "--csv"]
+    output = subprocess.run(command, check=True, capture_output=True, text=True).stdout
+    found = collections.defaultdict(list)
+    for row in csv.DictReader(output.splitlines()):
+        found[row["household"]].append((minute_of[row["lit"]], minute_of[row["ended"]]))
+
+    return [name for name, fires in real.items() if not are_close(found[name], fires)]
+
+
+def are_close(episodes, fires):
+    return len(episodes) == len(fires) and all(
+        abs(lit - real_lit) <= 20 and abs(ended - real_ended) <= 20
+        for (lit, ended), (real_lit, real_ended) in zip(episodes, fires)
+    )
+
+
+wrong = [name for seed in [1, 2, 3] for name in wrong_stoves(seed)]
+assert not wrong, f"{len(wrong)} stoves are wrong: {wrong}"
