@@ -19,18 +19,21 @@ fn band(step: Step) -> Int { step.outdoor_before.floor_div(band_width) }
 pub fn learn(steps: [Step], half_life: HalfLife) -> Sunshine {
   var heats_by_band = Map<Int, List<Int>>()
   for step in steps {
-    heat = cooling.heat(step, half_life)
-    if heat <= strongest_sun { heats_by_band.get_or_insert(band(step), []).push(heat) }
+    heats_by_band.get_or_insert(band(step), []).push(cooling.heat(step, half_life))
   }
 
-  // The lower quartile is still sunshine when a low fire burns at the same hour every day.
   var sunshine = Sunshine {}
   for key, heats in heats_by_band {
-    sunshine.by_band[key] = max(heats.sorted()[heats.size / 4], 0)
+    // If the stove is nearly always lit, its few mild steps may be only noise in the fire.
+    mild = heats.filter(heat => heat <= strongest_sun)
+    if 4 * mild.size <= heats.size { continue }
+
+    // The lower quartile is still sunshine when a low fire burns at the same hour every day.
+    sunshine.by_band[key] = max(mild.sorted()[mild.size / 4], 0)
   }
 
   sunshine
 }
 
-// A band in which the stove was always lit shows no warmth of its own.
+// A band in which the stove was nearly always lit shows no warmth of its own.
 pub fn Sunshine.during(self, step: Step) -> Warmth { @by_band.get(band(step)) else 0 }
