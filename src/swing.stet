@@ -140,11 +140,40 @@ fn lines_through(rests: [Rest]) -> List<Line> {
   lines
 }
 
-// In under a day, one fire and its tail can fill all the warm hours and pass for a steep line. So a
-// log that short has to keep close to the line throughout.
+// Whether the line is the weather's doing, and not a fire's.
 fn is_trusted(line: Line, steps: [Step]) -> Bool {
-  steps.sum(step => step.minutes()) >= units.minutes_per_day
+  minutes = steps.sum(step => step.minutes())
+
+  // A heavy stove that's lit each morning warms along with the air, but on most evenings it stays
+  // hot as the air cools.
+  if 2 * times_left_behind(line, steps) * units.minutes_per_day > minutes { return false }
+
+  // In under a day, one fire and its tail can fill all the warm hours and pass for a steep line. So
+  // a log that short has to keep close to the line throughout.
+  minutes >= units.minutes_per_day
     or steps.all(step => (step.stove_after - line.at(step.outdoor_after)).abs() <= 15 * degree)
+}
+
+// A stove that lags the weather doesn't get this far above its line.
+const largest_lag = 25 * degree
+
+// Counts the times that the line fell far below the stove, while the stove gained next to nothing.
+fn times_left_behind(line: Line, steps: [Step]) -> Int {
+  claim if keeps_to(line, steps) { result == 0 }
+
+  var times = 0, last_near: Temperature? = none
+  for at, step in steps {
+    if at > 0 and step.start != steps[at - 1].end { last_near = none }
+    above = step.stove_after - lifted(step.outdoor_after, line)
+    if above <= largest_miss {
+      last_near = step.stove_after
+    } else if above >= largest_lag and last_near is some(near) {
+      if step.stove_after - near < largest_miss { times += 1 }
+      last_near = none
+    }
+  }
+
+  times
 }
 
 // Returns the stove's line if it's steep, which most stoves' aren't.
