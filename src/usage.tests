@@ -14,6 +14,13 @@ test "a day isn't unused if its fire was lit while the logger was dead the night
   expect [stove.diary.status(1), stove.diary.status(2)] == [days.Status.partial, :unused]
 }
 
+test "a logger that reads every minute doesn't lose its day to a pause of 28 minutes" {
+  kitchen = Kitchen { interval: 1 }
+  readings = kitchen.stove().filter(reading => not (1744 < reading.at < 1772))
+  stove = Stove { name: "jiko", kind: :new, log: "" }
+  expect study(stove, readings, kitchen.outdoor(), 25 * degree).diary.status(1) == :unused
+}
+
 type Start = Int where 0 <= it <= 4000
 type Length = Int where 40 <= it <= 300
 
