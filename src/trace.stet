@@ -79,6 +79,21 @@ spec fn is_between_readings(outdoor: [Reading], minute: Int, temperature: Int) -
   }
 }
 
+spec fn is_by_time(log: [Reading]) -> Bool {
+  every i in 0..log.size {
+    every j in i + 1..log.size { log[i].at < log[j].at }
+  }
+}
+
+// The stove's logger is alive through this minute, and the outdoor one for half an hour either way.
+spec fn is_well_logged(stove: [Reading], outdoor: [Reading], minute: Int) -> Bool {
+  stove_is_alive = any i in 1..stove.size {
+    stove[i - 1].at <= minute < stove[i].at <= stove[i - 1].at + 30
+  }
+
+  stove_is_alive and every near in minute - 30..minute + 31 { is_alive(outdoor, near, 180) }
+}
+
 // Both lists are in order of time.
 pub fn steps(stove: [Reading], outdoor: [Reading]) -> List<Step> {
   // No time is observed twice, or without a reading of the stove at each end of it.
@@ -98,6 +113,13 @@ pub fn steps(stove: [Reading], outdoor: [Reading]) -> List<Step> {
   claim every step in result {
     every minute in step.start..step.end {
       is_alive(stove, minute, 30) and is_alive(outdoor, minute, 180)
+    }
+  }
+
+  // Nor is any lost while both are alive, however the readings are spaced.
+  claim if is_by_time(stove) and is_by_time(outdoor) {
+    every minute: Int {
+      if is_well_logged(stove, outdoor, minute) { is_watched(result, minute) }
     }
   }
 
