@@ -125,8 +125,24 @@ pub fn steps(stove: [Reading], outdoor: [Reading]) -> List<Step> {
 
   var found = List<Step>()
   var before = stove.first() else return found
-  for after in stove {
-    if after.at - before.at < shortest_step { continue }
+  for at, after in stove {
+    invariant if is_by_time(stove) and at > 0 {
+      before == stove[at - 1] or (at < stove.size and before.at < stove[at].at <= before.at + 30)
+    }
+
+    invariant if is_by_time(stove) and is_by_time(outdoor) {
+      every minute: Int {
+        if minute < before.at and is_well_logged(stove, outdoor, minute) {
+          is_watched(found, minute)
+        }
+      }
+    }
+
+    if after.at <= before.at { continue }
+
+    // A reading that comes too soon is passed over, but only if the step can end at the next one.
+    can_wait = stove.get(at + 1) is some(next) and next.at - before.at <= longest_step
+    if after.at - before.at < shortest_step and can_wait { continue }
     if step_between(before, after, outdoor) is some(step) { found.push(step) }
     before = after
   }
@@ -144,6 +160,13 @@ fn step_between(before: Reading, after: Reading, outdoor: [Reading]) -> Step? {
     every minute in step.start..step.end { is_alive(outdoor, minute, 180) }
   }
 
+  claim if is_by_time(outdoor)
+      and 0 < after.at - before.at <= 30
+      and is_alive(outdoor, before.at, 180)
+      and is_alive(outdoor, after.at, 180) {
+    result is some(step) and (step.start, step.end) == (before.at, after.at)
+  }
+
   if not (0 < after.at - before.at <= longest_step) { return none }
   Step {
     start: before.at,
@@ -158,6 +181,7 @@ fn step_between(before: Reading, after: Reading, outdoor: [Reading]) -> Step? {
 // Interpolates between the readings on either side.
 fn outdoor_at(outdoor: [Reading], minute: Minute) -> Temperature? {
   claim if result is some(temperature) { is_between_readings(outdoor, minute, temperature) }
+  claim if is_by_time(outdoor) and is_alive(outdoor, minute, 180) { result is not none }
 
   position = outdoor.partition_point(reading => reading.at < minute)
   after = try outdoor.get(position)

@@ -14,7 +14,11 @@ test "the outdoor temperature is interpolated to the stove's times" {
 }
 
 test "a fast logger is thinned to steps of five minutes" {
-  expect observed([0, 1, 2, 4, 5, 6, 9, 11, 12], [0, 60]) == [(0, 5), (5, 11)]
+  expect observed([0, 1, 2, 4, 5, 6, 9, 11, 12], [0, 60]) == [(0, 5), (5, 11), (11, 12)]
+}
+
+test "the last reading before a pause is never thinned away" {
+  expect observed([0, 2, 32, 34, 65], [0, 180]) == [(0, 2), (2, 32), (32, 34)]
 }
 
 test "a silence of over half an hour isn't observed" {
