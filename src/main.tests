@@ -259,6 +259,15 @@ test "a trial that can't be read is refused, with the file and the line" with sc
   })
 }
 
+test "one logger's file can't stand for two" with scenarios {
+  (log, owner) = each(("outdoor.csv", "the outdoor air"), ("Jiko.csv", "Akinyi's jiko"))
+  with_trial(() => {
+    scenarios.main_host().edit_disk(disk => { disk.ignores_case = true })
+    write_file("trial/stoves.csv", stoves.replace("hearth.csv", log))
+    expect run_command("trial") == refusal("{log} is already the log of {owner}")
+  })
+}
+
 // The trials below are tidy ones, whose minutes come out exactly. Their days count from this
 // Monday.
 const first_monday = units.parse_minute("2026-03-02 00:00") else panic("it's a time")
