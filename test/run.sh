@@ -17,3 +17,27 @@ expect_exit 2
 
 expect_exit 1 missing
 grep -q 'no such file or folder' err
+
+# No file is read for two loggers, whichever two they are and however the second one names it.
+mkdir -p trial/logs
+for log in outdoor.csv logs/a.csv logs/b.csv; do : > "trial/$log"; done
+ln -s . trial/here
+
+expect_with_third_log() {
+  printf 'household,stove,kind,log\nA,jiko,new,logs/a.csv\nB,jiko,new,logs/b.csv\nB,hearth,old,%s\n' \
+    "$2" > trial/stoves.csv
+  expect_exit "$1" trial
+}
+
+for log in outdoor.csv logs/a.csv logs/b.csv; do
+  ln -sf "$log" trial/soft.csv
+  ln -f "trial/$log" trial/hard.csv
+  for alias in soft.csv hard.csv "here/$log" "$log"; do
+    expect_with_third_log 1 "$alias"
+    grep -q 'is already' err
+  done
+done
+
+# The files of two lost loggers are alike, but they aren't the same file.
+cp trial/logs/a.csv trial/logs/c.csv
+expect_with_third_log 0 logs/c.csv
