@@ -19,7 +19,7 @@ Readings
 - A blank, NA, N/A or NaN is no reading. Nor is one outside 1 to 1,400 °C on a stove, or -20 to 70 °C outdoors, or a lone spike of 20 °C between two like readings under 50 °C. Any other cell that can't be read stops the run, as does a missing file.
 - A logger is dead while it's silent for over 30 minutes or repeats one value for 6 hours, even across a silence. Outdoors, those are 3 hours and 24 hours. No stove is observed while the outdoor logger is dead.
 - A logger that starts or comes back on a hot stove doesn't observe it until it cools or is refueled.
-- Names of households and stoves ignore case. Two stoves can't name the same log.
+- Names of households and stoves ignore case. No two loggers can share a file, under any name. Two files with the same readings are accepted.
 
 Episodes and meals
 - A lighting or a refueling is a climb of at least 5 °C. A lighting also has to keep up 1 °C in five minutes, beyond twice the outdoor rise.

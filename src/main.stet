@@ -14,6 +14,8 @@ import ./trace
 import ./units { degree }
 import ./usage { HouseholdUse }
 
+const outdoor_log = "outdoor.csv"
+
 // Finds cooking and meals in stove temperature logs.
 data Options {
   trial: cli.File,       // a folder with stoves.csv, outdoor.csv and the stoves' logs
@@ -31,8 +33,12 @@ Options is cli.Cli {
 // The trial can't be read. The message says which file is at fault.
 data BadTrial { message: Text }
 
+fn path_of(folder: Path, name: Str) -> Path {
+  folder.inside(name) else fail BadTrial { message: "{name} is outside the trial's folder" }
+}
+
 fn read_file<T: Owned>(folder: Path, name: Str, parse: fn(Str) -> T fails Mistake) -> T {
-  path = folder.inside(name) else fail BadTrial { message: "{name} is outside the trial's folder" }
+  path = path_of(folder, name)
   bytes = io.read(path) catch e { fail BadTrial { message: "{e.unquoted()}" } }
   text = bytes.utf8() else fail BadTrial { message: "{name} isn't UTF-8 text" }
   parse(text) catch e {
@@ -59,10 +65,32 @@ fn read_log(folder: Path, name: Str, sensor: Sensor) -> List<Reading> {
   log.readings
 }
 
+// A file can have several names, through a link or on a disk that ignores case. A missing one is
+// reported when it's read.
+fn check_logs_differ(folder: Path, households: [roster.Household]) {
+  var loggers: List<(Text, Text)> = [(outdoor_log, "the outdoor air")]
+  for household in households {
+    for stove in household.stoves { loggers.push((stove.log, "{household.name}'s {stove.name}")) }
+  }
+
+  var owners = Map<(Int, Int), Text>()
+  for (name, owner) in loggers {
+    path = path_of(folder, name)
+    found = io.stat(path) catch e { fail BadTrial { message: "{e.unquoted()}" } }
+    file = found else continue
+    if owners.get((file.device, file.inode)) is some(earlier) {
+      fail BadTrial { message: "{name} is already the log of {earlier}" }
+    }
+
+    owners[(file.device, file.inode)] = owner
+  }
+}
+
 // Only one stove's readings are in memory at a time.
 fn read_trial(folder: Path, margin: Margin) -> List<HouseholdUse> {
   households = read_file(folder, "stoves.csv", text => roster.parse(text))
-  outdoor = read_log(folder, "outdoor.csv", :outdoor)
+  check_logs_differ(folder, households)
+  outdoor = read_log(folder, outdoor_log, :outdoor)
   households.map(household => {
     stoves = household.stoves.map(stove => {
       found = usage.study(stove, read_log(folder, stove.log, :stove), outdoor, margin)
