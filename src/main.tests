@@ -259,6 +259,16 @@ test "a trial that can't be read is refused, with the file and the line" with sc
   })
 }
 
+test "a log's name may start with ./" with scenarios {
+  with_trial(() => {
+    plain = run_command("trial")
+    write_file("trial/stoves.csv", stoves.replace("hearth.csv", "./hearth.csv"))
+    expect run_command("trial") == plain
+    write_file("trial/stoves.csv", stoves.replace("hearth.csv", "./jiko.csv"))
+    expect run_command("trial") == refusal("./jiko.csv is already the log of Akinyi's jiko")
+  })
+}
+
 test "one logger's file can't stand for two" with scenarios {
   (log, owner) = each(("outdoor.csv", "the outdoor air"), ("Jiko.csv", "Akinyi's jiko"))
   with_trial(() => {
