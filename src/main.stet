@@ -34,7 +34,9 @@ Options is cli.Cli {
 data BadTrial { message: Text }
 
 fn path_of(folder: Path, name: Str) -> Path {
-  folder.inside(name) else fail BadTrial { message: "{name} is outside the trial's folder" }
+  folder.resolve_inside(name) catch _ {
+    fail BadTrial { message: "{name} is outside the trial's folder" }
+  }
 }
 
 fn read_file<T: Owned>(folder: Path, name: Str, parse: fn(Str) -> T fails Mistake) -> T {
