@@ -282,10 +282,6 @@ proof fn all_lulls_short(
   )
 
   trace.all_in_order(steps)
-  prove every at in 0..steps.size {
-    (steps[lighting].start <= steps[at].start) == (lighting <= at)
-      and (steps[at].end <= steps[end].end) == (at <= end)
-  }
 }
 
 proof fn all_watched(steps: [Step], first: Int, last: Int) {

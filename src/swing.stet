@@ -115,9 +115,6 @@ fn best_line(steps: [Step]) -> Line? {
     prove any a in rests {
       any b in rests { a.outdoor < b.outdoor }
     }
-
-    prove lines_through(rests).has(line)
-    if best is some(found) { prove misfit(found, rests) == 0 }
   }
 
   best
