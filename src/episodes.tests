@@ -42,6 +42,12 @@ test "a stove that's usually doused isn't cooking while it's left to cool" {
     == [(0, 30), (80, 110), (160, 190)]
 }
 
+test "a steady fire isn't a tail, however slowly the stove falls after it" {
+  low = each(46..=48)
+  steps = steps_through([20, low, low, low, low, 45, 45, 45, 45])
+  expect times(find(steps, light_stove)) == [(0, 40)]
+}
+
 test "fuel within twenty minutes is a refueling, and after that a new lighting" {
   refueled = find(steps_through([20, 100, 60, 40, 100, 60, 40, 30]), light_stove)
   expect times(refueled) == [(0, 40)] and refueled[0].refuelings == [30]
