@@ -344,8 +344,10 @@ fn before_slow_tail(steps: [Step], lighting: Int, followed: Int, behavior: Behav
 
   own_half_life = cooling.half_life_after(steps, followed) else return followed
   for at in reverse lighting + 1..followed + 1 {
-    holds_up = 2 * cooling.least_heat(steps[at], own_half_life) > steps[at].excess_before()
-    if holds_up and phase(steps[at], behavior) is :burning { return at }
+    step = steps[at]
+    holds_up =
+      step.rise() >= 0 or 2 * cooling.least_heat(step, own_half_life) > step.excess_before()
+    if holds_up and phase(step, behavior) is :burning { return at }
   }
 
   lighting
