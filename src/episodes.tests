@@ -157,6 +157,15 @@ test "no tail is cooking, however differently the stove cools from fire to fire 
   }
 }
 
+test "the slow tails of a stove that's usually doused aren't learned as sunshine" {
+  var fires = three_meals()
+  for at, is_doused in [true, false, false, true, false, true, true, false, true] {
+    fires[at] = Fire { ..fires[at], power: 180, is_doused }
+  }
+
+  expect found_in(Kitchen { fires, half_life: 84, interval: 5, seed: 243 }).size == fires.size
+}
+
 type Sun = Int where 0 <= it <= 40
 
 test "an idle stove in the sun is never cooking" (
