@@ -64,8 +64,22 @@ pub fn starts_flare(steps: [Step], first: Int) -> Bool {
   false
 }
 
-// Returns the median half-life of the tails that began at least `margin` above the outdoor air.
+// Returns the median half-life of the stove's tails.
 pub fn learn(steps: [Step], margin: Int) -> HalfLife? {
+  half_lives = half_lives_of(steps, margin)
+  rounded(try half_lives.get(half_lives.size / 2))
+}
+
+// A stove that's usually doused has a second half-life, for when it's left to cool. That's the
+// upper quartile, if it's further from the median than sunshine or embers would put it.
+pub fn learn_slow(steps: [Step], margin: Int) -> HalfLife? {
+  half_lives = half_lives_of(steps, margin)
+  slow = try half_lives.get(half_lives.size * 3 / 4)
+  if slow > 4.0 * half_lives[half_lives.size / 2] { rounded(slow) } else { none }
+}
+
+// There's one for each tail that began at least `margin` above the outdoor air, shortest first.
+fn half_lives_of(steps: [Step], margin: Int) -> List<F64> {
   var half_lives = List<F64>()
   for at in 0..steps.size {
     if starts_flare(steps, at) and fastest_halving(tail_after(steps, at), margin) is some(minutes) {
@@ -74,7 +88,7 @@ pub fn learn(steps: [Step], margin: Int) -> HalfLife? {
   }
 
   half_lives.sort()
-  rounded(try half_lives.get(half_lives.size / 2))
+  half_lives
 }
 
 // How fast the stove cooled just after the step at `at`. There's none if it didn't, or if a flare

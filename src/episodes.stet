@@ -376,6 +376,12 @@ pub fn detect(steps: [Step], margin: Margin, learned: HalfLife?, is_lifted: Bool
   }
 
   half_life = learned else cooling.assumed_half_life
-  warmth = if is_lifted { Sunshine {} } else { sunshine.learn(steps, half_life) }
+  warmth = if is_lifted {
+    Sunshine {}
+  } else {
+    // By the usual half-life, a slower tail would seem to be warmed by the sun.
+    sunshine.learn(steps, cooling.learn_slow(steps, margin) else half_life)
+  }
+
   find(steps, Behavior { margin, half_life, sunshine: warmth })
 }
