@@ -11,9 +11,9 @@ The report on that trial ends with:
 
     week of     days  left out  new only  old only  both  new min  old min  new %  compared  change
     2026-03-02    21         0        16        31     8     1455     2585     36         0       -
-    2026-03-09    18         3        18        20     9     1665     1915     47        18     +10
+    2026-03-09    18         3        18        20     9     1665     1905     47        18     +10
     2026-03-16    18         3        27        14     6     2025     1165     63        15     +18
-    2026-03-23    21         0        35         9     9     2935     1175     71        18     +12
+    2026-03-23    21         0        35         9     9     2925     1170     71        18     +12
 
 `days` counts each household's days on which all of its loggers were alive, and the rest are `left out`. `new only`, `old only` and `both` count meals. A `-` is unknown, and is an empty cell in CSV.
 
@@ -62,7 +62,8 @@ Of each stove, from its cleaned readings and the outdoor ones to its episodes an
 - A day is `used` or `unused` only if, for 23½ hours of it, the stove had readings at most 30 minutes apart and the outdoor log at most three hours apart. It's `unused` only if no episode touches it either.
 
 Of single stages:
-- A plain fire is never missed. That's a climb between two readings of 6 °C beyond twice the outdoor rise, to 1 °C beyond the margin and the learned sunshine. It's in an episode unless the next step is a climb with over twice its heat. For a stove with a steep line, read that line for the outdoor temperature.
+- Time is only lost to a dead logger. Every minute between two stove readings at most 30 minutes apart is looked at, if the outdoor logger is alive for half an hour either way.
+- A plain fire's climb is never missed. That's a climb between two readings of 6 °C beyond twice the outdoor rise, to 1 °C beyond the margin and the learned sunshine. That climb is in an episode unless the next step is a climb with over twice its heat. How long the episode lasts is only tested. For a stove with a steep line, read that line for the outdoor temperature.
 - After a gap in the readings, time is observed from exactly the first reading at which the stove is under the margin or gets fresh fuel. A day is `unused` exactly when it has at least 23½ observed hours and no cooking.
 - Every episode of a household is in exactly one meal, and two that overlap are in the same one. Meals never overlap, and a meal has no minute outside its episodes.
 - The trial's days follow one another, and include every day on which any stove was observed.
@@ -70,7 +71,7 @@ Of single stages:
 - `compared` is exactly the number of days on which each of a household's stoves has that many observed hours, and had them seven days before. `change` is the percent of all the stoves' minutes on those days, less the percent of all their minutes seven days before.
 - If each stove's minutes on the compared days are what they were seven days before, `change` is 0 or unknown, whichever other days are left out. That's about the minutes that were found: like meals can be timed a little differently, and a counted day may lack half an hour.
 
-The proofs take the learned half-life as given, and what a stove with that half-life loses in a step. They share the code's tests for fresh fuel and for a step's heat. They cover runs that finish, and don't rule out a crash: indexes and overflow are checked at run time.
+The proofs take the learned half-life as given, and what a stove with that half-life loses in a step, so they don't cover a tail that's far slower. The one on plain fires takes the learned sunshine and line as given too. They share the code's tests for fresh fuel and for a step's heat. They cover runs that finish, and don't rule out a crash: indexes and overflow are checked at run time.
 
 ## What's only tested
 These are tested on simulated stoves, and never on real logs:
@@ -78,9 +79,24 @@ These are tested on simulated stoves, and never on real logs:
 - Learning the half-life and the sunshine, and working out what a stove loses with no fire.
 - That sunshine isn't cooking when a stove follows the air less than exactly, or is also used. With hourly outdoor readings and cloud that changes by the hour, that's tested for idle stoves at up to 10 times the outdoor swing, and for used ones in up to 40 °C of sun. With cloud that changes between readings, it's tested up to 6 times on an idle stove, 4 times on a light one in use, and 21 °C of sun.
 - That real fires are found, and how closely they and their refuelings are timed. On a made-up trial of 48 stoves and 12 weeks, every fire on a complete day is found to within 10 minutes, and no false one. A refueling only shows if the temperature dips before it, which it often doesn't on a heavy stove.
-- That a stove with working loggers gets complete days.
+- That an episode ends when its fire does, on a stove that's sometimes doused or whose logger feels the flames, and after a simmer at 55 °C or more above the air.
+- That a fire which burns all day isn't learned as weather, from 60 °C above the air, or 75 °C on the heaviest stoves.
+- That a stove with working loggers gets complete days, and that no two loggers share a file.
 - Passing each stove's results to its household and to the tables, dividing days into weeks, labeling and counting meals, and the printed tables. These are compared with plain models.
 
-## Where sunshine can still pass for cooking
+## Where it can still be wrong
+None of these gives a warning.
+
+Sunshine can pass for cooking:
 - A break in the cloud that falls between two outdoor readings is cooking if it takes a stove the margin above what they explain. A smaller one can be too if the stove is still hot from a fire, and one beside a fire can be counted with it. Log the outdoor air more often, or raise `--margin`.
 - A heavy stove that cooks three meals a day is never at rest in daylight. If it also swings several times as far as the air, its line may be missed. From a half-life of about an hour, that gave up to 2 false episodes for each 100 fires, and up to 6 that were timed over half an hour wrong.
+- A stove has one line for the whole trial, of at most 10 times the outdoor swing. One that swings further, or is moved between shade and strong sun, can get false episodes.
+
+So can other things:
+- A slow tail is counted if the stove usually cools much faster, and is lit again before it has cooled. The two fires are then one episode.
+- One faulty reading in a warm tail is a short episode, and so are two hot ones in a row on a cold stove. A logger that sticks on a hot value for under six hours is cooking for that long.
+
+Cooking can be missed, and its day may then be called `unused`:
+- A long fire that's under about 50 °C above the air, at the same hours every day, is mostly learned as sunshine. On a very heavy stove that can happen at 60 °C, or at 90 °C if the log is only a day long. Put the logger nearer the fire.
+- A fire that warms its logger by under 1.5 °C in five minutes isn't seen being lit, however hot it gets. With readings ten minutes apart, 2 °C in ten is enough.
+- A simmer within about 20 °C of the margin can be cut short, and a fire that's left to die down ends soon after it starts to fade.
