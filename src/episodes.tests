@@ -262,6 +262,31 @@ test "the fires on a stove that swings four times as far as the air are found, a
   }
 }
 
+// In tenths. From five times the swing, an idle stove gets over 50 °C above the air.
+type SteepGain = Int where 50 <= it <= 100
+type Suppers = Int where 0 <= it <= 3
+type SupperHour = Int where 17 <= it <= 22
+
+test "a stove that follows the air to any heat is only cooking on the nights when it's lit" (
+  tenths: SteepGain,
+  suppers: Suppers,
+  hour: SupperHour,
+  half_life: LightHalfLife,
+  interval: kitchen.Interval,
+  seed: u8,
+) {
+  fires = List.filled_by(suppers, day => {
+    start = day * 1440 + hour * 60
+    Fire { start, end: start + 90, power: 180 }
+  })
+
+  episodes = found_in(Kitchen { fires, gain: F64(tenths) / 10.0, half_life, interval, seed })
+  expect episodes.size == fires.size
+  for at, fire in fires {
+    expect (episodes[at].span.start - fire.start).abs() <= Int(5).round_up(interval) + 3
+  }
+}
+
 test "a stove with a steep line isn't charged for its sunshine twice" {
   fires = three_meals().map(fire => Fire { ..fire, power: 150 })
   sunny = Kitchen { fires, sun: 20, sky: :broken, outdoor_interval: 60 }
