@@ -29,6 +29,7 @@ Episodes and meals
 - A lighting or a refueling is a climb of at least 5 °C. A lighting also has to keep up 1 °C in five minutes and 1.5 °C in each step, beyond twice the outdoor rise.
 - No more than 50 °C is put down to sunshine, and none at an outdoor temperature where the stove has more heat than that for three quarters of the time.
 - A steep line is a whole number from 3 to 10 times the outdoor swing, and takes the place of the air and the sunshine. So a lighting has to beat twice the line's rise. A log of under a day has a line only if it never strays 15 °C from it. A stove has none if the line falls 25 °C below it, with no fire being lit, more than once in two days.
+- A line that puts a stove at rest over 50 °C above the air has to be followed by night too, from 19:00 to 06:00, if the log has any night. The stove may not be 15 °C under it, or over it for a quarter of the night by what 3 °C outdoors would add, with no fuel since 15:00. After midnight it has to settle within what 2 °C would add, and no more than what 1 °C would add above its lowest of the night.
 - A fire that gives no heat for over 20 minutes is out, and fuel after that is a new lighting. A shorter lull before a refueling counts as cooking. A stove that's under the margin, and warms by at most twice the outdoor rise, gives no heat. A fire that's turned down to a simmer is still cooking.
 - A fire's last minutes are its tail if they fall at least half as fast as the stove does just after them, even where the stove usually cools much faster.
 - An episode ends at the last reading before a logger dies, and is noted as `readings stop`.

@@ -6,8 +6,8 @@ import ./units { degree }
 
 const band_width = 2 * degree
 
-// More heat than this is a fire.
-const strongest_sun = 50 * degree
+// More heat than this is a fire, unless the stove follows a steep line by night as well as by day.
+pub const strongest_sun = 50 * degree
 
 pub type Warmth = Int where 0 <= it <= strongest_sun
 

@@ -1,5 +1,7 @@
 // Finds a stove that swings with the outdoor reading, but several times as far, as a logger on thin
 // metal in the sun does. Each break in the cloud would look like a lighting on it.
+import ./cooling
+import ./sunshine { strongest_sun }
 import ./trace { Step }
 import ./units { Temperature, degree }
 
@@ -137,6 +139,9 @@ fn lines_through(rests: [Rest]) -> List<Line> {
   lines
 }
 
+// A stove that's this far from a line isn't keeping close to it.
+const largest_stray = 15 * degree
+
 // Whether the line is the weather's doing, and not a fire's.
 fn is_trusted(line: Line, steps: [Step]) -> Bool {
   minutes = steps.sum(step => step.minutes())
@@ -145,10 +150,13 @@ fn is_trusted(line: Line, steps: [Step]) -> Bool {
   // hot as the air cools.
   if 2 * times_left_behind(line, steps) * units.minutes_per_day > minutes { return false }
 
+  // A long fire on such a stove can match the line all day, so only the night tells them apart.
+  if hides_great_heat(line, steps) and not is_followed_by_night(line, steps) { return false }
+
   // In under a day, one fire and its tail can fill all the warm hours and pass for a steep line. So
   // a log that short has to keep close to the line throughout.
   minutes >= units.minutes_per_day
-    or steps.all(step => (step.stove_after - line.at(step.outdoor_after)).abs() <= 15 * degree)
+    or steps.all(step => (step.stove_after - line.at(step.outdoor_after)).abs() <= largest_stray)
 }
 
 // A stove that lags the weather doesn't get this far above its line.
@@ -171,6 +179,61 @@ fn times_left_behind(line: Line, steps: [Step]) -> Int {
   }
 
   times
+}
+
+// Whether the line would take the stove to be at rest when it's hotter than any sunshine.
+fn hides_great_heat(line: Line, steps: [Step]) -> Bool {
+  rests_of(steps).any(
+    rest => rest.stove - rest.outdoor > strongest_sun
+      and rest.stove - line.at(rest.outdoor) < largest_lag
+  )
+}
+
+// In minutes since midnight. Kenya's days are much the same all year.
+const dawn = 6 * 60
+const earliest_supper = 15 * 60
+const nightfall = 19 * 60
+
+fn time_of_day(step: Step) -> Int { step.start % units.minutes_per_day }
+fn is_night(step: Step) -> Bool { not (dawn <= time_of_day(step) < nightfall) }
+
+// A log with no night in it passes, since nothing then speaks against the line.
+fn is_followed_by_night(line: Line, steps: [Step]) -> Bool {
+  claim if keeps_to(line, steps) { result }
+
+  // A fire only adds heat, so it can't explain a stove that's far under its line.
+  night = steps.filter(step => is_night(step))
+  lowest = height_above(line, night, percentile: 5) else return true
+  if lowest < -largest_stray or 4 * steps_left_hot(line, steps) > night.size { return false }
+
+  // Supper has cooled by the small hours. A stove that lags the weather is then a little above its
+  // line, which was fitted to its rises, but it was no lower in the evening as the air fell.
+  small_hours = night.filter(step => time_of_day(step) < dawn)
+  settled = height_above(line, small_hours, percentile: 25) else return true
+  settled <= 2 * line.gain * degree and settled - lowest <= line.gain * degree
+}
+
+// Counts the night's steps that are well above the line, with no supper lit to account for it.
+fn steps_left_hot(line: Line, steps: [Step]) -> Int {
+  claim if keeps_to(line, steps) { result == 0 }
+
+  var count = 0, is_lit = false
+  for at, step in steps {
+    is_daytime = dawn <= time_of_day(step) < earliest_supper
+    is_lit = not is_daytime and (is_lit or cooling.starts_flare(steps, at))
+    is_hot = step.stove_after > line.at(step.outdoor_after) + 3 * line.gain * degree
+    if is_night(step) and is_hot and not is_lit { count += 1 }
+  }
+
+  count
+}
+
+// How far the stove is above the line, at this percentile of the steps.
+fn height_above(line: Line, steps: [Step], percentile: Int) -> Int? {
+  claim if keeps_to(line, steps) and result is some(height) { height == 0 }
+
+  heights = steps.map(step => step.stove_after - line.at(step.outdoor_after)).sorted()
+  heights.get(heights.size * percentile / 100)
 }
 
 // Returns the stove's line if it's steep, which most stoves' aren't.

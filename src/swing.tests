@@ -36,6 +36,31 @@ test "a stove that warms with the morning has no line if it stays hot as the eve
   expect learn(trace.steps(day_through(warming + List.filled(15, 98) + [56, 35, 24]), air)) is none
 }
 
+// The stove swings eight times as far as the air, and reads this much more between these hours.
+fn line_with(degrees: Int, from: Int, to: Int) -> Line? {
+  swinging = Kitchen { gain: 8.0 }
+  readings = swinging.stove().map(reading => {
+    is_moved = from * 60 <= reading.at % 1440 < to * 60
+    logs.Reading {
+      ..reading,
+      temperature: reading.temperature + if is_moved { degrees * degree } else { 0 },
+    }
+  })
+
+  learn(trace.steps(readings, swinging.outdoor()))
+}
+
+test "a line that reaches great heat has to be followed through the night, except for a supper" {
+  expect line_with(0, 0, 0)?.gain == 8
+  expect line_with(100, 19, 23)?.gain == 8
+  expect line_with(-12, 19, 21) is none
+}
+
+test "sunshine that's gone by night has a line only up to 50 °C" {
+  expect learn(Kitchen { sun: 45, half_life: 10 }.steps()) is not none
+  expect learn(Kitchen { sun: 70, half_life: 10 }.steps()) is none
+}
+
 test "a short log's lunch isn't taken for a steep line" {
   steps = Kitchen { fires: three_meals(), interval: 6 }.steps()
   midday = steps.filter(step => 660 <= step.start < 840)
