@@ -547,3 +547,30 @@ test "a stove that follows the air by night and day is idle, however hot it gets
       """
   })
 }
+
+// It gains 1.3 °C every five minutes from 06:00 to 10:20, and then has a half-life of three hours.
+fn brick_log(interval: Int) -> Text {
+  var celsius = List<Text>()
+  for minute in 0..=1440 by interval {
+    reading = if minute < 360 {
+      20.0 + [0.0, 0.1, 0.2, 0.1][minute / 30 % 4]
+    } else {
+      20.0 + 0.26 * F64(min(minute, 620) - 360) * F64(0.5).pow(F64(max(minute - 620, 0)) / 180.0)
+    }
+
+    celsius.push(reading.to_fixed(1))
+  }
+
+  log_through(celsius.join(" "), interval)
+}
+
+const still_air = "20 20.1 20.2 20.1 20 20.1 20.2 20.1 20"
+
+test "a slow fire is found whether it's logged every five minutes or every ten" with scenarios {
+  with_stove(brick_log(each(5, 10)), log_through(still_air, 180), () => {
+    expect run_command("trial --table episodes --csv") == printed("""
+      household,stove,lit,ended,minutes,peak,refueled,note
+      H1,jiko,2026-03-02 06:00,2026-03-02 10:20,260,88,,
+      """)
+  })
+}
