@@ -1,4 +1,5 @@
 import ./kitchen { Fire, Kitchen, steps_through, three_meals }
+import ./logs
 import ./roster
 import ./usage
 
@@ -324,4 +325,44 @@ test "the logger's rounding doesn't stretch a heavy stove's fire into its tail" 
   fires: List<Fire> = [Fire { start: 1440 + 690, end: 1440 + 780 }]
   expect found_in(Kitchen { fires, half_life: 89, interval: 5, seed: 42 })[0].span.end
     <= fires[0].end + 8
+}
+
+// In 20 °C air, the stove gains `pace` every ten minutes until it's `height` above the air.
+data Climb { start: Int = 360, pace: Int, height: Int, half_life: Int = 180, interval: Int = 5 }
+
+fn Climb.end(self) -> Int { @start + (10 * @height).ceil_div(@pace) }
+
+fn Climb.readings(self) -> List<logs.Reading> {
+  List.filled_by(1440 / @interval + 1, at => {
+    minute = at * @interval
+    gained = min(max(minute - @start, 0) * @pace / 10, @height)
+    kept = F64(0.5).pow(F64(max(minute - @end(), 0)) / F64(@half_life))
+    excess = (F64(gained) * kept).to_int() else panic("it's finite")
+    logs.Reading { at: minute, temperature: 20 * degree + excess }
+  })
+}
+
+fn study_in_still_air(readings: [logs.Reading], at_margin: Margin = margin) -> usage.StoveUse {
+  stove = roster.Stove { name: "brick", kind: :new, log: "" }
+  usage.study(stove, readings, kitchen.readings_through(List.filled(145, 20)), at_margin)
+}
+
+type ClimbStart = Int where 300 <= it <= 400
+type SlowPace = Int where 2 * degree <= it <= 4 * degree
+type GreatHeight = Int where 60 * degree <= it <= 100 * degree
+type AnyHalfLife = Int where 10 <= it <= 240
+
+test "a slow climb to great heat is one fire, however often it's logged and however it cools" (
+  start: ClimbStart,
+  pace: SlowPace,
+  height: GreatHeight,
+  half_life: AnyHalfLife,
+  interval: kitchen.Interval,
+) {
+  climb = Climb { start, pace, height, half_life, interval }
+  episodes = study_in_still_air(climb.readings()).episodes
+  expect episodes.size == 1
+  step = Int(5).round_up(interval)
+  expect (episodes[0].span.start - start).abs() <= step
+  expect (episodes[0].span.end - climb.end()).abs() <= step
 }
