@@ -4,7 +4,6 @@
 - **Does rule 1 cover sun that the outdoor log doesn't show?** It's taken not to. A burst between two outdoor readings looks just like a small fire, so only the margin keeps it out. README.md says where that shows.
 - **Should a day be compared if its logger died in mid-fire, in the day's last half hour?** A counted day may lack 30 minutes, so it is, and the cooking that was missed can show in `change` although nobody cooked differently. The same goes for a day's first half hour. Rule 5 is taken to be about the days that are left out.
 - **Is a fire that's left to die down still cooking?** It's taken not to be, since its trace is that of a slow tail, and rule 2 says never. Charcoal that's lit for 30 minutes and then halves every 45 counts for 50 minutes. Going only by the stove's usual half-life would give it 145, but would double the minutes of a stove that's usually doused, on the days when it isn't.
-- **Should a very slow climb be a lighting?** It isn't, so a logger that gains 1.3 °C every five minutes can reach 88 °C on an `unused` day. Dropping the 1.5 °C floor finds most such fires, but gave up to a quarter more false episodes in strong sun, so rule 1 was put first.
 - **Does any household keep a low fire all day, or move a stove between shade and sun?** It's assumed not. The first is learned as sunshine, and the second can get false episodes. The logs alone can't settle either, but a column in `stoves.csv` for stoves that are always indoors would settle the first.
 - **Should more readings be taken for faults?** A hot value that's held for under six hours, or one wild reading in a tail, counts as cooking. A stricter rule would also drop a logger that's at the top of its range, or a short flare.
 
@@ -27,6 +26,7 @@ Readings
 
 Episodes and meals
 - A lighting or a refueling is a climb of at least 5 °C. A lighting also has to keep up 1 °C in five minutes and 1.5 °C in each step, beyond twice the outdoor rise.
+- A slower lighting is 2 °C in ten minutes, beyond twice the outdoor rise, that goes on to over 50 °C above the air or the steep line. It has to get there by itself: with no stall of over 20 minutes, and before the stove more than doubles its pace, as when a fire is lit in the morning sun.
 - No more than 50 °C is put down to sunshine, and none at an outdoor temperature where the stove has more heat than that for three quarters of the time.
 - A steep line is a whole number from 3 to 10 times the outdoor swing, and takes the place of the air and the sunshine. So a lighting has to beat twice the line's rise. A log of under a day has a line only if it never strays 15 °C from it. A stove has none if the line falls 25 °C below it, with no fire being lit, more than once in two days.
 - A line that puts a stove at rest over 50 °C above the air has to be followed by night too, from 19:00 to 06:00, if the log has any night. The stove may not be 15 °C under it, or over it for a quarter of the night by what 3 °C outdoors would add, with no fuel since 15:00. After midnight it has to settle within what 2 °C would add, and no more than what 1 °C would add above its lowest of the night.

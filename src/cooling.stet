@@ -1,4 +1,5 @@
 // Learns how fast a stove cools once its fire is out.
+import ./climb
 import ./trace { Step }
 import ./units { degree }
 
@@ -82,7 +83,8 @@ pub fn learn_slow(steps: [Step], margin: Int) -> HalfLife? {
 fn half_lives_of(steps: [Step], margin: Int) -> List<F64> {
   var half_lives = List<F64>()
   for at in 0..steps.size {
-    if starts_flare(steps, at) and fastest_halving(tail_after(steps, at), margin) is some(minutes) {
+    if climb.is_fueled(steps, at, margin)
+        and fastest_halving(tail_after(steps, at, margin), margin) is some(minutes) {
       half_lives.push(minutes)
     }
   }
@@ -91,10 +93,10 @@ fn half_lives_of(steps: [Step], margin: Int) -> List<F64> {
   half_lives
 }
 
-// How fast the stove cooled just after the step at `at`. There's none if it didn't, or if a flare
-// or a gap came too soon.
-pub fn half_life_after(steps: [Step], at: Int) -> HalfLife? {
-  tail = tail_after(steps, at)
+// How fast the stove cooled just after the step at `at`. There's none if it didn't, or if fuel or
+// a gap came too soon.
+pub fn half_life_after(steps: [Step], at: Int, margin: Int) -> HalfLife? {
+  tail = tail_after(steps, at, margin)
   first = try tail.first()
   last =
     try tail.first_where(step => has_halved(first, step) or step.end - first.start >= tail_sample)
@@ -106,13 +108,13 @@ fn rounded(minutes: F64) -> HalfLife {
   max(minutes.round().to_int() else panic("a halving takes a finite time"), 1)
 }
 
-// The steps after the one at `at`, as far as the next flare or gap.
-fn tail_after(steps: [Step], at: Int) -> [Step] {
+// The steps after the one at `at`, as far as the next fuel or gap.
+fn tail_after(steps: [Step], at: Int, margin: Int) -> [Step] {
   var end = at + 1
   while end < steps.size
       and steps[end].start == steps[end - 1].end
       and steps[end].end - steps[at].end <= longest_tail
-      and not starts_flare(steps, end) {
+      and not climb.is_fueled(steps, end, margin) {
     end += 1
   }
 

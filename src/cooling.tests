@@ -23,13 +23,13 @@ test "one doused fire doesn't sway it" {
 }
 
 test "one tail's own half-life comes from its first halving, or its first half hour" {
-  expect half_life_after(steps_through([20, 180, 100, 90, 85]), 0) == 10
-  expect half_life_after(steps_through([20, 180, 163, 147, 133, 40]), 0) == 60
+  expect half_life_after(steps_through([20, 180, 100, 90, 85]), 0, margin) == 10
+  expect half_life_after(steps_through([20, 180, 163, 147, 133, 40]), 0, margin) == 60
 }
 
 test "a tail that's cut off or doesn't fall has no half-life of its own" {
   after: List<Int> = each([], [163, 147], [163, 147, 200, 100], [180, 180, 180])
-  expect half_life_after(steps_through([20, 180] + after), 0) is none
+  expect half_life_after(steps_through([20, 180] + after), 0, margin) is none
 }
 
 test "nothing is learned from a stove that's never seen cooling from a fire" {

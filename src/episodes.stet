@@ -1,6 +1,7 @@
 // Finds each time that a stove was lit, when it was refueled, and when the cooking ended.
+import ./climb
 import ./cooling { HalfLife }
-import ./sunshine { Sunshine }
+import ./sunshine { Sunshine, strongest_sun }
 import ./trace { Step }
 import ./units { Minute, Span, Temperature, degree }
 
@@ -31,9 +32,7 @@ fn phase(step: Step, behavior: Behavior) -> Phase {
   claim if is_blaze(step, behavior) { result is :burning }
 
   // A heavy stove seems to have great heat whenever it rises fast, even if it's only with the air.
-  if step.excess_after() < behavior.margin and step.rise() <= 2 * max(step.outdoor_rise(), 0) {
-    return :unheated
-  }
+  if step.is_weather(behavior.margin) { return :unheated }
 
   warmth = behavior.sunshine.during(step)
   if cooling.heat(step, behavior.half_life) - warmth <= behavior.margin { return :unheated }
@@ -100,6 +99,19 @@ pub spec fn lulls_are_short(
   }
 }
 
+// The span opens with a climb to over 50 °C above the air, and its lulls are short from there.
+spec fn climbs_to_a_fire(span: Span, steps: [Step], margin: Int, half_life: HalfLife) -> Bool {
+  any first in 0..steps.size {
+    any top in first..steps.size {
+      steps[first].start == span.start
+        and steps[top].end <= span.end
+        and steps[top].stove_after - steps[top].outdoor_after > 5000
+        and climb.keeps_climbing(steps, first, top, margin)
+        and lulls_are_short(steps, steps[top].start, span.end, margin, half_life)
+    }
+  }
+}
+
 // Rules 1 and 2, of one episode from its first step to its last.
 pub spec fn is_fire(span: Span, steps: [Step], margin: Int, half_life: HalfLife) -> Bool {
   // It never starts with warming that follows the outdoor reading.
@@ -118,10 +130,12 @@ pub spec fn is_fire(span: Span, steps: [Step], margin: Int, half_life: HalfLife)
   }
 
   // Neither of those fills more than a short lull in its middle, and no gap in the log does.
+  stays_lit = lulls_are_short(steps, span.start, span.end, margin, half_life)
+    or climbs_to_a_fire(span, steps, margin, half_life)
   starts
     and gets_hot
     and ends
-    and lulls_are_short(steps, span.start, span.end, margin, half_life)
+    and stays_lit
     and every minute in span.start..span.end { trace.is_watched(steps, minute) }
 }
 
@@ -140,7 +154,28 @@ pub proof fn is_fire_as_measured(
     if is_fireless(measured[at], margin, half_life) { is_fireless(steps[at], margin, half_life) }
   }
 
-  prove lulls_are_short(measured, span.start, span.end, margin, half_life)
+  prove every at in 0..steps.size {
+    if climb.is_stalled(measured[at], margin) { climb.is_stalled(steps[at], margin) }
+  }
+
+  prove every from: Int {
+    if lulls_are_short(steps, from, span.end, margin, half_life) {
+      lulls_are_short(measured, from, span.end, margin, half_life)
+    }
+  }
+
+  prove every first in 0..steps.size {
+    every top in first..steps.size {
+      if climb.keeps_climbing(steps, first, top, margin) {
+        climb.keeps_climbing(measured, first, top, margin)
+      }
+    }
+  }
+
+  prove if climbs_to_a_fire(span, steps, margin, half_life) {
+    climbs_to_a_fire(span, measured, margin, half_life)
+  }
+
   prove every minute in span.start..span.end { trace.is_watched(measured, minute) }
 }
 
@@ -159,12 +194,12 @@ spec fn is_in_one(step: Step, episodes: [Episode]) -> Bool {
 }
 
 // The span starts with fresh fuel, and the log has no gap in it.
-pub spec fn is_lit_in_view(span: Span, steps: [Step]) -> Bool {
+pub spec fn is_lit_in_view(span: Span, steps: [Step], margin: Int) -> Bool {
   any first in 0..steps.size {
     any last in first..steps.size {
       (span.start, span.end) == (steps[first].start, steps[last].end)
         and trace.is_unbroken(steps, first, last)
-        and cooling.starts_flare(steps, first)
+        and climb.is_fueled(steps, first, margin)
     }
   }
 }
@@ -176,7 +211,7 @@ pub fn find(steps: [Step], behavior: Behavior) -> List<Episode> {
     is_fire(episode.span, steps, behavior.margin, behavior.half_life)
   }
 
-  claim every episode in result { is_lit_in_view(episode.span, steps) }
+  claim every episode in result { is_lit_in_view(episode.span, steps, behavior.margin) }
 
   // A stove that stays close to the outdoor temperature is never cooking.
   claim if steps.all(step => step.stove_after - step.outdoor_after < behavior.margin) {
@@ -205,24 +240,28 @@ pub fn find(steps: [Step], behavior: Behavior) -> List<Episode> {
       }
     }
 
-    if not is_lighting(steps, at, behavior) {
+    caught = catches_at(steps, at, behavior) else {
       at += 1
       continue
     }
 
-    (followed, is_cut_short) = follow_fire(steps, at, behavior)
-    last = before_slow_tail(steps, at, followed, behavior)
+    (followed, is_cut_short) = follow_fire(steps, caught, behavior)
+    last = before_slow_tail(steps, caught, followed, behavior)
     fire = steps[at..last + 1]
     if fire.any(step => is_hot(step, behavior)) {
       spec span = Span { start: steps[at].start, end: steps[last].end }
       proof trace.all_in_order(steps)
       proof all_watched(steps, at, last)
-      proof all_lulls_short(steps, at, last, followed, behavior)
-      prove is_lit_in_view(span, steps)
+      proof all_lulls_short(steps, caught, last, followed, behavior)
+      prove if caught != at {
+        climbs_to_a_fire(span, steps, behavior.margin, behavior.half_life)
+      }
+
+      prove is_lit_in_view(span, steps, behavior.margin)
       prove is_fire(span, steps, behavior.margin, behavior.half_life)
       episodes.push(Episode {
         span: Span { start: steps[at].start, end: steps[last].end },
-        refuelings: refuelings(fire),
+        refuelings: refuelings(steps[caught..last + 1]),
         peak: fire.map(step => step.stove_after).max() else panic("a fire has a step"),
         is_cut_short,
       })
@@ -234,10 +273,45 @@ pub fn find(steps: [Step], behavior: Behavior) -> List<Episode> {
   episodes
 }
 
-fn is_lighting(steps: [Step], at: Int, behavior: Behavior) -> Bool {
-  phase(steps[at], behavior) is :burning
-    and cooling.starts_flare(steps, at)
-    and not is_mostly_unlit(steps, at, behavior.half_life)
+// If a fire is lit at `at`, returns the step from which it's plainly burning. That's `at` itself
+// for a flare, but a slow climb is only plain once it's hotter than any sunshine.
+fn catches_at(steps: [Step], at: Int, behavior: Behavior) -> Int? {
+  require 0 <= at < steps.size
+  claim if result is some(caught) {
+    trace.is_unbroken(steps, at, caught)
+      and outpaces_weather(steps[at])
+      and climb.is_fueled(steps, at, behavior.margin)
+      and not is_tail(steps[caught], behavior.half_life)
+      and not is_fireless(steps[caught], behavior.margin, behavior.half_life)
+  }
+
+  claim if result is some(caught) and caught != at {
+    steps[caught].excess_after() > 5000
+      and is_hot(steps[caught], behavior)
+      and climb.keeps_climbing(steps, at, caught, behavior.margin)
+  }
+
+  claim if is_blaze(steps[at], behavior) and not is_mostly_unlit(steps, at, behavior.half_life) {
+    result == at
+  }
+
+  if not climb.is_fueled(steps, at, behavior.margin)
+      or is_mostly_unlit(steps, at, behavior.half_life) {
+    return none
+  }
+
+  if phase(steps[at], behavior) is :burning and cooling.starts_flare(steps, at) { return at }
+  summit = try climb.summit(steps, at, behavior.margin)
+  for later in at..summit + 1 {
+    step = steps[later]
+    if step.excess_after() > strongest_sun
+        and is_hot(step, behavior)
+        and phase(step, behavior) is :burning {
+      return later
+    }
+  }
+
+  none
 }
 
 // A step with under half of the next one's heat was lit in its second half, so the next reading is
@@ -342,7 +416,7 @@ fn before_slow_tail(steps: [Step], lighting: Int, followed: Int, behavior: Behav
       and not is_fireless(steps[result], behavior.margin, behavior.half_life)
   }
 
-  own_half_life = cooling.half_life_after(steps, followed) else return followed
+  own_half_life = cooling.half_life_after(steps, followed, behavior.margin) else return followed
   for at in reverse lighting + 1..followed + 1 {
     step = steps[at]
     holds_up =
@@ -356,10 +430,10 @@ fn before_slow_tail(steps: [Step], lighting: Int, followed: Int, behavior: Behav
 // The first climb is the lighting. A later one is a refueling if it's large and quick enough.
 fn refuelings(fire: [Step]) -> List<Minute> {
   var times = List<Minute>()
-  for climb in fire.chunks_by(step => step.rise() > 0) {
-    if climb[0].start == fire[0].start { continue }
-    is_large = climb.sum(step => step.rise()) >= cooling.smallest_flare
-    if is_large and climb.any(step => cooling.is_surge(step)) { times.push(climb[0].start) }
+  for rising in fire.chunks_by(step => step.rise() > 0) {
+    if rising[0].start == fire[0].start { continue }
+    is_large = rising.sum(step => step.rise()) >= cooling.smallest_flare
+    if is_large and rising.any(step => cooling.is_surge(step)) { times.push(rising[0].start) }
   }
 
   times
@@ -370,7 +444,7 @@ fn refuelings(fire: [Step]) -> List<Minute> {
 pub fn detect(steps: [Step], margin: Margin, learned: HalfLife?, is_lifted: Bool) -> List<Episode> {
   proved require trace.are_in_order(steps)
   claim units.are_apart(result.map(episode => episode.span))
-  claim every episode in result { is_lit_in_view(episode.span, steps) }
+  claim every episode in result { is_lit_in_view(episode.span, steps, margin) }
   claim every episode in result {
     is_fire(episode.span, steps, margin, learned else cooling.assumed_half_life)
   }

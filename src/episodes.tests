@@ -366,3 +366,32 @@ test "a slow climb to great heat is one fire, however often it's logged and howe
   expect (episodes[0].span.start - start).abs() <= step
   expect (episodes[0].span.end - climb.end()).abs() <= step
 }
+
+test "a climb that's cooler or slower than that isn't a lighting" {
+  (pace, height) = each((260, 50 * degree), (190, 70 * degree))
+  expect study_in_still_air(Climb { pace, height }.readings()).episodes == []
+}
+
+test "a slow climb still has to clear the margin" {
+  readings = Climb { pace: 260, height: 65 * degree }.readings()
+  expect times(study_in_still_air(readings, 60 * degree).episodes) == [(360, 610)]
+  expect study_in_still_air(readings, 66 * degree).episodes == []
+}
+
+test "a fire doesn't date from the sunshine that was warming its stove" {
+  var readings = Climb { pace: 260, height: 40 * degree }.readings()
+  for edit reading in readings {
+    if reading.at > 480 {
+      reading.temperature += if reading.at <= 520 { (reading.at - 480) * 2 * degree } else { 0 }
+    }
+  }
+
+  expect times(study_in_still_air(readings).episodes) == [(480, 520)]
+}
+
+test "a slow fire shows how its stove cools, and is seen by a logger that wakes during it" {
+  readings = Climb { pace: 260, height: 70 * degree }.readings()
+  expect study_in_still_air(readings).half_life == 180
+  woken = study_in_still_air(readings.filter(reading => reading.at >= 500))
+  expect times(woken.episodes) == [(500, 630)] and woken.diary.observed_on(0) == 940
+}

@@ -30,6 +30,13 @@ pub fn Step.outdoor_rise(self) -> Int { @outdoor_after - @outdoor_before }
 pub fn Step.excess_before(self) -> Int { @stove_before - @outdoor_before }
 pub fn Step.excess_after(self) -> Int { @stove_after - @outdoor_after }
 
+// A stove in the sun can warm by more than the air does, so twice the outdoor rise is set aside.
+pub fn Step.outpaces_air(self) -> Bool { @rise() > 2 * max(@outdoor_rise(), 0) }
+
+pub fn Step.is_weather(self, margin: Int) -> Bool {
+  @excess_after() < margin and not @outpaces_air()
+}
+
 pub spec fn are_in_order(steps: [Step]) -> Bool {
   every i in 1..steps.size { steps[i - 1].end <= steps[i].start }
 }

@@ -1,4 +1,5 @@
 // What the logs show of each stove, once the readings themselves are no longer needed.
+import ./climb
 import ./cooling { HalfLife }
 import ./days { Diary }
 import ./episodes { Episode, Margin }
@@ -128,7 +129,7 @@ fn span_of(step: Step) -> Span { Span { start: step.start, end: step.end } }
 spec fn is_in_view(steps: [Step], at: Int, margin: Int) -> Bool {
   any first in 0..at + 1 {
     trace.is_unbroken(steps, first, at)
-      and (steps[first].excess_before() < margin or cooling.starts_flare(steps, first))
+      and (steps[first].excess_before() < margin or climb.is_fueled(steps, first, margin))
   }
 }
 
@@ -147,7 +148,7 @@ fn observed(steps: [Step], margin: Margin) -> List<Span> {
   proved require trace.are_in_order(steps)
   claim units.are_apart(result)
   claim every span: Span {
-    if episodes.is_lit_in_view(span, steps) {
+    if episodes.is_lit_in_view(span, steps, margin) {
       every minute in span.start..span.end { units.covers(result, minute) }
     }
   }
@@ -176,13 +177,13 @@ fn observed(steps: [Step], margin: Margin) -> List<Span> {
     }
 
     if at > 0 and step.start != steps[at - 1].end { is_blind = true }
-    if step.excess_before() < margin or cooling.starts_flare(steps, at) { is_blind = false }
+    if step.excess_before() < margin or climb.is_fueled(steps, at, margin) { is_blind = false }
     if not is_blind { spans.push(span_of(step)) }
   }
 
   prove every first in 0..steps.size {
     every last in first..steps.size {
-      if trace.is_unbroken(steps, first, last) and cooling.starts_flare(steps, first) {
+      if trace.is_unbroken(steps, first, last) and climb.is_fueled(steps, first, margin) {
         every minute in steps[first].start..steps[last].end { units.covers(spans, minute) }
       }
     }
