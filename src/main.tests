@@ -574,3 +574,34 @@ test "a slow fire is found whether it's logged every five minutes or every ten" 
       """)
   })
 }
+
+// The stove is doused after every fire but its third. These readings follow that from 09:20 to
+// 10:30.
+fn with_relit_stove(between: Str, scene: fn()) {
+  doused = "20 120 120 120 60 36 26 22"
+  celsius = "{doused} {doused} 20 120 120 120 {between} 130 130 130 60 36 26 22 21"
+  with_stove(log_through(celsius, 10, from: 360), log_through("20 20.5 20", 180, from: 360), scene)
+}
+
+test "a slow tail isn't cooking when the stove is lit again" with scenarios {
+  with_relit_stove("107 96 86 77 70 63 58 53", () => {
+    expect run_command("trial --table episodes --csv") == printed("""
+      household,stove,lit,ended,minutes,peak,refueled,note
+      H1,jiko,2026-03-02 06:00,2026-03-02 06:30,30,120,,
+      H1,jiko,2026-03-02 07:20,2026-03-02 07:50,30,120,,
+      H1,jiko,2026-03-02 08:40,2026-03-02 09:10,30,120,,
+      H1,jiko,2026-03-02 10:30,2026-03-02 11:00,30,130,,
+      """)
+  })
+}
+
+test "a simmer that levels off before a refueling is cooking" with scenarios {
+  with_relit_stove("100 91 87 85 84 84 83.5 83.5", () => {
+    expect run_command("trial --table episodes --csv") == printed("""
+      household,stove,lit,ended,minutes,peak,refueled,note
+      H1,jiko,2026-03-02 06:00,2026-03-02 06:30,30,120,,
+      H1,jiko,2026-03-02 07:20,2026-03-02 07:50,30,120,,
+      H1,jiko,2026-03-02 08:40,2026-03-02 11:00,140,130,10:30,
+      """)
+  })
+}
