@@ -395,3 +395,47 @@ test "a slow fire shows how its stove cools, and is seen by a logger that wakes 
   woken = study_in_still_air(readings.filter(reading => reading.at >= 500))
   expect times(woken.episodes) == [(500, 630)] and woken.diary.observed_on(0) == 940
 }
+
+// After the three doused meals of the first day, the stove boils for an hour, burns at `power` for
+// `minutes`, and boils again. This returns the times of the second day's episodes.
+fn around_a_pause(kitchen: Kitchen, from: Int, minutes: Int, power: Int) -> List<(Int, Int)> {
+  fires = three_meals(1).map(fire => Fire { ..fire, power: 180, is_doused: true }) + [
+    Fire { start: from - 60, end: from, power: 240 },
+    Fire { start: from, end: from + minutes, power },
+    Fire { start: from + minutes, end: from + minutes + 60, power: 240, is_doused: true },
+  ]
+  times(found_in(Kitchen { ..kitchen, fires, days: 2 })).filter(((start, _)) => start >= 1440)
+}
+
+type PauseStart = Int where 1800 <= it <= 2600
+
+// A shorter fall on a heavier stove curves too little to be told from the start of a simmer.
+type LongPause = Int where 70 <= it <= 180
+type MiddlingHalfLife = Int where 10 <= it <= 50
+
+test "a fire ends where its tail begins, whenever in the tail the stove is lit again" (
+  from: PauseStart,
+  minutes: LongPause,
+  half_life: MiddlingHalfLife,
+  interval: kitchen.Interval,
+  seed: u8,
+) {
+  found = around_a_pause(Kitchen { half_life, interval, seed }, from, minutes, power: 0)
+  expect found.size == 2
+  step = Int(5).round_up(interval)
+  expect (found[0].1 - from).abs() <= step + 3
+  expect (found[1].0 - (from + minutes)).abs() <= step + 3
+}
+
+type Pause = Int where 10 <= it <= 180
+
+test "a simmer between two boils is cooking, however long it takes to level off" (
+  from: PauseStart,
+  minutes: Pause,
+  simmer: Simmer,
+  half_life: kitchen.HalfLife,
+  interval: kitchen.Interval,
+  seed: u8,
+) {
+  expect around_a_pause(Kitchen { half_life, interval, seed }, from, minutes, simmer).size == 1
+}
