@@ -13,7 +13,7 @@ pub const assumed_half_life: HalfLife = 240
 const longest_tail = 24 * 60
 
 // This many minutes show how fast one tail falls, before the weather has had time to sway it.
-const tail_sample = 30
+pub const tail_sample = 30
 
 // The weather sways a tail that's under both this and a quarter of its peak.
 const cool_end = 25 * degree
@@ -39,6 +39,11 @@ pub fn heat(step: Step, half_life: HalfLife) -> Int {
 // heavy stove, which moves little in one step.
 pub fn least_heat(step: Step, half_life: HalfLife) -> Int {
   heat(step, half_life) - degree / 2 * 1000 / loss(half_life, step.minutes())
+}
+
+// Whether the stove fell less than half as fast as it does in a tail with this half-life.
+pub fn holds_up(step: Step, half_life: HalfLife) -> Bool {
+  step.rise() >= 0 or 2 * least_heat(step, half_life) > step.excess_before()
 }
 
 // Whether the stove climbs faster than the weather can explain. A stove in the sun can warm by more
@@ -100,6 +105,11 @@ pub fn half_life_after(steps: [Step], at: Int, margin: Int) -> HalfLife? {
   first = try tail.first()
   last =
     try tail.first_where(step => has_halved(first, step) or step.end - first.start >= tail_sample)
+  half_life_over(first, last)
+}
+
+// How fast the stove cooled from the start of `first` to the end of `last`, if it did.
+pub fn half_life_over(first: Step, last: Step) -> HalfLife? {
   if first.excess_before() <= max(last.excess_after(), degree) { return none }
   rounded(halving_time(first, last))
 }
@@ -109,7 +119,7 @@ fn rounded(minutes: F64) -> HalfLife {
 }
 
 // The steps after the one at `at`, as far as the next fuel or gap.
-fn tail_after(steps: [Step], at: Int, margin: Int) -> [Step] {
+pub fn tail_after(steps: [Step], at: Int, margin: Int) -> [Step] {
   var end = at + 1
   while end < steps.size
       and steps[end].start == steps[end - 1].end

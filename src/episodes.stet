@@ -1,6 +1,7 @@
 // Finds each time that a stove was lit, when it was refueled, and when the cooking ended.
 import ./climb
 import ./cooling { HalfLife }
+import ./relighting
 import ./sunshine { Sunshine, strongest_sun }
 import ./trace { Step }
 import ./units { Minute, Span, Temperature, degree }
@@ -386,6 +387,7 @@ fn follow_fire(steps: [Step], lighting: Int, behavior: Behavior) -> (Int, Bool) 
     }
 
     if steps[at].start != steps[at - 1].end { break }
+    if tail_before(steps, lighting, at, behavior) is not none { return (last, false) }
     match phase(steps[at], behavior) {
       :burning if lull == 0 or is_revival(steps, at, behavior) => {
         last = at
@@ -399,6 +401,14 @@ fn follow_fire(steps: [Step], lighting: Int, behavior: Behavior) -> (Int, Bool) 
   }
 
   (last, true)
+}
+
+// If the stove is lit at `at` in the tail of the fire from `lighting`, returns that tail's first
+// step.
+fn tail_before(steps: [Step], lighting: Int, at: Int, behavior: Behavior) -> Int? {
+  if at >= steps.size or catches_at(steps, at, behavior) is none { return none }
+  first = try relighting.tail_start(steps, at, behavior.margin)
+  if first > lighting { first } else { none }
 }
 
 // One noisy reading can make a step of a tail look like burning, so it takes more to end a lull.
@@ -416,15 +426,30 @@ fn before_slow_tail(steps: [Step], lighting: Int, followed: Int, behavior: Behav
       and not is_fireless(steps[result], behavior.margin, behavior.half_life)
   }
 
-  own_half_life = cooling.half_life_after(steps, followed, behavior.margin) else return followed
-  for at in reverse lighting + 1..followed + 1 {
-    step = steps[at]
-    holds_up =
-      step.rise() >= 0 or 2 * cooling.least_heat(step, own_half_life) > step.excess_before()
-    if holds_up and phase(step, behavior) is :burning { return at }
+  end = measured_from(steps, lighting, followed, behavior)
+  own_half_life = cooling.half_life_after(steps, end, behavior.margin) else return followed
+  for at in reverse lighting + 1..end + 1 {
+    if cooling.holds_up(steps[at], own_half_life) and phase(steps[at], behavior) is :burning {
+      return at
+    }
   }
 
   lighting
+}
+
+// Returns the step after which a fire's tail is measured. If the stove is lit again so soon after
+// `followed` that there's too little to measure, that's the step before the whole tail.
+fn measured_from(steps: [Step], lighting: Int, followed: Int, behavior: Behavior) -> Int {
+  claim result <= followed
+
+  if cooling.half_life_after(steps, followed, behavior.margin) is not none { return followed }
+  fueled = followed + 1 + cooling.tail_after(steps, followed, behavior.margin).size
+
+  // The lighting may be dated to the reading after the fuel.
+  first = tail_before(steps, lighting, fueled, behavior)
+    else tail_before(steps, lighting, fueled + 1, behavior)
+    else return followed
+  min(first - 1, followed)
 }
 
 // The first climb is the lighting. A later one is a refueling if it's large and quick enough.

@@ -439,3 +439,26 @@ test "a simmer between two boils is cooking, however long it takes to level off"
 ) {
   expect around_a_pause(Kitchen { half_life, interval, seed }, from, minutes, simmer).size == 1
 }
+
+test "noise in a heavy stove's slow fall to a simmer doesn't make it a tail" {
+  expect around_a_pause(Kitchen { half_life: 74, interval: 9, seed: 69 }, 2004, 48, 55).size == 1
+}
+
+test "a slow fall before a lighting is a tail from 40 minutes on" {
+  expect times(find(steps_through([20, 120, 107, 96, 86, 130, 60]), light_stove)) == [(0, 50)]
+  expect times(find(steps_through([20, 120, 107, 96, 86, 77, 130, 60]), light_stove))
+    == [(0, 10), (50, 60)]
+}
+
+test "a slow tail ends its fire at whichever reading the stove is lit again" {
+  relit = 50 + 5 * each(0..30)
+  readings = List.filled_by(60, at => {
+    minute = at * 5
+    tail = (10000.0 * F64(0.5).pow(F64(minute - 10) / 40.0)).to_int() else panic("it's finite")
+    excess = if minute == 0 { 0 } else if minute < 10 or minute > relit { 10000 } else { tail }
+    logs.Reading { at: minute, temperature: 20 * degree + excess }
+  })
+
+  steps = trace.steps(readings, kitchen.readings_through(List.filled(31, 20)))
+  expect times(find(steps, light_stove)) == [(0, 10), (relit, 295)]
+}
