@@ -1,11 +1,7 @@
 # Notes
 
 ## Open questions
-- **Does rule 1 cover sun that the outdoor log doesn't show?** It's taken not to. A burst between two outdoor readings looks just like a small fire, so only the margin keeps it out. README.md says where that shows.
-- **Should a day be compared if its logger died in mid-fire, in the day's last half hour?** A counted day may lack 30 minutes, so it is, and the cooking that was missed can show in `change` although nobody cooked differently. The same goes for a day's first half hour. Rule 5 is taken to be about the days that are left out.
-- **Is a fire that's left to die down still cooking?** It's taken not to be, since its trace is that of a slow tail, and rule 2 says never. Charcoal that's lit for 30 minutes and then halves every 45 counts for 50 minutes. Going only by the stove's usual half-life would give it 145, but would double the minutes of a stove that's usually doused, on the days when it isn't.
-- **Does any household keep a low fire all day, or move a stove between shade and sun?** It's assumed not. The first is learned as sunshine, and the second can get false episodes. The logs alone can't settle either, but a column in `stoves.csv` for stoves that are always indoors would settle the first.
-- **Should more readings be taken for faults?** A hot value that's held for under six hours, or one wild reading in a tail, counts as cooking. A stricter rule would also drop a logger that's at the top of its range, or a short flare.
+None.
 
 ## Rules that must always hold
 1. Warming that merely follows the outdoor reading never counts as cooking.
@@ -15,6 +11,7 @@
 5. If every household cooks just as it did seven days before, `change` is 0 or unknown, whichever days dead loggers cause to be left out.
 6. A household's day counts toward a share for all of its stoves, or for none.
 7. No minute of a stove's cooking is lost or counted twice.
+8. A day on which a stove rose to more than 50 °C above the air is never called `unused` without a warning.
 
 ## Other rules
 Readings
@@ -41,6 +38,7 @@ Episodes and meals
 Days and shares
 - The trial runs from the first day on which any stove was observed to the last, so a household that joins late has unknown days before it.
 - A day is complete if it lacks at most 30 minutes. A stove's total minutes include cooking seen on partial days, and its days used and minutes per day don't.
+- For the warning, a stove rose if a reading is more than half a degree over an earlier one of that day, since less may be only the logger's rounding in a tail. A reading at midnight ends one day and starts the next.
 - Cooking past midnight is split between its days, and a meal belongs to the day on which it began.
 - The share is of stove minutes, so two stoves burning together both count.
 - Percents are rounded to whole numbers, halves up, and `change` subtracts the rounded ones.
