@@ -10,8 +10,9 @@ import ./input { Mistake }
 import ./logs { Reading, Sensor }
 import ./report
 import ./roster
+import ./sunshine
 import ./trace
-import ./units { degree }
+import ./units { Day, degree }
 import ./usage { HouseholdUse }
 
 const outdoor_log = "outdoor.csv"
@@ -88,6 +89,15 @@ fn check_logs_differ(folder: Path, households: [roster.Household]) {
   }
 }
 
+fn warn_of_hot_days(log: Str, days: [Day]) {
+  first = days.first() else return
+  count = days.size.with_noun("unused day", "unused days")
+  heat = sunshine.strongest_sun / degree
+  say(
+    "{log}: rose to more than {heat} °C above the outdoor air on {count}, first on {units.date_text(first)}"
+  )
+}
+
 // Only one stove's readings are in memory at a time.
 fn read_trial(folder: Path, margin: Margin) -> List<HouseholdUse> {
   households = read_file(folder, "stoves.csv", text => roster.parse(text))
@@ -102,6 +112,7 @@ fn read_trial(folder: Path, margin: Margin) -> List<HouseholdUse> {
         )
       }
 
+      warn_of_hot_days(stove.log, found.hot_unused_days)
       found
     })
 

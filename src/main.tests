@@ -92,9 +92,12 @@ test "an idle stove that reads four times the outdoor swing is unused" with scen
 // No simulated fire takes its stove more than 120 °C above the air.
 test "a higher margin leaves out the fires that don't reach it" with scenarios {
   with_trial(() => {
-    expect run_command("trial --table episodes --margin 130") == printed("""
-      household  stove  lit  ended  minutes  peak  refueled  note
-      """)
+    expect run_command("trial --table episodes --margin 130") == CommandResult {
+      stdout: "household  stove  lit  ended  minutes  peak  refueled  note\n",
+      stderr: hot_warning("jiko.csv", "3 unused days", "2026-03-07")
+        + hot_warning("hearth.csv", "2 unused days", "2026-03-07"),
+    }
+
     expect run_command("trial --margin 4").exit_code == 2
   })
 }
@@ -535,6 +538,10 @@ const idle_tin = """
   81.8 72 62.2 54 47.4 40.8 36.6 33.2 30.2 27 25.8 24.2 22 21.2
   """
 
+fn hot_warning(log: Str, days: Str, first: Str) -> Text {
+  "stove-meals: {log}: rose to more than 50 °C above the outdoor air on {days}, first on {first}\n"
+}
+
 test "a stove that follows the air by night and day is idle, however hot it gets" with scenarios {
   with_stove(log_through(idle_tin, 30), log_through(half_hourly_air, 30), () => {
     result = run_command("trial --table days --csv")
@@ -545,6 +552,7 @@ test "a stove that follows the air by night and day is idle, however hot it gets
       H1,jiko,2026-03-03,unused,1440,0
 
       """
+    expect result.stderr == hot_warning("jiko.csv", "2 unused days", "2026-03-02")
   })
 }
 
@@ -603,5 +611,33 @@ test "a simmer that levels off before a refueling is cooking" with scenarios {
       H1,jiko,2026-03-02 07:20,2026-03-02 07:50,30,120,,
       H1,jiko,2026-03-02 08:40,2026-03-02 11:00,140,130,10:30,
       """)
+  })
+}
+
+// The hearth rests on Sunday, and its logger dies after Monday's lunch.
+test "each stove is warned of once, for its hot unused days alone, whatever is printed"
+    with scenarios {
+  options = each("", "--table meals", "--table days --csv")
+  with_trial(() => {
+    write_file("trial/hearth.csv", csv_of(hearth().filter(reading => reading.at <= 3700)))
+    result = run_command("trial --margin 130 {options}")
+    expect result.exit_code == 0
+    expect result.stderr
+      == hot_warning("jiko.csv", "3 unused days", "2026-03-07")
+        + hot_warning("hearth.csv", "1 unused day", "2026-03-07")
+  })
+}
+
+test "last night's tail gives no warning" with scenarios {
+  late = Kitchen {
+    fires: [Fire { start: 1300, end: 1430, power: 240 }],
+    half_life: 80,
+    interval: 1,
+  }
+
+  with_trial(() => {
+    write_file("trial/hearth.csv", csv_of(late.stove()))
+    result = run_command("trial --table days --csv")
+    expect result.stdout.contains("hearth,2026-03-08,unused") and result.stderr == ""
   })
 }

@@ -86,7 +86,7 @@ spec fn is_between_readings(outdoor: [Reading], minute: Int, temperature: Int) -
   }
 }
 
-spec fn is_by_time(log: [Reading]) -> Bool {
+pub spec fn is_by_time(log: [Reading]) -> Bool {
   every i in 0..log.size {
     every j in i + 1..log.size { log[i].at < log[j].at }
   }
@@ -186,7 +186,7 @@ fn step_between(before: Reading, after: Reading, outdoor: [Reading]) -> Step? {
 }
 
 // Interpolates between the readings on either side.
-fn outdoor_at(outdoor: [Reading], minute: Minute) -> Temperature? {
+pub fn outdoor_at(outdoor: [Reading], minute: Minute) -> Temperature? {
   claim if result is some(temperature) { is_between_readings(outdoor, minute, temperature) }
   claim if is_by_time(outdoor) and is_alive(outdoor, minute, 180) { result is not none }
 

@@ -3,6 +3,7 @@ import ./climb
 import ./cooling { HalfLife }
 import ./days { Diary }
 import ./episodes { Episode, Margin }
+import ./hot_days
 import ./logs { Reading }
 import ./meals { Burn, Meal }
 import ./roster { Kind, Stove }
@@ -16,6 +17,7 @@ pub data StoveUse {
   half_life: HalfLife?,  // none if it was never seen cooling
   episodes: List<Episode>,
   diary: Diary,
+  hot_unused_days: List<Day> = [],  // it rose to over 50 °C above the air, yet no fire was found
 }
 
 pub data HouseholdUse { name: Text, stoves: List<StoveUse>, meals: List<Meal> }
@@ -74,6 +76,14 @@ pub fn study(stove: Stove, readings: [Reading], outdoor: [Reading], margin: Marg
     result.diary.cooking_on(day) == days.minutes_covered(spans_of(result.episodes), day)
   }
 
+  // An unused day is listed for a warning exactly if the stove rose to over 50 °C above the air.
+  claim if trace.is_by_time(readings) {
+    every day: Day {
+      result.hot_unused_days.has(day)
+        == (result.diary.status(day) is :unused and hot_days.rose_on(readings, outdoor, day))
+    }
+  }
+
   var steps = trace.steps(readings, outdoor)
   spec measured = steps
   line = swing.learn(steps)
@@ -120,7 +130,15 @@ pub fn study(stove: Stove, readings: [Reading], outdoor: [Reading], margin: Marg
   }
 
   diary = Diary(seen, found.map(episode => episode.span))
-  StoveUse { name: stove.name, kind: stove.kind, half_life, episodes: found, diary }
+  hot_unused_days = hot_days.find(readings, outdoor).filter(day => diary.status(day) is :unused)
+  StoveUse {
+    name: stove.name,
+    kind: stove.kind,
+    half_life,
+    episodes: found,
+    diary,
+    hot_unused_days,
+  }
 }
 
 fn span_of(step: Step) -> Span { Span { start: step.start, end: step.end } }
