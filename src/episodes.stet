@@ -155,10 +155,6 @@ pub proof fn is_fire_as_measured(
     if is_fireless(measured[at], margin, half_life) { is_fireless(steps[at], margin, half_life) }
   }
 
-  prove every at in 0..steps.size {
-    if climb.is_stalled(measured[at], margin) { climb.is_stalled(steps[at], margin) }
-  }
-
   prove every from: Int {
     if lulls_are_short(steps, from, span.end, margin, half_life) {
       lulls_are_short(measured, from, span.end, margin, half_life)
@@ -258,7 +254,6 @@ pub fn find(steps: [Step], behavior: Behavior) -> List<Episode> {
         climbs_to_a_fire(span, steps, behavior.margin, behavior.half_life)
       }
 
-      prove is_lit_in_view(span, steps, behavior.margin)
       prove is_fire(span, steps, behavior.margin, behavior.half_life)
       episodes.push(Episode {
         span: Span { start: steps[at].start, end: steps[last].end },

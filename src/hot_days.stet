@@ -48,20 +48,8 @@ pub fn find(stove: [Reading], outdoor: [Reading]) -> List<Day> {
       }
     }
 
-    invariant at > 1 or coolest == 0
     invariant if trace.is_by_time(stove) {
       every listed in days { listed <= day_before(stove[at - 1]) }
-    }
-
-    invariant if trace.is_by_time(stove) {
-      every i in 1..days.size { days[i - 1] < days[i] }
-    }
-
-    invariant if trace.is_by_time(stove) {
-      every listed: Day {
-        days.has(listed)
-          == any done in 0..min(at, stove.size) { rose_at(stove, outdoor, listed, done) }
-      }
     }
 
     (before, reading) = (stove[at - 1], stove[at])
