@@ -104,5 +104,7 @@ pub fn summit(steps: [Step], first: Int, margin: Int) -> Int? {
 pub fn is_fueled(steps: [Step], at: Int, margin: Int) -> Bool {
   require 0 <= at < steps.size
 
-  cooling.starts_flare(steps, at) or summit(steps, at, margin) is not none
+  // Both start by outpacing the air, and asking that first is much quicker.
+  steps[at].outpaces_air()
+    and (cooling.starts_flare(steps, at) or summit(steps, at, margin) is not none)
 }

@@ -59,7 +59,7 @@ pub fn find(stove: [Reading], outdoor: [Reading]) -> List<Day> {
     }
 
     has_risen = reading.temperature - stove[coolest].temperature > rounding
-    if has_risen and is_hot(reading, outdoor) and days.last() != day { days.push(day) }
+    if has_risen and days.last() != day and is_hot(reading, outdoor) { days.push(day) }
   }
 
   days
