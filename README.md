@@ -30,9 +30,15 @@ To see whether the cooking changed, read `change`. A household's day is `compare
 | `episodes` | lighting, with its refuelings, its end and its peak in °C |
 | `days` | stove and day: `used`, `unused`, `partial` or `no data` |
 
-A fire has to take its logger 25 °C above what the air and the sun explain. Lower that with `--margin 15` if the loggers sit far from the fire. Raise it if sudden direct sun, which the outdoor logger doesn't see, can heat one by that much. A stove that swings three or more times as far as the outdoor reading has a *steep line*, which is learned from its log, and its fires are measured from that.
+A fire has to take its logger 25 °C above what the air and the sun explain. Lower that with `--margin 15` if the loggers sit far from the fire. Raise it if sudden direct sun, which the outdoor logger doesn't see, can heat one by that much. A stove that swings three or more times as far as the outdoor reading has a *steep line*, which is learned from its log, and its fires are measured from that. More than 50 °C above the air is only put down to such a line if the stove follows it by night as well as by day.
 
-Warnings about faulty loggers go to standard error. It exits with 1 for a trial that can't be read, 2 for a wrong option and 3 if output was lost.
+A climb as slow as 2 °C in ten minutes, beyond twice the outdoor rise, is a lighting at any logging interval if it goes on to more than 50 °C above the air, or above the steep line, and clears the margin.
+
+Warnings go to standard error, and change no table or exit code. They name faulty loggers, and each stove that rose to more than 50 °C above the real outdoor air on days that are called `unused`. Look at those days in its log, since a fire may have been missed. Last night's tail gives no warning.
+
+    stove-meals: tin.csv: rose to more than 50 °C above the outdoor air on 2 unused days, first on 2026-03-02
+
+It exits with 1 for a trial that can't be read, 2 for a wrong option and 3 if output was lost.
 
 ## A trial's folder
 `stoves.csv` lists the stoves. The kind is `new` or `old`, and the log is a file inside the folder.
@@ -57,9 +63,10 @@ Of each stove, from its cleaned readings and the outdoor ones to its episodes an
 - A stove whose readings are exactly a constant plus 1, 2 or any whole number up to 10 times the outdoor temperature, as interpolated from its log, has no episodes at any margin. It has to have been seen steady or rising at two outdoor temperatures that are 1 °C or more apart.
 - Every episode starts with the stove warming by more than twice what the outdoor air did, and takes it the margin above the air.
 - An episode never runs on into its tail: between its last two readings, the stove lost less than half of what it would have with no fire.
-- No episode holds more than 20 minutes in a row of weather or tail, or ends on either. Weather is staying under the margin and warming by at most twice the outdoor rise. A tail here is falling as fast as an unlit stove would in air that's the margin warmer.
+- No episode holds more than 20 minutes in a row of weather or tail, or ends on either. Weather is staying under the margin and warming by at most twice the outdoor rise. A tail here is falling as fast as an unlit stove would in air that's the margin warmer. The exception is an opening climb to over 50 °C above the air, which may be as slow as that, but never goes over 20 minutes without warming that isn't weather.
 - A stove's episodes never overlap, and never span a gap in the readings. A day's cooking is exactly the number of its minutes that are in an episode, and is never more than its observed minutes.
 - A day is `used` or `unused` only if, for 23½ hours of it, the stove had readings at most 30 minutes apart and the outdoor log at most three hours apart. It's `unused` only if no episode touches it either.
+- The days to warn of are exactly the `unused` ones on which the stove rose to more than 50 °C above the interpolated outdoor air. A rise is over half a degree, from any earlier reading of that day or the last before it. That takes the readings to be in order of time. Sorting them, and printing the warning, are only tested.
 
 Of single stages:
 - Time is only lost to a dead logger. Every minute between two stove readings at most 30 minutes apart is looked at, if the outdoor logger is alive for half an hour either way.
@@ -71,7 +78,7 @@ Of single stages:
 - `compared` is exactly the number of days on which each of a household's stoves has that many observed hours, and had them seven days before. `change` is the percent of all the stoves' minutes on those days, less the percent of all their minutes seven days before.
 - If each stove's minutes on the compared days are what they were seven days before, `change` is 0 or unknown, whichever other days are left out. That's about the minutes that were found: like meals can be timed a little differently, and a counted day may lack half an hour.
 
-The proofs take the learned half-life as given, and what a stove with that half-life loses in a step, so they don't cover a tail that's far slower. The one on plain fires takes the learned sunshine and line as given too. They share the code's tests for fresh fuel and for a step's heat. They cover runs that finish, and don't rule out a crash: indexes and overflow are checked at run time.
+The proofs take the learned half-life as given, and what a stove with that half-life loses in a step, so they don't cover a tail that's far slower, whether it's left alone or the stove is relit. The one on plain fires takes the learned sunshine and line as given too. They share the code's tests for fresh fuel and for a step's heat. They cover runs that finish, and don't rule out a crash: indexes and overflow are checked at run time.
 
 ## What's only tested
 These are tested on simulated stoves, and never on real logs:
@@ -80,23 +87,29 @@ These are tested on simulated stoves, and never on real logs:
 - That sunshine isn't cooking when a stove follows the air less than exactly, or is also used. With hourly outdoor readings and cloud that changes by the hour, that's tested for idle stoves at up to 10 times the outdoor swing, and for used ones in up to 40 °C of sun. With cloud that changes between readings, it's tested up to 6 times on an idle stove, 4 times on a light one in use, and 21 °C of sun.
 - That real fires are found, and how closely they and their refuelings are timed. On a made-up trial of 48 stoves and 12 weeks, every fire on a complete day is found to within 10 minutes, and no false one. A refueling only shows if the temperature dips before it, which it often doesn't on a heavy stove.
 - That an episode ends when its fire does, on a stove that's sometimes doused or whose logger feels the flames, and after a simmer at 55 °C or more above the air.
-- That a fire which burns all day isn't learned as weather, from 60 °C above the air, or 75 °C on the heaviest stoves.
+- That a fire which burns through the warm hours isn't learned as weather, from 60 °C above the air, or 75 °C on the heaviest stoves, and from 70 °C in up to 20 °C of sun. That's tested for four working days: 06:00 to 21:00, 07:00 to 18:00, 08:00 to 20:00 and 10:00 to 15:00.
+- That a slow climb to 60 °C or more above the air is one fire, timed to within a reading, with readings 1 to 15 minutes apart.
+- That a tail is cut out when the stove is relit, after 70 minutes or more with a half-life of up to 50, and after 40 on a clean log. A simmer in its place, at 55 °C or more above the air, stays in.
 - That a stove with working loggers gets complete days, and that no two loggers share a file.
 - Passing each stove's results to its household and to the tables, dividing days into weeks, labeling and counting meals, and the printed tables. These are compared with plain models.
 
 ## Where it can still be wrong
-None of these gives a warning.
+Of these, only a day that's called `unused` after a rise to more than 50 °C above the air gives a warning.
 
 Sunshine can pass for cooking:
-- A break in the cloud that falls between two outdoor readings is cooking if it takes a stove the margin above what they explain. A smaller one can be too if the stove is still hot from a fire, and one beside a fire can be counted with it. Log the outdoor air more often, or raise `--margin`.
+- The rule on following the outdoor reading doesn't cover sun that the outdoor log doesn't show. A break in the cloud that falls between two outdoor readings is cooking if it takes a stove the margin above what they explain. A smaller one can be too if the stove is still hot from a fire, and one beside a fire can be counted with it. Log the outdoor air more often, or raise `--margin`.
 - A heavy stove that cooks three meals a day is never at rest in daylight. If it also swings several times as far as the air, its line may be missed. From a half-life of about an hour, that gave up to 2 false episodes for each 100 fires, and up to 6 that were timed over half an hour wrong.
 - A stove has one line for the whole trial, of at most 10 times the outdoor swing. One that swings further, or is moved between shade and strong sun, can get false episodes.
+- So can a stove that the weather takes more than 50 °C above the air, if it has no line. It may have none if it sits at the air's temperature by night, lags the air by 20 minutes or more, or burns through the small hours of most nights.
 
 So can other things:
-- A slow tail is counted if the stove usually cools much faster, and is lit again before it has cooled. The two fires are then one episode.
-- One faulty reading in a warm tail is a short episode, and so are two hot ones in a row on a cold stove. A logger that sticks on a hot value for under six hours is cooking for that long.
+- A slow tail is counted if the stove usually cools much faster, and is lit again before the readings can tell the tail from the start of a simmer. The two fires are then one episode. Telling them apart takes a fall of at least 40 minutes and four readings, with more curve in it than rounding or noise could give. From 100 °C above the air, with readings to half a degree, that's about 40 minutes at a half-life of 50, an hour at 90 and 70 minutes at 120. A cooler stove, or one in the sun, needs longer.
+- One faulty reading in a warm tail is a short episode, and so are two hot ones in a row on a cold stove. A logger that sticks on a hot value for under six hours is cooking for that long. These aren't taken for faults, since a short flare or a logger at the top of its range looks the same.
 
 Cooking can be missed, and its day may then be called `unused`:
-- A long fire that's under about 50 °C above the air, at the same hours every day, is mostly learned as sunshine. On a very heavy stove that can happen at 60 °C, or at 90 °C if the log is only a day long. Put the logger nearer the fire.
-- A fire that warms its logger by under 1.5 °C in five minutes isn't seen being lit, however hot it gets. With readings ten minutes apart, 2 °C in ten is enough.
-- A simmer within about 20 °C of the margin can be cut short, and a fire that's left to die down ends soon after it starts to fade.
+- A long fire that's under about 50 °C above the air, at the same hours every day, is mostly learned as sunshine. Put the logger nearer the fire.
+- A hotter one can be missed on a heavy stove, with a half-life of an hour or more. If it warms with the morning and its tail falls with the evening air, it does follow the outdoor reading by night and day, and gets a steep line. That was seen at up to about 100 °C above the air, mostly for fires that end between 14:00 and 17:00.
+- A fire that never warms its logger by 2 °C in ten minutes isn't seen being lit, however hot it gets. One that stays within 50 °C of the air needs 1.5 °C between readings too, since sunshine looks like anything slower. A slow climb that stalls for over 20 minutes, or more than doubles its pace, before it gets that hot is dated from where it picks up.
+- A simmer within about 20 °C of the margin can be cut short, and a fire that's left to die down is a tail, so it ends soon after it starts to fade.
+
+A counted day may lack half an hour, even in mid-fire, and is still compared. The cooking that was missed can then show in `change`.
