@@ -9,9 +9,11 @@ None.
 3. Two stoves burning together make one meal, and every episode is in exactly one meal.
 4. A day with a dead logger is never counted as a day without use.
 5. If every household cooks just as it did seven days before, `change` is 0 or unknown, whichever days dead loggers cause to be left out.
-6. A household's day counts toward a share for all of its stoves, or for none.
+6. A household's day counts toward a share for all of the stoves that it had that day, or for none.
 7. No minute of a stove's cooking is lost or counted twice.
 8. A day on which a stove rose to more than 50 °C above the air is never called `unused` without a warning.
+9. The temperatures that a logger read while it was off a stove never change that stove's results, and no reading counts for two stoves.
+10. A day on which a household had a stove, but no logger was watching it, is never counted as a day without use.
 
 ## Other rules
 Readings
@@ -19,7 +21,14 @@ Readings
 - A blank, NA, N/A or NaN is no reading. Nor is one outside 1 to 1,400 °C on a stove, or -20 to 70 °C outdoors, or a lone spike of 20 °C between two like readings under 50 °C. Any other cell that can't be read stops the run, as does a missing file.
 - A logger is dead while it's silent for over 30 minutes or repeats one value for 6 hours, even across a silence. Outdoors, those are 3 hours and 24 hours. No stove is observed while the outdoor logger is dead.
 - A logger that starts or comes back on a hot stove doesn't observe it until it cools or is refueled.
-- Names of households and stoves ignore case. No two loggers can share a file, under any name. Two files with the same readings are accepted.
+- Names of households and stoves ignore case. The outdoor log and each `log` in stoves.csv need a file of their own, under any name, even for stoves whose dates don't meet. Two files with the same readings are accepted.
+
+Dates and placements
+- A stove's readings count from the midnight that starts `first` to the one that ends `last`. In a row of placements.csv, they also have to be from ten minutes after `placed` up to `removed`. Each end is included, and a blank sets no limit.
+- The readings that count are joined into one log before spikes and stuck runs are looked for. Warnings count no others.
+- `placed` and `removed` are read as a log's times are: seconds are dropped, and a date alone is the midnight that starts it. A reading in the minute of `removed` counts.
+- Rows overlap by `placed` and `removed` themselves, whatever the ten minutes and the stove's dates leave of them.
+- A row that has only blanks or error codes, or is outside its stove's dates, is warned of as one in which no reading counts. Its log still has to be readable.
 
 Episodes and meals
 - A lighting or a refueling is a climb of at least 5 °C. A lighting also has to keep up 1 °C in five minutes and 1.5 °C in each step, beyond twice the outdoor rise.
@@ -33,10 +42,11 @@ Episodes and meals
 - An episode ends at the last reading before a logger dies, and is noted as `readings stop`.
 - A stove that was never seen cooling shows no half-life, and is treated as having one of four hours.
 - Episodes that only touch are separate meals. A chain of overlapping ones is a single meal.
-- A meal seen on one kind of stove is `unsure` if a stove of the other kind has an incomplete day then. It isn't counted as new only, old only or both.
+- A meal seen on one kind of stove is `unsure` if a stove of the other kind has an incomplete day then, and isn't absent. It isn't counted as new only, old only or both.
 
 Days and shares
-- The trial runs from the first day on which any stove was observed to the last, so a household that joins late has unknown days before it.
+- The trial runs from the first day on which any stove was observed to the last, whatever `first` and `last` say. So a household that joins late has unknown days before it, unless its stoves have a `first`.
+- A stove is `absent` outside its dates, and that day isn't used, unused or unknown. A household's day with no stove isn't counted, left out or compared.
 - A day is complete if it lacks at most 30 minutes. A stove's total minutes include cooking seen on partial days, and its days used and minutes per day don't.
 - For the warning, a stove rose if a reading is more than half a degree over an earlier one of that day, since less may be only the logger's rounding in a tail. A reading at midnight ends one day and starts the next.
 - Cooking past midnight is split between its days, and a meal belongs to the day on which it began.
