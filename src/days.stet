@@ -1,18 +1,20 @@
 // Sorts a stove's days into those with use, those without, and those that nobody can speak for.
-import ./units { Day, Span, are_apart, covers, minutes_per_day }
+import ./units { Dates, Day, Span, are_apart, covers, minutes_per_day }
 
 // Logs seldom begin and end at midnight exactly, so a day may lack this many minutes.
 const most_unobserved = 30
 
-pub table Status | text: Str | is_complete: Bool {
-  used           | "used"    | true
-  unused         | "unused"  | true
-  partial        | "partial" | false
-  no_data        | "no data" | false
+// A stove's day is unknown if the household had the stove, and the day isn't complete.
+pub table Status | text: Str | is_complete: Bool | is_unknown: Bool {
+  used           | "used"    | true              | false
+  unused         | "unused"  | true              | false
+  partial        | "partial" | false             | true
+  no_data        | "no data" | false             | true
+  absent         | "absent"  | false             | false
 }
 
 // One stove's minutes on each day. A day that isn't listed has none.
-pub data Diary { observed: Map<Day, Int>, cooking: Map<Day, Int> }
+pub data Diary { observed: Map<Day, Int>, cooking: Map<Day, Int>, dates: Dates }
 
 spec fn overlap(span: Span, day: Int) -> Int {
   max(min(span.end, (day + 1) * 1440) - max(span.start, day * 1440), 0)
@@ -47,7 +49,7 @@ proof fn adds_its_own(earlier: [Span], last: Span, from: Int, to: Int) {
   if from < to { adds_its_own(earlier, last, from, to - 1) }
 }
 
-pub fn Diary.new(observed: [Span], cooking: [Span]) -> Diary {
+pub fn Diary.new(observed: [Span], cooking: [Span], dates: Dates = Dates {}) -> Diary {
   proved require are_apart(observed) and are_apart(cooking)
 
   // No minute is lost or counted twice.
@@ -66,14 +68,16 @@ pub fn Diary.new(observed: [Span], cooking: [Span]) -> Diary {
   // A day is unused only if the stove was watched for all but half an hour, and never lit.
   claim every day: Day {
     (result.status(day) is :unused)
-      == (minutes_on(observed, day) >= 1410 and minutes_on(cooking, day) == 0)
+      == (dates.has_day(day)
+        and minutes_on(observed, day) >= 1410
+        and minutes_on(cooking, day) == 0)
   }
 
   claim every day: Day {
-    result.status(day).is_complete == (minutes_on(observed, day) >= 1410)
+    result.status(day).is_complete == (dates.has_day(day) and minutes_on(observed, day) >= 1410)
   }
 
-  Diary { observed: split_by_day(observed), cooking: split_by_day(cooking) }
+  Diary { observed: split_by_day(observed), cooking: split_by_day(cooking), dates }
 }
 
 fn split_by_day(spans: [Span]) -> Map<Day, Int> {
@@ -100,6 +104,7 @@ pub fn Diary.observed_on(self, day: Day) -> Int { @observed.get(day) else 0 }
 pub fn Diary.cooking_on(self, day: Day) -> Int { @cooking.get(day) else 0 }
 
 pub fn Diary.status(self, day: Day) -> Status {
+  if not @dates.has_day(day) { return :absent }
   observed = @observed_on(day)
   if observed == 0 { return :no_data }
   if observed < minutes_per_day - most_unobserved { return :partial }

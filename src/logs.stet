@@ -12,25 +12,33 @@ pub table Sensor | lowest: Temperature | highest: Temperature | stuck_hours: Int
 
 pub data Reading { at: Minute, temperature: Temperature }
 
+// A row of a logger's file. It has no temperature if that was blank or an error code.
+pub data Entry { at: Minute, temperature: Temperature? }
+
 pub data Log {
   readings: List<Reading>,  // in order of time
   faulty_count: Int,        // readings left out as blank, impossible or lone spikes
   stuck_count: Int,         // readings left out because the logger was stuck
 }
 
-// Rows may be in any order and may repeat, as they do when downloads are pasted together.
-pub fn parse(text: Str, sensor: Sensor) -> Log {
-  var readings = List<Reading>(), faulty_count = 0
+// Each row is read by itself, so dropping some leaves no trace of them in the rest.
+pub fn parse(text: Str, sensor: Sensor) -> List<Entry> {
+  var entries = List<Entry>()
   input.each_row(text, ["time", "celsius"], (line, cells) => {
     [time_text, celsius] = cells else panic("there's a cell for each column")
     at = units.parse_minute(time_text)
       else fail Mistake { line, message: "\"{time_text}\" isn't a time like 2026-03-02 06:30" }
-    match parse_temperature(celsius, sensor, line) {
-      some(temperature) => readings.push(Reading { at, temperature })
-      none => faulty_count += 1
-    }
+    entries.push(Entry { at, temperature: parse_temperature(celsius, sensor, line) })
   })
 
+  entries
+}
+
+// Entries may be in any order and may repeat, as they do when downloads are pasted together.
+pub fn clean(entries: [Entry], sensor: Sensor) -> Log {
+  var readings =
+    entries.filter_map(entry => Reading { at: entry.at, temperature: try entry.temperature })
+  faulty_count = entries.size - readings.size
   readings.sort_by(reading => (reading.at, reading.temperature))
   readings.dedup_by(reading => reading.at)
   smooth = without_spikes(readings)

@@ -1,15 +1,17 @@
+fn log_in(text: Str, sensor: Sensor) -> Log { clean(parse(text, sensor), sensor) }
+
 // A log with a reading every `interval` minutes from the start of 1970.
 fn log_of(cells: [Text], sensor: Sensor = :stove, interval: Int = 10) -> Log {
   var text = "time,celsius\n"
   for index, cell in cells { text.add("{units.minute_text(index * interval)},{cell}\n") }
-  parse(text, sensor)
+  log_in(text, sensor)
 }
 
 fn Log.temperatures(self) -> List<Int> { @readings.map(reading => reading.temperature) }
 
 test "readings are put in order, with one for each minute" {
   text = "time,celsius\n1970-01-01 00:10,21.0625\n1970-01-01 00:00,20\n1970-01-01 00:10:30,21.5\n"
-  expect parse(text, :stove).readings
+  expect log_in(text, :stove).readings
     == [Reading { at: 0, temperature: 2000 }, Reading { at: 10, temperature: 2106 }]
 }
 
@@ -42,7 +44,7 @@ test "a logger that comes back from six hours' silence with the same value is st
 }
 
 test "a file with no rows is a logger that never ran" {
-  expect parse(each("", "time,celsius\n"), :stove).readings.is_empty()
+  expect log_in(each("", "time,celsius\n"), :stove).readings.is_empty()
 }
 
 test "a row that can't be read names its line" {
@@ -53,6 +55,6 @@ test "a row that can't be read names its line" {
 test "a damaged file is read or refused" (position: u8, byte: u8) {
   var bytes = copy "time,celsius\n2026-03-02 06:30,20.5\n2026-03-02T06:40:00+03:00,\"85\"\n".bytes
   bytes[Int(position) % bytes.size] = byte
-  log = parse(bytes.utf8_lossy(), :stove) catch _ { return }
+  log = log_in(bytes.utf8_lossy(), :stove) catch _ { return }
   expect log.readings.size <= 2
 }

@@ -7,7 +7,7 @@ import printf
 import system
 import ./episodes { Margin }
 import ./input { Mistake }
-import ./logs { Reading, Sensor }
+import ./logs { Entry, Reading, Sensor }
 import ./report
 import ./roster
 import ./sunshine
@@ -53,8 +53,12 @@ fn say(message: Str) {
   io.print_error("stove-meals: {printf.replace_control_chars(message)}")
 }
 
-fn read_log(folder: Path, name: Str, sensor: Sensor) -> List<Reading> {
-  log = read_file(folder, name, text => logs.parse(text, sensor))
+fn read_log(folder: Path, name: Str, sensor: Sensor) -> List<Entry> {
+  read_file(folder, name, text => logs.parse(text, sensor))
+}
+
+fn clean_log(name: Str, entries: [Entry], sensor: Sensor) -> List<Reading> {
+  log = logs.clean(entries, sensor)
   if log.faulty_count > 0 {
     say("{name}: left out {log.faulty_count.with_noun("reading", "readings")} as blank or faulty")
   }
@@ -102,10 +106,12 @@ fn warn_of_hot_days(log: Str, days: [Day]) {
 fn read_trial(folder: Path, margin: Margin) -> List<HouseholdUse> {
   households = read_file(folder, "stoves.csv", text => roster.parse(text))
   check_logs_differ(folder, households)
-  outdoor = read_log(folder, outdoor_log, :outdoor)
+  outdoor = clean_log(outdoor_log, read_log(folder, outdoor_log, :outdoor), :outdoor)
   households.map(household => {
     stoves = household.stoves.map(stove => {
-      found = usage.study(stove, read_log(folder, stove.log, :stove), outdoor, margin)
+      entries =
+        read_log(folder, stove.log, :stove).filter(entry => stove.dates.has_minute(entry.at))
+      found = usage.study(stove, clean_log(stove.log, entries, :stove), outdoor, margin)
       if found.diary.observed.is_empty() {
         say(
           "{stove.log}: no data, which takes readings at most {trace.longest_step} minutes apart while outdoor.csv has them too"

@@ -641,3 +641,59 @@ test "last night's tail gives no warning" with scenarios {
     expect result.stdout.contains("hearth,2026-03-08,unused") and result.stderr == ""
   })
 }
+
+// The trials below have stoves that come and go. Their air is at 20 °C, give or take half a degree.
+fn mild_air(minute: Int) -> F64 { 20.0 + F64(minute / 180 % 2) / 2.0 }
+
+// It has a reading every half hour through these days. A fire is at 120 °C, and then fades quickly.
+fn mild_log(from_day: Int, to_day: Int, fires: [Fire]) -> Text {
+  var celsius = List<Text>(), excess = 0.0
+  for minute in from_day * 1440..=to_day * 1440 by 30 {
+    air = mild_air(minute)
+    is_lit = fires.any(each => each.start < minute <= each.end)
+    excess = if is_lit { 120.0 - air } else { excess / 4.0 }
+    celsius.push("{if excess < 1.0 { air } else { (air + excess).round() }}")
+  }
+
+  log_through(celsius.join(" "), 30, from: from_day * 1440)
+}
+
+// Adds an outdoor log of this many days.
+fn with_files(days: Int, files: [(Str, Text)], scene: fn()) {
+  air = List.filled_by(days * 8 + 1, at => "{mild_air(at * 180)}")
+  var all = files.map(((name, text)) => ("trial/{name}", text))
+  all.push(("trial/outdoor.csv", log_through(air.join(" "), 180)))
+  scenarios.run(main, autostart: false, files: all.map(file => (file.0[..], file.1[..])), scene)
+}
+
+const dated_header = "household,stove,kind,log,first,last\n"
+
+test "a stove is absent outside its dates, and only unknown within them" with scenarios {
+  list = "{dated_header}H1,hearth,old,hearth.csv,,\nH1,jiko,new,jiko.csv,2026-03-03,2026-03-05\n"
+  jiko_log = mild_log(0, 3, [fire(0, 12, 60), fire(1, 12, 90)]) + "2026-03-06 00:01,NA\n"
+  files = [("stoves.csv"[..], list), ("hearth.csv", mild_log(0, 5, [])), ("jiko.csv", jiko_log)]
+  with_files(5, files, () => {
+    days = run_command("trial --table days --csv")
+    expect days.stderr == "" and days.stdout.ends_with("""
+      H1,jiko,2026-03-02,absent,0,
+      H1,jiko,2026-03-03,used,1440,90
+      H1,jiko,2026-03-04,unused,1440,0
+      H1,jiko,2026-03-05,no data,0,
+      H1,jiko,2026-03-06,absent,0,
+
+      """)
+    expect run_command("trial --table stoves --csv").stdout.contains("H1,jiko,new,90,45,1,0,1,1,1,")
+  })
+}
+
+test "a fire stops at the midnight that ends its stove's last day" with scenarios {
+  list = "{dated_header}H1,jiko,new,jiko.csv,,2026-03-02\n"
+  with_files(2, [("stoves.csv", list), ("jiko.csv", mild_log(0, 2, [fire(0, 23, 120)]))], () => {
+    expect run_command("trial --table episodes --csv") == printed("""
+      household,stove,lit,ended,minutes,peak,refueled,note
+      H1,jiko,2026-03-02 23:00,2026-03-03 00:00,60,120,,readings stop
+      """)
+    write_file("trial/jiko.csv", "time,celsius\n2026-03-09 00:00,hot\n")
+    expect run_command("trial") == refusal("jiko.csv, line 2: \"hot\" isn't a temperature")
+  })
+}

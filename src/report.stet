@@ -80,7 +80,7 @@ fn stoves_sheet(trial: [HouseholdUse]) -> Sheet {
         total_cell(stove, episode => episode.refuelings.size),
         cell(complete.count(day => stove.diary.status(day) is :used)),
         cell(complete.count(day => stove.diary.status(day) is :unused)),
-        cell(all_days.size - complete.size),
+        cell(all_days.count(day => stove.diary.status(day).is_unknown)),
         cell(stove.half_life),
       ])
     }

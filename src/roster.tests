@@ -22,3 +22,19 @@ test "a mistake names its line" {
 test "a list with no stoves, or without a column, is refused" {
   expect parse(each("", header, "household,stove,log\nA,jiko,a\n")) fails Mistake { line: 1, .. }
 }
+
+fn dates_in(columns: Str, cells: Str) -> Dates {
+  parse("household,stove,kind,log,{columns}\nA,jiko,new,a,{cells}\n")[0].stoves[0].dates
+}
+
+test "a stove may have a first date, a last, or both" {
+  expect dates_in("first", "1970-01-03") == Dates { first: 2 }
+  expect dates_in("Last", "1970-01-03") == Dates { last: 2 }
+  expect dates_in("last,first", "1970-01-03,1970-01-03") == Dates { first: 2, last: 2 }
+  expect dates_in("first,last", " , ") == Dates {}
+}
+
+test "a date that can't be read, or a last one before the first, names its line" {
+  cells = each("16/03/2026,", ",2026-02-30", "2026-03-16 09:30,", "2026-03-16,2026-03-15")
+  expect dates_in("first,last", cells) fails Mistake { line: 2, .. }
+}

@@ -27,6 +27,19 @@ pub spec fn covers(spans: [Span], minute: Int) -> Bool {
   any span in spans { span.start <= minute < span.end }
 }
 
+// The days on which a household had a stove, with both ends included. None sets no limit.
+pub data Dates { first: time.DayNumber? = none, last: time.DayNumber? = none }
+
+pub fn Dates.has_day(self, day: Day) -> Bool {
+  (@first is not some(first) or first <= day) and (@last is not some(last) or day <= last)
+}
+
+// The midnight that ends the last day is included, since its reading closes that day.
+pub fn Dates.has_minute(self, minute: Minute) -> Bool {
+  (@first is not some(first) or first * minutes_per_day <= minute)
+    and (@last is not some(last) or minute <= (last + 1) * minutes_per_day)
+}
+
 // Temperatures, and the differences between them, are in hundredths of a degree Celsius.
 pub const degree = 100
 

@@ -129,7 +129,7 @@ pub fn study(stove: Stove, readings: [Reading], outdoor: [Reading], margin: Marg
     if units.covers(spans_of(found), minute) { units.covers(seen, minute) }
   }
 
-  diary = Diary(seen, found.map(episode => episode.span))
+  diary = Diary(seen, found.map(episode => episode.span), stove.dates)
   hot_unused_days = hot_days.find(readings, outdoor).filter(day => diary.status(day) is :unused)
   StoveUse {
     name: stove.name,

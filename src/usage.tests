@@ -61,7 +61,7 @@ fn log_with(
     text.add("{units.minute_text(reading.at)},{cell}\n")
   }
 
-  logs.parse(text, sensor).readings
+  logs.clean(logs.parse(text, sensor), sensor).readings
 }
 
 test "however and whenever either logger dies, its dead days aren't unused and others are" (
