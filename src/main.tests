@@ -697,3 +697,36 @@ test "a fire stops at the midnight that ends its stove's last day" with scenario
     expect run_command("trial") == refusal("jiko.csv, line 2: \"hot\" isn't a temperature")
   })
 }
+
+// The jiko's logger was tried on a fire on Sunday, the day before it was delivered.
+test "a baseline week counts in the share and the change" with scenarios {
+  suppers = List.filled_by(8, day => fire(day, 18, if day < 7 { 120 } else { 30 }))
+  files: List<(Str, Text)> = [
+    ("stoves.csv", "{dated_header}H1,hearth,old,hearth.csv,,\nH1,jiko,new,jiko.csv,2026-03-09,\n"),
+    ("hearth.csv", mild_log(0, 8, suppers)),
+    ("jiko.csv", mild_log(6, 8, [fire(6, 10, 60), fire(7, 12, 90)])),
+  ]
+  with_files(8, files, () => {
+    expect run_command("trial --table weeks") == printed("""
+      week of     days  left out  new only  old only  both  new min  old min  new %  compared  change
+      2026-03-02     7         0         0         7     0        0      840      0         0       -
+      2026-03-09     1         0         1         1     0       90       30     75         1     +75
+      """)
+    expect not run_command("trial --table meals").stdout.contains("unsure")
+  })
+}
+
+test "a household with no stove keeps its weeks, with no day counted or left out" with scenarios {
+  files: List<(Str, Text)> = [
+    ("stoves.csv", "{dated_header}H1,jiko,new,a.csv,,\nH2,hearth,old,b.csv,,2026-03-02\n"),
+    ("a.csv", mild_log(0, 8, [])),
+    ("b.csv", mild_log(0, 8, [fire(0, 7, 90), fire(7, 7, 60)])),
+  ]
+  with_files(8, files, () => {
+    expect run_command("trial --table household-weeks --csv").stdout.ends_with("""
+      H2,2026-03-02,1,0,0,1,0,0,90,0,0,
+      H2,2026-03-09,0,0,,,,,,,0,
+
+      """)
+  })
+}

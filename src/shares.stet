@@ -25,17 +25,36 @@ pub fn Tally.add(edit self, other: Tally) {
 }
 
 // Counting just the stoves whose loggers were alive would hand them the share of the dead one.
+fn is_left_out(household: HouseholdUse, day: Day) -> Bool {
+  household.stoves.any(stove => stove.diary.status(day).is_unknown)
+}
+
+// A day on which every stove is absent is neither counted nor left out.
 fn is_counted(household: HouseholdUse, day: Day) -> Bool {
-  household.stoves.all(stove => stove.diary.status(day).is_complete)
+  household.stoves.any(stove => stove.diary.status(day).is_complete)
+    and not is_left_out(household, day)
 }
 
 fn minutes(household: HouseholdUse, kind: Kind, day: Day) -> Int {
   household.stoves.sum(stove => if stove.kind == kind { stove.diary.cooking_on(day) } else { 0 })
 }
 
-// The cooking of one kind of stove, on a day when every logger in the household was alive.
+spec fn has_a_stove(household: HouseholdUse, day: Day) -> Bool {
+  any stove in household.stoves { units.is_day_within(stove.diary.dates, day) }
+}
+
+// The household had a stove on this day, and a logger was alive on each one that it had.
+spec fn is_seen(household: HouseholdUse, day: Day) -> Bool {
+  has_a_stove(household, day) and every stove in household.stoves {
+    if units.is_day_within(stove.diary.dates, day) {
+      (stove.diary.observed.get(day) else 0) >= 1410
+    }
+  }
+}
+
+// The cooking of one kind of stove, on such a day.
 spec fn comparable_minutes(household: HouseholdUse, kind: Kind, day: Day) -> Int {
-  if any stove in household.stoves { (stove.diary.observed.get(day) else 0) < 1410 } { return 0 }
+  if not is_seen(household, day) { return 0 }
   household.stoves.sum(stove => if stove.kind == kind {
     stove.diary.cooking.get(day) else 0
   } else {
@@ -47,16 +66,13 @@ pub fn tally(household: HouseholdUse, days: [Day]) -> Tally {
   // A day with a dead logger adds nothing to either side, and every other day adds all its minutes.
   claim result.new_minutes == days.sum(day => comparable_minutes(household, :new, day))
   claim result.old_minutes == days.sum(day => comparable_minutes(household, :old, day))
-  claim result.days_counted + result.days_left_out == days.size
-  claim result.days_counted
-    == days.count(day => household.stoves.all(stove => stove.diary.observed_on(day) >= 1410))
+  claim result.days_counted + result.days_left_out == days.count(day => has_a_stove(household, day))
+  claim result.days_counted == days.count(day => is_seen(household, day))
 
   var total = Tally {}
   for day in days {
-    if not is_counted(household, day) {
-      total.days_left_out += 1
-      continue
-    }
+    if is_left_out(household, day) { total.days_left_out += 1 }
+    if not is_counted(household, day) { continue }
 
     total.days_counted += 1
     total.new_minutes += minutes(household, :new, day)
@@ -109,11 +125,9 @@ expect Tally { days_counted: 7 }.new_percent() is none
 // The days that can be compared, beside the same households' days seven days before.
 pub data Comparison { later: Tally = Tally {}, earlier: Tally = Tally {} }
 
-// Every logger in the household was alive on this day, and on the one seven days before.
+// The household was seen on this day, and on the one seven days before, whichever stoves it had.
 spec fn is_seen_twice(household: HouseholdUse, day: Day) -> Bool {
-  day >= 7 and every stove in household.stoves {
-    stove.diary.observed_on(day) >= 1410 and stove.diary.observed_on(day - 7) >= 1410
-  }
+  day >= 7 and is_seen(household, day) and is_seen(household, day - 7)
 }
 
 // This asks nothing of the other days, whose logs may show any part of their cooking.

@@ -30,7 +30,13 @@ pub spec fn covers(spans: [Span], minute: Int) -> Bool {
 // The days on which a household had a stove, with both ends included. None sets no limit.
 pub data Dates { first: time.DayNumber? = none, last: time.DayNumber? = none }
 
+pub spec fn is_day_within(dates: Dates, day: Int) -> Bool {
+  (dates.first else day) <= day <= (dates.last else day)
+}
+
 pub fn Dates.has_day(self, day: Day) -> Bool {
+  claim result == is_day_within(self, day)
+
   (@first is not some(first) or first <= day) and (@last is not some(last) or day <= last)
 }
 

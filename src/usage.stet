@@ -262,7 +262,7 @@ pub fn HouseholdUse.mix(self, meal: Meal) -> Mix {
 
   other_kind: Kind = if has_new { :old } else { :new }
   for day in units.day_of(meal.span.start)..=units.day_of(meal.span.end - 1) {
-    if @stoves.any(stove => stove.kind == other_kind and not stove.diary.status(day).is_complete) {
+    if @stoves.any(stove => stove.kind == other_kind and stove.diary.status(day).is_unknown) {
       return :unsure
     }
   }
