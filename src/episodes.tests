@@ -14,7 +14,7 @@ fn times(episodes: [Episode]) -> List<(Int, Int)> {
 
 // This goes by the same stages as main does.
 fn found_in(kitchen: Kitchen, at_margin: Margin = margin) -> List<Episode> {
-  stove = roster.Stove { name: "jiko", kind: :new, log: "" }
+  stove = roster.Stove { line: 2, name: "jiko", kind: :new, log: "" }
   usage.study(stove, kitchen.stove(), kitchen.outdoor(), at_margin).episodes
 }
 
@@ -343,7 +343,7 @@ fn Climb.readings(self) -> List<logs.Reading> {
 }
 
 fn study_in_still_air(readings: [logs.Reading], at_margin: Margin = margin) -> usage.StoveUse {
-  stove = roster.Stove { name: "brick", kind: :new, log: "" }
+  stove = roster.Stove { line: 2, name: "brick", kind: :new, log: "" }
   usage.study(stove, readings, kitchen.readings_through(List.filled(145, 20)), at_margin)
 }
 

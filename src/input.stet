@@ -1,5 +1,6 @@
 // What the trial's CSV files have in common.
 import csv
+import ./units { Minute }
 
 // A mistake in a file, which the team has to mend before any figure can be trusted.
 pub data Mistake { line: Int, message: Text }
@@ -37,4 +38,9 @@ fn position_of(names: [Text], column: Str, optional: [Str]) -> Int? {
   }
 
   position
+}
+
+pub fn parse_time(text: Str, line: Int) -> Minute {
+  units.parse_minute(text)
+    else fail Mistake { line, message: "\"{text}\" isn't a time like 2026-03-02 06:30" }
 }

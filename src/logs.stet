@@ -26,8 +26,7 @@ pub fn parse(text: Str, sensor: Sensor) -> List<Entry> {
   var entries = List<Entry>()
   input.each_row(text, ["time", "celsius"], (line, cells) => {
     [time_text, celsius] = cells else panic("there's a cell for each column")
-    at = units.parse_minute(time_text)
-      else fail Mistake { line, message: "\"{time_text}\" isn't a time like 2026-03-02 06:30" }
+    at = input.parse_time(time_text, line)
     entries.push(Entry { at, temperature: parse_temperature(celsius, sensor, line) })
   })
 

@@ -8,14 +8,16 @@ import system
 import ./episodes { Margin }
 import ./input { Mistake }
 import ./logs { Entry, Reading, Sensor }
+import ./placements { Placement, Stay }
 import ./report
-import ./roster
+import ./roster { Household, Stove }
 import ./sunshine
 import ./trace
 import ./units { Day, degree }
 import ./usage { HouseholdUse }
 
 const outdoor_log = "outdoor.csv"
+const placements_file = "placements.csv"
 
 // Finds cooking and meals in stove temperature logs.
 data Options {
@@ -74,10 +76,12 @@ fn clean_log(name: Str, entries: [Entry], sensor: Sensor) -> List<Reading> {
 
 // A file can have several names, through a link or on a disk that ignores case. A missing one is
 // reported when it's read.
-fn check_logs_differ(folder: Path, households: [roster.Household]) {
+fn check_logs_differ(folder: Path, households: [Household]) {
   var loggers: List<(Text, Text)> = [(outdoor_log, "the outdoor air")]
   for household in households {
-    for stove in household.stoves { loggers.push((stove.log, "{household.name}'s {stove.name}")) }
+    for stove in household.stoves {
+      if stove.log is some(log) { loggers.push((log, household.name_of(stove))) }
+    }
   }
 
   var owners = Map<(Int, Int), Text>()
@@ -93,12 +97,47 @@ fn check_logs_differ(folder: Path, households: [roster.Household]) {
   }
 }
 
-fn warn_of_hot_days(log: Str, days: [Day]) {
+fn read_placements(folder: Path, households: [Household]) -> List<Placement> {
+  path = path_of(folder, placements_file)
+  has_file = io.exists(path) catch e { fail BadTrial { message: "{e.unquoted()}" } }
+  if not has_file { return [] }
+  read_file(folder, placements_file, text => placements.parse(text, households))
+}
+
+fn check_all_logged(households: [Household], rows: [Placement]) {
+  for household in households {
+    for stove in household.stoves {
+      if stove.log is none and not rows.any(row => row.is_on(stove)) {
+        fail BadTrial {
+          message: "stoves.csv, line {stove.line}: {household.name_of(stove)} needs a log, or a row in {placements_file}",
+        }
+      }
+    }
+  }
+}
+
+// The entries that count for a stove, from its own log or from all of its rows.
+fn read_entries(folder: Path, stove: Stove, rows: [Placement]) -> List<Entry> {
+  if stove.log is some(log) {
+    return placements.counted(read_log(folder, log, :stove), Stay {}, stove.dates)
+  }
+
+  var entries = List<Entry>()
+  for row in rows {
+    if row.is_on(stove) {
+      entries.append(placements.counted(read_log(folder, row.log, :stove), row.stay, stove.dates))
+    }
+  }
+
+  entries
+}
+
+fn warn_of_hot_days(name: Str, days: [Day]) {
   first = days.first() else return
   count = days.size.with_noun("unused day", "unused days")
   heat = sunshine.strongest_sun / degree
   say(
-    "{log}: rose to more than {heat} °C above the outdoor air on {count}, first on {units.date_text(first)}"
+    "{name}: rose to more than {heat} °C above the outdoor air on {count}, first on {units.date_text(first)}"
   )
 }
 
@@ -106,19 +145,21 @@ fn warn_of_hot_days(log: Str, days: [Day]) {
 fn read_trial(folder: Path, margin: Margin) -> List<HouseholdUse> {
   households = read_file(folder, "stoves.csv", text => roster.parse(text))
   check_logs_differ(folder, households)
+  rows = read_placements(folder, households)
+  check_all_logged(households, rows)
   outdoor = clean_log(outdoor_log, read_log(folder, outdoor_log, :outdoor), :outdoor)
   households.map(household => {
     stoves = household.stoves.map(stove => {
-      entries =
-        read_log(folder, stove.log, :stove).filter(entry => stove.dates.has_minute(entry.at))
-      found = usage.study(stove, clean_log(stove.log, entries, :stove), outdoor, margin)
+      name = stove.log else household.name_of(stove)
+      readings = clean_log(name, read_entries(folder, stove, rows), :stove)
+      found = usage.study(stove, readings, outdoor, margin)
       if found.diary.observed.is_empty() {
         say(
-          "{stove.log}: no data, which takes readings at most {trace.longest_step} minutes apart while outdoor.csv has them too"
+          "{name}: no data, which takes readings at most {trace.longest_step} minutes apart while outdoor.csv has them too"
         )
       }
 
-      warn_of_hot_days(stove.log, found.hot_unused_days)
+      warn_of_hot_days(name, found.hot_unused_days)
       found
     })
 

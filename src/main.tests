@@ -730,3 +730,121 @@ test "a household with no stove keeps its weeks, with no day counted or left out
       """)
   })
 }
+
+const placed_jiko = "household,stove,kind,log\nH1,jiko,new,\n"
+const placed_pair = "{placed_jiko}H2,hearth,old,\n"
+
+fn placed(rows: [Str]) -> Text { "household,stove,log,placed,removed\n{rows.join("\n")}\n" }
+
+test "what a logger read in the office isn't its stove's" with scenarios {
+  fires = [fire(0, 9, 60), fire(0, 18, 90), fire(1, 12, 60), fire(2, 19, 60)]
+  files: List<(Str, Text)> = [
+    ("stoves.csv", placed_jiko),
+    ("placements.csv", placed(["H1,jiko,a.csv,2026-03-02 11:50,2026-03-04 18:00"])),
+    ("a.csv", mild_log(0, 3, fires)),
+  ]
+  with_files(3, files, () => {
+    expect run_command("trial --table days --csv") == printed("""
+      household,stove,date,status,observed,minutes
+      H1,jiko,2026-03-02,partial,720,90
+      H1,jiko,2026-03-03,used,1440,60
+      H1,jiko,2026-03-04,partial,1080,
+      """)
+  })
+}
+
+// The first swap is in the middle of lunch, and the second in the tail of supper.
+fn with_swaps(second_placed: Str, scene: fn()) {
+  tail = "100 84 71 61 53 46 41 37 33 31 29 27 26 25 24 23 23 22 22 22"
+  hour = "120 ".repeat(6)
+  a = "{"20.5 ".repeat(6)} 20 {hour} {tail} {"20.5 ".repeat(9)} 20 {"120 ".repeat(5)} 24 25 24 25"
+  b = "22 23 22 23 22 23 22 {hour} {tail} 20.5 20.5 20.5 20 {hour} 100 84 23 22 23 22 23 22"
+  c = "22 21 22 21 22 21 22 61 53 46 41 37 33 31 29 27 26 25 24 23 23 22"
+  rows = placed([
+    "H1,jiko,b.csv,2026-03-02 {second_placed},2026-03-02 19:22",
+    "H1,jiko,a.csv,,2026-03-02 12:52",
+    "H1,jiko,c.csv,2026-03-02 19:25,",
+  ])
+  files: List<(Str, Text)> = [
+    ("stoves.csv", placed_jiko),
+    ("placements.csv", rows),
+    ("a.csv", log_through(a, 10, from: 300)),
+    ("b.csv", log_through(b, 10, from: 720)),
+    ("c.csv", log_through(c, 10, from: 1110)),
+  ]
+  with_files(1, files, scene)
+}
+
+test "a fire that burns through a swap is one episode" with scenarios {
+  with_swaps(each("12:52", "12:55", "13:10"), () => {
+    expect run_command("trial --table episodes --csv") == printed("""
+      household,stove,lit,ended,minutes,peak,refueled,note
+      H1,jiko,2026-03-02 06:00,2026-03-02 07:00,60,120,,
+      H1,jiko,2026-03-02 12:00,2026-03-02 14:00,120,120,,
+      H1,jiko,2026-03-02 18:00,2026-03-02 19:00,60,120,,
+      """)
+    expect run_command("trial --table days --csv").stdout.ends_with("partial,1020,240\n")
+  })
+}
+
+test "a swap that leaves a gap of over half an hour is a dead logger" with scenarios {
+  with_swaps("13:11", () => {
+    expect run_command("trial --table episodes --csv").stdout
+      .contains("H1,jiko,2026-03-02 12:00,2026-03-02 12:50,50,120,,readings stop\n")
+  })
+}
+
+test "a logger can be moved to another stove" with scenarios {
+  rows = placed(["H1,jiko,a.csv,,2026-03-02 12:00", "H2,hearth,a.csv,2026-03-02 12:00,"])
+  log = mild_log(0, 1, [fire(0, 6, 60), fire(0, 18, 90)])
+  with_files(1, [("stoves.csv", placed_pair), ("placements.csv", rows), ("a.csv", log)], () => {
+    expect run_command("trial --table days --csv") == printed("""
+      household,stove,date,status,observed,minutes
+      H1,jiko,2026-03-02,partial,720,60
+      H2,hearth,2026-03-02,partial,690,90
+      """)
+  })
+}
+
+test "a stove that came before its logger has a day with no data" with scenarios {
+  list = "{dated_header}H1,hearth,old,one.csv,,\nH1,jiko,new,,2026-03-03,\nH2,hearth,old,two.csv,,2026-03-02\n"
+  files: List<(Str, Text)> = [
+    ("stoves.csv", list),
+    ("placements.csv", placed(["H1,jiko,a.csv,2026-03-03 23:50,"])),
+    ("one.csv", mild_log(0, 3, List.filled_by(3, day => fire(day, 18, 60)))),
+    ("a.csv", mild_log(1, 3, [fire(2, 12, 180)])),
+    ("two.csv", mild_log(0, 2, [fire(0, 7, 90), fire(1, 7, 60)])),
+  ]
+  with_files(3, files, () => {
+    expect run_command("trial --table days --csv") == printed("""
+      household,stove,date,status,observed,minutes
+      H1,hearth,2026-03-02,used,1440,60
+      H1,hearth,2026-03-03,used,1440,60
+      H1,hearth,2026-03-04,used,1440,60
+      H1,jiko,2026-03-02,absent,0,
+      H1,jiko,2026-03-03,no data,0,
+      H1,jiko,2026-03-04,used,1440,180
+      H2,hearth,2026-03-02,used,1440,90
+      H2,hearth,2026-03-03,absent,0,
+      H2,hearth,2026-03-04,absent,0,
+      """)
+    expect run_command("trial --table households --csv") == printed("""
+      household,days,left out,new only,old only,both,new min,old min,new %
+      H1,2,1,1,2,0,180,120,60
+      H2,1,0,0,1,0,0,90,0
+      """)
+  })
+}
+
+test "a stove needs either a log or rows" with scenarios {
+  with_files(1, [("stoves.csv", placed_pair), ("a.csv", ""), ("b.csv", "")], () => {
+    expect run_command("trial")
+      == refusal("stoves.csv, line 2: H1's jiko needs a log, or a row in placements.csv")
+    write_file("trial/placements.csv", placed(["H1,jiko,a.csv,,"]))
+    expect run_command("trial")
+      == refusal("stoves.csv, line 3: H2's hearth needs a log, or a row in placements.csv")
+    write_file("trial/stoves.csv", placed_jiko.replace("new,", "new,b.csv"))
+    expect run_command("trial")
+      == refusal("placements.csv, line 2: H1's jiko already has a log in stoves.csv, line 2")
+  })
+}

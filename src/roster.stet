@@ -6,9 +6,17 @@ import ./units { Dates }
 
 pub type Kind = new | old
 
-// `log` is the name of the logger's file, inside the trial's folder.
-pub data Stove { name: Text, kind: Kind, log: Text, dates: Dates = Dates {} }
+pub data Stove {
+  line: Int,  // its line in stoves.csv, which no other stove has
+  name: Text,
+  kind: Kind,
+  log: Text?,  // its logger's file, inside the trial's folder, or none if placements.csv says
+  dates: Dates = Dates {},
+}
+
 pub data Household { name: Text, stoves: List<Stove> }
+
+pub fn Household.name_of(self, stove: Stove) -> Text { "{@name}'s {stove.name}" }
 
 // Returns the households in the order that they first appear.
 pub fn parse(text: Str) -> List<Household> {
@@ -19,8 +27,8 @@ pub fn parse(text: Str) -> List<Household> {
     columns,
     (line, cells) => {
       [home, name, kind_name, log, first, last] = cells else panic("there's a cell for each column")
-      if [home, name, kind_name, log].any(cell => cell.is_empty()) {
-        fail Mistake { line, message: "a stove needs a household, a name, a kind and a log" }
+      if [home, name, kind_name].any(cell => cell.is_empty()) {
+        fail Mistake { line, message: "a stove needs a household, a name and a kind" }
       }
 
       kind = Kind.from_name(kind_name.lower_ascii())
@@ -31,7 +39,7 @@ pub fn parse(text: Str) -> List<Household> {
         fail Mistake { line, message: "{log} is already another stove's log" }
       }
 
-      logs.add(log)
+      if not log.is_empty() { logs.add(log) }
 
       edit household =
         households.get_or_insert(unicode.name_key(home), Household { name: home, stoves: [] })
@@ -39,7 +47,13 @@ pub fn parse(text: Str) -> List<Household> {
         fail Mistake { line, message: "{home} already has a stove called {name}" }
       }
 
-      household.stoves.push(Stove { name, kind, log, dates: parse_dates(first, last, line) })
+      household.stoves.push(Stove {
+        line,
+        name,
+        kind,
+        log: if log.is_empty() { none } else { log },
+        dates: parse_dates(first, last, line),
+      })
     },
     optional: ["first", "last"],
   )

@@ -4,14 +4,14 @@ test "stoves are grouped by household, however its name is capitalized" {
   households = parse("{header}Akinyi,jiko,new,a\nBaraka,jiko,NEW,b\n,,,\nakinyi, hearth ,old,c\n")
   expect households.map(household => household.name) == ["Akinyi", "Baraka"]
   expect households[0].stoves == [
-    Stove { name: "jiko", kind: :new, log: "a" },
-    Stove { name: "hearth", kind: :old, log: "c" },
+    Stove { line: 2, name: "jiko", kind: :new, log: "a" },
+    Stove { line: 5, name: "hearth", kind: :old, log: "c" },
   ]
 }
 
 test "columns are found by name" {
   households = parse("Log,Village,Kind,Stove,Household\r\na,Siaya,old,hearth,Akinyi\r\n")
-  expect households[0].stoves == [Stove { name: "hearth", kind: :old, log: "a" }]
+  expect households[0].stoves == [Stove { line: 2, name: "hearth", kind: :old, log: "a" }]
 }
 
 test "a mistake names its line" {

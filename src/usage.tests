@@ -6,7 +6,12 @@ import ./units { degree }
 fn with_silence(fires: [Fire], from: Int, to: Int) -> StoveUse {
   kitchen = Kitchen { fires }
   readings = kitchen.stove().filter(reading => not (from < reading.at < to))
-  study(Stove { name: "jiko", kind: :new, log: "" }, readings, kitchen.outdoor(), 25 * degree)
+  study(
+    Stove { line: 2, name: "jiko", kind: :new, log: "" },
+    readings,
+    kitchen.outdoor(),
+    25 * degree,
+  )
 }
 
 test "a day isn't unused if its fire was lit while the logger was dead the night before" {
@@ -17,7 +22,7 @@ test "a day isn't unused if its fire was lit while the logger was dead the night
 test "a logger that reads every minute doesn't lose its day to a pause of 28 minutes" {
   kitchen = Kitchen { interval: 1 }
   readings = kitchen.stove().filter(reading => not (1744 < reading.at < 1772))
-  stove = Stove { name: "jiko", kind: :new, log: "" }
+  stove = Stove { line: 2, name: "jiko", kind: :new, log: "" }
   expect study(stove, readings, kitchen.outdoor(), 25 * degree).diary.status(1) == :unused
 }
 
@@ -76,7 +81,8 @@ test "however and whenever either logger dies, its dead days aren't unused and o
   var stove = idle.stove(), outdoor = idle.outdoor()
   edit dying = if sensor is :stove { stove } else { outdoor }
   dying = log_with(dying, sensor, fault, died, back)
-  diary = study(Stove { name: "jiko", kind: :new, log: "" }, stove, outdoor, 25 * degree).diary
+  diary =
+    study(Stove { line: 2, name: "jiko", kind: :new, log: "" }, stove, outdoor, 25 * degree).diary
   for day in 0..5 {
     dead_minutes = min(back, (day + 1) * 1440) - max(died, day * 1440)
     if dead_minutes > 30 { expect diary.status(day) is :partial | :no_data }
