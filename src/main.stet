@@ -8,7 +8,7 @@ import system
 import ./episodes { Margin }
 import ./input { Mistake }
 import ./logs { Entry, Reading, Sensor }
-import ./placements { Placement, Stay }
+import ./placements { FileId, Placement, Stay }
 import ./report
 import ./roster { Household, Stove }
 import ./sunshine
@@ -74,9 +74,21 @@ fn clean_log(name: Str, entries: [Entry], sensor: Sensor) -> List<Reading> {
   log.readings
 }
 
-// A file can have several names, through a link or on a disk that ignores case. A missing one is
-// reported when it's read.
-fn check_logs_differ(folder: Path, households: [Household]) {
+// Refuses a file that already has an owner, and returns none for one that's missing.
+fn unowned_file(folder: Path, name: Str, owners: Map<FileId, Text>) -> FileId? {
+  path = path_of(folder, name)
+  found = io.stat(path) catch e { fail BadTrial { message: "{e.unquoted()}" } }
+  file = try found.map(stat => FileId { device: stat.device, inode: stat.inode })
+  if owners.get(file) is some(owner) {
+    fail BadTrial { message: "{name} is already the log of {owner}" }
+  }
+
+  file
+}
+
+// Whose the outdoor log and each log in stoves.csv are, which nothing else may share. A missing one
+// is reported when it's read.
+fn owners_of_logs(folder: Path, households: [Household]) -> Map<FileId, Text> {
   var loggers: List<(Text, Text)> = [(outdoor_log, "the outdoor air")]
   for household in households {
     for stove in household.stoves {
@@ -84,24 +96,26 @@ fn check_logs_differ(folder: Path, households: [Household]) {
     }
   }
 
-  var owners = Map<(Int, Int), Text>()
+  var owners = Map<FileId, Text>()
   for (name, owner) in loggers {
-    path = path_of(folder, name)
-    found = io.stat(path) catch e { fail BadTrial { message: "{e.unquoted()}" } }
-    file = found else continue
-    if owners.get((file.device, file.inode)) is some(earlier) {
-      fail BadTrial { message: "{name} is already the log of {earlier}" }
-    }
-
-    owners[(file.device, file.inode)] = owner
+    if unowned_file(folder, name, owners) is some(file) { owners[file] = owner }
   }
+
+  owners
 }
 
-fn read_placements(folder: Path, households: [Household]) -> List<Placement> {
+fn read_placements(
+  folder: Path,
+  households: [Household],
+  owners: Map<FileId, Text>,
+) -> List<Placement> {
   path = path_of(folder, placements_file)
   has_file = io.exists(path) catch e { fail BadTrial { message: "{e.unquoted()}" } }
   if not has_file { return [] }
-  read_file(folder, placements_file, text => placements.parse(text, households))
+  read_file(folder, placements_file, text => placements.parse(text, households, (line, log) => {
+    found = unowned_file(folder, log, owners) catch e { fail Mistake { line, message: e.message } }
+    found else fail Mistake { line, message: "{log}: no such file or folder" }
+  }))
 }
 
 fn check_all_logged(households: [Household], rows: [Placement]) {
@@ -144,8 +158,7 @@ fn warn_of_hot_days(name: Str, days: [Day]) {
 // Only one stove's readings are in memory at a time.
 fn read_trial(folder: Path, margin: Margin) -> List<HouseholdUse> {
   households = read_file(folder, "stoves.csv", text => roster.parse(text))
-  check_logs_differ(folder, households)
-  rows = read_placements(folder, households)
+  rows = read_placements(folder, households, owners_of_logs(folder, households))
   check_all_logged(households, rows)
   outdoor = clean_log(outdoor_log, read_log(folder, outdoor_log, :outdoor), :outdoor)
   households.map(household => {

@@ -848,3 +848,39 @@ test "a stove needs either a log or rows" with scenarios {
       == refusal("placements.csv, line 2: H1's jiko already has a log in stoves.csv, line 2")
   })
 }
+
+test "rows that overlap on one stove or one file are refused" with scenarios {
+  (second, shared) =
+    each(("H1,jiko,b.csv", "stove"), ("H2,hearth,a.csv", "file"), ("H2,hearth,./A.csv", "file"))
+  rows = placed(["H1,jiko,a.csv,,2026-03-02 12:01", "{second},2026-03-02 12:00,"])
+  files: List<(Str, Text)> = [
+    ("stoves.csv", placed_pair),
+    ("placements.csv", rows),
+    ("a.csv", ""),
+    ("b.csv", ""),
+  ]
+  with_files(1, files, () => {
+    scenarios.main_host().edit_disk(disk => { disk.ignores_case = true })
+    expect run_command("trial") == refusal(
+      "placements.csv, line 3: its times overlap those of line 2, which has the same {shared}"
+    )
+  })
+}
+
+// The row is outside its stove's dates, which excuses nothing.
+test "a row needs a readable log that's nobody else's" with scenarios {
+  (log, message) = each(
+    ("outdoor.csv", "placements.csv, line 2: outdoor.csv is already the log of the outdoor air"),
+    ("./a.csv", "placements.csv, line 2: ./a.csv is already the log of H2's hearth"),
+    ("../a.csv", "placements.csv, line 2: ../a.csv is outside the trial's folder"),
+    ("lost.csv", "placements.csv, line 2: lost.csv: no such file or folder"),
+    ("bad.csv", "bad.csv, line 2: \"hot\" isn't a temperature"),
+  )
+  files: List<(Str, Text)> = [
+    ("stoves.csv", "{dated_header}H1,jiko,new,,,2026-03-02\nH2,hearth,old,a.csv,,2026-03-02\n"),
+    ("placements.csv", placed(["H1,jiko,{log},2026-03-09 12:00,"])),
+    ("a.csv", ""),
+    ("bad.csv", "time,celsius\n2026-03-05 00:00,hot\n"),
+  ]
+  with_files(1, files, () => { expect run_command("trial") == refusal(message) })
+}

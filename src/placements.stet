@@ -11,8 +11,11 @@ const settling_minutes = 10
 // The time for which a logger was on a stove. None sets no limit.
 pub data Stay { placed: Minute? = none, removed: Minute? = none }
 
+// A file can have several names, through a link or on a disk that ignores case.
+pub data FileId { device: Int, inode: Int }
+
 // A row of placements.csv.
-pub data Placement { line: Int, stove: Stove, log: Text, stay: Stay }
+pub data Placement { line: Int, stove: Stove, log: Text, file: FileId, stay: Stay }
 
 fn Stay.counts(self, minute: Minute) -> Bool {
   (@placed is not some(placed) or placed + settling_minutes <= minute)
@@ -25,7 +28,12 @@ pub fn counted(entries: [Entry], stay: Stay, dates: Dates) -> List<Entry> {
   entries.filter(entry => stay.counts(entry.at) and dates.has_minute(entry.at))
 }
 
-pub fn parse(text: Str, households: [Household]) -> List<Placement> {
+// `identify` is given each row's line and log, and may refuse that file.
+pub fn parse(
+  text: Str,
+  households: [Household],
+  identify: fn(Int, Str) -> FileId fails Mistake,
+) -> List<Placement> {
   var stoves = Map<(Text, Text), Stove>(), rows = List<Placement>()
   for household in households {
     for stove in household.stoves { stoves[key_of(household.name, stove.name)] = stove }
@@ -46,9 +54,11 @@ pub fn parse(text: Str, households: [Household]) -> List<Placement> {
       }
     }
 
-    rows.push(Placement { line, stove, log, stay: parse_stay(placed, removed, line) })
+    stay = parse_stay(placed, removed, line)
+    rows.push(Placement { line, stove, log, file: identify(line, log), stay })
   })
 
+  check_overlaps(rows)
   rows
 }
 
@@ -70,3 +80,25 @@ fn parse_limit(text: Str, line: Int) -> Minute? {
 }
 
 pub fn Placement.is_on(self, stove: Stove) -> Bool { @stove.line == stove.line }
+
+fn Stay.starts_before_end_of(self, other: Stay) -> Bool {
+  @placed is not some(placed) or other.removed is not some(removed) or placed < removed
+}
+
+// A stove has one logger at a time, and a logger is on one stove at a time. Rows may touch.
+fn Placement.clashes_with(self, other: Placement) -> Bool {
+  (@is_on(other.stove) or @file == other.file)
+    and @stay.starts_before_end_of(other.stay)
+    and other.stay.starts_before_end_of(@stay)
+}
+
+fn check_overlaps(rows: [Placement]) {
+  for at, row in rows {
+    earlier = rows[..at].first_where(other => row.clashes_with(other)) else continue
+    shared = if row.is_on(earlier.stove) { "stove" } else { "file" }
+    fail Mistake {
+      line: row.line,
+      message: "its times overlap those of line {earlier.line}, which has the same {shared}",
+    }
+  }
+}

@@ -1,7 +1,11 @@
 const listed = "household,stove,kind,log\nAkinyi,jiko,new,\nAkinyi,hearth,old,h\nBaraka,jiko,new,\n"
 
+// A file is known by its first letter.
 fn rows_in(rows: Str) -> List<Placement> {
-  parse("household,stove,log,placed,removed\n{rows}\n", roster.parse(listed))
+  parse("household,stove,log,placed,removed\n{rows}\n", roster.parse(listed), (_, log) => FileId {
+    device: 0,
+    inode: Int(log[0]),
+  })
 }
 
 test "a row finds its stove however it's capitalized, and its times are read as in logs" {
@@ -37,4 +41,43 @@ test "readings count from ten minutes after placing up to removal, within the st
   expect ends_counted(Stay { placed: 100, removed: 109 }) is none
   expect ends_counted(Stay { placed: 100 }, Dates { first: 1, last: 1 }) == (1440, 2880)
   expect ends_counted(Stay { placed: 1435, removed: 2000 }, Dates { first: 1 }) == (1445, 2000)
+}
+
+// A row lasts from the start of one of a day's hours to the end of the same or a later one.
+type Hour = Int where 0 <= it < 6
+data DrawnRow { is_baraka: Bool, is_on_b: Bool, one: Hour?, other: Hour? }
+type DrawnRows = List<DrawnRow> where it.size <= 4
+
+fn DrawnRow.ends(self) -> (Hour?, Hour?) {
+  if @one is some(a) and @other is some(b) and a > b { (@other, @one) } else { (@one, @other) }
+}
+
+fn DrawnRow.has(self, hour: Int) -> Bool {
+  (first, last) = @ends()
+  (first else hour) <= hour <= (last else hour)
+}
+
+fn DrawnRow.line(self) -> Text {
+  (first, last) = @ends()
+  placed = first.map(hour => units.minute_text(hour * 60)) else ""
+  removed = last.map(hour => units.minute_text(hour * 60 + 60)) else ""
+  "{if @is_baraka { "Baraka" } else { "Akinyi" }},jiko,{if @is_on_b { "b" } else { "a" }},{placed},{removed}"
+}
+
+test "rows are refused exactly if some hour has two on one stove or one file" (rows: DrawnRows) {
+  var is_doubled = false
+  for hour in 0..6 {
+    for which in [false, true] {
+      now = rows.filter(row => row.has(hour))
+      if now.count(row => row.is_baraka == which) > 1 { is_doubled = true }
+      if now.count(row => row.is_on_b == which) > 1 { is_doubled = true }
+    }
+  }
+
+  text = rows.map(row => row.line()).join("\n")
+  if is_doubled {
+    expect rows_in(text) fails Mistake { .. }
+  } else {
+    expect rows_in(text).size == rows.size
+  }
 }

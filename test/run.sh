@@ -41,3 +41,22 @@ done
 # The files of two lost loggers are alike, but they aren't the same file.
 cp trial/logs/a.csv trial/logs/c.csv
 expect_with_third_log 0 logs/c.csv
+
+# Nor can a row of placements.csv use one of those, or a file that another row has at that time.
+expect_with_second_row() {
+  printf 'household,stove,log,placed,removed\nB,jiko,logs/b.csv,,2026-03-02 12:00\nB,hearth,%s,%s,\n' \
+    "$2" "$3" > trial/placements.csv
+  expect_exit "$1" trial
+}
+
+printf 'household,stove,kind,log\nA,jiko,new,logs/a.csv\nB,jiko,new,\nB,hearth,old,\n' > trial/stoves.csv
+for log in outdoor.csv logs/a.csv logs/b.csv; do
+  ln -sf "$log" trial/soft.csv
+  ln -f "trial/$log" trial/hard.csv
+  for alias in soft.csv hard.csv "here/$log" "$log"; do
+    expect_with_second_row 1 "$alias" '2026-03-02 11:59'
+    grep -q 'placements.csv, line 3: ' err
+    if [ "$log" = logs/b.csv ]; then touching=0; else touching=1; fi
+    expect_with_second_row "$touching" "$alias" '2026-03-02 12:00'
+  done
+done
