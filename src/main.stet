@@ -138,9 +138,13 @@ fn read_entries(folder: Path, stove: Stove, rows: [Placement]) -> List<Entry> {
 
   var entries = List<Entry>()
   for row in rows {
-    if row.is_on(stove) {
-      entries.append(placements.counted(read_log(folder, row.log, :stove), row.stay, stove.dates))
+    if not row.is_on(stove) { continue }
+    own = placements.counted(read_log(folder, row.log, :stove), row.stay, stove.dates)
+    if own.all(entry => entry.temperature is none) {
+      say("{placements_file}, line {row.line}: no reading of {row.log} counts, so check its times")
     }
+
+    entries.append(own)
   }
 
   entries

@@ -884,3 +884,54 @@ test "a row needs a readable log that's nobody else's" with scenarios {
   ]
   with_files(1, files, () => { expect run_command("trial") == refusal(message) })
 }
+
+fn empty_row_warning(line: Int) -> Text {
+  "stove-meals: placements.csv, line {line}: no reading of a.csv counts, so check its times\n"
+}
+
+// The rows have the wrong year, end before the logger settles, have only a blank, and are too late.
+test "each row in which no reading counts is warned of" with scenarios {
+  rows = placed([
+    "H1,jiko,a.csv,2025-03-02 00:00,2025-03-03 00:00",
+    "H1,jiko,a.csv,2026-03-02 00:00,2026-03-02 00:09",
+    "H1,jiko,a.csv,2026-03-02 00:30,2026-03-02 00:50",
+    "H1,jiko,a.csv,2026-03-02 01:00,2026-03-03 00:00",
+    "H1,jiko,a.csv,2026-03-03 00:00,",
+  ])
+  files: List<(Str, Text)> = [
+    ("stoves.csv", "{dated_header}H1,jiko,new,,,2026-03-02\n"),
+    ("placements.csv", rows),
+    ("a.csv", mild_log(0, 2, []) + "2026-03-02 00:45,NA\n2026-03-02 00:55,NA\n"),
+  ]
+  with_files(2, files, () => {
+    expect run_command("trial --table days --csv") == CommandResult {
+      stdout: "household,stove,date,status,observed,minutes\nH1,jiko,2026-03-02,partial,1350,\n",
+      stderr: [2, 3, 4, 6].map(line => empty_row_warning(line)).join("")
+        + "stove-meals: H1's jiko: left out 1 reading as blank or faulty\n",
+    }
+  })
+}
+
+// Neither of the hearth's loggers holds its value for six hours, but together they do.
+test "warnings about a stove with rows name the household and the stove" with scenarios {
+  rows = placed([
+    "H1,jiko,a.csv,,",
+    "H2,hearth,b.csv,,2026-03-02 03:00",
+    "H2,hearth,c.csv,2026-03-02 03:00,",
+  ])
+  files: List<(Str, Text)> = [
+    ("stoves.csv", placed_pair),
+    ("placements.csv", rows),
+    ("a.csv", mild_log(0, 1, [fire(0, 12, 60)])),
+    ("b.csv", log_through("33 ".repeat(7), 30)),
+    ("c.csv", log_through("33 ".repeat(6), 30, from: 210)),
+  ]
+  with_files(1, files, () => {
+    expect run_command("trial --margin 130").stderr
+      == hot_warning("H1's jiko", "1 unused day", "2026-03-02") + """
+        stove-meals: H2's hearth: left out 13 readings that held one value for 6 hours or more
+        stove-meals: H2's hearth: no data, which takes readings at most 30 minutes apart while outdoor.csv has them too
+
+        """
+  })
+}
