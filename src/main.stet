@@ -130,8 +130,14 @@ fn check_all_logged(households: [Household], rows: [Placement]) {
   }
 }
 
-// The entries that count for a stove, from its own log or from all of its rows.
-fn read_entries(folder: Path, stove: Stove, rows: [Placement]) -> List<Entry> {
+// The entries that count for a stove, from its own log or from all of its rows. A file is read just
+// once, so `waiting` keeps what counts for each of its rows, by line, until that row's turn.
+fn read_entries(
+  folder: Path,
+  stove: Stove,
+  rows: [Placement],
+  edit waiting: Map<Int, List<Entry>>,
+) -> List<Entry> {
   if stove.log is some(log) {
     return placements.counted(read_log(folder, log, :stove), Stay {}, stove.dates)
   }
@@ -139,7 +145,16 @@ fn read_entries(folder: Path, stove: Stove, rows: [Placement]) -> List<Entry> {
   var entries = List<Entry>()
   for row in rows {
     if not row.is_on(stove) { continue }
-    own = placements.counted(read_log(folder, row.log, :stove), row.stay, stove.dates)
+    if not waiting.has(row.line) {
+      log = read_log(folder, row.log, :stove)
+      for other in rows {
+        if other.file == row.file {
+          waiting[other.line] = placements.counted(log, other.stay, other.stove.dates)
+        }
+      }
+    }
+
+    own = waiting.swap_remove(row.line) else panic("its file has been read")
     if own.all(entry => entry.temperature is none) {
       say("{placements_file}, line {row.line}: no reading of {row.log} counts, so check its times")
     }
@@ -159,16 +174,17 @@ fn warn_of_hot_days(name: Str, days: [Day]) {
   )
 }
 
-// Only one stove's readings are in memory at a time.
+// Only one stove's readings are in memory at a time, beside those of loggers that it shared.
 fn read_trial(folder: Path, margin: Margin) -> List<HouseholdUse> {
   households = read_file(folder, "stoves.csv", text => roster.parse(text))
   rows = read_placements(folder, households, owners_of_logs(folder, households))
   check_all_logged(households, rows)
   outdoor = clean_log(outdoor_log, read_log(folder, outdoor_log, :outdoor), :outdoor)
+  var waiting = Map<Int, List<Entry>>()
   households.map(household => {
     stoves = household.stoves.map(stove => {
       name = stove.log else household.name_of(stove)
-      readings = clean_log(name, read_entries(folder, stove, rows), :stove)
+      readings = clean_log(name, read_entries(folder, stove, rows, edit waiting), :stove)
       found = usage.study(stove, readings, outdoor, margin)
       if found.diary.observed.is_empty() {
         say(
