@@ -35,6 +35,11 @@ pub fn parse(text: Str, sensor: Sensor) -> List<Entry> {
 
 // Entries may be in any order and may repeat, as they do when downloads are pasted together.
 pub fn clean(entries: [Entry], sensor: Sensor) -> Log {
+  // Cleaning makes no reading up, so there's none from a time that didn't count.
+  claim every reading in result.readings {
+    entries.has(Entry { at: reading.at, temperature: reading.temperature })
+  }
+
   var readings =
     entries.filter_map(entry => Reading { at: entry.at, temperature: try entry.temperature })
   faulty_count = entries.size - readings.size
@@ -66,6 +71,8 @@ fn is_spike(before: Temperature, reading: Temperature, after: Temperature) -> Bo
 }
 
 fn without_spikes(readings: [Reading]) -> List<Reading> {
+  claim every reading in result { readings.has(reading) }
+
   var kept = List<Reading>()
   for at, reading in readings {
     if 0 < at < readings.size - 1
@@ -84,6 +91,8 @@ fn without_spikes(readings: [Reading]) -> List<Reading> {
 }
 
 fn without_stuck_runs(readings: [Reading], sensor: Sensor) -> List<Reading> {
+  claim every reading in result { readings.has(reading) }
+
   var kept = List<Reading>()
   for run in readings.chunks_by(reading => reading.temperature) {
     if run[run.size - 1].at - run[0].at < sensor.stuck_hours * 60 { kept.extend(run) }

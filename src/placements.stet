@@ -22,10 +22,27 @@ fn Stay.counts(self, minute: Minute) -> Bool {
     and (@removed is not some(removed) or minute <= removed)
 }
 
+// The logger was on the stove in this minute, and had been for at least `minutes`.
+spec fn was_on(stay: Stay, minute: Int, minutes: Int) -> Bool {
+  (if stay.placed is some(placed) { placed + minutes <= minute })
+    and (if stay.removed is some(removed) { minute <= removed })
+}
+
 // The entries of a log that count for its stove. The others have to go before the log is cleaned,
 // or they could make one of these look like a spike or part of a stuck run.
 pub fn counted(entries: [Entry], stay: Stay, dates: Dates) -> List<Entry> {
+  claim result == entries.filter(
+    entry => was_on(stay, entry.at, 10) and units.is_minute_within(dates, entry.at)
+  )
+
   entries.filter(entry => stay.counts(entry.at) and dates.has_minute(entry.at))
+}
+
+// Two logs that differ only while the logger was off the stove give it the same entries.
+pub proof fn time_off_is_ignored(one: [Entry], other: [Entry], stay: Stay, dates: Dates) {
+  require one.filter(entry => was_on(stay, entry.at, 0))
+    == other.filter(entry => was_on(stay, entry.at, 0))
+  claim counted(one, stay, dates) == counted(other, stay, dates)
 }
 
 // `identify` is given each row's line and log, and may refuse that file.
@@ -34,6 +51,19 @@ pub fn parse(
   households: [Household],
   identify: fn(Int, Str) -> FileId fails Mistake,
 ) -> List<Placement> {
+  // No reading counts for two rows, and no stove has two loggers' readings for one minute.
+  claim if succeeds {
+    every i in 0..result.size {
+      every j in 0..i {
+        if are_rivals(result[i], result[j]) {
+          every minute: Int {
+            not (was_on(result[i].stay, minute, 10) and was_on(result[j].stay, minute, 10))
+          }
+        }
+      }
+    }
+  }
+
   var stoves = Map<(Text, Text), Stove>(), rows = List<Placement>()
   for household in households {
     for stove in household.stoves { stoves[key_of(household.name, stove.name)] = stove }
@@ -92,7 +122,23 @@ fn Placement.clashes_with(self, other: Placement) -> Bool {
     and other.stay.starts_before_end_of(@stay)
 }
 
+spec fn are_rivals(one: Placement, other: Placement) -> Bool {
+  one.stove.line == other.stove.line or one.file == other.file
+}
+
+// One is removed no later than the other is placed.
+spec fn are_in_turn(one: Stay, other: Stay) -> Bool {
+  (one.removed is some(removed) and other.placed is some(placed) and removed <= placed)
+    or (other.removed is some(ended) and one.placed is some(began) and ended <= began)
+}
+
 fn check_overlaps(rows: [Placement]) {
+  claim succeeds == every i in 0..rows.size {
+    every j in 0..i {
+      if are_rivals(rows[i], rows[j]) { are_in_turn(rows[i].stay, rows[j].stay) }
+    }
+  }
+
   for at, row in rows {
     earlier = rows[..at].first_where(other => row.clashes_with(other)) else continue
     shared = if row.is_on(earlier.stove) { "stove" } else { "file" }

@@ -40,6 +40,11 @@ pub fn Dates.has_day(self, day: Day) -> Bool {
   (@first is not some(first) or first <= day) and (@last is not some(last) or day <= last)
 }
 
+pub spec fn is_minute_within(dates: Dates, minute: Int) -> Bool {
+  (if dates.first is some(first) { first * 1440 <= minute })
+    and (if dates.last is some(last) { minute <= last * 1440 + 1440 })
+}
+
 // The midnight that ends the last day is included, since its reading closes that day.
 pub fn Dates.has_minute(self, minute: Minute) -> Bool {
   (@first is not some(first) or first * minutes_per_day <= minute)

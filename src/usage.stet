@@ -9,7 +9,7 @@ import ./meals { Burn, Meal }
 import ./roster { Kind, Stove }
 import ./swing
 import ./trace { Step }
-import ./units { Day, Span }
+import ./units { Dates, Day, Span }
 
 pub data StoveUse {
   name: Text,
@@ -40,6 +40,10 @@ spec fn minutes_alive(stove: [Reading], outdoor: [Reading], day: Int) -> Int {
   range_list(day * 1440, (day + 1) * 1440).count(minute => are_alive(stove, outdoor, minute))
 }
 
+spec fn are_within(readings: [Reading], dates: Dates) -> Bool {
+  every reading in readings { units.is_minute_within(dates, reading.at) }
+}
+
 pub fn study(stove: Stove, readings: [Reading], outdoor: [Reading], margin: Margin) -> StoveUse {
   // No episode is only weather or a tail, by the outdoor log's own temperatures.
   claim every episode in result.episodes {
@@ -62,6 +66,21 @@ pub fn study(stove: Stove, readings: [Reading], outdoor: [Reading], margin: Marg
   claim every day: Day {
     if result.diary.status(day) is :unused {
       days.minutes_covered(spans_of(result.episodes), day) == 0
+    }
+  }
+
+  // A stove is absent exactly outside its dates. With no readings from then, it has no minutes
+  // then.
+  claim result.diary.dates == stove.dates
+  claim every day: Day {
+    (result.diary.status(day) is :absent) == not units.is_day_within(stove.dates, day)
+  }
+
+  claim if are_within(readings, stove.dates) {
+    every day: Day {
+      if result.diary.status(day) is :absent {
+        result.diary.observed_on(day) == 0 and result.diary.cooking_on(day) == 0
+      }
     }
   }
 
@@ -123,6 +142,21 @@ pub fn study(stove: Stove, readings: [Reading], outdoor: [Reading], margin: Marg
 
   prove every day: Day {
     days.minutes_covered(seen, day) <= minutes_alive(readings, outdoor, day)
+  }
+
+  prove every day: Day {
+    if are_within(readings, stove.dates) and not units.is_day_within(stove.dates, day) {
+      days.minutes_covered(seen, day) == 0
+    }
+  } by {
+    if are_within(readings, stove.dates) and not units.is_day_within(stove.dates, day) {
+      prove every span in seen {
+        units.is_minute_within(stove.dates, span.start)
+          and units.is_minute_within(stove.dates, span.end)
+      }
+
+      prove every minute in day * 1440..(day + 1) * 1440 { not units.covers(seen, minute) }
+    }
   }
 
   prove every minute: Int {
