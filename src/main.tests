@@ -935,3 +935,64 @@ test "warnings about a stove with rows name the household and the stove" with sc
         """
   })
 }
+
+type Visit = Int where 0 <= it <= 4 * 1440
+type ListedDay = Int where 0 <= it < 4
+
+// The logger falls off an idle stove and is put back. Meanwhile it's cool, or in a fire, or stuck.
+test "a day is unused exactly if the stove was there and watched, whatever was read off it" (
+  visits: [Visit; 4],
+  dates: [ListedDay; 2],
+  off_stove: [u8; 3],
+) with scenarios {
+  times = visits.sorted()
+  stays = [(times[0], times[1] + 1), (times[2] + 1, times[3] + 2)]
+  (first, last) = (min(dates[0], dates[1]), max(dates[0], dates[1]))
+  var celsius = List<Text>(), watched = List<Int>()
+  for minute in 0..=4 * 1440 by 10 {
+    is_on = stays.any(((from, to)) => from + 10 <= minute <= to)
+      and first * 1440 <= minute <= (last + 1) * 1440
+    if is_on { watched.push(minute) }
+
+    // The stove drifts, since one value on both sides of a long silence is a stuck logger's.
+    idle = 20.0 + F64(minute) / 1000.0
+    celsius.push(if is_on { idle.to_fixed(2) } else { "{off_stove[minute / 10 % 3]}" })
+  }
+
+  var observed = [0; 4]
+  for at in 1..watched.size {
+    if watched[at] - watched[at - 1] > 30 { continue }
+    for minute in watched[at - 1]..watched[at] { observed[minute / 1440] += 1 }
+  }
+
+  rows = stays.map(
+    ((
+      from,
+      to,
+    )) => "H1,jiko,a.csv,{units.minute_text(first_monday + from)},{units.minute_text(first_monday + to)}"
+  )
+  listed = [first, last].map(day => units.date_text(units.day_of(first_monday) + day)).join(",")
+  files: List<(Str, Text)> = [
+    ("stoves.csv", "{dated_header}H1,jiko,new,,{listed}\nH1,hearth,old,b.csv,,\n"),
+    ("placements.csv", placed([rows[0], rows[1]])),
+    ("a.csv", log_through(celsius.join(" "), 10)),
+    ("b.csv", mild_log(0, 4, [])),
+  ]
+  with_files(4, files, () => {
+    output = run_command("trial --table days --csv").stdout
+    for day, minutes in observed {
+      status = match minutes {
+        _ if not (first <= day <= last) => "absent"
+        0 => "no data"
+        1..=1409 => "partial"
+        else => "unused"
+      }
+
+      expect output.contains("jiko,2026-03-0{day + 2},{status},{minutes},")
+    }
+
+    counted = 4 - (last - first + 1) + observed.count(minutes => minutes >= 1410)
+    expect run_command("trial --table households --csv").stdout
+      .contains("H1,{counted},{4 - counted},")
+  })
+}
