@@ -15,7 +15,7 @@ The report on that trial ends with:
     2026-03-16    18         3        27        14     6     2025     1165     63        15     +18
     2026-03-23    21         0        35         9     9     2925     1170     71        18     +12
 
-`days` counts each household's days on which all of its loggers were alive, and the rest are `left out`. `new only`, `old only` and `both` count meals. A `-` is unknown, and is an empty cell in CSV.
+`days` counts each household's days on which every stove that it had was watched, and the rest are `left out`. A day on which it had no stove is neither. `new only`, `old only` and `both` count meals. A `-` is unknown, and is an empty cell in CSV.
 
 `new %` describes only the counted days, since nobody can know what a left-out day held. So it can move when days are left out, even if nobody cooks differently.
 
@@ -28,13 +28,13 @@ To see whether the cooking changed, read `change`. A household's day is `compare
 | `weeks`, `household-weeks` | week from Monday, for the whole trial or for each household |
 | `meals` | meal, with when it was and which stoves cooked it |
 | `episodes` | lighting, with its refuelings, its end and its peak in °C |
-| `days` | stove and day: `used`, `unused`, `partial` or `no data` |
+| `days` | stove and day: `used`, `unused`, `partial`, `no data` or `absent` |
 
 A fire has to take its logger 25 °C above what the air and the sun explain. Lower that with `--margin 15` if the loggers sit far from the fire. Raise it if sudden direct sun, which the outdoor logger doesn't see, can heat one by that much. A stove that swings three or more times as far as the outdoor reading has a *steep line*, which is learned from its log, and its fires are measured from that. More than 50 °C above the air is only put down to such a line if the stove follows it by night as well as by day.
 
 A climb as slow as 2 °C in ten minutes, beyond twice the outdoor rise, is a lighting at any logging interval if it goes on to more than 50 °C above the air, or above the steep line, and clears the margin.
 
-Warnings go to standard error, and change no table or exit code. They name faulty loggers, and each stove that rose to more than 50 °C above the real outdoor air on days that are called `unused`. Look at those days in its log, since a fire may have been missed. Last night's tail gives no warning.
+Warnings go to standard error, and change no table or exit code. They name faulty loggers, rows of placements.csv in which no reading counts, and each stove that rose to more than 50 °C above the real outdoor air on days that are called `unused`. Look at those days in its log, since a fire may have been missed. Last night's tail gives no warning.
 
     stove-meals: tin.csv: rose to more than 50 °C above the outdoor air on 2 unused days, first on 2026-03-02
 
@@ -58,6 +58,36 @@ Stoves need a reading at least every 30 minutes, and the outdoor log every three
 
 A stove's logger that holds one value for six hours is taken to be dead. One that rounds to whole degrees can do that on a still night, and so lose days.
 
+### A baseline
+`stoves.csv` may have a column `first`, `last` or both: the first and last date on which the household had that stove. A blank sets no limit. Here Akinyi cooks on the old stove alone until her jiko comes on 16 March.
+
+    household,stove,kind,log,first,last
+    Akinyi,three-stone,old,logs/akinyi-three-stone.csv,,
+    Akinyi,jiko,new,,2026-03-16,
+
+Only readings from the midnight that starts `first` to the one that ends `last` count. On other days the stove is `absent`, which isn't used, unused or unknown, and makes no meal `unsure`. So the baseline weeks are counted, with a `new %` of 0, and `change` shows the rise from them.
+
+### A swap
+If a logger also ran in the office, or was swapped or moved, leave its stove's `log` blank, as the jiko's is above. Say when each logger was on it in `placements.csv`. Times are written as in logs, a blank sets no limit, and rows may be in any order.
+
+    household,stove,log,placed,removed
+    Akinyi,jiko,logs/a.csv,2026-03-16 11:50,2026-03-30 09:30
+    Akinyi,jiko,logs/b.csv,2026-03-30 09:35,
+
+Readings count from ten minutes after `placed` up to `removed`, within the stove's dates. Those from all of a stove's rows are one log. So a swap loses no time if it leaves at most 30 minutes between readings that count, and a fire that burns through it is one episode. A longer gap is a dead logger. Above, 16 March is `partial`, since nothing watched the jiko that morning. Loggers that read only every 30 minutes leave almost no room for a swap.
+
+A log may have several rows, on one stove or on several. Warnings about a stove with rows name the household and the stove, and a row in which no reading counts is warned of too:
+
+    stove-meals: placements.csv, line 3: no reading of logs/b.csv counts, so check its times
+
+These are refused, with the file and the line:
+- A date or time that can't be read, `last` before `first`, or `removed` that isn't after `placed`.
+- A row for a stove that isn't listed, or a stove with both a `log` and rows, or with neither.
+- Two rows that overlap in time and have the same stove, or the same file under any name. Rows may touch.
+- A row whose file is the outdoor log, or a `log` in stoves.csv.
+
+A missing log stops the run, and so does a cell that can't be read, even one from the office.
+
 ## What's proved
 Of each stove, from its cleaned readings and the outdoor ones to its episodes and days:
 - A stove whose readings are exactly a constant plus 1, 2 or any whole number up to 10 times the outdoor temperature, as interpolated from its log, has no episodes at any margin. It has to have been seen steady or rising at two outdoor temperatures that are 1 °C or more apart.
@@ -66,16 +96,19 @@ Of each stove, from its cleaned readings and the outdoor ones to its episodes an
 - No episode holds more than 20 minutes in a row of weather or tail, or ends on either. Weather is staying under the margin and warming by at most twice the outdoor rise. A tail here is falling as fast as an unlit stove would in air that's the margin warmer. The exception is an opening climb to over 50 °C above the air, which may be as slow as that, but never goes over 20 minutes without warming that isn't weather.
 - A stove's episodes never overlap, and never span a gap in the readings. A day's cooking is exactly the number of its minutes that are in an episode, and is never more than its observed minutes.
 - A day is `used` or `unused` only if, for 23½ hours of it, the stove had readings at most 30 minutes apart and the outdoor log at most three hours apart. It's `unused` only if no episode touches it either.
+- A stove is `absent` on exactly the days outside its dates. Given only readings within them, it has no observed or cooking minutes on those days.
 - The days to warn of are exactly the `unused` ones on which the stove rose to more than 50 °C above the interpolated outdoor air. A rise is over half a degree, from any earlier reading of that day or the last before it. That takes the readings to be in order of time. Sorting them, and printing the warning, are only tested.
 
 Of single stages:
+- The lines of a log that are kept for a stove are exactly those within its dates and, for a row of placements.csv, from ten minutes after `placed` up to `removed`. Two logs that differ only while the logger was off the stove give it the same ones, and cleaning adds no reading to them.
+- The check for overlaps refuses exactly the rows that overlap on one stove or one file. In the rows that pass, no minute of a file counts twice. Telling that two names are one file is only tested.
 - Time is only lost to a dead logger. Every minute between two stove readings at most 30 minutes apart is looked at, if the outdoor logger is alive for half an hour either way.
 - A plain fire's climb is never missed. That's a climb between two readings of 6 °C beyond twice the outdoor rise, to 1 °C beyond the margin and the learned sunshine. That climb is in an episode unless the next step is a climb with over twice its heat. How long the episode lasts is only tested. For a stove with a steep line, read that line for the outdoor temperature.
-- After a gap in the readings, time is observed from exactly the first reading at which the stove is under the margin or gets fresh fuel. A day is `unused` exactly when it has at least 23½ observed hours and no cooking.
+- After a gap in the readings, time is observed from exactly the first reading at which the stove is under the margin or gets fresh fuel. A day is `unused` exactly when it's within the stove's dates, and has at least 23½ observed hours and no cooking.
 - Every episode of a household is in exactly one meal, and two that overlap are in the same one. Meals never overlap, and a meal has no minute outside its episodes.
 - The trial's days follow one another, and include every day on which any stove was observed.
-- `days` is the number of days on which each of a household's stoves has 23½ observed hours. Its new and old minutes come from exactly those, and a week's are the sum of its households'. `new %` is the nearest percent.
-- `compared` is exactly the number of days on which each of a household's stoves has that many observed hours, and had them seven days before. `change` is the percent of all the stoves' minutes on those days, less the percent of all their minutes seven days before.
+- `days` is the number of days on which a household had a stove, and each one that it had has 23½ observed hours. `left out` is its other days with a stove. Its new and old minutes come from exactly those, and a week's are the sum of its households'. `new %` is the nearest percent.
+- `compared` is exactly the number of days on which that's so, and was so seven days before, whichever stoves it had then. `change` is the percent of all the stoves' minutes on those days, less the percent of all their minutes seven days before.
 - If each stove's minutes on the compared days are what they were seven days before, `change` is 0 or unknown, whichever other days are left out. That's about the minutes that were found: like meals can be timed a little differently, and a counted day may lack half an hour.
 
 The proofs take the learned half-life as given, and what a stove with that half-life loses in a step, so they don't cover a tail that's far slower, whether it's left alone or the stove is relit. The one on plain fires takes the learned sunshine and line as given too. They share the code's tests for fresh fuel and for a step's heat. They cover runs that finish, and don't rule out a crash: indexes and overflow are checked at run time.
@@ -83,6 +116,7 @@ The proofs take the learned half-life as given, and what a stove with that half-
 ## What's only tested
 These are tested on simulated stoves, and never on real logs:
 - Reading the files, and dropping blanks, error codes, spikes and a stuck logger's readings. Interpolating the outdoor temperature, which is only proved to lie between the readings on either side.
+- Reading dates and placements, the other refusals, and giving each row's readings to its stove. A made-up trial whose loggers go round the stoves, and read nonsense in between, gives the same tables as logs that were cut and pasted by hand.
 - Learning the half-life and the sunshine, and working out what a stove loses with no fire.
 - That sunshine isn't cooking when a stove follows the air less than exactly, or is also used. With hourly outdoor readings and cloud that changes by the hour, that's tested for idle stoves at up to 10 times the outdoor swing, and for used ones in up to 40 °C of sun. With cloud that changes between readings, it's tested up to 6 times on an idle stove, 4 times on a light one in use, and 21 °C of sun.
 - That real fires are found, and how closely they and their refuelings are timed. On a made-up trial of 48 stoves and 12 weeks, every fire on a complete day is found to within 10 minutes, and no false one. A refueling only shows if the temperature dips before it, which it often doesn't on a heavy stove.
@@ -104,9 +138,11 @@ Sunshine can pass for cooking:
 
 So can other things:
 - A slow tail is counted if the stove usually cools much faster, and is lit again before the readings can tell the tail from the start of a simmer. The two fires are then one episode. Telling them apart takes a fall of at least 40 minutes and four readings, with more curve in it than rounding or noise could give. From 100 °C above the air, with readings to half a degree, that's about 40 minutes at a half-life of 50, an hour at 90 and 70 minutes at 120. A cooler stove, or one in the sun, needs longer.
+- All of a stove's loggers share one half-life, sunshine and line, so put each in the same spot. One that reads much hotter than the last, or takes over ten minutes to warm up, can look like a lighting or a refueling at the swap.
 - One faulty reading in a warm tail is a short episode, and so are two hot ones in a row on a cold stove. A logger that sticks on a hot value for under six hours is cooking for that long. These aren't taken for faults, since a short flare or a logger at the top of its range looks the same.
 
 Cooking can be missed, and its day may then be called `unused`:
+- The times in placements.csv are taken on trust. A logger that fell off unnoticed still counts as watching. One that sticks within six hours of being removed, or of the stove's last midnight, isn't found out, since what it read afterward is never used.
 - A long fire that's under about 50 °C above the air, at the same hours every day, is mostly learned as sunshine. Put the logger nearer the fire.
 - A hotter one can be missed on a heavy stove, with a half-life of an hour or more. If it warms with the morning and its tail falls with the evening air, it does follow the outdoor reading by night and day, and gets a steep line. That was seen at up to about 100 °C above the air, mostly for fires that end between 14:00 and 17:00.
 - A fire that never warms its logger by 2 °C in ten minutes isn't seen being lit, however hot it gets. One that stays within 50 °C of the air needs 1.5 °C between readings too, since sunshine looks like anything slower. A slow climb that stalls for over 20 minutes, or more than doubles its pace, before it gets that hot is dated from where it picks up.
