@@ -1,7 +1,7 @@
 # Notes
 
 ## Open questions
-None.
+- Should a joined meal's `minutes` include its pauses? The ticket asks for `minutes` "for the whole meal", but takes cooking time from that table, and in a pause the stoves are only cooling (rule 2). So it leaves them out: 18:00 to 19:00 and 19:10 to 19:40 make one meal of 90 minutes, not 100. `began` and `ended` still give the whole stretch.
 
 ## Rules that must always hold
 1. Warming that merely follows the outdoor reading never counts as cooking.
@@ -14,6 +14,8 @@ None.
 8. A day on which a stove rose to more than 50 °C above the air is never called `unused` without a warning.
 9. The temperatures that a logger read while it was off a stove never change that stove's results, and no reading counts for two stoves.
 10. A day on which a household had a stove, but no logger was watching it, is never counted as a day without use.
+11. A longer pause never splits a meal, and no meal joins two households.
+12. The pause changes no episode, no day's status and no share.
 
 ## Other rules
 Readings
@@ -41,8 +43,9 @@ Episodes and meals
 - A fall of 40 minutes or more that ends in a lighting is a tail if its curve shows that it's heading for less than the margin above the air. Its first ten minutes aren't used to judge that.
 - An episode ends at the last reading before a logger dies, and is noted as `readings stop`.
 - A stove that was never seen cooling shows no half-life, and is treated as having one of four hours.
-- Episodes that only touch are separate meals. A chain of overlapping ones is a single meal.
-- A meal seen on one kind of stove is `unsure` if a stove of the other kind has an incomplete day then, and isn't absent. It isn't counted as new only, old only or both.
+- An episode joins its household's meal if it's lit less than `--pause` minutes after the latest end of any episode in that meal. So episodes that only touch are separate meals at 0, and one meal from 1. A meal may have any number of pauses, even ones in which a logger was dead.
+- A meal's `minutes` are those in which any of its stoves was cooking, each counted once. So a household's add up to the same at any pause.
+- A meal seen on both kinds of stove is `both`, even if they never burned together. One seen on one kind is `unsure` if a stove of the other kind has an incomplete day at any time from `began` to `ended`, and isn't absent. It isn't counted as new only, old only or both.
 
 Days and shares
 - The trial runs from the first day on which any stove was observed to the last, whatever `first` and `last` say. So a household that joins late has unknown days before it, unless its stoves have a `first`.
