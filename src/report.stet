@@ -194,7 +194,7 @@ fn meals_sheet(trial: [HouseholdUse]) -> Sheet {
         household.name,
         units.minute_text(meal.span.start),
         units.minute_text(meal.span.end),
-        cell(meal.span.minutes()),
+        cell(meal.cooking_minutes),
         household.mix(meal).text,
         names.join(" + "),
       ])

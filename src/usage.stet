@@ -5,7 +5,7 @@ import ./days { Diary }
 import ./episodes { Episode, Margin }
 import ./hot_days
 import ./logs { Reading }
-import ./meals { Burn, Meal }
+import ./meals { Burn, Meal, Pause }
 import ./roster { Kind, Stove }
 import ./swing
 import ./trace { Step }
@@ -247,7 +247,7 @@ fn observed(steps: [Step], margin: Margin) -> List<Span> {
   spans
 }
 
-pub fn HouseholdUse.new(name: Str, take stoves: List<StoveUse>) -> HouseholdUse {
+pub fn HouseholdUse.new(name: Str, take stoves: List<StoveUse>, pause: Pause = 0) -> HouseholdUse {
   claim identical(result.stoves, old stoves)
 
   // Every episode is in a meal, under its own stove, and the meals hold nothing else.
@@ -260,10 +260,10 @@ pub fn HouseholdUse.new(name: Str, take stoves: List<StoveUse>) -> HouseholdUse 
   claim result.meals.flat_map(meal => meal.burns).size
     == result.stoves.sum(stove => stove.episodes.size)
 
-  // Two stoves that burn together are never in different meals.
-  claim meals.are_separate(result.meals)
+  // Two stoves that burn together are never in different meals, nor are two with a short pause.
+  claim meals.are_separate(result.meals, pause)
 
-  joined = meals.join(burns_of(stoves))
+  joined = meals.join(burns_of(stoves), pause)
   HouseholdUse { name, stoves, meals: joined }
 }
 
