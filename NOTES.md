@@ -2,6 +2,7 @@
 
 ## Open questions
 - Should a joined meal's `minutes` include its pauses? The ticket asks for `minutes` "for the whole meal", but takes cooking time from that table, and in a pause the stoves are only cooling (rule 2). So it leaves them out: 18:00 to 19:00 and 19:10 to 19:40 make one meal of 90 minutes, not 100. `began` and `ended` still give the whole stretch.
+- Should the meals CSV drop its quotes at `--pause 0` too? It has always quoted every cell of a row such as `three-stone + jiko`. The ticket's case has that row bare, yet 0 has to give today's answers. So it's bare only with a pause above 0, and only if each cell starts with an ASCII letter or digit and has no comma, semicolon, quote, tab or line break. A spreadsheet reads the two alike.
 
 ## Rules that must always hold
 1. Warming that merely follows the outdoor reading never counts as cooking.

@@ -1,4 +1,4 @@
-// stove-meals TRIAL [--table NAME [--csv]] [--margin DEGREES]
+// stove-meals TRIAL [--table NAME [--csv]] [--margin DEGREES] [--pause MINUTES]
 //
 // Reads a trial's folder and prints the report. This is the only module that touches files.
 import cli
@@ -8,6 +8,7 @@ import system
 import ./episodes { Margin }
 import ./input { Mistake }
 import ./logs { Entry, Reading, Sensor }
+import ./meals { Pause }
 import ./placements { FileId, Placement, Stay }
 import ./report
 import ./roster { Household, Stove }
@@ -25,12 +26,13 @@ data Options {
   only: report.Table?,   // print just this table
   csv: Bool,             // print that table as CSV
   margin: Degrees = 25,  // how many °C a fire must add to the outdoor air and sunshine
+  pause: Pause = 0,      // join episodes into one meal if they're less than this far apart
 } where only is not none or not csv, "--csv needs a --table"
 
 type Degrees = Int where 5 <= it <= 1000
 
 Options is cli.Cli {
-  trial as "TRIAL", only as "--table", margin as "--margin DEGREES"
+  trial as "TRIAL", only as "--table", margin as "--margin DEGREES", pause as "--pause MINUTES"
 }
 
 // The trial can't be read. The message says which file is at fault.
@@ -175,7 +177,7 @@ fn warn_of_hot_days(name: Str, days: [Day]) {
 }
 
 // Only one stove's readings are in memory at a time, beside those of loggers that it shared.
-fn read_trial(folder: Path, margin: Margin) -> List<HouseholdUse> {
+fn read_trial(folder: Path, margin: Margin, pause: Pause) -> List<HouseholdUse> {
   households = read_file(folder, "stoves.csv", text => roster.parse(text))
   rows = read_placements(folder, households, owners_of_logs(folder, households))
   check_all_logged(households, rows)
@@ -196,15 +198,18 @@ fn read_trial(folder: Path, margin: Margin) -> List<HouseholdUse> {
       found
     })
 
-    HouseholdUse(household.name, stoves)
+    HouseholdUse(household.name, stoves, pause)
   })
 }
 
 fn run(options: Options) -> Text {
-  trial = read_trial(options.trial.path(), options.margin * degree)
-  which = options.only else return report.summary(trial)
+  trial = read_trial(options.trial.path(), options.margin * degree, options.pause)
+  which = options.only else return report.summary(trial, options.pause)
   sheet = report.build(which, trial)
-  if options.csv { sheet.csv() } else { sheet.aligned() }
+  if not options.csv { return sheet.aligned() }
+
+  // With no pause, the output stays byte for byte what it was before there were pauses.
+  sheet.csv(spares_quotes: which is :meals and options.pause > 0)
 }
 
 fn main() -> u8 {

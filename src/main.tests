@@ -996,3 +996,184 @@ test "a day is unused exactly if the stove was there and watched, whatever was r
       .contains("H1,{counted},{4 - counted},")
   })
 }
+
+// The trials below have pauses. A fire's times are on the clock, where 2430 is 00:30 the next day.
+fn fire_from(lit: Int, ended: Int) -> Fire {
+  Fire { start: lit / 100 * 60 + lit % 100, end: ended / 100 * 60 + ended % 100 }
+}
+
+// Like `mild_log`, but its readings keep in step with the first fire, and also fall on both ends.
+fn offset_log(from_day: Int, to_day: Int, fires: [Fire]) -> Text {
+  (from, to) = (from_day * 1440, to_day * 1440)
+  var text = "time,celsius\n", excess = 0.0
+  for minute in from..=to {
+    if from < minute < to and minute % 30 != fires[0].start % 30 { continue }
+    air = mild_air(minute)
+    is_lit = fires.any(each => each.start < minute - from <= each.end)
+    excess = if is_lit { 120.0 - air } else { excess / 4.0 }
+    celsius = if excess < 1.0 { air } else { (air + excess).round() }
+    text.add("{units.minute_text(first_monday + minute)},{celsius}\n")
+  }
+
+  text
+}
+
+// Each stove is its household, name and kind, with its fires.
+fn with_fires(listed: [(Str, List<Fire>)], scene: fn(), from_day: Int = 0, to_day: Int = 1) {
+  names = listed.map(((stove, _)) => "{stove.replace(",", "-")}.csv")
+  var list = "household,stove,kind,log\n", files = List<(Str, Text)>()
+  for at, (stove, fires) in listed {
+    list.add("{stove},{names[at]}\n")
+    files.push((names[at], offset_log(from_day, to_day, fires)))
+  }
+
+  files.push(("stoves.csv", list))
+  with_files(to_day, files, scene)
+}
+
+const h1_jiko = "H1,jiko,new"
+const h1_hearth = "H1,three-stone,old"
+const meals_header = "household,began,ended,minutes,cooked on,stoves"
+const households_header = "household,days,left out,new only,old only,both,new min,old min,new %"
+
+fn with_tea_after_ugali(scene: fn()) {
+  teas: List<Fire> = [fire_from(640, 710), fire_from(1910, 1940)]
+  with_fires([(h1_jiko, teas), (h1_hearth, [fire_from(1800, 1900)])], scene)
+}
+
+test "tea ten minutes after ugali is one meal from a pause of 11, with no more cooking"
+    with scenarios {
+  with_tea_after_ugali(() => {
+    expect run_command("trial --table meals --csv --pause 10") == printed("""
+      {meals_header}
+      H1,2026-03-02 06:40,2026-03-02 07:10,30,new only,jiko
+      H1,2026-03-02 18:00,2026-03-02 19:00,60,old only,three-stone
+      H1,2026-03-02 19:10,2026-03-02 19:40,30,new only,jiko
+      """)
+    expect run_command("trial --table meals --csv --pause 11") == printed("""
+      {meals_header}
+      H1,2026-03-02 06:40,2026-03-02 07:10,30,new only,jiko
+      H1,2026-03-02 18:00,2026-03-02 19:40,90,both,three-stone + jiko
+      """)
+    expect run_command("trial --table households --csv --pause 11")
+      == printed("{households_header}\nH1,1,0,1,0,1,60,60,50")
+  })
+}
+
+test "the report says which pauses are joined" with scenarios {
+  with_tea_after_ugali(() => {
+    expect run_command("trial --pause 30") == printed("""
+      COOKING ON EACH STOVE
+      A day is unknown, and not in the minutes per day, if a logger was dead for part of it.
+      The half-life is the minutes that the stove takes to cool halfway to the outdoor air.
+
+      household  stove        kind  minutes  per day  lightings  refuelings  days used  unused  unknown  half-life
+      H1         jiko         new        60       60          2           0          1       0        0         15
+      H1         three-stone  old        60       60          1           0          1       0        0         15
+
+      MEALS IN EACH HOUSEHOLD
+      Meals cooked on the new stove only, on the old only, or on both. Pauses under 30 min are joined.
+      A day is left out unless all of the household's loggers were alive.
+
+      household  days  left out  new only  old only  both  new min  old min  new %
+      H1            1         0         1         0     1       60       60     50
+
+      THE NEW STOVE'S SHARE BY WEEK
+      The same days, with all households together. The change is in percentage points.
+      It compares only the days that a household also had counted seven days before.
+
+      week of     days  left out  new only  old only  both  new min  old min  new %  compared  change
+      2026-03-02     1         0         1         0     1       60       60     50         0       -
+      """)
+    plain = run_command("trial")
+    expect plain.stdout.contains("the new stove only, on the old only, or on both at once.\n")
+    expect run_command("trial --pause 0") == plain
+  })
+}
+
+test "a pause is a whole number from 0 to 120" with scenarios {
+  with_tea_after_ugali(() => {
+    for wrong in ["121", "-1", "1.5", "10m", "ten", "0x10", "1e1", "99999999999999999999", ""] {
+      result = run_command("trial --pause {wrong}")
+      expect result.exit_code == 2 and result.stdout == "" and result.stderr.contains("pause")
+    }
+
+    expect run_command("--help").stdout.contains("--pause MINUTES")
+  })
+}
+
+test "a pause of 1 joins episodes that touch, and the default doesn't" with scenarios {
+  with_fires([(h1_jiko, [fire_from(1900, 1930)]), (h1_hearth, [fire_from(1800, 1900)])], () => {
+    expect run_command("trial --table meals --csv --pause 1")
+      == printed("{meals_header}\nH1,2026-03-02 18:00,2026-03-02 19:30,90,both,three-stone + jiko")
+    expect run_command("trial --table meals --csv").stdout.lines().size == 3
+  })
+}
+
+test "a meal may have several pauses, and never takes in a neighbor's fire" with scenarios {
+  listed: List<(Str, List<Fire>)> = [
+    (h1_jiko, [fire_from(1040, 1110), fire_from(1310, 1340)]),
+    (h1_hearth, [fire_from(1000, 1300), fire_from(1400, 1430)]),
+    ("H2,jiko,new", [fire_from(1440, 1510)]),
+  ]
+  with_fires(listed, () => {
+    expect run_command("trial --table households --csv --pause 30")
+      == printed("{households_header}\nH1,1,0,0,0,1,60,210,22\nH2,1,0,1,0,0,30,0,100")
+    expect run_command("trial --table meals --csv --pause 30") == printed("""
+      {meals_header}
+      H1,2026-03-02 10:00,2026-03-02 14:30,240,both,three-stone + jiko
+      H2,2026-03-02 14:40,2026-03-02 15:10,30,new only,jiko
+      """)
+  })
+}
+
+test "the longest pause joins one stove's fires, unless they're two hours apart" with scenarios {
+  fires: List<Fire> = [fire_from(1200, 1300), fire_from(1430, 1500), fire_from(1700, 1800)]
+  with_fires([(h1_jiko, fires)], () => {
+    expect run_command("trial --table households --csv --pause 120")
+      == printed("{households_header}\nH1,1,0,2,0,0,150,0,100")
+  })
+}
+
+test "a meal that pauses over Sunday midnight is Sunday's, and its minutes stay in their weeks"
+    with scenarios {
+  with_fires([(h1_jiko, [fire_from(2400, 2430)]), (h1_hearth, [fire_from(2240, 2340)])], () => {
+    expect run_command("trial --table weeks --csv --pause 30") == printed("""
+      week of,days,left out,new only,old only,both,new min,old min,new %,compared,change
+      2026-03-02,1,0,0,0,1,0,60,0,0,
+      2026-03-09,1,0,0,0,0,30,0,100,0,
+      """)
+  }, from_day: 6, to_day: 8)
+}
+
+test "a meal is unsure if it goes on after a pause into a day with a dead logger" with scenarios {
+  files: List<(Str, Text)> = [
+    ("stoves.csv", stoves),
+    ("jiko.csv", mild_log(0, 2, [fire_from(2200, 2300), fire_from(2430, 2500)])),
+    ("hearth.csv", mild_log(0, 1, [])),
+  ]
+  with_files(2, files, () => {
+    expect run_command("trial --table meals --csv --pause 90").stdout.contains("23:00,60,new only")
+    expect run_command("trial --table meals --csv --pause 91")
+      == printed("{meals_header}\nAkinyi,2026-03-02 22:00,2026-03-03 01:00,90,unsure,jiko")
+    expect run_command("trial --table households --csv --pause 91")
+      == printed("{households_header}\nAkinyi,1,1,0,0,0,60,0,100")
+  })
+}
+
+test "with no pause, a meal on two stoves keeps its quotes in CSV" with scenarios {
+  with_trial(() => {
+    expect run_command("trial --table meals --csv").stdout.lines()[2]
+      == `"Akinyi","2026-03-07 18:00","2026-03-07 21:00","180","both","jiko + hearth"`
+  })
+}
+
+test "with a pause, a name is still never a formula" with scenarios {
+  name = each("=A1", "+A1", "-A1", "@A1", "a;=A1", "a,=A1", "a\t=A1", "a;")
+  with_trial(() => {
+    write_file("trial/stoves.csv", stoves.replace(",jiko,", ",\"{name}\","))
+    guarded = run_command("trial --table meals --csv")
+    expect guarded.stdout.contains(if name == "a;" { `"a; + hearth"` } else { "'" })
+    expect run_command("trial --table meals --csv --pause 1") == guarded
+  })
+}

@@ -1,5 +1,6 @@
 // Lays out each of the tables.
 import ./episodes { Episode }
+import ./meals { Pause }
 import ./shares { Comparison, Tally }
 import ./sheet { Column, Sheet, figures, words }
 import ./units { Day, degree }
@@ -8,7 +9,13 @@ import ./usage { HouseholdUse, StoveUse }
 pub type Table = stoves | households | weeks | household_weeks | meals | episodes | days
 
 // The three tables that sum up a trial, each under a few words on how to read it.
-pub fn summary(trial: [HouseholdUse]) -> Text {
+pub fn summary(trial: [HouseholdUse], pause: Pause) -> Text {
+  on_both = if pause == 0 {
+    "on both at once."
+  } else {
+    "on both. Pauses under {pause} min are joined."
+  }
+
   """
     COOKING ON EACH STOVE
     A day is unknown, and not in the minutes per day, if a logger was dead for part of it.
@@ -16,7 +23,7 @@ pub fn summary(trial: [HouseholdUse]) -> Text {
 
     {stoves_sheet(trial).aligned()}
     MEALS IN EACH HOUSEHOLD
-    Meals cooked on the new stove only, on the old only, or on both at once.
+    Meals cooked on the new stove only, on the old only, or {on_both}
     A day is left out unless all of the household's loggers were alive.
 
     {households_sheet(trial).aligned()}
