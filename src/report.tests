@@ -198,8 +198,8 @@ fn SlottedStove.studied(self) -> StoveUse {
   StoveUse { name: "stove", kind: @kind, half_life: none, episodes: found, diary }
 }
 
-fn slotted_trial(homes: [SlottedHome]) -> List<HouseholdUse> {
-  homes.map(home => HouseholdUse("home", home.map(stove => stove.studied())))
+fn slotted_trial(homes: [SlottedHome], pause: Pause = 0) -> List<HouseholdUse> {
+  homes.map(home => HouseholdUse("home", home.map(stove => stove.studied()), pause))
 }
 
 fn Sheet.total(self, heading: Str) -> Int { @under(heading).sum(text => text.to_int() else 0) }
@@ -243,10 +243,13 @@ test "every table has the same minutes, and leaves out the same days" (homes: Sl
 }
 
 // Each meal's slots. It goes on into a slot if some fire burns in both that one and the one before.
-fn plain_meals(home: [SlottedStove]) -> List<List<Int>> {
+// No pause is as long as a slot, but any lets those be two different fires.
+fn plain_meals(home: [SlottedStove], pause: Int) -> List<List<Int>> {
   var meals = List<List<Int>>()
   for slot in all_slots {
-    if home.any(stove => stove.burns(slot) and stove.burns(slot - 1)) {
+    follows_on = home.any(stove => stove.burns(slot)) and home.any(stove => stove.burns(slot - 1))
+    if home.any(stove => stove.burns(slot) and stove.burns(slot - 1))
+        or (pause > 0 and follows_on) {
       meals[meals.size - 1].push(slot)
     } else if home.any(stove => stove.burns(slot)) {
       meals.push([slot])
@@ -268,9 +271,10 @@ fn plain_label(home: [SlottedStove], meal: [Int]) -> Text {
 }
 
 test "meals are labeled and counted as a plain model does" (homes: SlottedHomes) {
+  pause: Pause = each(0, 120)
   var lengths = List<Text>(), labels = List<Text>(), counted = List<Text>()
   for home in homes {
-    for meal in plain_meals(home) {
+    for meal in plain_meals(home, pause) {
       lengths.push("{meal.size * slot_minutes}")
       labels.push(plain_label(home, meal))
       day = meal[0] / 4
@@ -280,7 +284,7 @@ test "meals are labeled and counted as a plain model does" (homes: SlottedHomes)
     }
   }
 
-  trial = slotted_trial(homes)
+  trial = slotted_trial(homes, pause)
   expect build(:meals, trial).under("minutes") == lengths
   expect build(:meals, trial).under("cooked on") == labels
   for which in [Table.households, :weeks, :household_weeks] {
