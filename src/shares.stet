@@ -1,4 +1,5 @@
 // Adds up how a household's cooking divides between its new and old stoves.
+import ./meals { Pause }
 import ./roster { Kind }
 import ./units { Day }
 import ./usage { HouseholdUse }
@@ -88,6 +89,24 @@ pub fn tally(household: HouseholdUse, days: [Day]) -> Tally {
   }
 
   total
+}
+
+// Both sides of a share, and the days that it covers, are the same at any two pauses.
+pub proof fn pause_changes_no_share(
+  name: Str,
+  stoves: List<usage.StoveUse>,
+  days: [Day],
+  one: Pause,
+  other: Pause,
+) {
+  claim if tally(HouseholdUse(name, stoves, one), days) returns a {
+    if tally(HouseholdUse(name, stoves, other), days) returns b {
+      a.new_minutes == b.new_minutes
+        and a.old_minutes == b.old_minutes
+        and a.days_counted == b.days_counted
+        and a.days_left_out == b.days_left_out
+    }
+  }
 }
 
 spec fn is_nearest_percent(percent: Int, part: Int, whole: Int) -> Bool {
