@@ -66,7 +66,7 @@ pub fn join(burns: [Burn], pause: Pause) -> List<Meal> {
     }
   }
 
-  // No two meals overlap, so stoves that burn together are in the same one.
+  // Meals are at least the pause apart, so stoves that burn together are in the same one.
   claim every i in 1..result.size { result[i - 1].span.end + pause <= result[i].span.start }
   claim are_separate(result, pause)
 
@@ -95,10 +95,6 @@ pub fn join(burns: [Burn], pause: Pause) -> List<Meal> {
   var meals = List<Meal>()
   for at, burn in in_order {
     invariant meals.flat_map(meal => meal.burns) == in_order[..at]
-    invariant if meals.last() is some(latest) {
-      at > 0 and latest.span.start <= in_order[at - 1].span.start
-    }
-
     invariant every meal in meals {
       meal.cooking_minutes == minutes_burning(meal.burns, meal.span.start, meal.span.end)
     }
@@ -118,7 +114,6 @@ pub fn join(burns: [Burn], pause: Pause) -> List<Meal> {
 
     meal.span = Span { start: meal.span.start, end: max(meal.span.end, burn.span.end) }
     meal.burns.push(burn)
-    prove meal.cooking_minutes == minutes_burning(meal.burns, meal.span.start, meal.span.end)
     meals.push(meal)
   }
 
