@@ -1,11 +1,12 @@
 # stove-meals
-Finds cooking in the temperature logs of a cookstove trial. It compares each stove with the outdoor air, learns how that stove cools and how much the sun warms it, and finds lightings, refuelings and the end of cooking. A household's overlapping episodes are joined into meals. The report gives the cooking minutes on each stove, the meals that used an old stove beside the new one, and the new stove's share by week.
+Finds cooking in the temperature logs of a cookstove trial. It compares each stove with the outdoor air, learns how that stove cools and how much the sun warms it, and finds lightings, refuelings and the end of cooking. A household's overlapping episodes are joined into meals, and with `--pause`, so are those with a short pause between them. The report gives the cooking minutes on each stove, the meals that used an old stove beside the new one, and the new stove's share by week.
 
 ## Running it
     stet build                                   # writes tmp/main
     python3 example/make_trial.py tmp/trial      # a made-up trial to try it on
     tmp/main tmp/trial                           # the report
     tmp/main tmp/trial --table meals --csv       # one table, for a spreadsheet
+    tmp/main tmp/trial --pause 30                # join meals across pauses under 30 minutes
 
 The report on that trial ends with:
 
@@ -26,9 +27,16 @@ To see whether the cooking changed, read `change`. A household's day is `compare
 | `stoves` | stove, with its cooking minutes, lightings, refuelings, days and cooling half-life |
 | `households` | household, with its meals and the new stove's share |
 | `weeks`, `household-weeks` | week from Monday, for the whole trial or for each household |
-| `meals` | meal, with when it was and which stoves cooked it |
+| `meals` | meal, with when it was, its minutes of cooking and which stoves cooked it |
 | `episodes` | lighting, with its refuelings, its end and its peak in °C |
 | `days` | stove and day: `used`, `unused`, `partial`, `no data` or `absent` |
+
+`--pause MINUTES` lets a meal have short pauses. It's a whole number from 0 to 120, and 0 by default. An episode joins its household's meal, on any stove, if it's lit less than that many minutes after the latest end of any episode in the meal. So `--pause 1` joins episodes that touch, and ugali from 18:00 to 19:00 with tea from 19:10 to 19:40 is one supper from `--pause 11`:
+
+    household  began             ended             minutes  cooked on  stoves
+    H1         2026-03-02 18:00  2026-03-02 19:40       90  both       three-stone + jiko
+
+`minutes` is the time in which any of the meal's stoves was cooking, so it leaves the pauses out, and a household's cooking time is the same at any pause. A meal is `both` if it has a new and an old stove, even if they never burned together. It's counted on the day that it began, and only if that day is counted. The pause changes no episode, day's status or share.
 
 A fire has to take its logger 25 °C above what the air and the sun explain. Lower that with `--margin 15` if the loggers sit far from the fire. Raise it if sudden direct sun, which the outdoor logger doesn't see, can heat one by that much. A stove that swings three or more times as far as the outdoor reading has a *steep line*, which is learned from its log, and its fires are measured from that. More than 50 °C above the air is only put down to such a line if the stove follows it by night as well as by day.
 
@@ -105,7 +113,9 @@ Of single stages:
 - Time is only lost to a dead logger. Every minute between two stove readings at most 30 minutes apart is looked at, if the outdoor logger is alive for half an hour either way.
 - A plain fire's climb is never missed. That's a climb between two readings of 6 °C beyond twice the outdoor rise, to 1 °C beyond the margin and the learned sunshine. That climb is in an episode unless the next step is a climb with over twice its heat. How long the episode lasts is only tested. For a stove with a steep line, read that line for the outdoor temperature.
 - After a gap in the readings, time is observed from exactly the first reading at which the stove is under the margin or gets fresh fuel. A day is `unused` exactly when it's within the stove's dates, and has at least 23½ observed hours and no cooking.
-- Every episode of a household is in exactly one meal, and two that overlap are in the same one. Meals never overlap, and a meal has no minute outside its episodes.
+- Every episode of a household is in exactly one meal, and two that overlap are in the same one. Meals never overlap, and are at least the pause apart. Each episode of a meal but its first is lit less than the pause after an earlier one ends, so with no pause, a meal has no minute outside its episodes.
+- A meal begins and ends with its episodes, and its `minutes` are exactly those that are in one of them, each counted once. A longer pause never splits a meal.
+- A household's episodes and days, its `days` and `left out`, and its new and old minutes are the same at any pause.
 - The trial's days follow one another, and include every day on which any stove was observed.
 - `days` is the number of days on which a household had a stove, and each one that it had has 23½ observed hours. `left out` is its other days with a stove. Its new and old minutes come from exactly those, and a week's are the sum of its households'. `new %` is the nearest percent.
 - `compared` is exactly the number of days on which that's so, and was so seven days before, whichever stoves it had then. `change` is the percent of all the stoves' minutes on those days, less the percent of all their minutes seven days before.
@@ -125,7 +135,7 @@ These are tested on simulated stoves, and never on real logs:
 - That a slow climb to 60 °C or more above the air is one fire, timed to within a reading, with readings 1 to 15 minutes apart.
 - That a tail is cut out when the stove is relit, after 70 minutes or more with a half-life of up to 50, and after 40 on a clean log. A simmer in its place, at 55 °C or more above the air, stays in.
 - That a stove with working loggers gets complete days, and that no two loggers share a file.
-- Passing each stove's results to its household and to the tables, dividing days into weeks, labeling and counting meals, and the printed tables. These are compared with plain models.
+- Passing each stove's results to its household and to the tables, dividing days into weeks, passing `--pause` on, keeping households' meals apart, labeling and counting meals, and the printed tables. These are compared with plain models.
 
 ## Where it can still be wrong
 Of these, only a day that's called `unused` after a rise to more than 50 °C above the air gives a warning.
