@@ -97,31 +97,42 @@ These are refused, with the file and the line:
 A missing log stops the run, and so does a cell that can't be read, even one from the office.
 
 ## What's proved
-Of each stove, from its cleaned readings and the outdoor ones to its episodes and days:
+The proofs start from the cleaned readings, so they say nothing of one that was dropped as faulty. Readings under five minutes apart are thinned first, except for the warning. That a sharp climb is found, that time is observed, and the rules on placements, meals and shares are each proved of one stage, and passing its results on is only tested. The proofs don't rule out a crash.
+
+**That a tail is never cooking is only partly proved.** The proofs go by the stove's learned half-life, and take that as given, along with what such a stove loses between readings. A tail that's far slower isn't covered, and can be counted for hours: see "Where it can still be wrong".
+
+Episodes:
 - A stove whose readings are exactly a constant plus 1, 2 or any whole number up to 10 times the outdoor temperature, as interpolated from its log, has no episodes at any margin. It has to have been seen steady or rising at two outdoor temperatures that are 1 °C or more apart.
 - Every episode starts with the stove warming by more than twice what the outdoor air did, and takes it the margin above the air.
-- An episode never runs on into its tail: between its last two readings, the stove lost less than half of what it would have with no fire.
-- No episode holds more than 20 minutes in a row of weather or tail, or ends on either. Weather is staying under the margin and warming by at most twice the outdoor rise. A tail here is falling as fast as an unlit stove would in air that's the margin warmer. The exception is an opening climb to over 50 °C above the air, which may be as slow as that, but never goes over 20 minutes without warming that isn't weather.
-- A stove's episodes never overlap, and never span a gap in the readings. A day's cooking is exactly the number of its minutes that are in an episode, and is never more than its observed minutes.
-- A day is `used` or `unused` only if, for 23½ hours of it, the stove had readings at most 30 minutes apart and the outdoor log at most three hours apart. It's `unused` only if no episode touches it either.
+- An episode never ends in a tail of the stove's usual speed. Between its last two readings, the stove lost less than half of what its half-life would take.
+- No episode holds more than 20 minutes in a row of weather or tail, or ends on either. Weather is staying under the margin and warming by at most twice the outdoor rise. A tail here is falling as fast as the half-life would have it in air that's the margin warmer. The exception is a slow opening climb to over 50 °C above the air, which still never goes over 20 minutes without warming that isn't weather.
+- A stove's episodes never overlap, and never span a gap in the readings.
+- A sharp climb is in an episode, unless the very next climb has over twice its heat. Sharp means 6 °C between two readings, beyond twice the outdoor rise, to 1 °C beyond the margin and the sunshine. For a stove with a steep line, read that line for the outdoor temperature. This takes the learned sunshine and line as given, and uses the program's own measure of heat. Finding any other fire, and how long an episode lasts, are only tested.
+
+Days:
+- A day's cooking is exactly the number of its minutes that are in an episode, and is never more than its observed minutes.
+- A day is `used` or `unused` only if, for 23½ hours of it, the stove had readings at most 30 minutes apart and the outdoor log at most three hours apart.
+- Every minute between two stove readings at most 30 minutes apart is looked at, if the outdoor logger is alive for half an hour either way. At the start of a log and after a gap, those minutes are observed from the first reading at which the stove is under the margin, or the program sees fresh fuel.
+- A day is `unused` exactly when it's within the stove's dates, has at least 23½ observed hours, and no episode touches it.
 - A stove is `absent` on exactly the days outside its dates. Given only readings within them, it has no observed or cooking minutes on those days.
-- The days to warn of are exactly the `unused` ones on which the stove rose to more than 50 °C above the interpolated outdoor air. A rise is over half a degree, from any earlier reading of that day or the last before it. That takes the readings to be in order of time. Sorting them, and printing the warning, are only tested.
-
-Of single stages:
-- The lines of a log that are kept for a stove are exactly those within its dates and, for a row of placements.csv, from ten minutes after `placed` up to `removed`. Two logs that differ only while the logger was off the stove give it the same ones, and cleaning adds no reading to them.
-- The check for overlaps refuses exactly the rows that overlap on one stove or one file. In the rows that pass, no minute of a file counts twice. Telling that two names are one file is only tested.
-- Time is only lost to a dead logger. Every minute between two stove readings at most 30 minutes apart is looked at, if the outdoor logger is alive for half an hour either way.
-- A plain fire's climb is never missed. That's a climb between two readings of 6 °C beyond twice the outdoor rise, to 1 °C beyond the margin and the learned sunshine. That climb is in an episode unless the next step is a climb with over twice its heat. How long the episode lasts is only tested. For a stove with a steep line, read that line for the outdoor temperature.
-- After a gap in the readings, time is observed from exactly the first reading at which the stove is under the margin or gets fresh fuel. A day is `unused` exactly when it's within the stove's dates, and has at least 23½ observed hours and no cooking.
-- Every episode of a household is in exactly one meal, and two that overlap are in the same one. Meals never overlap, and are at least the pause apart. Each episode of a meal but its first is lit less than the pause after an earlier one ends, so with no pause, a meal has no minute outside its episodes.
-- A meal begins and ends with its episodes, and its `minutes` are exactly those that are in one of them, each counted once. A longer pause never splits a meal.
-- A household's episodes and days, its `days` and `left out`, and its new and old minutes are the same at any pause.
+- The days to warn of are exactly the `unused` ones on which the stove rose to more than 50 °C above the interpolated outdoor air. A rise is over half a degree, from any earlier reading of that day or the last before it. Putting the readings in order first, and printing the warning, are only tested.
 - The trial's days follow one another, and include every day on which any stove was observed.
-- `days` is the number of days on which a household had a stove, and each one that it had has 23½ observed hours. `left out` is its other days with a stove. Its new and old minutes come from exactly those, and a week's are the sum of its households'. `new %` is the nearest percent.
-- `compared` is exactly the number of days on which that's so, and was so seven days before, whichever stoves it had then. `change` is the percent of all the stoves' minutes on those days, less the percent of all their minutes seven days before.
-- If each stove's minutes on the compared days are what they were seven days before, `change` is 0 or unknown, whichever other days are left out. That's about the minutes that were found: like meals can be timed a little differently, and a counted day may lack half an hour.
 
-The proofs take the learned half-life as given, and what a stove with that half-life loses in a step, so they don't cover a tail that's far slower, whether it's left alone or the stove is relit. The one on plain fires takes the learned sunshine and line as given too. They share the code's tests for fresh fuel and for a step's heat. They cover runs that finish, and don't rule out a crash: indexes and overflow are checked at run time.
+Placements:
+- The lines of a log that are kept for a stove are exactly those within its dates and, for a row of placements.csv, from ten minutes after `placed` up to `removed`. So what a logger read while it was off the stove isn't kept, and cleaning adds no reading.
+- The check for overlaps refuses exactly the rows that overlap on one stove or one file. In the rows that pass, no minute of a file counts twice. Telling that two names are one file is only tested.
+
+Meals:
+- Every episode of a household is in exactly one meal, and two that overlap are in the same one.
+- Meals are at least the pause apart. Each episode of a meal but its first is lit less than the pause after an earlier one ends.
+- A meal begins and ends with its episodes, and its `minutes` are exactly those that are in one of them, each counted once.
+- A longer pause never splits a meal. The pause changes none of a household's episodes or days, nor its `days`, `left out`, `new min` or `old min`.
+
+Shares:
+- A household's day is counted exactly if it had a stove, and each stove that it had has 23½ observed hours. Its `days` is the number of those, and `left out` is its other days with a stove.
+- `new min` and `old min` are all the cooking on the counted days, for one household or for all together. `new %` is the nearest percent. Adding up `days` and `left out` across households is only tested, as are all the counts of meals.
+- `compared` is the number of households' days that are counted, and were counted seven days before too. `change` is the new stoves' percent of the minutes on those days, less their percent seven days before.
+- If each stove's minutes on the compared days are what they were seven days before, `change` is 0 or unknown, whichever other days are left out. That's about the minutes that were found: like meals can be timed a little differently, and a counted day may lack half an hour.
 
 ## What's only tested
 These are tested on simulated stoves, and never on real logs:
@@ -147,6 +158,7 @@ Sunshine can pass for cooking:
 - So can a stove that the weather takes more than 50 °C above the air, if it has no line. It may have none if it sits at the air's temperature by night, lags the air by 20 minutes or more, or burns through the small hours of most nights.
 
 So can other things:
+- A tail that's far slower than the stove's usual one can be counted for hours, if the morning is warming as it falls, or if the readings stop before it's over. REVIEWS.md has a case of each.
 - A slow tail is counted if the stove usually cools much faster, and is lit again before the readings can tell the tail from the start of a simmer. The two fires are then one episode. Telling them apart takes a fall of at least 40 minutes and four readings, with more curve in it than rounding or noise could give. From 100 °C above the air, with readings to half a degree, that's about 40 minutes at a half-life of 50, an hour at 90 and 70 minutes at 120. A cooler stove, or one in the sun, needs longer.
 - All of a stove's loggers share one half-life, sunshine and line, so put each in the same spot. One that reads much hotter than the last, or takes over ten minutes to warm up, can look like a lighting or a refueling at the swap.
 - One faulty reading in a warm tail is a short episode, and so are two hot ones in a row on a cold stove. A logger that sticks on a hot value for under six hours is cooking for that long. These aren't taken for faults, since a short flare or a logger at the top of its range looks the same.
