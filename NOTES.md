@@ -1,8 +1,7 @@
 # Notes
 
 ## Open questions
-- Should a joined meal's `minutes` include its pauses? The ticket asks for `minutes` "for the whole meal", but takes cooking time from that table, and in a pause the stoves are only cooling (rule 2). So it leaves them out: 18:00 to 19:00 and 19:10 to 19:40 make one meal of 90 minutes, not 100. `began` and `ended` still give the whole stretch.
-- Should the meals CSV drop its quotes at `--pause 0` too? It has always quoted every cell of a row such as `three-stone + jiko`. The ticket's case has that row bare, yet 0 has to give today's answers. So it's bare only with a pause above 0, and only if each cell starts with an ASCII letter or digit and has no comma, semicolon, quote, tab or line break. A spreadsheet reads the two alike.
+None.
 
 ## Rules that must always hold
 1. Warming that merely follows the outdoor reading never counts as cooking.
@@ -45,7 +44,8 @@ Episodes and meals
 - An episode ends at the last reading before a logger dies, and is noted as `readings stop`.
 - A stove that was never seen cooling shows no half-life, and is treated as having one of four hours.
 - An episode joins its household's meal if it's lit less than `--pause` minutes after the latest end of any episode in that meal. So episodes that only touch are separate meals at 0, and one meal from 1. A meal may have any number of pauses, even ones in which a logger was dead.
-- A meal's `minutes` are those in which any of its stoves was cooking, each counted once. So a household's add up to the same at any pause.
+- A meal's `minutes` are those in which any of its stoves was cooking, each counted once. So they leave out its pauses, and a household's add up to the same at any pause.
+- In CSV, every cell of a row such as `three-stone + jiko` is quoted, at any pause.
 - A meal seen on both kinds of stove is `both`, even if they never burned together. One seen on one kind is `unsure` if a stove of the other kind has an incomplete day at any time from `began` to `ended`, and isn't absent. It isn't counted as new only, old only or both.
 
 Days and shares

@@ -206,10 +206,7 @@ fn run(options: Options) -> Text {
   trial = read_trial(options.trial.path(), options.margin * degree, options.pause)
   which = options.only else return report.summary(trial, options.pause)
   sheet = report.build(which, trial)
-  if not options.csv { return sheet.aligned() }
-
-  // With no pause, the output stays byte for byte what it was before there were pauses.
-  sheet.csv(spares_quotes: which is :meals and options.pause > 0)
+  if options.csv { sheet.csv() } else { sheet.aligned() }
 }
 
 fn main() -> u8 {

@@ -1053,7 +1053,7 @@ test "tea ten minutes after ugali is one meal from a pause of 11, with no more c
     expect run_command("trial --table meals --csv --pause 11") == printed("""
       {meals_header}
       H1,2026-03-02 06:40,2026-03-02 07:10,30,new only,jiko
-      H1,2026-03-02 18:00,2026-03-02 19:40,90,both,three-stone + jiko
+      "H1","2026-03-02 18:00","2026-03-02 19:40","90","both","three-stone + jiko"
       """)
     expect run_command("trial --table households --csv --pause 11")
       == printed("{households_header}\nH1,1,0,1,0,1,60,60,50")
@@ -1104,8 +1104,10 @@ test "a pause is a whole number from 0 to 120" with scenarios {
 
 test "a pause of 1 joins episodes that touch, and the default doesn't" with scenarios {
   with_fires([(h1_jiko, [fire_from(1900, 1930)]), (h1_hearth, [fire_from(1800, 1900)])], () => {
-    expect run_command("trial --table meals --csv --pause 1")
-      == printed("{meals_header}\nH1,2026-03-02 18:00,2026-03-02 19:30,90,both,three-stone + jiko")
+    expect run_command("trial --table meals --csv --pause 1") == printed("""
+      {meals_header}
+      "H1","2026-03-02 18:00","2026-03-02 19:30","90","both","three-stone + jiko"
+      """)
     expect run_command("trial --table meals --csv").stdout.lines().size == 3
   })
 }
@@ -1121,7 +1123,7 @@ test "a meal may have several pauses, and never takes in a neighbor's fire" with
       == printed("{households_header}\nH1,1,0,0,0,1,60,210,22\nH2,1,0,1,0,0,30,0,100")
     expect run_command("trial --table meals --csv --pause 30") == printed("""
       {meals_header}
-      H1,2026-03-02 10:00,2026-03-02 14:30,240,both,three-stone + jiko
+      "H1","2026-03-02 10:00","2026-03-02 14:30","240","both","three-stone + jiko"
       H2,2026-03-02 14:40,2026-03-02 15:10,30,new only,jiko
       """)
   })
@@ -1161,9 +1163,10 @@ test "a meal is unsure if it goes on after a pause into a day with a dead logger
   })
 }
 
-test "with no pause, a meal on two stoves keeps its quotes in CSV" with scenarios {
+test "a meal on two stoves is quoted in CSV at every pause" with scenarios {
+  pause = each("", "--pause 0", "--pause 1", "--pause 120")
   with_trial(() => {
-    expect run_command("trial --table meals --csv").stdout.lines()[2]
+    expect run_command("trial --table meals --csv {pause}").stdout.lines()[2]
       == `"Akinyi","2026-03-07 18:00","2026-03-07 21:00","180","both","jiko + hearth"`
   })
 }

@@ -25,29 +25,10 @@ pub fn Sheet.aligned(self) -> Text {
   unicode.format_table(lines, @columns.map(column => column.align))
 }
 
-const cell_breaks = ascii_set(",;\"\t\r\n")
-
-// No formula starts this cell, and no spreadsheet will start another cell inside it.
-fn is_harmless(cell: Str) -> Bool {
-  cell.get(0) is some(first)
-    and (first.is_letter() or first.is_digit())
-    and cell.find_in(cell_breaks) is none
-}
-
 // Names come from a file, so they're written in a way that no spreadsheet will run as a formula.
-// That quotes any row with a + in it, unless `spares_quotes` is set and its cells are harmless.
-pub fn Sheet.csv(self, spares_quotes: Bool = false) -> Text {
+pub fn Sheet.csv(self) -> Text {
   var writer = csv.Writer.for_people(',', line_ending: :lf)
   writer.write_row(@columns.map(column => column.heading))
-  var text = writer.take_text()
-  for row in @rows {
-    if spares_quotes and row.all(cell => is_harmless(cell)) {
-      text.add("{row.join(",")}\n")
-    } else {
-      writer.write_row(row)
-      text.add(writer.take_text())
-    }
-  }
-
-  text
+  for row in @rows { writer.write_row(row) }
+  writer.take_text()
 }
