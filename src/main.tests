@@ -1,5 +1,6 @@
 // These tests run the real main on a simulated machine.
 import server/scenarios { CommandResult, run_command, write_file }
+import ./hearth as written { Hearth }
 import ./kitchen { Fire, Kitchen }
 
 const stoves = "household,stove,kind,log\nAkinyi,jiko,new,jiko.csv\nAkinyi,hearth,old,hearth.csv\n"
@@ -1178,5 +1179,61 @@ test "with a pause, a name is still never a formula" with scenarios {
     guarded = run_command("trial --table meals --csv")
     expect guarded.stdout.contains(if name == "a;" { `"a; + hearth"` } else { "'" })
     expect run_command("trial --table meals --csv --pause 1") == guarded
+  })
+}
+
+// The trials below have tails and simmers that are far from their stove's usual ones.
+fn log_of(readings: [Reading]) -> Text {
+  rows = readings.map(
+    each => "{units.minute_text(first_monday + each.at)},{F64(each.temperature) / 100.0}\n"
+  )
+  "time,celsius\n{rows.join("")}"
+}
+
+// Each log is the hearth of a household, from H1 on.
+fn with_hearths(readings: [List<Reading>], scene: fn()) {
+  var list = "household,stove,kind,log\n", files = List<(Text, Text)>()
+  for at, log in readings {
+    list.add("H{at + 1},hearth,old,H{at + 1}.csv\n")
+    files.push(("trial/H{at + 1}.csv", log_of(log)))
+  }
+
+  files.push(("trial/stoves.csv", list))
+  files.push(("trial/outdoor.csv", log_of(written.outdoor())))
+  scenarios.run(main, autostart: false, files: files.map(file => (file.0[..], file.1[..])), scene)
+}
+
+// Each fire is the hour in which it burns, and the half-life of its tail.
+fn fires_at(hours: [(Int, Int)]) -> List<written.Fire> {
+  hours.map(((hour, half_life)) => written.Fire { lit: hour * 60, half_life })
+}
+
+const episodes_header = "household,stove,lit,ended,minutes,peak,refueled,note"
+
+test "a slow tail isn't cooking if the logger rounds to whole degrees" with scenarios {
+  fires = fires_at([(6, 15), (12, 15), (18, 180), (30, 15), (42, 15)])
+  with_hearths([Hearth { fires, rounding: :wholes }.readings()], () => {
+    expect run_command("trial --table episodes --csv") == printed("""
+      {episodes_header}
+      H1,hearth,2026-03-02 06:00,2026-03-02 07:00,60,117,,
+      H1,hearth,2026-03-02 12:00,2026-03-02 13:00,60,127,,
+      H1,hearth,2026-03-02 18:00,2026-03-02 19:00,60,116,,
+      H1,hearth,2026-03-03 06:00,2026-03-03 07:00,60,117,,
+      H1,hearth,2026-03-03 18:00,2026-03-03 19:00,60,116,,
+      """)
+  })
+}
+
+test "a slow tail isn't cooking as the morning warms" with scenarios {
+  fires = fires_at([(6, 15), (12, 15), (18, 15), (30, 180), (42, 15)])
+  with_hearths([Hearth { fires }.readings()], () => {
+    expect run_command("trial --table episodes --csv") == printed("""
+      {episodes_header}
+      H1,hearth,2026-03-02 06:00,2026-03-02 07:00,60,117,,
+      H1,hearth,2026-03-02 12:00,2026-03-02 13:00,60,128,,
+      H1,hearth,2026-03-02 18:00,2026-03-02 19:00,60,117,,
+      H1,hearth,2026-03-03 06:00,2026-03-03 07:00,60,117,,
+      H1,hearth,2026-03-03 18:00,2026-03-03 19:00,60,117,,
+      """)
   })
 }

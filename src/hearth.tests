@@ -1,0 +1,62 @@
+// A stove whose heat is written out, for tests of tails and simmers that are far from its usual
+// ones. The air and the sun are simply added to that heat.
+import math { pi }
+import random
+import ./episodes { Episode }
+import ./logs { Reading }
+import ./roster
+import ./units { degree }
+import ./usage
+
+// The stove is `heat` degrees above the air from `lit`, and then falls toward `level`.
+pub data Fire { lit: Int, minutes: Int = 60, heat: Int = 100, half_life: Int = 15, level: Int = 0 }
+
+pub type Rounding = halves | wholes
+
+pub data Hearth {
+  fires: List<Fire> = [],  // in order of time
+  sun: Int = 0,            // degrees that the midday sun adds
+  rounding: Rounding = :halves,
+  noise: F64 = 0.0,   // in degrees
+  interval: Int = 5,  // minutes between readings
+  until: Int = 2 * 1440,
+  seed: Int = 0,
+}
+
+// The first day's three meals, which are doused.
+pub fn usual_fires() -> List<Fire> { [6, 12, 18].map(hour => Fire { lit: hour * 60 }) }
+
+fn daylight(minute: Int) -> F64 { max((F64(minute % 1440 - 390) * pi / 720.0).sin(), 0.0) }
+
+// It's never still for long, so that no logger seems stuck.
+fn air(minute: Int) -> F64 { 15.0 + 12.0 * daylight(minute) + F64(minute / 60 % 2) / 2.0 }
+
+fn Hearth.heat(self, minute: Int) -> F64 {
+  fire = @fires.last_where(fire => fire.lit < minute) else return 0.0
+  falling = max(minute - fire.lit - fire.minutes, 0)
+  F64(fire.level) + F64(fire.heat - fire.level) * F64(0.5).pow(F64(falling) / F64(fire.half_life))
+}
+
+// What the logger reads on a stove with this heat in each minute.
+pub fn Hearth.readings_of(self, heat: fn(Int) -> F64) -> List<Reading> {
+  per_degree = if @rounding is :halves { 2 } else { 1 }
+  var rng = random.new(@seed), readings = List<Reading>()
+  for at in 0..=@until by @interval {
+    celsius = air(at) + F64(@sun) * daylight(at) + heat(at) + @noise * rng.normal()
+    rounded = (celsius * F64(per_degree)).round().to_int() else panic("it's finite")
+    readings.push(Reading { at, temperature: rounded * degree / per_degree })
+  }
+
+  readings
+}
+
+pub fn Hearth.readings(self) -> List<Reading> { @readings_of(minute => @heat(minute)) }
+
+pub fn outdoor() -> List<Reading> { Hearth { until: 3 * 1440 }.readings() }
+
+// The episodes from the second day on.
+pub fn Hearth.later_episodes(self) -> List<Episode> {
+  stove = roster.Stove { line: 2, name: "hearth", kind: :old, log: "" }
+  usage.study(stove, @readings(), outdoor(), 25 * degree).episodes
+    .filter(episode => episode.span.start >= 1440)
+}
