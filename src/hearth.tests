@@ -60,3 +60,27 @@ pub fn Hearth.later_episodes(self) -> List<Episode> {
   usage.study(stove, @readings(), outdoor(), 25 * degree).episodes
     .filter(episode => episode.span.start >= 1440)
 }
+
+pub type Hour = Int where 0 <= it < 24
+type Sun = Int where 0 <= it <= 20
+type Interval = Int where 1 <= it <= 15
+
+pub data Setting { rounding: Rounding, is_noisy: Bool, sun: Sun, interval: Interval, seed: u8 }
+
+// The stove is doused on the first day, and has these fires after that.
+pub fn Setting.hearth(self, fires: [Fire]) -> Hearth {
+  Hearth {
+    fires: usual_fires() + fires,
+    rounding: @rounding,
+    noise: if @is_noisy { 0.15 } else { 0.0 },
+    sun: @sun,
+    interval: @interval,
+    seed: @seed,
+    until: 3 * 1440,
+  }
+}
+
+// Rounding can blur the first few minutes of a slow tail.
+pub fn Setting.is_near(self, found: Int, real: Int) -> Bool {
+  (found - real).abs() <= Int(5).round_up(@interval) + 15
+}
