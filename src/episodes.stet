@@ -2,12 +2,16 @@
 import ./climb
 import ./cooling { HalfLife }
 import ./relighting
+import ./slow_tails
 import ./sunshine { Sunshine, strongest_sun }
 import ./trace { Step }
 import ./units { Minute, Span, Temperature, degree }
 
 // A fire that has given no heat for more minutes than this is out, and the next is a new lighting.
 const longest_lull = 20
+
+// Rounding and the logger's lag can put a knee this many minutes out.
+const knee_blur = 10
 
 // How far a fire must take its stove above what the outdoor air and sunshine explain.
 pub type Margin = Int where 5 * degree <= it <= 1000 * degree
@@ -242,14 +246,13 @@ pub fn find(steps: [Step], behavior: Behavior) -> List<Episode> {
       continue
     }
 
-    (followed, is_cut_short) = follow_fire(steps, caught, behavior)
-    last = before_slow_tail(steps, caught, followed, behavior)
+    (last, is_cut_short) = until_tail(steps, caught, behavior)
     fire = steps[at..last + 1]
     if fire.any(step => is_hot(step, behavior)) {
       spec span = Span { start: steps[at].start, end: steps[last].end }
       proof trace.all_in_order(steps)
       proof all_watched(steps, at, last)
-      proof all_lulls_short(steps, caught, last, followed, behavior)
+      proof all_lulls_short(steps, caught, last, behavior)
       prove if caught != at {
         climbs_to_a_fire(span, steps, behavior.margin, behavior.half_life)
       }
@@ -332,17 +335,11 @@ spec fn has_short_lulls(steps: [Step], after: Int, until: Int, behavior: Behavio
   }
 }
 
-// What `follow_fire` shows by position holds by the clock, however much is then cut off the end.
-proof fn all_lulls_short(
-  steps: [Step],
-  lighting: Int,
-  end: Int,
-  followed: Int,
-  behavior: Behavior,
-) {
-  require trace.are_in_order(steps), 0 <= lighting <= end <= followed < steps.size
+// What `until_tail` shows by position holds by the clock.
+proof fn all_lulls_short(steps: [Step], lighting: Int, end: Int, behavior: Behavior) {
+  require trace.are_in_order(steps), 0 <= lighting <= end < steps.size
   require not is_fireless(steps[lighting], behavior.margin, behavior.half_life)
-  require has_short_lulls(steps, lighting, followed, behavior)
+  require has_short_lulls(steps, lighting, end, behavior)
   claim lulls_are_short(
     steps,
     steps[lighting].start,
@@ -362,8 +359,55 @@ proof fn all_watched(steps: [Step], first: Int, last: Int) {
   if first < last { all_watched(steps, first, last - 1) }
 }
 
-// Returns the last step of the fire that was lit at `lighting`, and whether the readings stopped
+// These steps have no gap and no long lull, and don't end in a tail.
+spec fn is_one_fire(steps: [Step], first: Int, last: Int, behavior: Behavior) -> Bool {
+  trace.is_unbroken(steps, first, last)
+    and has_short_lulls(steps, first, last, behavior)
+    and (last == first or not is_tail(steps[last], behavior.half_life))
+    and (last == first or not is_fireless(steps[last], behavior.margin, behavior.half_life))
+}
+
+fn is_fueled_next(steps: [Step], at: Int, behavior: Behavior) -> Bool {
+  steps.get(at + 1) is some(next)
+    and next.start == steps[at].end
+    and climb.is_fueled(steps, at + 1, behavior.margin)
+}
+
+// Returns the last step of the fire that burns at `from`, and whether the readings stopped
 // before it was known to be out.
+fn until_tail(steps: [Step], from: Int, behavior: Behavior) -> (Int, Bool) {
+  require 0 <= from < steps.size
+  claim is_one_fire(steps, from, result.0, behavior)
+
+  (followed, is_cut_short) = follow_fire(steps, from, behavior)
+  last = before_slow_tail(steps, from, followed, behavior)
+  end = followed + 1 + cooling.tail_after(steps, followed, behavior.margin).size
+  first = long_tail_to(steps, from, end, behavior) else return (last, is_cut_short)
+
+  // Single steps time the end better, unless they've been misled far into the tail.
+  if first > last or steps[last].end - steps[first].start <= knee_blur { return (last, false) }
+  for at in reverse from + 1..first {
+    if phase(steps[at], behavior) is :burning { return (at, false) }
+  }
+
+  (from, false)
+}
+
+// If the fall from the last fuel up to the step at `end` is shaped like a tail, returns that tail's
+// first step.
+fn long_tail_to(steps: [Step], lighting: Int, end: Int, behavior: Behavior) -> Int? {
+  claim if result is some(first) { lighting < first }
+
+  // The step before the fuel shows may hold some of it.
+  unlit = if is_fueled_next(steps, end - 1, behavior) { end - 1 } else { end }
+  var top = unlit
+  while top > lighting + 1 and not climb.is_fueled(steps, top - 1, behavior.margin) { top -= 1 }
+  if top <= lighting { return none }
+  top + try slow_tails.start(steps[top..unlit], behavior.margin, behavior.sunshine)
+}
+
+// Goes a step at a time, by the stove's usual half-life. Returns the last step that looks like
+// burning, and whether the readings stopped before the fire looked to be out.
 fn follow_fire(steps: [Step], lighting: Int, behavior: Behavior) -> (Int, Bool) {
   require 0 <= lighting < steps.size
   claim lighting <= result.0 < steps.size

@@ -5,7 +5,7 @@ import ./trace { Step }
 import ./units { degree }
 
 // A fall that lasts fewer minutes than this is left to the stove's usual half-life.
-const shortest_tail = 40
+pub const shortest_tail = 40
 
 // The fire may have burned into a fall's first minutes, and the logger lags behind it.
 const settling_time = 10

@@ -261,5 +261,6 @@ pub fn lift(steps: [Step], line: Line) -> List<Step> {
     ..step,
     outdoor_before: lifted(step.outdoor_before, line),
     outdoor_after: lifted(step.outdoor_after, line),
+    raised_by: step.raised_by + lifted(step.outdoor_after, line) - step.outdoor_after,
   })
 }

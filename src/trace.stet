@@ -20,6 +20,7 @@ pub data Step {
   stove_after: Temperature,
   outdoor_before: Temperature,
   outdoor_after: Temperature,
+  raised_by: Temperature = 0,  // how much of `outdoor_after` is the line's, and not the air's
 } where start < end, end - start <= longest_step
 
 pub fn Step.minutes(self) -> Int { @end - @start }
@@ -29,6 +30,9 @@ pub fn Step.outdoor_rise(self) -> Int { @outdoor_after - @outdoor_before }
 // How much warmer the stove is than the air outside.
 pub fn Step.excess_before(self) -> Int { @stove_before - @outdoor_before }
 pub fn Step.excess_after(self) -> Int { @stove_after - @outdoor_after }
+
+// How far the stove ends above the real air, whatever its line.
+pub fn Step.height(self) -> Int { @excess_after() + @raised_by }
 
 // A stove in the sun can warm by more than the air does, so twice the outdoor rise is set aside.
 pub fn Step.outpaces_air(self) -> Bool { @rise() > 2 * max(@outdoor_rise(), 0) }
@@ -63,6 +67,7 @@ pub spec fn is_raised(measured: Step, step: Step) -> Bool {
     and (step.stove_before, step.stove_after) == (measured.stove_before, measured.stove_after)
     and step.outdoor_before >= measured.outdoor_before
     and step.outdoor_after >= measured.outdoor_after
+    and step.height() == measured.height()
     and max(step.outdoor_rise(), 0) >= measured.outdoor_rise()
 }
 

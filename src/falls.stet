@@ -1,0 +1,98 @@
+// Measures a fall, which is an unbroken run of steps with no fresh fuel. One step can't show
+// whether a slowly falling stove has a fire in it, since rounding or the weather can hide all that
+// it lost.
+import ./cooling { HalfLife }
+import ./trace { Step }
+import ./units { degree }
+
+pub fn minutes(fall: [Step]) -> Int { fall[fall.size - 1].end - fall[0].start }
+
+// Returns the fewest last steps that take this many minutes.
+pub fn last_minutes(fall: [Step], length: Int) -> [Step]? {
+  last = try fall.last()
+  first = try fall.find_last_where(step => last.end - step.start >= length)
+  fall[first..]
+}
+
+pub fn drop(fall: [Step]) -> Int { fall[0].stove_before - fall[fall.size - 1].stove_after }
+
+pub fn excess_drop(fall: [Step]) -> Int {
+  fall[0].excess_before() - fall[fall.size - 1].excess_after()
+}
+
+// How far the real air rose, whatever the stove's line did.
+pub fn air_rise(fall: [Step]) -> Int {
+  excess_drop(fall) - drop(fall) - (fall[fall.size - 1].raised_by - fall[0].raised_by)
+}
+
+// What the stove would have lost in still weather. One in the sun can gain twice what the air does.
+pub fn own_drop(fall: [Step]) -> Int {
+  has_line = fall[0].raised_by > 0
+  excess_drop(fall) + if has_line { 0 } else { max(air_rise(fall), 0) }
+}
+
+// Whether it lost less than a tail with this half-life does, on top of `warmth` from the sun.
+pub fn is_slower_than(half_life: HalfLife, fall: [Step], warmth: Int) -> Bool {
+  height = fall[0].excess_before() - warmth
+  1000 * own_drop(fall) < height * cooling.loss(half_life, minutes(fall))
+}
+
+// How far the logger's rounding can put a drop out.
+pub fn rounding(fall: [Step]) -> Int {
+  if fall.all(step => step.rise() % degree == 0) { degree } else { degree / 2 }
+}
+
+// A knee is looked for over as many as this many minutes on each side.
+const knee_reach = 45
+
+// A tail only ever slows down, so a fire goes out at a knee, where the stove starts to fall faster.
+// Returns the first step after each knee that shows from the first `count` steps, latest first.
+pub fn knees(fall: [Step], count: Int, margin: Int) -> List<Int> {
+  doubt = rounding(fall) / 2 + degree
+  var found = List<Int>()
+  for at in reverse 1..count {
+    if knee_near(fall, at, margin, doubt) is some(knee) { _ = found.push_unique(knee) }
+  }
+
+  found
+}
+
+fn knee_near(fall: [Step], at: Int, margin: Int, doubt: Int) -> Int? {
+  for reach in 1..=max(knee_reach / fall[at].minutes(), 1) {
+    if not falls_faster(fall, at, reach, margin, doubt) { continue }
+
+    // A knee shows from some way off, and is placed best with as many readings on either side.
+    rough = corner(fall, at, reach)
+    fine = corner(fall, rough, reach)
+    return if falls_faster(fall, fine, reach, margin, doubt) { fine } else { rough }
+  }
+
+  none
+}
+
+// Compares the `reach` steps before `at` with those from it. Both the stove's own readings and its
+// excess have to bend, since a turn in the weather can bend either.
+fn falls_faster(fall: [Step], at: Int, reach: Int, margin: Int, doubt: Int) -> Bool {
+  (before, after) = (fall[..at].last_items(reach), fall[at..].first_items(reach))
+  (early, late) = (minutes(before), minutes(after))
+  bend = min(
+    drop(after) * early - drop(before) * late,
+    excess_drop(after) * early - excess_drop(before) * late,
+  )
+
+  // The reading is more than `doubt` above a straight fall, and half the margin's heat has gone.
+  bend > doubt * (early + late)
+    and 2 * bend * after[0].excess_before() >= margin * excess_drop(after) * early
+}
+
+// Returns the step within `reach` of `at` that starts furthest above a straight fall. A steep line
+// would multiply the outdoor logger's rounding, so this goes by the real air.
+fn corner(fall: [Step], at: Int, reach: Int) -> Int {
+  from = max(at - reach, 0)
+  around = fall[from..min(at + reach, fall.size)]
+  real_drop = drop(around) + air_rise(around)
+  highest = around[..around.size - 1].find_max_by(
+    step => step.height() * minutes(around) + real_drop * step.end
+  )
+  from + 1 + (highest else panic("there's a step on each side"))
+}
