@@ -1237,3 +1237,37 @@ test "a slow tail isn't cooking as the morning warms" with scenarios {
       """)
   })
 }
+
+// H2's log goes on past its last day, and H3's fire is still burning.
+test "a slow tail isn't cooking if the readings stop in it" with scenarios {
+  fires = fires_at([(6, 15), (12, 15), (20, 120)])
+  burning = fires[..2] + [written.Fire { lit: 1200, minutes: 240 }]
+  hearths = [
+    Hearth { fires, until: 1440 },
+    Hearth { fires },
+    Hearth { fires: burning, until: 1440 },
+  ]
+  with_hearths(hearths.map(each => each.readings()), () => {
+    write_file(
+      "trial/stoves.csv",
+      """
+        household,stove,kind,log,last
+        H1,hearth,old,H1.csv,
+        H2,hearth,old,H2.csv,2026-03-02
+        H3,hearth,old,H3.csv,
+        """,
+    )
+    expect run_command("trial --table episodes --csv") == printed("""
+      {episodes_header}
+      H1,hearth,2026-03-02 06:00,2026-03-02 07:00,60,117,,
+      H1,hearth,2026-03-02 12:00,2026-03-02 13:00,60,128,,
+      H1,hearth,2026-03-02 20:00,2026-03-02 21:00,60,116,,
+      H2,hearth,2026-03-02 06:00,2026-03-02 07:00,60,117,,
+      H2,hearth,2026-03-02 12:00,2026-03-02 13:00,60,128,,
+      H2,hearth,2026-03-02 20:00,2026-03-02 21:00,60,116,,
+      H3,hearth,2026-03-02 06:00,2026-03-02 07:00,60,117,,
+      H3,hearth,2026-03-02 12:00,2026-03-02 13:00,60,128,,
+      H3,hearth,2026-03-02 20:00,2026-03-03 00:00,240,116,,readings stop
+      """)
+  })
+}
