@@ -426,7 +426,7 @@ fn follow_fire(steps: [Step], lighting: Int, behavior: Behavior) -> (Int, Bool) 
     }
 
     if steps[at].start != steps[at - 1].end { break }
-    if tail_before(steps, lighting, at, behavior) is not none { return (last, false) }
+    if is_relit(steps, lighting, at, behavior) { return (last, false) }
     match phase(steps[at], behavior) {
       :burning if lull == 0 or is_revival(steps, at, behavior) => {
         last = at
@@ -440,6 +440,13 @@ fn follow_fire(steps: [Step], lighting: Int, behavior: Behavior) -> (Int, Bool) 
   }
 
   (last, true)
+}
+
+// Whether the fire from `lighting` was out by the time that the stove is lit at `at`.
+fn is_relit(steps: [Step], lighting: Int, at: Int, behavior: Behavior) -> Bool {
+  catches_at(steps, at, behavior) is not none
+    and (tail_before(steps, lighting, at, behavior) is not none
+      or long_tail_to(steps, lighting, at, behavior) is not none)
 }
 
 // If the stove is lit at `at` in the tail of the fire from `lighting`, returns that tail's first

@@ -42,6 +42,15 @@ pub fn rounding(fall: [Step]) -> Int {
   if fall.all(step => step.rise() % degree == 0) { degree } else { degree / 2 }
 }
 
+// How much further noise can put it out. A clean fall only speeds up once, so this goes by how much
+// its other steps do, less what rounding explains.
+pub fn noise(fall: [Step]) -> Int {
+  if fall.size < 3 { return 0 }
+  speedups = List.filled_by(fall.size - 1, at => max(fall[at].rise() - fall[at + 1].rise(), 0))
+  usual = speedups.sorted()[..speedups.size - 1].sum() / (speedups.size - 1)
+  4 * max(usual - degree / 4, 0)
+}
+
 // A knee is looked for over as many as this many minutes on each side.
 const knee_reach = 45
 

@@ -1,6 +1,7 @@
 // Tells a tail that fresh fuel cuts short from a fire that was only turned down. The stove's usual
 // half-life can't, since the tail may be far slower, so this goes by the shape of the fall.
 import ./cooling
+import ./falls
 import ./trace { Step }
 import ./units { degree }
 
@@ -8,7 +9,7 @@ import ./units { degree }
 pub const shortest_tail = 40
 
 // The fire may have burned into a fall's first minutes, and the logger lags behind it.
-const settling_time = 10
+pub const settling_time = 10
 
 // Returns the first step of the tail that ends at the fuel in step `relit`. A stove that's heading
 // for less than `margin` above the air has no fire in it.
@@ -32,24 +33,28 @@ pub fn tail_start(steps: [Step], relit: Int, margin: Int) -> Int? {
   if last.end - fall[first].start < shortest_tail { return none }
 
   settled = fall[first..].filter(step => step.start >= fall[first].start + settling_time)
-  is_tail = heads_under(margin, settled) or heads_under(margin, settled[..settled.size - 1])
+  is_tail = [settled.size, settled.size - 1].any(
+    size => heads_under(margin, settled[..size], doubt_in(settled[..size]), falls.drop)
+  )
   if is_tail { top + first } else { none }
+}
+
+// A curve has to show despite the logger's rounding to half a degree, or the noise in a finer one.
+fn doubt_in(fall: [Step]) -> Int {
+  if fall.all(step => step.rise() % (degree / 2) == 0) { degree / 2 } else { degree / 4 }
 }
 
 // A stove falls in proportion to its height above where it will settle. So if that's under `level`,
 // the second half of the fall is the faster for its height above `level`.
-fn heads_under(level: Int, fall: [Step]) -> Bool {
+pub fn heads_under(level: Int, fall: [Step], doubt: Int, drop: fn([Step]) -> Int) -> Bool {
   if fall.size < 2 { return false }
   (early, late) = (fall[..fall.size / 2], fall[fall.size / 2..])
   if area_above(level, early) <= 0 { return false }
 
   // A fall gets no credit for speeding up beyond a tail's pace, as noise or a cloud can make it.
-  early_drop = -early.sum(step => step.rise())
+  early_drop = drop(early)
   tail_drop = early_drop * area_above(0, late) / area_above(0, early)
-  late_drop = min(-late.sum(step => step.rise()), tail_drop)
-
-  // It has to show despite the logger's rounding to half a degree, or the noise in a finer one.
-  doubt = if fall.all(step => step.rise() % (degree / 2) == 0) { degree / 2 } else { degree / 4 }
+  late_drop = min(drop(late), tail_drop)
   (late_drop - doubt) * area_above(level, early) > (early_drop + doubt) * area_above(level, late)
 }
 

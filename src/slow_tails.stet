@@ -9,8 +9,14 @@ import ./units { degree }
 // A stove that nears the margin this slowly for an hour may have a fire in it, even with no knee.
 const standstill: HalfLife = 360
 
+// A slower fall may be a simmer that's drifting down, unless the stove is seen to cool.
+const slowest_tail: HalfLife = 300
+
 // A stove that's this far under the margin isn't only wavering about it.
 const clearance = 3 * degree
+
+// From this many minutes, a fall shows its curve through the weather.
+const long_fall = 120
 
 // Returns the first step of the tail that `fall` ends in, if the readings show that it's one.
 pub fn start(fall: [Step], margin: Int, sunshine: Sunshine) -> Int? {
@@ -27,7 +33,7 @@ pub fn start(fall: [Step], margin: Int, sunshine: Sunshine) -> Int? {
 
   tail = fall[first..last_hot + 1]
   has_cooled = fall[fall.size - 1].excess_after() < margin + warmth - clearance
-  is_tail = keeps_falling(tail, margin) and has_cooled
+  is_tail = keeps_falling(tail, margin) and (has_cooled or ends_out(tail, margin, warmth))
   if is_tail { first } else { none }
 }
 
@@ -38,4 +44,29 @@ fn keeps_falling(fall: [Step], margin: Int) -> Bool {
   }
 
   true
+}
+
+// A stove may cool fast at first and then slowly, so it's enough for the fall's later part to show.
+fn ends_out(fall: [Step], margin: Int, warmth: Int) -> Bool {
+  settled = fall.count(step => step.start < fall[0].start + relighting.settling_time)
+  [settled, max(fall.size / 3, settled), max(fall.size / 2, settled)].any(
+    from => is_out(fall[from..], margin, warmth)
+  )
+}
+
+// The fall slows as a tail does, which a fading simmer's doesn't, and is heading under the margin.
+fn is_out(fall: [Step], margin: Int, warmth: Int) -> Bool {
+  if fall.size < 2 or falls.minutes(fall) < cooling.tail_sample { return false }
+  (early, late) = (fall.first_items(fall.size / 2), fall.last_items(fall.size / 2))
+  doubt = falls.rounding(fall) + falls.noise(fall)
+  if falls.is_slower_than(slowest_tail, fall, warmth)
+      or falls.excess_drop(early) - falls.excess_drop(late) <= doubt {
+    return false
+  }
+
+  // A warming morning holds a tail up, but allowing for that in a short fall loses low simmers.
+  is_long = falls.minutes(fall) >= long_fall
+  relighting.heads_under(margin + warmth, fall, doubt: doubt * 3 / 4, drop: part => {
+    falls.drop(part) + if is_long { 2 * max(falls.air_rise(part), 0) } else { 0 }
+  })
 }
