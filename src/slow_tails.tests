@@ -83,3 +83,24 @@ test "a steep line that outruns the morning sun doesn't turn such a simmer into 
   sunny = Hearth { fires, sun: 20, noise: 0.15, interval: 1, seed: 142, until: 1928 }
   expect sunny.later_episodes().map(episode => episode.span.end) == [1928]
 }
+
+// A short or slow tail that's doused looks just like a simmer that's put out.
+type DousedHalfLife = Int where 30 <= it <= 120
+
+test "nor is it cooking if the stove is doused later on" (
+  setting: Setting,
+  hour: Hour,
+  heat: Heat,
+  half_life: DousedHalfLife,
+  minutes: TailMinutes,
+) {
+  lit = 1455 + hour * 60
+  left =
+    (F64(heat) * F64(0.5).pow(F64(minutes) / F64(half_life))).to_int() else panic("it's finite")
+  fires: List<Fire> = [
+    Fire { lit, heat, half_life },
+    Fire { lit: lit + 60 + minutes, minutes: 0, heat: left, half_life: 10 },
+  ]
+  found = Hearth { ..setting.hearth(fires), sun: 0 }.later_episodes()
+  expect found.size == 1 and setting.is_near(found[0].span.end, lit + 60)
+}
