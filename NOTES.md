@@ -43,6 +43,7 @@ Episodes and meals
 - A fire also ends at its last knee, where the stove starts to fall faster, if the fall from there lasts 40 minutes, goes 3 °C under the margin and never stands still. Standing still is losing under a ninth of its height above the margin in an hour, allowing for twice the outdoor rise. That only moves an end that's over ten minutes too late.
 - A fall of 40 minutes or more that ends in a lighting is a tail if its curve shows that it's heading for less than the margin above the air. Its first ten minutes aren't used to judge that.
 - So is such a fall from a knee, before a lighting or where the readings stop, even if some of its steps are level. It has to slow down as a tail does, at a half-life of at most five hours, in the whole of it or in its last half or two thirds.
+- If 90 minutes or more of such a curve lead up to a knee, it was a tail that was doused there, and not a fire.
 - An episode ends at the last reading before a logger dies, and is noted as `readings stop`, unless the readings already show its tail.
 - A stove that was never seen cooling shows no half-life, and is treated as having one of four hours.
 - An episode joins its household's meal if it's lit less than `--pause` minutes after the latest end of any episode in that meal. So episodes that only touch are separate meals at 0, and one meal from 1. A meal may have any number of pauses, even ones in which a logger was dead.

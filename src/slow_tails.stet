@@ -15,6 +15,9 @@ const slowest_tail: HalfLife = 300
 // A stove that's this far under the margin isn't only wavering about it.
 const clearance = 3 * degree
 
+// A knee is where a tail was doused, and not a fire, if that tail shows for this many minutes.
+const shortest_doused = 90
+
 // From this many minutes, a fall shows its curve through the weather.
 const long_fall = 120
 
@@ -33,8 +36,13 @@ pub fn start(fall: [Step], margin: Int, sunshine: Sunshine) -> Int? {
 
   tail = fall[first..last_hot + 1]
   has_cooled = fall[fall.size - 1].excess_after() < margin + warmth - clearance
-  is_tail = keeps_falling(tail, margin) and (has_cooled or ends_out(tail, margin, warmth))
-  if is_tail { first } else { none }
+  if not keeps_falling(tail, margin) or not (has_cooled or ends_out(tail, margin, warmth)) {
+    return none
+  }
+
+  // One knee can show at several readings in a row.
+  earlier = knees.first_where(knee => 0 <= knee < first - 2) else 0
+  if is_doused(fall[earlier..first], margin, warmth) { earlier } else { first }
 }
 
 fn keeps_falling(fall: [Step], margin: Int) -> Bool {
@@ -50,12 +58,18 @@ fn keeps_falling(fall: [Step], margin: Int) -> Bool {
 fn ends_out(fall: [Step], margin: Int, warmth: Int) -> Bool {
   settled = fall.count(step => step.start < fall[0].start + relighting.settling_time)
   [settled, max(fall.size / 3, settled), max(fall.size / 2, settled)].any(
-    from => is_out(fall[from..], margin, warmth)
+    from => is_out(fall[from..], margin, warmth, allows_for_weather: true)
   )
 }
 
+fn is_doused(fall: [Step], margin: Int, warmth: Int) -> Bool {
+  falls.last_minutes(fall, shortest_doused) is not none
+    and keeps_falling(fall, margin)
+    and is_out(fall, margin, warmth, allows_for_weather: false)
+}
+
 // The fall slows as a tail does, which a fading simmer's doesn't, and is heading under the margin.
-fn is_out(fall: [Step], margin: Int, warmth: Int) -> Bool {
+fn is_out(fall: [Step], margin: Int, warmth: Int, allows_for_weather: Bool) -> Bool {
   if fall.size < 2 or falls.minutes(fall) < cooling.tail_sample { return false }
   (early, late) = (fall.first_items(fall.size / 2), fall.last_items(fall.size / 2))
   doubt = falls.rounding(fall) + falls.noise(fall)
@@ -65,7 +79,7 @@ fn is_out(fall: [Step], margin: Int, warmth: Int) -> Bool {
   }
 
   // A warming morning holds a tail up, but allowing for that in a short fall loses low simmers.
-  is_long = falls.minutes(fall) >= long_fall
+  is_long = allows_for_weather and falls.minutes(fall) >= long_fall
   relighting.heads_under(margin + warmth, fall, doubt: doubt * 3 / 4, drop: part => {
     falls.drop(part) + if is_long { 2 * max(falls.air_rise(part), 0) } else { 0 }
   })
