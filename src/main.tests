@@ -1271,3 +1271,63 @@ test "a slow tail isn't cooking if the readings stop in it" with scenarios {
       """)
   })
 }
+
+// Each fire is the hours from and to which it burns, and the heat that it would settle at. A hot
+// stove cools faster.
+fn heavy_hearth(fires: [(Int, Int, Int)]) -> List<Reading> {
+  var heats: List<F64> = [0.0]
+  for minute in 0..2880 {
+    level = F64(fires.filter(fire => fire.0 <= minute / 60 < fire.1).sum(fire => fire.2))
+    heat = heats[minute]
+    heats.push(heat + (level * (1.0 + level / 300.0) - heat * (1.0 + heat / 300.0)) / 90.0)
+  }
+
+  Hearth {}.readings_of(minute => heats[minute])
+}
+
+const two_meals_a_day: List<(Int, Int, Int)> = [
+  (6, 7, 100),
+  (18, 19, 100),
+  (30, 31, 100),
+  (42, 43, 100),
+]
+
+test "a long simmer after a hard boil is cooking, and that boil's tail alone isn't" with scenarios {
+  boil = two_meals_a_day + [(10, 11, 300)]
+  with_hearths([heavy_hearth(boil + [(11, 14, 80)]), heavy_hearth(boil)], () => {
+    expect run_command("trial --table episodes --csv") == printed("""
+      {episodes_header}
+      H1,hearth,2026-03-02 06:00,2026-03-02 07:00,60,80,,
+      H1,hearth,2026-03-02 10:00,2026-03-02 14:00,240,273,,
+      H1,hearth,2026-03-02 18:00,2026-03-02 19:00,60,80,,
+      H1,hearth,2026-03-03 06:00,2026-03-03 07:00,60,80,,
+      H1,hearth,2026-03-03 18:00,2026-03-03 19:00,60,78,,
+      H2,hearth,2026-03-02 06:00,2026-03-02 07:00,60,80,,
+      H2,hearth,2026-03-02 10:00,2026-03-02 11:00,60,273,,
+      H2,hearth,2026-03-02 18:00,2026-03-02 19:00,60,79,,
+      H2,hearth,2026-03-03 06:00,2026-03-03 07:00,60,80,,
+      H2,hearth,2026-03-03 18:00,2026-03-03 19:00,60,78,,
+      """)
+  })
+}
+
+const one_days_air = """
+  16 15.5 15 14.5 14 13.5 13 15 18 21 23.5 25.5 27 27.5 27 26 24.5 22.5 20.5 19 18 17.5 17 16.5 16
+  """
+
+const boil_simmer_boil = """
+  16 16 16 16 15.5 15.5 15.5 15.5 15.5 15.5 15 15 15 15 15 15 14.5 14.5 14.5 14.5 14.5 14.5 14 14 14
+  14 14 14 13.5 13.5 13.5 13.5 13.5 13.5 13 13 13 13.5 13.5 14 14.5 14.5 15 15.5 16 16.5 17 17.5 18
+  18.5 19 19.5 20 20.5 21 21.5 22 22.5 22.5 23 23.5 24 24 24.5 25 25 25.5 26 26 26.5 26.5 27 27 27
+  27 27.5 27.5 27.5 27.5 27.5 27.5 27.5 27 27 27 27 26.5 26.5 26.5 26 26 26 25.5 25.5 25 25 24.5 24
+  24 23.5 23 23 22.5 90.5 131 155 169.5 178 182.5 141.5 116.5 101.5 92.5 87 83.5 81.5 80.5 79.5 123
+  149 164.5 174 179.5 182.5 116.5 76.5 53 38.5 30 25 21.5 20 18.5 18 17.5 17 17 16.5 16.5 16.5 16.5
+  16.5 16 16 16
+  """
+
+test "a simmer between two boils is one fire, however fast the stove falls to it" with scenarios {
+  with_stove(log_through(boil_simmer_boil, 10), log_through(one_days_air, 60), () => {
+    expect run_command("trial --table meals --csv")
+      == printed("{meals_header}\nH1,2026-03-02 17:00,2026-03-02 20:30,210,new only,jiko")
+  })
+}
