@@ -104,3 +104,27 @@ test "nor is it cooking if the stove is doused later on" (
   found = Hearth { ..setting.hearth(fires), sun: 0 }.later_episodes()
   expect found.size == 1 and setting.is_near(found[0].span.end, lit + 60)
 }
+
+type LowHeat = Int where 55 <= it <= 100
+
+// After less than this, the stove is still settling from the boil.
+type SimmerMinutes = Int where 90 <= it <= 300
+
+// In the morning sun, the knee between a low simmer and a slower tail can be lost in the rounding.
+type KneeHalfLife = Int where 15 <= it <= 150
+
+test "a steady simmer before a slow tail isn't taken for part of it" (
+  setting: Setting,
+  hour: Hour,
+  level: LowHeat,
+  minutes: SimmerMinutes,
+  half_life: KneeHalfLife,
+) {
+  lit = 1455 + hour * 60
+  fires: List<Fire> = [
+    Fire { lit, heat: level + 30, level },
+    Fire { lit: lit + 60 + minutes, minutes: 0, heat: level, half_life },
+  ]
+  found = setting.hearth(fires).later_episodes()
+  expect found.size == 1 and setting.is_near(found[0].span.end, fires[1].lit)
+}
