@@ -120,6 +120,10 @@ fn rounded(minutes: F64) -> HalfLife {
 
 // The steps after the one at `at`, as far as the next fuel or gap.
 pub fn tail_after(steps: [Step], at: Int, margin: Int) -> [Step] {
+  require 0 <= at < steps.size
+  claim trace.is_unbroken(steps, at, at + result.size)
+  claim result == steps[at + 1..at + 1 + result.size]
+
   var end = at + 1
   while end < steps.size
       and steps[end].start == steps[end - 1].end

@@ -2,6 +2,7 @@
 import ./climb
 import ./cooling { HalfLife }
 import ./relighting
+import ./simmers
 import ./slow_tails
 import ./sunshine { Sunshine, strongest_sun }
 import ./trace { Step }
@@ -85,7 +86,25 @@ pub spec fn is_fireless(step: Step, margin: Int, half_life: HalfLife) -> Bool {
   follows_weather(step, margin) or cools_freely(step, margin, half_life)
 }
 
-// Between these times, no run of fireless steps lasts over 20 minutes.
+// The stove stays over 50 °C above the air from the step at `at`, with no gap and no fresh fuel. It
+// then holds up at 55 °C or more, to the logger's half degree.
+spec fn falls_to_a_simmer(steps: [Step], at: Int, margin: Int, half_life: HalfLife) -> Bool {
+  any level in at..steps.size {
+    trace.is_unbroken(steps, at, level)
+      and steps[level].height() >= 5450
+      and not is_tail(steps[level], half_life)
+      and every on in at..level + 1 {
+        steps[on].height() > 5000 and steps[on].excess_after() >= margin and steps[on].rise() < 500
+      }
+  }
+}
+
+spec fn is_out(steps: [Step], at: Int, margin: Int, half_life: HalfLife) -> Bool {
+  is_fireless(steps[at], margin, half_life) and not falls_to_a_simmer(steps, at, margin, half_life)
+}
+
+// Between these times, no run of fireless steps lasts over 20 minutes, unless it's a fall to a
+// simmer.
 pub spec fn lulls_are_short(
   steps: [Step],
   from: Int,
@@ -98,7 +117,7 @@ pub spec fn lulls_are_short(
       if from <= steps[first].start
           and steps[last].end <= to
           and steps[last].end - steps[first].start > 20 {
-        any at in first..last + 1 { not is_fireless(steps[at], margin, half_life) }
+        any at in first..last + 1 { not is_out(steps, at, margin, half_life) }
       }
     }
   }
@@ -156,7 +175,7 @@ pub proof fn is_fire_as_measured(
   claim is_fire(span, measured, margin, half_life)
 
   prove every at in 0..steps.size {
-    if is_fireless(measured[at], margin, half_life) { is_fireless(steps[at], margin, half_life) }
+    if is_out(measured, at, margin, half_life) { is_out(steps, at, margin, half_life) }
   }
 
   prove every from: Int {
@@ -246,7 +265,7 @@ pub fn find(steps: [Step], behavior: Behavior) -> List<Episode> {
       continue
     }
 
-    (last, is_cut_short) = until_tail(steps, caught, behavior)
+    (last, is_cut_short) = whole_fire(steps, caught, behavior)
     fire = steps[at..last + 1]
     if fire.any(step => is_hot(step, behavior)) {
       spec span = Span { start: steps[at].start, end: steps[last].end }
@@ -324,7 +343,7 @@ fn is_mostly_unlit(steps: [Step], at: Int, half_life: HalfLife) -> Bool {
 
 spec fn is_lull(steps: [Step], first: Int, last: Int, behavior: Behavior) -> Bool {
   0 <= first <= last < steps.size
-    and every at in first..last + 1 { is_fireless(steps[at], behavior.margin, behavior.half_life) }
+    and every at in first..last + 1 { is_out(steps, at, behavior.margin, behavior.half_life) }
 }
 
 spec fn has_short_lulls(steps: [Step], after: Int, until: Int, behavior: Behavior) -> Bool {
@@ -335,7 +354,7 @@ spec fn has_short_lulls(steps: [Step], after: Int, until: Int, behavior: Behavio
   }
 }
 
-// What `until_tail` shows by position holds by the clock.
+// What `whole_fire` shows by position holds by the clock.
 proof fn all_lulls_short(steps: [Step], lighting: Int, end: Int, behavior: Behavior) {
   require trace.are_in_order(steps), 0 <= lighting <= end < steps.size
   require not is_fireless(steps[lighting], behavior.margin, behavior.half_life)
@@ -359,6 +378,21 @@ proof fn all_watched(steps: [Step], first: Int, last: Int) {
   if first < last { all_watched(steps, first, last - 1) }
 }
 
+// Returns the last step of the fire that was lit at `lighting`, and whether the readings stopped
+// before it was known to be out.
+fn whole_fire(steps: [Step], lighting: Int, behavior: Behavior) -> (Int, Bool) {
+  require 0 <= lighting < steps.size
+  claim is_one_fire(steps, lighting, result.0, behavior)
+
+  var from = lighting
+  loop {
+    invariant is_one_fire(steps, lighting, from, behavior)
+
+    (last, is_cut_short) = until_tail(steps, from, behavior)
+    from = simmer_after(steps, last, behavior) else return (last, is_cut_short)
+  }
+}
+
 // These steps have no gap and no long lull, and don't end in a tail.
 spec fn is_one_fire(steps: [Step], first: Int, last: Int, behavior: Behavior) -> Bool {
   trace.is_unbroken(steps, first, last)
@@ -367,14 +401,50 @@ spec fn is_one_fire(steps: [Step], first: Int, last: Int, behavior: Behavior) ->
     and (last == first or not is_fireless(steps[last], behavior.margin, behavior.half_life))
 }
 
+// If the fire was only turned down after the step at `last`, returns the last step of its simmer.
+fn simmer_after(steps: [Step], last: Int, behavior: Behavior) -> Int? {
+  require 0 <= last < steps.size
+  claim if result is some(end) { is_one_fire(steps, last, end, behavior) }
+
+  fall = cooling.tail_after(steps, last, behavior.margin)
+  is_refueled = is_fueled_next(steps, last + fall.size, behavior)
+  count = try simmers.end(fall, is_refueled, behavior.margin, behavior.sunshine)
+
+  // Some step near the level's end has to be hot enough, and more than the sun's doing.
+  for at in reverse last + 1..last + 1 + count {
+    if steps[last + count].end - steps[at].end > cooling.tail_sample { break }
+    if is_simmering(steps[at], behavior) {
+      prove every on in last + 1..at + 1 { steps[on] == fall[on - last - 1] }
+      prove every on in last + 1..at + 1 {
+        falls_to_a_simmer(steps, on, behavior.margin, behavior.half_life)
+      }
+
+      return at
+    }
+  }
+
+  none
+}
+
+// The whole level vouches for the step, so unlike `phase` this sets nothing aside for rounding.
+fn is_simmering(step: Step, behavior: Behavior) -> Bool {
+  claim if result {
+    not is_tail(step, behavior.half_life)
+      and not is_fireless(step, behavior.margin, behavior.half_life)
+  }
+
+  step.height() >= simmers.lowest_level
+    and phase(step, behavior) is not :unheated
+    and 2 * cooling.heat(step, behavior.half_life) > step.excess_before() + degree
+}
+
 fn is_fueled_next(steps: [Step], at: Int, behavior: Behavior) -> Bool {
   steps.get(at + 1) is some(next)
     and next.start == steps[at].end
     and climb.is_fueled(steps, at + 1, behavior.margin)
 }
 
-// Returns the last step of the fire that burns at `from`, and whether the readings stopped
-// before it was known to be out.
+// Follows a fire from the step at `from` as `whole_fire` does, but only to its first tail.
 fn until_tail(steps: [Step], from: Int, behavior: Behavior) -> (Int, Bool) {
   require 0 <= from < steps.size
   claim is_one_fire(steps, from, result.0, behavior)

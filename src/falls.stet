@@ -32,9 +32,9 @@ pub fn own_drop(fall: [Step]) -> Int {
 }
 
 // Whether it lost less than a tail with this half-life does, on top of `warmth` from the sun.
-pub fn is_slower_than(half_life: HalfLife, fall: [Step], warmth: Int) -> Bool {
+pub fn is_slower_than(half_life: HalfLife, fall: [Step], warmth: Int, doubt: Int = 0) -> Bool {
   height = fall[0].excess_before() - warmth
-  1000 * own_drop(fall) < height * cooling.loss(half_life, minutes(fall))
+  1000 * (own_drop(fall) + doubt) < height * cooling.loss(half_life, minutes(fall))
 }
 
 // How far the logger's rounding can put a drop out.
@@ -56,8 +56,8 @@ const knee_reach = 45
 
 // A tail only ever slows down, so a fire goes out at a knee, where the stove starts to fall faster.
 // Returns the first step after each knee that shows from the first `count` steps, latest first.
-pub fn knees(fall: [Step], count: Int, margin: Int) -> List<Int> {
-  doubt = rounding(fall) / 2 + degree
+pub fn knees(fall: [Step], count: Int, margin: Int, noise_allowed: Int) -> List<Int> {
+  doubt = rounding(fall) / 2 + degree + noise_allowed
   var found = List<Int>()
   for at in reverse 1..count {
     if knee_near(fall, at, margin, doubt) is some(knee) { _ = found.push_unique(knee) }

@@ -37,7 +37,7 @@ test "so was one that levels off there and is refueled" (
   boil = Fire { lit: pot.lit() + 60 + minutes, heat: pot.boil + 30, half_life: pot.usual }
   found = pot.on(setting, boil).later_episodes()
   expect found.size == 1 and setting.is_near(found[0].span.end, boil.lit + 60)
-  expect found[0].refuelings.size == 1
+  expect not found[0].refuelings.is_empty()
 }
 
 type TailHalfLife = Int where 30 <= it <= 120

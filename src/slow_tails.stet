@@ -30,7 +30,7 @@ pub fn start(fall: [Step], margin: Int, sunshine: Sunshine) -> Int? {
   warmth = sunshine.during(fall[last_hot])
 
   // A knee that may be only noise still counts, since the fire may have burned until then.
-  knees = falls.knees(fall, last_hot + 1, margin)
+  knees = falls.knees(fall, last_hot + 1, margin, noise_allowed: 0)
   first = knees.first_where(knee => 0 <= knee <= last_hot) else 0
   if falls.minutes(fall[first..]) < relighting.shortest_tail { return none }
 
