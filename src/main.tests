@@ -1331,3 +1331,48 @@ test "a simmer between two boils is one fire, however fast the stove falls to it
       == printed("{meals_header}\nH1,2026-03-02 17:00,2026-03-02 20:30,210,new only,jiko")
   })
 }
+
+// The logs below have downloads that overlap.
+fn disagreement(name: Str, minutes: Str, first: Str) -> Text {
+  "stove-meals: {name}: readings disagree by more than 20 °C in {minutes}, first at {first}\n"
+}
+
+test "an idle logger's download under a stove's own is warned of" with scenarios {
+  with_hearths([heavy_hearth(two_meals_a_day) + heavy_hearth([])], () => {
+    expect run_command("trial --table days --csv") == CommandResult {
+      stdout: """
+        household,stove,date,status,observed,minutes
+        H1,hearth,2026-03-02,unused,1440,0
+        H1,hearth,2026-03-03,unused,1440,0
+
+        """,
+      stderr: disagreement("H1.csv", "108 minutes", "2026-03-02 06:15"),
+    }
+  })
+}
+
+const idle_from_ten = """
+  17 17 16.5 16 16 16 15.5 15 15 15 14.5 14 14 14 13.5 13 13 14 15 16.5 18 19.5 21 22 23.5 24.5 25.5
+  26 27 27 27.5 27 27 26.5 26 25 24.5 23.5 22.5 21.5 20.5 20 19 18.5 18 18 17.5 17 17 17 16.5 16 16
+  """
+
+// These come before the stove's first day, differ by just 20 °C, are an error code, and disagree.
+const second_readings = """
+  2026-03-01 22:30,90
+  2026-03-02 03:00,34.5
+  2026-03-02 05:00,-127
+  2026-03-02 09:00:20,31
+  2026-03-02 09:00:40,41.5
+  """
+
+test "only readings that count can disagree, and only by more than 20 °C" with scenarios {
+  log = log_through(idle_from_ten, 30, from: -120) + second_readings
+  with_stove(log, log_through(one_days_air, 60), () => {
+    write_file("trial/stoves.csv", "{dated_header}H1,jiko,new,jiko.csv,2026-03-02,\n")
+    expect run_command("trial --table days --csv") == CommandResult {
+      stdout: "household,stove,date,status,observed,minutes\nH1,jiko,2026-03-02,unused,1440,0\n",
+      stderr: "stove-meals: jiko.csv: left out 1 reading as blank or faulty\n"
+        + disagreement("jiko.csv", "1 minute", "2026-03-02 09:00"),
+    }
+  })
+}
