@@ -1376,3 +1376,41 @@ test "only readings that count can disagree, and only by more than 20 °C" with 
     }
   })
 }
+
+type Slot = Int where 0 <= it < 5
+type Cell = blank | error_code | cool | warm | just_over | hot
+
+table cell_text(cell: Cell) -> Str {
+  :blank      => ""
+  :error_code => "-127"
+  :cool       => "20"
+  :warm       => "40"
+  :just_over  => "40.01"
+  :hot        => "90"
+}
+
+// The logger is placed at 11:52 and removed at 12:03, so only 12:02 and 12:03 count. The outdoor
+// log is the same, and is never warned of.
+test "a stove is warned of exactly the minutes in which readings that count disagree" (
+  rows: List<(Slot, Cell)>,
+) with scenarios {
+  lines = rows.map(((slot, cell)) => "2026-03-02 12:0{slot},{cell_text(cell)}\n")
+  log = "time,celsius\n{lines.join("")}"
+  disputed = [2, 3].filter(minute => {
+    has = [Cell.cool, :warm, :just_over, :hot].map(cell => rows.has((minute, cell)))
+    (has[0] and (has[2] or has[3])) or (has[3] and (has[1] or has[2]))
+  })
+
+  with_stove(log, log, () => {
+    write_file("trial/stoves.csv", "{dated_header}H1,jiko,new,,,\n")
+    write_file("trial/placements.csv", placed([
+      "H1,jiko,jiko.csv,2026-03-02 11:52,2026-03-02 12:03",
+    ]))
+    result = run_command("trial")
+    expect result.exit_code == 0 and result.stderr.count("disagree") == min(disputed.size, 1)
+    if disputed.first() is some(first) {
+      minutes = if disputed.size == 1 { "1 minute" } else { "2 minutes" }
+      expect result.stderr.contains(disagreement("H1's jiko", minutes, "2026-03-02 12:0{first}"))
+    }
+  })
+}
