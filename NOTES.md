@@ -20,6 +20,7 @@
 ## Other rules
 Readings
 - Rows may be in any order. Seconds are dropped, and of several readings in one minute the lowest is kept. Readings under five minutes apart are thinned, except where that would lose observed time.
+- A stove is warned of once if any minute's readings are more than 20 °C apart. That's counted before spikes and stuck runs are dropped. The outdoor log has no such warning.
 - A blank, NA, N/A or NaN is no reading. Nor is one outside 1 to 1,400 °C on a stove, or -20 to 70 °C outdoors, or a lone spike of 20 °C between two like readings under 50 °C. Any other cell that can't be read stops the run, as does a missing file.
 - A logger is dead while it's silent for over 30 minutes or repeats one value for 6 hours, even across a silence. Outdoors, those are 3 hours and 24 hours. No stove is observed while the outdoor logger is dead.
 - A logger that starts or comes back on a hot stove doesn't observe it until it cools or is refueled.

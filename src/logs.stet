@@ -10,6 +10,9 @@ pub table Sensor | lowest: Temperature | highest: Temperature | stuck_hours: Int
   outdoor        | -20 * degree        | 70 * degree          | 24
 }
 
+// Readings in one minute that are further apart than this can't both be right.
+pub const largest_spread = 20 * degree
+
 pub data Reading { at: Minute, temperature: Temperature }
 
 // A row of a logger's file. It has no temperature if that was blank or an error code.
@@ -19,6 +22,7 @@ pub data Log {
   readings: List<Reading>,  // in order of time
   faulty_count: Int,        // readings left out as blank, impossible or lone spikes
   stuck_count: Int,         // readings left out because the logger was stuck
+  disputed: List<Minute>,   // those whose readings disagree, in order
 }
 
 // Each row is read by itself, so dropping some leaves no trace of them in the rest.
@@ -44,6 +48,7 @@ pub fn clean(entries: [Entry], sensor: Sensor) -> Log {
     entries.filter_map(entry => Reading { at: entry.at, temperature: try entry.temperature })
   faulty_count = entries.size - readings.size
   readings.sort_by(reading => (reading.at, reading.temperature))
+  disputed = disputed_minutes(readings)
   readings.dedup_by(reading => reading.at)
   smooth = without_spikes(readings)
   live = without_stuck_runs(smooth, sensor)
@@ -51,7 +56,19 @@ pub fn clean(entries: [Entry], sensor: Sensor) -> Log {
     readings: live,
     faulty_count: faulty_count + readings.size - smooth.size,
     stuck_count: smooth.size - live.size,
+    disputed,
   }
+}
+
+// The readings are in order of time, and then of temperature.
+fn disputed_minutes(readings: [Reading]) -> List<Minute> {
+  var minutes = List<Minute>()
+  for same in readings.chunks_by(reading => reading.at) {
+    spread = same[same.size - 1].temperature - same[0].temperature
+    if spread > largest_spread { minutes.push(same[0].at) }
+  }
+
+  minutes
 }
 
 // Returns none for the ways in which a logger says that it has no reading.

@@ -73,6 +73,13 @@ fn clean_log(name: Str, entries: [Entry], sensor: Sensor) -> List<Reading> {
     )
   }
 
+  if sensor is :stove and log.disputed.first() is some(first) {
+    count = log.disputed.size.with_noun("minute", "minutes")
+    say(
+      "{name}: readings disagree by more than {logs.largest_spread / degree} °C in {count}, first at {units.minute_text(first)}"
+    )
+  }
+
   log.readings
 }
 
