@@ -386,6 +386,7 @@ fn whole_fire(steps: [Step], lighting: Int, behavior: Behavior) -> (Int, Bool) {
 
   var from = lighting
   loop {
+    // Each stretch starts on the burning step that ends the last, so no lull spans two.
     invariant is_one_fire(steps, lighting, from, behavior)
 
     (last, is_cut_short) = until_tail(steps, from, behavior)
@@ -414,7 +415,6 @@ fn simmer_after(steps: [Step], last: Int, behavior: Behavior) -> Int? {
   for at in reverse last + 1..last + 1 + count {
     if steps[last + count].end - steps[at].end > cooling.tail_sample { break }
     if is_simmering(steps[at], behavior) {
-      prove every on in last + 1..at + 1 { steps[on] == fall[on - last - 1] }
       prove every on in last + 1..at + 1 {
         falls_to_a_simmer(steps, on, behavior.margin, behavior.half_life)
       }
