@@ -462,3 +462,31 @@ test "a slow tail ends its fire at whichever reading the stove is lit again" {
   steps = trace.steps(readings, kitchen.readings_through(List.filled(31, 20)))
   expect times(find(steps, light_stove)) == [(0, 10), (relit, 295)]
 }
+
+// After two days of ordinary meals, this returns when each episode of the boil and its simmer ends.
+fn ends_of_a_simmer(kitchen: Kitchen, boil: Int, simmer: Int) -> List<Int> {
+  fires = three_meals(2)
+    + [Fire { start: 3400, end: 3490, power: boil }, Fire { start: 3490, end: 3730, power: simmer }]
+  times(found_in(Kitchen { ..kitchen, fires })).map(((_, end)) => end).filter(end => end > 3400)
+}
+
+test "a heavy stove that's still settling after four hours has leveled off" {
+  expect ends_of_a_simmer(Kitchen { half_life: 77, interval: 4 }, 468, 70) == [3728]
+  expect ends_of_a_simmer(Kitchen { half_life: 75, interval: 2, seed: 20 }, 460, 70) == [3732]
+}
+
+type HardBoil = Int where 250 <= it <= 500
+
+// That's from 63 °C above the air, since the simulated stove loses more when it's hot.
+type HighSimmer = Int where 70 <= it <= 120
+
+test "a long simmer is cooking after a boil that's far hotter than the stove's other fires" (
+  boil: HardBoil,
+  simmer: HighSimmer,
+  half_life: kitchen.HalfLife,
+  interval: kitchen.Interval,
+  seed: u8,
+) {
+  ends = ends_of_a_simmer(Kitchen { half_life, interval, seed }, boil, simmer)
+  expect ends.size == 1 and (ends[0] - 3730).abs() <= Int(5).round_up(interval) + knee_blur
+}
