@@ -41,7 +41,7 @@ Episodes and meals
 - A line that puts a stove at rest over 50 °C above the air has to be followed by night too, from 19:00 to 06:00, if the log has any night. The stove may not be 15 °C under it, or over it for a quarter of the night by what 3 °C outdoors would add, with no fuel since 15:00. After midnight it has to settle within what 2 °C would add, and no more than what 1 °C would add above its lowest of the night.
 - A fire that gives no heat for over 20 minutes is out, and fuel after that is a new lighting, unless it was only turned down. A shorter lull before a refueling counts as cooking. A stove that's under the margin, and warms by at most twice the outdoor rise, gives no heat. A fire that's turned down to a simmer is still cooking.
 - If a stove falls from a fire, levels off 55 °C or more above the real air, and then falls faster or is refueled, the fire was only turned down. The fall, however fast, and the simmer are in its episode. Half a degree is allowed for rounding. The stove has to stay over 50 °C above the air on the way, and clear the margin.
-- A level lasts 20 minutes or more. The stove is level if it falls more slowly than at a half-life of 330 for an hour, or ever since its fire. It's also level if its last half hour has at most two thirds of the pace of the hour before, and its last 20 minutes are slower than a half-life of 200, or of 300 before a refueling.
+- A level lasts 20 minutes or more. The stove is level if it falls more slowly than at a half-life of 330 for an hour, or ever since its fire. It's also level if its last half hour or hour has at most two thirds of the pace of the hour before, and its last 20 minutes are slower than a half-life of 200, or of 300 before a refueling.
 - A fire's last minutes are its tail if they fall at least half as fast as the stove does just after them, even where the stove usually cools much faster.
 - A fire also ends at its last knee, where the stove starts to fall faster, if the fall from there lasts 40 minutes, goes 3 °C under the margin and never stands still. Standing still is losing under a ninth of its height above the margin in an hour, allowing for twice the outdoor rise. That only moves an end that's over ten minutes too late.
 - A fall of 40 minutes or more that ends in a lighting is a tail if its curve shows that it's heading for less than the margin above the air. Its first ten minutes aren't used to judge that.

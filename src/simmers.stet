@@ -61,13 +61,16 @@ fn levels_off(fall: [Step], half_life: HalfLife, margin: Int, sunshine: Sunshine
   warmth = sunshine.during(level[0])
   noise = falls.noise(fall)
   is_flat = falls.is_slower_than(flat, falls.last_minutes(fall, 60) else fall, warmth, noise)
-  (is_flat or (falls.is_slower_than(half_life, level, warmth, noise) and has_slowed(fall)))
-    and slow_tails.start(fall, margin, sunshine) is none
+
+  // A heavy stove slows too little for half an hour to show it.
+  is_settling = falls.is_slower_than(half_life, level, warmth, noise)
+    and (has_slowed(fall, minutes: 30) or has_slowed(fall, minutes: 60))
+  (is_flat or is_settling) and slow_tails.start(fall, margin, sunshine) is none
 }
 
-// Its last half hour has at most two thirds of the pace of the hour before. A slow tail keeps more.
-fn has_slowed(fall: [Step]) -> Bool {
-  late = falls.last_minutes(fall, 30) else return false
+// Its last minutes have at most two thirds of the pace of the hour before. A slow tail keeps more.
+fn has_slowed(fall: [Step], minutes: Int) -> Bool {
+  late = falls.last_minutes(fall, minutes) else return false
   earlier = fall[..fall.size - late.size]
   early = falls.last_minutes(earlier, 60) else earlier
   not early.is_empty()
