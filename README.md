@@ -40,11 +40,17 @@ To see whether the cooking changed, read `change`. A household's day is `compare
 
 A fire has to take its logger 25 °C above what the air and the sun explain. Lower that with `--margin 15` if the loggers sit far from the fire. Raise it if sudden direct sun, which the outdoor logger doesn't see, can heat one by that much. A stove that swings three or more times as far as the outdoor reading has a *steep line*, which is learned from its log, and its fires are measured from that. More than 50 °C above the air is only put down to such a line if the stove follows it by night as well as by day.
 
+If a stove falls from a fire, levels off 55 °C or more above the air, and then falls faster or is refueled, the fire was only turned down. The fall, however fast, and the simmer are in its episode. A fire that went out and was relit without a climb reads the same, and is counted the same.
+
 A climb as slow as 2 °C in ten minutes, beyond twice the outdoor rise, is a lighting at any logging interval if it goes on to more than 50 °C above the air, or above the steep line, and clears the margin.
 
 Warnings go to standard error, and change no table or exit code. They name faulty loggers, rows of placements.csv in which no reading counts, and each stove that rose to more than 50 °C above the real outdoor air on days that are called `unused`. Look at those days in its log, since a fire may have been missed. Last night's tail gives no warning.
 
     stove-meals: tin.csv: rose to more than 50 °C above the outdoor air on 2 unused days, first on 2026-03-02
+
+They also name each stove whose highest and lowest readings in one minute are more than 20 °C apart, as when another logger's download is pasted under its own. The lowest is kept, which can erase the cooking, so mend that log.
+
+    stove-meals: H1.csv: readings disagree by more than 20 °C in 108 minutes, first at 2026-03-02 06:15
 
 It exits with 1 for a trial that can't be read, 2 for a wrong option and 3 if output was lost.
 
@@ -97,15 +103,15 @@ These are refused, with the file and the line:
 A missing log stops the run, and so does a cell that can't be read, even one from the office.
 
 ## What's proved
-The proofs start from the cleaned readings, so they say nothing of one that was dropped as faulty. Readings under five minutes apart are thinned first, except for the warning. That a sharp climb is found, that time is observed, and the rules on placements, meals and shares are each proved of one stage, and passing its results on is only tested. The proofs don't rule out a crash.
+The proofs start from the cleaned readings, so they say nothing of one that was dropped as faulty. Readings under five minutes apart are thinned first, except for the warning of hot days. That a sharp climb is found, that time is observed, and the rules on placements, meals and shares are each proved of one stage, and passing its results on is only tested. The proofs don't rule out a crash.
 
-**That a tail is never cooking is only partly proved.** The proofs go by the stove's learned half-life, and take that as given, along with what such a stove loses between readings. A tail that's far slower isn't covered, and can be counted for hours: see "Where it can still be wrong".
+**That a tail is never cooking is only partly proved.** The proofs go by the stove's learned half-life, and take that as given, along with what such a stove loses between readings. A tail that's far slower is told from a simmer by its shape, which is only tested, and has the limits in "Where it can still be wrong".
 
 Episodes:
 - A stove whose readings are exactly a constant plus 1, 2 or any whole number up to 10 times the outdoor temperature, as interpolated from its log, has no episodes at any margin. It has to have been seen steady or rising at two outdoor temperatures that are 1 °C or more apart.
 - Every episode starts with the stove warming by more than twice what the outdoor air did, and takes it the margin above the air.
 - An episode never ends in a tail of the stove's usual speed. Between its last two readings, the stove lost less than half of what its half-life would take.
-- No episode holds more than 20 minutes in a row of weather or tail, or ends on either. Weather is staying under the margin and warming by at most twice the outdoor rise. A tail here is falling as fast as the half-life would have it in air that's the margin warmer. The exception is a slow opening climb to over 50 °C above the air, which still never goes over 20 minutes without warming that isn't weather.
+- No episode holds more than 20 minutes in a row of weather or tail, or ends on either. Weather is staying under the margin and warming by at most twice the outdoor rise. A tail here is falling as fast as the half-life would have it in air that's the margin warmer. There are two exceptions. One is a slow opening climb to over 50 °C above the air, which still never goes over 20 minutes without warming that isn't weather. The other is a fall to a simmer. That stays over 50 °C above the air and clears the margin, with no gap and no rise of 5 °C between readings, until a reading of 54½ °C or more above the air at which the stove isn't in a tail of its usual speed. That it has really leveled off there is only tested.
 - A stove's episodes never overlap, and never span a gap in the readings.
 - A sharp climb is in an episode, unless the very next climb has over twice its heat. Sharp means 6 °C between two readings, beyond twice the outdoor rise, to 1 °C beyond the margin and the sunshine. For a stove with a steep line, read that line for the outdoor temperature. This takes the learned sunshine and line as given, and uses the program's own measure of heat. Finding any other fire, and how long an episode lasts, are only tested.
 
@@ -136,7 +142,7 @@ Shares:
 
 ## What's only tested
 These are tested on simulated stoves, and never on real logs:
-- Reading the files, and dropping blanks, error codes, spikes and a stuck logger's readings. Interpolating the outdoor temperature, which is only proved to lie between the readings on either side.
+- Reading the files, dropping blanks, error codes, spikes and a stuck logger's readings, and warning of readings that disagree. Interpolating the outdoor temperature, which is only proved to lie between the readings on either side.
 - Reading dates and placements, the other refusals, and giving each row's readings to its stove. A made-up trial whose loggers go round the stoves, and read nonsense in between, gives the same tables as logs that were cut and pasted by hand.
 - Learning the half-life and the sunshine, and working out what a stove loses with no fire.
 - That sunshine isn't cooking when a stove follows the air less than exactly, or is also used. With hourly outdoor readings and cloud that changes by the hour, that's tested for idle stoves at up to 10 times the outdoor swing, and for used ones in up to 40 °C of sun. With cloud that changes between readings, it's tested up to 6 times on an idle stove, 4 times on a light one in use, and 21 °C of sun.
@@ -145,6 +151,8 @@ These are tested on simulated stoves, and never on real logs:
 - That a fire which burns through the warm hours isn't learned as weather, from 60 °C above the air, or 75 °C on the heaviest stoves, and from 70 °C in up to 20 °C of sun. That's tested for four working days: 06:00 to 21:00, 07:00 to 18:00, 08:00 to 20:00 and 10:00 to 15:00.
 - That a slow climb to 60 °C or more above the air is one fire, timed to within a reading, with readings 1 to 15 minutes apart.
 - That a tail is cut out when the stove is relit, after 70 minutes or more with a half-life of up to 50, and after 40 on a clean log. A simmer in its place, at 55 °C or more above the air, stays in.
+- That a slow tail isn't cooking on a stove that's usually doused. If the stove is seen to cool, that's tested up to a half-life of 180, at any hour, in up to 20 °C of sun, and with readings to half or whole degrees and 0.15 °C of noise. If the readings stop, or it's lit again or doused, that's after three hours, in the shade and up to a half-life of 120.
+- That a simmer of three hours or more, at 55 °C or more above the air, is cooking however fast the stove falls to it, and that a hot tail which never levels off isn't. That a fire which is still settling to a simmer keeps `readings stop`.
 - That a stove with working loggers gets complete days, and that no two loggers share a file.
 - Passing each stove's results to its household and to the tables, dividing days into weeks, passing `--pause` on, keeping households' meals apart, labeling and counting meals, and the printed tables. These are compared with plain models.
 
@@ -158,8 +166,9 @@ Sunshine can pass for cooking:
 - So can a stove that the weather takes more than 50 °C above the air, if it has no line. It may have none if it sits at the air's temperature by night, lags the air by 20 minutes or more, or burns through the small hours of most nights.
 
 So can other things:
-- A tail that's far slower than the stove's usual one can be counted for hours, if the morning is warming as it falls, or if the readings stop before it's over. REVIEWS.md has a case of each.
-- A slow tail is counted if the stove usually cools much faster, and is lit again before the readings can tell the tail from the start of a simmer. The two fires are then one episode. Telling them apart takes a fall of at least 40 minutes and four readings, with more curve in it than rounding or noise could give. From 100 °C above the air, with readings to half a degree, that's about 40 minutes at a half-life of 50, an hour at 90 and 70 minutes at 120. A cooler stove, or one in the sun, needs longer.
+- A fall can be too short, slow or noisy to tell a tail from a simmer. It's then judged by the stove's usual half-life, so a tail that's far slower is counted. That happens if the readings stop, or the stove is lit again or doused, too soon. The episode then has `readings stop`, or the two fires are one. Telling them apart takes a fall of at least 40 minutes and four readings, with more curve in it than rounding or noise could give. From 100 °C above the air, with readings to half a degree, that's about 40 minutes at a half-life of 50, an hour at 90 and 90 minutes at 120. At 180 or 240 it's up to three hours, and a tail that's doused needs at least 90 minutes. Whole degrees, a cooler stove or the morning sun can take an hour or two more, and a half-life of over five hours never shows. With 0.5 °C of noise or more, even a slow tail that's left to cool can be counted for hours.
+- A tail that slows to a half-life of about four hours while it's still 55 °C above the air can pass for a level, if the stove is then doused or lit again. So can a faster one with 0.5 °C of noise or more.
+- A logger at the top of its range counts the tail as cooking until it reads lower. With one that tops out at 85 °C, a fire of 40 minutes got 75.
 - All of a stove's loggers share one half-life, sunshine and line, so put each in the same spot. One that reads much hotter than the last, or takes over ten minutes to warm up, can look like a lighting or a refueling at the swap.
 - One faulty reading in a warm tail is a short episode, and so are two hot ones in a row on a cold stove. A logger that sticks on a hot value for under six hours is cooking for that long. These aren't taken for faults, since a short flare or a logger at the top of its range looks the same.
 
@@ -168,6 +177,8 @@ Cooking can be missed, and its day may then be called `unused`:
 - A long fire that's under about 50 °C above the air, at the same hours every day, is mostly learned as sunshine. Put the logger nearer the fire.
 - A hotter one can be missed on a heavy stove, with a half-life of an hour or more. If it warms with the morning and its tail falls with the evening air, it does follow the outdoor reading by night and day, and gets a steep line. That was seen at up to about 100 °C above the air, mostly for fires that end between 14:00 and 17:00.
 - A fire that never warms its logger by 2 °C in ten minutes isn't seen being lit, however hot it gets. One that stays within 50 °C of the air needs 1.5 °C between readings too, since sunshine looks like anything slower. A slow climb that stalls for over 20 minutes, or more than doubles its pace, before it gets that hot is dated from where it picks up.
-- A simmer within about 20 °C of the margin can be cut short, and a fire that's left to die down is a tail, so it ends soon after it starts to fade.
+- A simmer that the stove falls to as fast as in a tail is lost unless it levels off, at 55 °C or more above the air, for at least 20 minutes. Leveling off is slowing to a loss of about a fifth of that height an hour, or an eighth before a refueling, which can take a heavy stove three or four hours after a hard boil. It's lost too if the readings stop in it, and a steep line can hide a level that's only just hot enough.
+- A simmer within about 20 °C of the margin can be cut short, or taken whole for a slow tail. A fire that's left to die down is a tail, so it ends soon after it starts to fade. A simmer that fades by a quarter or more in two or three hours can be taken for one.
+- A fire that's lit in the day's last half hour, just as the outdoor log ends, leaves its day `unused` with no warning.
 
 A counted day may lack half an hour, even in mid-fire, and is still compared. The cooking that was missed can then show in `change`.

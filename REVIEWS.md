@@ -1,4 +1,5 @@
 # Reviews
+Each review is of the commit that it names. The bugs below have since been mended, except for the fire just after the outdoor log ends.
 
 ## 2027-01-07, at 8cb0a71
 A second look at the same code, where the review below didn't go. Four more bugs, and none gives a warning. The program wasn't changed, so the two below are still open too.
