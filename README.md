@@ -177,7 +177,7 @@ Cooking can be missed, and its day may then be called `unused`:
 - A long fire that's under about 50 °C above the air, at the same hours every day, is mostly learned as sunshine. Put the logger nearer the fire.
 - A hotter one can be missed on a heavy stove, with a half-life of an hour or more. If it warms with the morning and its tail falls with the evening air, it does follow the outdoor reading by night and day, and gets a steep line. That was seen at up to about 100 °C above the air, mostly for fires that end between 14:00 and 17:00.
 - A fire that never warms its logger by 2 °C in ten minutes isn't seen being lit, however hot it gets. One that stays within 50 °C of the air needs 1.5 °C between readings too, since sunshine looks like anything slower. A slow climb that stalls for over 20 minutes, or more than doubles its pace, before it gets that hot is dated from where it picks up.
-- A simmer that the stove falls to as fast as in a tail is lost unless it levels off, at 55 °C or more above the air, for at least 20 minutes. Leveling off is slowing to a loss of about a fifth of that height an hour, or an eighth before a refueling, which can take a heavy stove three or four hours after a hard boil. It's lost too if the readings stop in it, and a steep line can hide a level that's only just hot enough.
+- A simmer that the stove falls to as fast as in a tail is lost unless it levels off, at 55 °C or more above the air, for at least 20 minutes. Leveling off is slowing to a loss of about a fifth of that height an hour, or an eighth before a refueling, which can take a heavy stove three or four hours after a hard boil. If the readings stop in such a level, the episode ends where the fall began, with no note, since a logger that sticks looks the same. A steep line can hide a level that's only just hot enough.
 - A simmer within about 20 °C of the margin can be cut short, or taken whole for a slow tail. A fire that's left to die down is a tail, so it ends soon after it starts to fade. A simmer that fades by a quarter or more in two or three hours can be taken for one.
 - A fire that's lit in the day's last half hour, just as the outdoor log ends, leaves its day `unused` with no warning.
 
