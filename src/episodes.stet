@@ -1,6 +1,10 @@
 // Finds each time that a stove was lit, when it was refueled, and when the cooking ended.
+import ./behavior { Behavior, Margin }
 import ./climb
 import ./cooling { HalfLife }
+import ./fire_rules {
+  has_short_lulls, is_blaze, is_fire, is_fireless, is_lull, is_one_fire, is_tail,
+}
 import ./relighting
 import ./simmers
 import ./slow_tails
@@ -13,12 +17,6 @@ const longest_lull = 20
 
 // Rounding and the logger's lag can put a knee this many minutes out.
 const knee_blur = 10
-
-// How far a fire must take its stove above what the outdoor air and sunshine explain.
-pub type Margin = Int where 5 * degree <= it <= 1000 * degree
-
-// What's known of one stove.
-pub data Behavior { margin: Margin, half_life: HalfLife, sunshine: Sunshine = Sunshine {} }
 
 pub data Episode {
   span: Span,
@@ -56,171 +54,9 @@ fn is_hot(step: Step, behavior: Behavior) -> Bool {
   step.excess_after() - behavior.sunshine.during(step) >= behavior.margin
 }
 
-// The stove warmed, and by more than twice what the outdoor air did.
-spec fn outpaces_weather(step: Step) -> Bool {
-  rise = step.stove_after - step.stove_before
-  rise > 0 and rise > 2 * (step.outdoor_after - step.outdoor_before)
-}
-
-// The stove lost at least half of what it would have lost with no fire.
-spec fn is_tail(step: Step, half_life: HalfLife) -> Bool {
-  fall = step.stove_before - step.stove_after
-  free_fall =
-    (step.stove_before - step.outdoor_before) * cooling.loss(half_life, step.end - step.start)
-  2 * 1000 * fall >= free_fall
-}
-
-// The stove stayed close to the air, and warmed no faster than the weather can explain.
-spec fn follows_weather(step: Step, margin: Int) -> Bool {
-  step.stove_after - step.outdoor_after < margin and not outpaces_weather(step)
-}
-
-// The stove did no better than one with no fire would in air that's `margin` warmer.
-spec fn cools_freely(step: Step, margin: Int, half_life: HalfLife) -> Bool {
-  fall = step.stove_before - step.stove_after
-  above = step.stove_before - step.outdoor_before - margin
-  1000 * fall >= above * cooling.loss(half_life, step.end - step.start)
-}
-
-pub spec fn is_fireless(step: Step, margin: Int, half_life: HalfLife) -> Bool {
-  follows_weather(step, margin) or cools_freely(step, margin, half_life)
-}
-
-// The stove stays over 50 °C above the air from the step at `at`, with no gap and no fresh fuel. It
-// then holds up at 55 °C or more, to the logger's half degree.
-spec fn falls_to_a_simmer(steps: [Step], at: Int, margin: Int, half_life: HalfLife) -> Bool {
-  any level in at..steps.size {
-    trace.is_unbroken(steps, at, level)
-      and steps[level].height() >= 5450
-      and not is_tail(steps[level], half_life)
-      and every on in at..level + 1 {
-        steps[on].height() > 5000 and steps[on].excess_after() >= margin and steps[on].rise() < 500
-      }
-  }
-}
-
-spec fn is_out(steps: [Step], at: Int, margin: Int, half_life: HalfLife) -> Bool {
-  is_fireless(steps[at], margin, half_life) and not falls_to_a_simmer(steps, at, margin, half_life)
-}
-
-// Between these times, no run of fireless steps lasts over 20 minutes, unless it's a fall to a
-// simmer.
-pub spec fn lulls_are_short(
-  steps: [Step],
-  from: Int,
-  to: Int,
-  margin: Int,
-  half_life: HalfLife,
-) -> Bool {
-  every first in 0..steps.size {
-    every last in first..steps.size {
-      if from <= steps[first].start
-          and steps[last].end <= to
-          and steps[last].end - steps[first].start > 20 {
-        any at in first..last + 1 { not is_out(steps, at, margin, half_life) }
-      }
-    }
-  }
-}
-
-// The span opens with a climb to over 50 °C above the air, and its lulls are short from there.
-spec fn climbs_to_a_fire(span: Span, steps: [Step], margin: Int, half_life: HalfLife) -> Bool {
-  any first in 0..steps.size {
-    any top in first..steps.size {
-      steps[first].start == span.start
-        and steps[top].end <= span.end
-        and steps[top].stove_after - steps[top].outdoor_after > 5000
-        and climb.keeps_climbing(steps, first, top, margin)
-        and lulls_are_short(steps, steps[top].start, span.end, margin, half_life)
-    }
-  }
-}
-
-// Rules 1 and 2, of one episode from its first step to its last.
-pub spec fn is_fire(span: Span, steps: [Step], margin: Int, half_life: HalfLife) -> Bool {
-  // It never starts with warming that follows the outdoor reading.
-  starts = any step in steps { step.start == span.start and outpaces_weather(step) }
-
-  // It takes the stove the margin above the air.
-  gets_hot = any step in steps {
-    span.start < step.end <= span.end and step.stove_after - step.outdoor_after >= margin
-  }
-
-  // It never ends part of the way down a tail, or on the weather.
-  ends = any step in steps {
-    step.end == span.end
-      and not is_tail(step, half_life)
-      and not is_fireless(step, margin, half_life)
-  }
-
-  // Neither of those fills more than a short lull in its middle, and no gap in the log does.
-  stays_lit = lulls_are_short(steps, span.start, span.end, margin, half_life)
-    or climbs_to_a_fire(span, steps, margin, half_life)
-  starts
-    and gets_hot
-    and ends
-    and stays_lit
-    and every minute in span.start..span.end { trace.is_watched(steps, minute) }
-}
-
-// Raising the air only makes it harder to be a fire.
-pub proof fn is_fire_as_measured(
-  span: Span,
-  measured: [Step],
-  steps: [Step],
-  margin: Int,
-  half_life: HalfLife,
-) {
-  require trace.are_raised(measured, steps), is_fire(span, steps, margin, half_life)
-  claim is_fire(span, measured, margin, half_life)
-
-  prove every at in 0..steps.size {
-    if is_out(measured, at, margin, half_life) { is_out(steps, at, margin, half_life) }
-  }
-
-  prove every from: Int {
-    if lulls_are_short(steps, from, span.end, margin, half_life) {
-      lulls_are_short(measured, from, span.end, margin, half_life)
-    }
-  }
-
-  prove every first in 0..steps.size {
-    every top in first..steps.size {
-      if climb.keeps_climbing(steps, first, top, margin) {
-        climb.keeps_climbing(measured, first, top, margin)
-      }
-    }
-  }
-
-  prove if climbs_to_a_fire(span, steps, margin, half_life) {
-    climbs_to_a_fire(span, measured, margin, half_life)
-  }
-
-  prove every minute in span.start..span.end { trace.is_watched(measured, minute) }
-}
-
-// The stove climbed 6 °C more than the weather explains, to a degree beyond the margin.
-spec fn is_blaze(step: Step, behavior: Behavior) -> Bool {
-  weather = 2 * max(step.outdoor_after - step.outdoor_before, 0)
-  unlit = max(step.outdoor_before, step.outdoor_after) + behavior.sunshine.during(step)
-  step.stove_after - step.stove_before >= weather + 600
-    and step.stove_after >= unlit + behavior.margin + 100
-}
-
 spec fn is_in_one(step: Step, episodes: [Episode]) -> Bool {
   any episode in episodes {
     episode.span.start <= step.start and step.end <= episode.span.end
-  }
-}
-
-// The span starts with fresh fuel, and the log has no gap in it.
-pub spec fn is_lit_in_view(span: Span, steps: [Step], margin: Int) -> Bool {
-  any first in 0..steps.size {
-    any last in first..steps.size {
-      (span.start, span.end) == (steps[first].start, steps[last].end)
-        and trace.is_unbroken(steps, first, last)
-        and climb.is_fueled(steps, first, margin)
-    }
   }
 }
 
@@ -231,7 +67,9 @@ pub fn find(steps: [Step], behavior: Behavior) -> List<Episode> {
     is_fire(episode.span, steps, behavior.margin, behavior.half_life)
   }
 
-  claim every episode in result { is_lit_in_view(episode.span, steps, behavior.margin) }
+  claim every episode in result {
+    fire_rules.is_lit_in_view(episode.span, steps, behavior.margin)
+  }
 
   // A stove that stays close to the outdoor temperature is never cooking.
   claim if steps.all(step => step.stove_after - step.outdoor_after < behavior.margin) {
@@ -270,10 +108,10 @@ pub fn find(steps: [Step], behavior: Behavior) -> List<Episode> {
     if fire.any(step => is_hot(step, behavior)) {
       spec span = Span { start: steps[at].start, end: steps[last].end }
       proof trace.all_in_order(steps)
-      proof all_watched(steps, at, last)
-      proof all_lulls_short(steps, caught, last, behavior)
+      proof fire_rules.all_watched(steps, at, last)
+      proof fire_rules.all_lulls_short(steps, caught, last, behavior)
       prove if caught != at {
-        climbs_to_a_fire(span, steps, behavior.margin, behavior.half_life)
+        fire_rules.climbs_to_a_fire(span, steps, behavior.margin, behavior.half_life)
       }
 
       prove is_fire(span, steps, behavior.margin, behavior.half_life)
@@ -297,7 +135,7 @@ fn catches_at(steps: [Step], at: Int, behavior: Behavior) -> Int? {
   require 0 <= at < steps.size
   claim if result is some(caught) {
     trace.is_unbroken(steps, at, caught)
-      and outpaces_weather(steps[at])
+      and fire_rules.outpaces_weather(steps[at])
       and climb.is_fueled(steps, at, behavior.margin)
       and not is_tail(steps[caught], behavior.half_life)
       and not is_fireless(steps[caught], behavior.margin, behavior.half_life)
@@ -341,43 +179,6 @@ fn is_mostly_unlit(steps: [Step], at: Int, half_life: HalfLife) -> Bool {
     and 2 * cooling.heat(steps[at], half_life) < cooling.heat(next, half_life)
 }
 
-spec fn is_lull(steps: [Step], first: Int, last: Int, behavior: Behavior) -> Bool {
-  0 <= first <= last < steps.size
-    and every at in first..last + 1 { is_out(steps, at, behavior.margin, behavior.half_life) }
-}
-
-spec fn has_short_lulls(steps: [Step], after: Int, until: Int, behavior: Behavior) -> Bool {
-  every first in after + 1..until + 1 {
-    every last in first..until + 1 {
-      if is_lull(steps, first, last, behavior) { steps[last].end - steps[first].start <= 20 }
-    }
-  }
-}
-
-// What `whole_fire` shows by position holds by the clock.
-proof fn all_lulls_short(steps: [Step], lighting: Int, end: Int, behavior: Behavior) {
-  require trace.are_in_order(steps), 0 <= lighting <= end < steps.size
-  require not is_fireless(steps[lighting], behavior.margin, behavior.half_life)
-  require has_short_lulls(steps, lighting, end, behavior)
-  claim lulls_are_short(
-    steps,
-    steps[lighting].start,
-    steps[end].end,
-    behavior.margin,
-    behavior.half_life,
-  )
-
-  trace.all_in_order(steps)
-}
-
-proof fn all_watched(steps: [Step], first: Int, last: Int) {
-  require trace.is_unbroken(steps, first, last)
-  claim every minute in steps[first].start..steps[last].end { trace.is_watched(steps, minute) }
-  decreases last - first
-
-  if first < last { all_watched(steps, first, last - 1) }
-}
-
 // Returns the last step of the fire that was lit at `lighting`, and whether the readings stopped
 // before it was known to be out.
 fn whole_fire(steps: [Step], lighting: Int, behavior: Behavior) -> (Int, Bool) {
@@ -394,14 +195,6 @@ fn whole_fire(steps: [Step], lighting: Int, behavior: Behavior) -> (Int, Bool) {
   }
 }
 
-// These steps have no gap and no long lull, and don't end in a tail.
-spec fn is_one_fire(steps: [Step], first: Int, last: Int, behavior: Behavior) -> Bool {
-  trace.is_unbroken(steps, first, last)
-    and has_short_lulls(steps, first, last, behavior)
-    and (last == first or not is_tail(steps[last], behavior.half_life))
-    and (last == first or not is_fireless(steps[last], behavior.margin, behavior.half_life))
-}
-
 // If the fire was only turned down after the step at `last`, returns the last step of its simmer.
 fn simmer_after(steps: [Step], last: Int, behavior: Behavior) -> Int? {
   require 0 <= last < steps.size
@@ -416,7 +209,7 @@ fn simmer_after(steps: [Step], last: Int, behavior: Behavior) -> Int? {
     if steps[last + count].end - steps[at].end > cooling.tail_sample { break }
     if is_simmering(steps[at], behavior) {
       prove every on in last + 1..at + 1 {
-        falls_to_a_simmer(steps, on, behavior.margin, behavior.half_life)
+        fire_rules.falls_to_a_simmer(steps, on, behavior.margin, behavior.half_life)
       }
 
       return at
@@ -585,7 +378,7 @@ fn refuelings(fire: [Step]) -> List<Minute> {
 pub fn detect(steps: [Step], margin: Margin, learned: HalfLife?, is_lifted: Bool) -> List<Episode> {
   proved require trace.are_in_order(steps)
   claim units.are_apart(result.map(episode => episode.span))
-  claim every episode in result { is_lit_in_view(episode.span, steps, margin) }
+  claim every episode in result { fire_rules.is_lit_in_view(episode.span, steps, margin) }
   claim every episode in result {
     is_fire(episode.span, steps, margin, learned else cooling.assumed_half_life)
   }

@@ -5,7 +5,7 @@ import cli
 import io
 import printf
 import system
-import ./episodes { Margin }
+import ./behavior { Margin }
 import ./input { Mistake }
 import ./logs { Entry, Reading, Sensor }
 import ./meals { Pause }

@@ -1,8 +1,10 @@
 // What the logs show of each stove, once the readings themselves are no longer needed.
+import ./behavior { Margin }
 import ./climb
 import ./cooling { HalfLife }
 import ./days { Diary }
-import ./episodes { Episode, Margin }
+import ./episodes { Episode }
+import ./fire_rules
 import ./hot_days
 import ./logs { Reading }
 import ./meals { Burn, Meal, Pause }
@@ -48,7 +50,7 @@ pub fn study(stove: Stove, readings: [Reading], outdoor: [Reading], margin: Marg
   // No episode is only weather or a tail, by the outdoor log's own temperatures.
   claim every episode in result.episodes {
     half_life = result.half_life else cooling.assumed_half_life
-    episodes.is_fire(episode.span, trace.steps(readings, outdoor), margin, half_life)
+    fire_rules.is_fire(episode.span, trace.steps(readings, outdoor), margin, half_life)
   }
 
   // A stove that only follows the outdoor reading is never cooking, at up to ten times its swing.
@@ -114,9 +116,9 @@ pub fn study(stove: Stove, readings: [Reading], outdoor: [Reading], margin: Marg
   spec used_half_life = half_life else cooling.assumed_half_life
   prove trace.are_raised(measured, steps)
   prove every episode in found {
-    episodes.is_fire(episode.span, measured, margin, used_half_life)
+    fire_rules.is_fire(episode.span, measured, margin, used_half_life)
   } by {
-    episodes.is_fire_as_measured(episode.span, measured, steps, margin, used_half_life)
+    fire_rules.is_fire_as_measured(episode.span, measured, steps, margin, used_half_life)
   }
 
   // A stove on a steep line never gets hot, and one on a gentle line never outpaces the weather.
@@ -130,7 +132,7 @@ pub fn study(stove: Stove, readings: [Reading], outdoor: [Reading], margin: Marg
     }
 
     if found.first() is some(episode) {
-      prove episodes.is_fire(episode.span, measured, margin, used_half_life)
+      prove fire_rules.is_fire(episode.span, measured, margin, used_half_life)
       prove false
     }
   }
@@ -200,7 +202,7 @@ fn observed(steps: [Step], margin: Margin) -> List<Span> {
   proved require trace.are_in_order(steps)
   claim units.are_apart(result)
   claim every span: Span {
-    if episodes.is_lit_in_view(span, steps, margin) {
+    if fire_rules.is_lit_in_view(span, steps, margin) {
       every minute in span.start..span.end { units.covers(result, minute) }
     }
   }
