@@ -1,5 +1,5 @@
 // Learns how fast a stove cools once its fire is out.
-import ./climb
+import ./fuel
 import ./trace { Step }
 import ./units { degree }
 
@@ -17,8 +17,6 @@ pub const tail_sample = 30
 
 // The weather sways a tail that's under both this and a quarter of its peak.
 const cool_end = 25 * degree
-
-pub const smallest_flare = 5 * degree
 
 // Thousandths of a stove's excess.
 pub type Loss = Int where 1 <= it <= 1000
@@ -46,30 +44,6 @@ pub fn holds_up(step: Step, half_life: HalfLife) -> Bool {
   step.rise() >= 0 or 2 * least_heat(step, half_life) > step.excess_before()
 }
 
-// Whether the stove climbs faster than the weather can explain. A stove in the sun can warm by more
-// than the air does, so twice the outdoor rise is set aside.
-pub fn is_surge(step: Step) -> Bool {
-  unexplained = step.rise() - 2 * max(step.outdoor_rise(), 0)
-
-  // That's at least 1.5 °C, which noise seldom gives, and 1 °C in every five minutes.
-  2 * unexplained >= 3 * degree and 5 * unexplained >= step.minutes() * degree
-}
-
-// Whether a run of surges starts here that's large enough to be fresh fuel. One small surge may be
-// only noise on top of the morning sun.
-pub fn starts_flare(steps: [Step], first: Int) -> Bool {
-  require 0 <= first < steps.size
-  claim if result { is_surge(steps[first]) }
-  claim if is_surge(steps[first]) and steps[first].rise() >= 5 * degree { result }
-
-  for at in first..steps.size {
-    if not is_surge(steps[at]) or (at > first and steps[at].start != steps[at - 1].end) { break }
-    if steps[at].stove_after - steps[first].stove_before >= smallest_flare { return true }
-  }
-
-  false
-}
-
 // Returns the median half-life of the stove's tails.
 pub fn learn(steps: [Step], margin: Int) -> HalfLife? {
   half_lives = half_lives_of(steps, margin)
@@ -88,7 +62,7 @@ pub fn learn_slow(steps: [Step], margin: Int) -> HalfLife? {
 fn half_lives_of(steps: [Step], margin: Int) -> List<F64> {
   var half_lives = List<F64>()
   for at in 0..steps.size {
-    if climb.is_fueled(steps, at, margin)
+    if fuel.is_fueled(steps, at, margin)
         and fastest_halving(tail_after(steps, at, margin), margin) is some(minutes) {
       half_lives.push(minutes)
     }
@@ -128,7 +102,7 @@ pub fn tail_after(steps: [Step], at: Int, margin: Int) -> [Step] {
   while end < steps.size
       and steps[end].start == steps[end - 1].end
       and steps[end].end - steps[at].end <= longest_tail
-      and not climb.is_fueled(steps, end, margin) {
+      and not fuel.is_fueled(steps, end, margin) {
     end += 1
   }
 

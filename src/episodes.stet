@@ -1,10 +1,10 @@
 // Finds each time that a stove was lit, when it was refueled, and when the cooking ended.
 import ./behavior { Behavior, Margin }
-import ./climb
 import ./cooling { HalfLife }
 import ./fire_rules {
   has_short_lulls, is_blaze, is_fire, is_fireless, is_lull, is_one_fire, is_tail,
 }
+import ./fuel
 import ./relighting
 import ./simmers
 import ./slow_tails
@@ -136,7 +136,7 @@ fn catches_at(steps: [Step], at: Int, behavior: Behavior) -> Int? {
   claim if result is some(caught) {
     trace.is_unbroken(steps, at, caught)
       and fire_rules.outpaces_weather(steps[at])
-      and climb.is_fueled(steps, at, behavior.margin)
+      and fuel.is_fueled(steps, at, behavior.margin)
       and not is_tail(steps[caught], behavior.half_life)
       and not is_fireless(steps[caught], behavior.margin, behavior.half_life)
   }
@@ -144,20 +144,20 @@ fn catches_at(steps: [Step], at: Int, behavior: Behavior) -> Int? {
   claim if result is some(caught) and caught != at {
     steps[caught].excess_after() > 5000
       and is_hot(steps[caught], behavior)
-      and climb.keeps_climbing(steps, at, caught, behavior.margin)
+      and fuel.keeps_climbing(steps, at, caught, behavior.margin)
   }
 
   claim if is_blaze(steps[at], behavior) and not is_mostly_unlit(steps, at, behavior.half_life) {
     result == at
   }
 
-  if not climb.is_fueled(steps, at, behavior.margin)
+  if not fuel.is_fueled(steps, at, behavior.margin)
       or is_mostly_unlit(steps, at, behavior.half_life) {
     return none
   }
 
-  if phase(steps[at], behavior) is :burning and cooling.starts_flare(steps, at) { return at }
-  summit = try climb.summit(steps, at, behavior.margin)
+  if phase(steps[at], behavior) is :burning and fuel.starts_flare(steps, at) { return at }
+  summit = try fuel.summit(steps, at, behavior.margin)
   for later in at..summit + 1 {
     step = steps[later]
     if step.excess_after() > strongest_sun
@@ -175,7 +175,7 @@ fn catches_at(steps: [Step], at: Int, behavior: Behavior) -> Int? {
 fn is_mostly_unlit(steps: [Step], at: Int, half_life: HalfLife) -> Bool {
   next = steps.get(at + 1) else return false
   next.start == steps[at].end
-    and cooling.starts_flare(steps, at + 1)
+    and fuel.starts_flare(steps, at + 1)
     and 2 * cooling.heat(steps[at], half_life) < cooling.heat(next, half_life)
 }
 
@@ -234,7 +234,7 @@ fn is_simmering(step: Step, behavior: Behavior) -> Bool {
 fn is_fueled_next(steps: [Step], at: Int, behavior: Behavior) -> Bool {
   steps.get(at + 1) is some(next)
     and next.start == steps[at].end
-    and climb.is_fueled(steps, at + 1, behavior.margin)
+    and fuel.is_fueled(steps, at + 1, behavior.margin)
 }
 
 // Follows a fire from the step at `from` as `whole_fire` does, but only to its first tail.
@@ -264,7 +264,7 @@ fn long_tail_to(steps: [Step], lighting: Int, end: Int, behavior: Behavior) -> I
   // The step before the fuel shows may hold some of it.
   unlit = if is_fueled_next(steps, end - 1, behavior) { end - 1 } else { end }
   var top = unlit
-  while top > lighting + 1 and not climb.is_fueled(steps, top - 1, behavior.margin) { top -= 1 }
+  while top > lighting + 1 and not fuel.is_fueled(steps, top - 1, behavior.margin) { top -= 1 }
   if top <= lighting { return none }
   top + try slow_tails.start(steps[top..unlit], behavior.margin, behavior.sunshine)
 }
@@ -322,7 +322,7 @@ fn tail_before(steps: [Step], lighting: Int, at: Int, behavior: Behavior) -> Int
 
 // One noisy reading can make a step of a tail look like burning, so it takes more to end a lull.
 fn is_revival(steps: [Step], at: Int, behavior: Behavior) -> Bool {
-  cooling.starts_flare(steps, at) or phase(steps[at - 1], behavior) is :burning
+  fuel.starts_flare(steps, at) or phase(steps[at - 1], behavior) is :burning
 }
 
 // A tail that's far slower than the stove's usual one looks like burning. But a stove falls faster
@@ -366,8 +366,8 @@ fn refuelings(fire: [Step]) -> List<Minute> {
   var times = List<Minute>()
   for rising in fire.chunks_by(step => step.rise() > 0) {
     if rising[0].start == fire[0].start { continue }
-    is_large = rising.sum(step => step.rise()) >= cooling.smallest_flare
-    if is_large and rising.any(step => cooling.is_surge(step)) { times.push(rising[0].start) }
+    is_large = rising.sum(step => step.rise()) >= fuel.smallest_flare
+    if is_large and rising.any(step => fuel.is_surge(step)) { times.push(rising[0].start) }
   }
 
   times

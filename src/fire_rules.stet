@@ -1,8 +1,8 @@
 // The specification of an episode, in the terms that the claims use. None of this is run. It spells
 // out its own numbers and arithmetic, so that a slip in the code can't change it too.
 import ./behavior { Behavior }
-import ./climb
 import ./cooling { HalfLife }
+import ./fuel
 import ./trace { Step }
 import ./units { Span }
 
@@ -80,7 +80,7 @@ pub spec fn climbs_to_a_fire(span: Span, steps: [Step], margin: Int, half_life: 
       steps[first].start == span.start
         and steps[top].end <= span.end
         and steps[top].stove_after - steps[top].outdoor_after > 5000
-        and climb.keeps_climbing(steps, first, top, margin)
+        and fuel.keeps_climbing(steps, first, top, margin)
         and lulls_are_short(steps, steps[top].start, span.end, margin, half_life)
     }
   }
@@ -127,7 +127,7 @@ pub spec fn is_lit_in_view(span: Span, steps: [Step], margin: Int) -> Bool {
     any last in first..steps.size {
       (span.start, span.end) == (steps[first].start, steps[last].end)
         and trace.is_unbroken(steps, first, last)
-        and climb.is_fueled(steps, first, margin)
+        and fuel.is_fueled(steps, first, margin)
     }
   }
 }
@@ -176,8 +176,8 @@ pub proof fn is_fire_as_measured(
 
   prove every first in 0..steps.size {
     every top in first..steps.size {
-      if climb.keeps_climbing(steps, first, top, margin) {
-        climb.keeps_climbing(measured, first, top, margin)
+      if fuel.keeps_climbing(steps, first, top, margin) {
+        fuel.keeps_climbing(measured, first, top, margin)
       }
     }
   }

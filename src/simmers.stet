@@ -2,6 +2,7 @@
 // off 55 °C or more above the air, and then falls faster or is refueled.
 import ./cooling { HalfLife }
 import ./falls
+import ./fuel
 import ./slow_tails
 import ./sunshine { Sunshine, strongest_sun }
 import ./trace { Step }
@@ -26,7 +27,7 @@ const well_before_fuel: HalfLife = 240
 fn stays_hot(step: Step, margin: Int) -> Bool {
   step.height() > strongest_sun
     and step.excess_after() >= margin
-    and step.rise() < cooling.smallest_flare
+    and step.rise() < fuel.smallest_flare
 }
 
 // Returns how many of the fall's steps there are up to the end of its last level.

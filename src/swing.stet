@@ -1,6 +1,6 @@
 // Finds a stove that swings with the outdoor reading, but several times as far, as a logger on thin
 // metal in the sun does. Each break in the cloud would look like a lighting on it.
-import ./cooling
+import ./fuel
 import ./sunshine { strongest_sun }
 import ./trace { Step }
 import ./units { Temperature, degree }
@@ -220,7 +220,7 @@ fn steps_left_hot(line: Line, steps: [Step]) -> Int {
   var count = 0, is_lit = false
   for at, step in steps {
     is_daytime = dawn <= time_of_day(step) < earliest_supper
-    is_lit = not is_daytime and (is_lit or cooling.starts_flare(steps, at))
+    is_lit = not is_daytime and (is_lit or fuel.starts_flare(steps, at))
     is_hot = step.stove_after > line.at(step.outdoor_after) + 3 * line.gain * degree
     if is_night(step) and is_hot and not is_lit { count += 1 }
   }

@@ -1,10 +1,10 @@
 // What the logs show of each stove, once the readings themselves are no longer needed.
 import ./behavior { Margin }
-import ./climb
 import ./cooling { HalfLife }
 import ./days { Diary }
 import ./episodes { Episode }
 import ./fire_rules
+import ./fuel
 import ./hot_days
 import ./logs { Reading }
 import ./meals { Burn, Meal, Pause }
@@ -183,7 +183,7 @@ fn span_of(step: Step) -> Span { Span { start: step.start, end: step.end } }
 spec fn is_in_view(steps: [Step], at: Int, margin: Int) -> Bool {
   any first in 0..at + 1 {
     trace.is_unbroken(steps, first, at)
-      and (steps[first].excess_before() < margin or climb.is_fueled(steps, first, margin))
+      and (steps[first].excess_before() < margin or fuel.is_fueled(steps, first, margin))
   }
 }
 
@@ -231,13 +231,13 @@ fn observed(steps: [Step], margin: Margin) -> List<Span> {
     }
 
     if at > 0 and step.start != steps[at - 1].end { is_blind = true }
-    if step.excess_before() < margin or climb.is_fueled(steps, at, margin) { is_blind = false }
+    if step.excess_before() < margin or fuel.is_fueled(steps, at, margin) { is_blind = false }
     if not is_blind { spans.push(span_of(step)) }
   }
 
   prove every first in 0..steps.size {
     every last in first..steps.size {
-      if trace.is_unbroken(steps, first, last) and climb.is_fueled(steps, first, margin) {
+      if trace.is_unbroken(steps, first, last) and fuel.is_fueled(steps, first, margin) {
         every minute in steps[first].start..steps[last].end { units.covers(spans, minute) }
       }
     }

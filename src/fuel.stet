@@ -1,12 +1,47 @@
-// Finds a fire that warms its stove too slowly to flare. Sunshine can climb as fast, so it takes
-// more heat than any sunshine to show that such a climb was a fire's.
-import ./cooling
+// Finds the steps in which fresh fuel shows. Most fires flare, but some warm their stove too slowly
+// for that. Sunshine can climb as fast as those, so it takes more heat than any sunshine to show
+// that a slow climb was a fire's.
 import ./sunshine { strongest_sun }
 import ./trace { Step }
 import ./units { degree }
 
+// Fresh fuel raises a stove by at least this much.
+pub const smallest_flare = 5 * degree
+
 // A climb that gains nothing for more minutes than this is over.
 const longest_stall = 20
+
+// Whether fresh fuel shows here, by a flare or by a slow climb.
+pub fn is_fueled(steps: [Step], at: Int, margin: Int) -> Bool {
+  require 0 <= at < steps.size
+
+  // Both start by outpacing the air, and asking that first is much quicker.
+  steps[at].outpaces_air() and (starts_flare(steps, at) or summit(steps, at, margin) is not none)
+}
+
+// Whether the stove climbs faster than the weather can explain. A stove in the sun can warm by more
+// than the air does, so twice the outdoor rise is set aside.
+pub fn is_surge(step: Step) -> Bool {
+  unexplained = step.rise() - 2 * max(step.outdoor_rise(), 0)
+
+  // That's at least 1.5 °C, which noise seldom gives, and 1 °C in every five minutes.
+  2 * unexplained >= 3 * degree and 5 * unexplained >= step.minutes() * degree
+}
+
+// Whether a run of surges starts here that's large enough to be fresh fuel. One small surge may be
+// only noise on top of the morning sun.
+pub fn starts_flare(steps: [Step], first: Int) -> Bool {
+  require 0 <= first < steps.size
+  claim if result { is_surge(steps[first]) }
+  claim if is_surge(steps[first]) and steps[first].rise() >= 5 * degree { result }
+
+  for at in first..steps.size {
+    if not is_surge(steps[at]) or (at > first and steps[at].start != steps[at - 1].end) { break }
+    if steps[at].stove_after - steps[first].stove_before >= smallest_flare { return true }
+  }
+
+  false
+}
 
 // How far the stove and the air rose in some minutes.
 data Pace { minutes: Int, rise: Int, outdoor_rise: Int }
@@ -92,19 +127,10 @@ pub fn summit(steps: [Step], first: Int, margin: Int) -> Int? {
     }
   }
 
-  is_large = steps[last].stove_after - steps[first].stove_before >= cooling.smallest_flare
+  is_large = steps[last].stove_after - steps[first].stove_before >= smallest_flare
   if is_large and steps[first..last + 1].any(step => step.excess_after() > strongest_sun) {
     last
   } else {
     none
   }
-}
-
-// Whether fresh fuel shows here, by a flare or by a slow climb.
-pub fn is_fueled(steps: [Step], at: Int, margin: Int) -> Bool {
-  require 0 <= at < steps.size
-
-  // Both start by outpacing the air, and asking that first is much quicker.
-  steps[at].outpaces_air()
-    and (cooling.starts_flare(steps, at) or summit(steps, at, margin) is not none)
 }
