@@ -5,10 +5,12 @@ import ./fire_rules {
   has_short_lulls, is_blaze, is_fire, is_fireless, is_lull, is_one_fire, is_tail,
 }
 import ./fuel
+import ./lightings { catches_at, is_mostly_unlit }
+import ./phases { is_hot, phase }
 import ./relighting
 import ./simmers
 import ./slow_tails
-import ./sunshine { Sunshine, strongest_sun }
+import ./sunshine { Sunshine }
 import ./trace { Step }
 import ./units { Minute, Span, Temperature, degree }
 
@@ -23,35 +25,6 @@ pub data Episode {
   refuelings: List<Minute>,
   peak: Temperature,
   is_cut_short: Bool,  // the readings stop before the fire is known to be out
-}
-
-type Phase =
-  | burning  // climbing, or holding up much better than it would with no fire
-  | easing   // heading for a level that only a fire could hold, but not plainly burning
-  | unheated
-
-fn phase(step: Step, behavior: Behavior) -> Phase {
-  claim if result is :burning { not is_tail(step, behavior.half_life) }
-  claim if is_fireless(step, behavior.margin, behavior.half_life) { result is :unheated }
-  claim if is_blaze(step, behavior) { result is :burning }
-
-  // A heavy stove seems to have great heat whenever it rises fast, even if it's only with the air.
-  if step.is_weather(behavior.margin) { return :unheated }
-
-  warmth = behavior.sunshine.during(step)
-  if cooling.heat(step, behavior.half_life) - warmth <= behavior.margin { return :unheated }
-
-  // This allows for a stove that cools at only half of the learned rate, as embers can make it.
-  heat = cooling.least_heat(step, behavior.half_life) - warmth
-  if heat >= behavior.margin and 2 * heat > step.excess_before() - warmth {
-    :burning
-  } else {
-    :easing
-  }
-}
-
-fn is_hot(step: Step, behavior: Behavior) -> Bool {
-  step.excess_after() - behavior.sunshine.during(step) >= behavior.margin
 }
 
 spec fn is_in_one(step: Step, episodes: [Episode]) -> Bool {
@@ -117,7 +90,7 @@ pub fn find(steps: [Step], behavior: Behavior) -> List<Episode> {
       prove is_fire(span, steps, behavior.margin, behavior.half_life)
       episodes.push(Episode {
         span: Span { start: steps[at].start, end: steps[last].end },
-        refuelings: refuelings(steps[caught..last + 1]),
+        refuelings: lightings.refuelings(steps[caught..last + 1]),
         peak: fire.map(step => step.stove_after).max() else panic("a fire has a step"),
         is_cut_short,
       })
@@ -127,56 +100,6 @@ pub fn find(steps: [Step], behavior: Behavior) -> List<Episode> {
   }
 
   episodes
-}
-
-// If a fire is lit at `at`, returns the step from which it's plainly burning. That's `at` itself
-// for a flare, but a slow climb is only plain once it's hotter than any sunshine.
-fn catches_at(steps: [Step], at: Int, behavior: Behavior) -> Int? {
-  require 0 <= at < steps.size
-  claim if result is some(caught) {
-    trace.is_unbroken(steps, at, caught)
-      and fire_rules.outpaces_weather(steps[at])
-      and fuel.is_fueled(steps, at, behavior.margin)
-      and not is_tail(steps[caught], behavior.half_life)
-      and not is_fireless(steps[caught], behavior.margin, behavior.half_life)
-  }
-
-  claim if result is some(caught) and caught != at {
-    steps[caught].excess_after() > 5000
-      and is_hot(steps[caught], behavior)
-      and fuel.keeps_climbing(steps, at, caught, behavior.margin)
-  }
-
-  claim if is_blaze(steps[at], behavior) and not is_mostly_unlit(steps, at, behavior.half_life) {
-    result == at
-  }
-
-  if not fuel.is_fueled(steps, at, behavior.margin)
-      or is_mostly_unlit(steps, at, behavior.half_life) {
-    return none
-  }
-
-  if phase(steps[at], behavior) is :burning and fuel.starts_flare(steps, at) { return at }
-  summit = try fuel.summit(steps, at, behavior.margin)
-  for later in at..summit + 1 {
-    step = steps[later]
-    if step.excess_after() > strongest_sun
-        and is_hot(step, behavior)
-        and phase(step, behavior) is :burning {
-      return later
-    }
-  }
-
-  none
-}
-
-// A step with under half of the next one's heat was lit in its second half, so the next reading is
-// the nearer to the lighting. Counting it would add half a step to the average episode.
-fn is_mostly_unlit(steps: [Step], at: Int, half_life: HalfLife) -> Bool {
-  next = steps.get(at + 1) else return false
-  next.start == steps[at].end
-    and fuel.starts_flare(steps, at + 1)
-    and 2 * cooling.heat(steps[at], half_life) < cooling.heat(next, half_life)
 }
 
 // Returns the last step of the fire that was lit at `lighting`, and whether the readings stopped
@@ -359,18 +282,6 @@ fn measured_from(steps: [Step], lighting: Int, followed: Int, behavior: Behavior
     else tail_before(steps, lighting, fueled + 1, behavior)
     else return followed
   min(first - 1, followed)
-}
-
-// The first climb is the lighting. A later one is a refueling if it's large and quick enough.
-fn refuelings(fire: [Step]) -> List<Minute> {
-  var times = List<Minute>()
-  for rising in fire.chunks_by(step => step.rise() > 0) {
-    if rising[0].start == fire[0].start { continue }
-    is_large = rising.sum(step => step.rise()) >= fuel.smallest_flare
-    if is_large and rising.any(step => fuel.is_surge(step)) { times.push(rising[0].start) }
-  }
-
-  times
 }
 
 // Learns the stove's sunshine from its own trace, and then finds its episodes. Steps that
