@@ -1,6 +1,7 @@
 import ./kitchen { Fire, Kitchen, steps_through, three_meals }
 import ./logs
 import ./roster
+import ./units { degree }
 import ./usage
 
 const margin = 25 * degree
@@ -488,5 +489,7 @@ test "a long simmer is cooking after a boil that's far hotter than the stove's o
   seed: u8,
 ) {
   ends = ends_of_a_simmer(Kitchen { half_life, interval, seed }, boil, simmer)
-  expect ends.size == 1 and (ends[0] - 3730).abs() <= Int(5).round_up(interval) + knee_blur
+
+  // Rounding and the logger's lag can put a knee ten minutes out.
+  expect ends.size == 1 and (ends[0] - 3730).abs() <= Int(5).round_up(interval) + 10
 }
