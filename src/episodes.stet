@@ -1,7 +1,7 @@
 // Finds each time that a stove was lit, when it was refueled, and when the cooking ended.
 import ./behavior { Behavior, Margin }
 import ./cooling { HalfLife }
-import ./fire_end
+import ./fire_end { End }
 import ./fire_rules { is_blaze, is_fire }
 import ./lightings { catches_at, is_mostly_unlit }
 import ./phases { is_hot }
@@ -65,7 +65,7 @@ pub fn find(steps: [Step], behavior: Behavior) -> List<Episode> {
       continue
     }
 
-    (last, is_cut_short) = fire_end.whole_fire(steps, caught, behavior)
+    End { last, is_cut_short } = fire_end.find(steps, caught, behavior)
     fire = steps[at..last + 1]
     if fire.any(step => is_hot(step, behavior)) {
       spec span = Span { start: steps[at].start, end: steps[last].end }

@@ -153,6 +153,21 @@ pub spec fn is_one_fire(steps: [Step], first: Int, last: Int, behavior: Behavior
     and (last == first or not is_fireless(steps[last], behavior.margin, behavior.half_life))
 }
 
+// An end at `last` stays where it is, or moves back to `first` or to a step with a fire in it.
+pub spec fn is_cut_back(
+  steps: [Step],
+  first: Int,
+  last: Int,
+  end: Int,
+  behavior: Behavior,
+) -> Bool {
+  first <= end <= last
+    and if first < end < last {
+      not is_tail(steps[end], behavior.half_life)
+        and not is_fireless(steps[end], behavior.margin, behavior.half_life)
+    }
+}
+
 // Raising the air only makes it harder to be a fire.
 pub proof fn is_fire_as_measured(
   span: Span,
@@ -189,7 +204,7 @@ pub proof fn is_fire_as_measured(
   prove every minute in span.start..span.end { trace.is_watched(measured, minute) }
 }
 
-// What `whole_fire` shows by position holds by the clock.
+// What `fire_end.find` shows by position holds by the clock.
 pub proof fn all_lulls_short(steps: [Step], lighting: Int, end: Int, behavior: Behavior) {
   require trace.are_in_order(steps), 0 <= lighting <= end < steps.size
   require not is_fireless(steps[lighting], behavior.margin, behavior.half_life)
