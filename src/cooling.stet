@@ -1,5 +1,6 @@
 // Learns how fast a stove cools once its fire is out.
 import ./fuel
+import ./rounding
 import ./trace { Step }
 import ./units { degree }
 
@@ -33,10 +34,10 @@ pub fn heat(step: Step, half_life: HalfLife) -> Int {
   step.excess_before() + step.rise() * 1000 / loss(half_life, step.minutes())
 }
 
-// A step's heat, less what may be only the logger's rounding to half a degree. That's a lot for a
-// heavy stove, which moves little in one step.
+// A step's heat, less what may be only the logger's rounding. That's a lot for a heavy stove, which
+// moves little in one step.
 pub fn least_heat(step: Step, half_life: HalfLife) -> Int {
-  heat(step, half_life) - degree / 2 * 1000 / loss(half_life, step.minutes())
+  heat(step, half_life) - rounding.usual * 1000 / loss(half_life, step.minutes())
 }
 
 // Whether the stove fell less than half as fast as it does in a tail with this half-life.

@@ -2,6 +2,7 @@
 // whether a slowly falling stove has a fire in it, since rounding or the weather can hide all that
 // it lost.
 import ./cooling { HalfLife }
+import ./rounding
 import ./trace { Step }
 import ./units { degree }
 
@@ -37,18 +38,16 @@ pub fn is_slower_than(half_life: HalfLife, fall: [Step], warmth: Int, doubt: Int
   1000 * (own_drop(fall) + doubt) < height * cooling.loss(half_life, minutes(fall))
 }
 
-// How far the logger's rounding can put a drop out.
-pub fn rounding(fall: [Step]) -> Int {
-  if fall.all(step => step.rise() % degree == 0) { degree } else { degree / 2 }
-}
-
-// How much further noise can put it out. A clean fall only speeds up once, so this goes by how much
-// its other steps do, less what rounding explains.
+// How far noise can put a drop out, beyond what rounding does. A clean fall only speeds up once, so
+// this goes by how much its other steps do.
 pub fn noise(fall: [Step]) -> Int {
   if fall.size < 3 { return 0 }
   speedups = List.filled_by(fall.size - 1, at => max(fall[at].rise() - fall[at + 1].rise(), 0))
-  usual = speedups.sorted()[..speedups.size - 1].sum() / (speedups.size - 1)
-  4 * max(usual - degree / 4, 0)
+  average = speedups.sorted()[..speedups.size - 1].sum() / (speedups.size - 1)
+
+  // That average is about the standard deviation of one reading's noise. A drop has the noise of
+  // two readings, so four times as much is nearly three standard deviations of a drop.
+  4 * max(average - rounding.usual / 2, 0)
 }
 
 // A knee is looked for over as many as this many minutes on each side.
@@ -57,7 +56,7 @@ const knee_reach = 45
 // A tail only ever slows down, so a fire goes out at a knee, where the stove starts to fall faster.
 // Returns the first step after each knee that shows from the first `count` steps, latest first.
 pub fn knees(fall: [Step], count: Int, margin: Int, noise_allowed: Int) -> List<Int> {
-  doubt = rounding(fall) / 2 + degree + noise_allowed
+  doubt = rounding.in_slow_fall(fall) / 2 + degree + noise_allowed
   var found = List<Int>()
   for at in reverse 1..count {
     if knee_near(fall, at, margin, doubt) is some(knee) { _ = found.push_unique(knee) }

@@ -1,12 +1,10 @@
 // Finds the days on which a stove got hotter than any sunshine makes it, whatever that was put down
 // to. It goes by every reading and the real outdoor air, so nothing that's learned can hide one.
 import ./logs { Reading }
+import ./rounding
 import ./sunshine { strongest_sun }
 import ./trace
-import ./units { Day, degree, minutes_per_day }
-
-// A reading in a tail can be this much over the one before it, by rounding alone.
-const rounding = degree / 2
+import ./units { Day, minutes_per_day }
 
 // The day that leads up to a reading. One at midnight shows what happened in the day that it ends.
 fn day_before(reading: Reading) -> Int { (reading.at - 1).floor_div(minutes_per_day) }
@@ -58,7 +56,8 @@ pub fn find(stove: [Reading], outdoor: [Reading]) -> List<Day> {
       coolest = at - 1
     }
 
-    has_risen = reading.temperature - stove[coolest].temperature > rounding
+    // A reading in a tail can be over the one before it by rounding alone.
+    has_risen = reading.temperature - stove[coolest].temperature > rounding.usual
     if has_risen and days.last() != day and is_hot(reading, outdoor) { days.push(day) }
   }
 

@@ -1,3 +1,5 @@
+import ./units { degree }
+
 // The readings are minutes and tenths of a degree, and the air is at 20 °C for three days.
 fn hot_days_in(readings: [(Int, Int)]) -> List<Day> {
   outdoor = List.filled_by(25, at => Reading { at: at * 180, temperature: 20 * degree })

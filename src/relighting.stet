@@ -2,8 +2,8 @@
 // half-life can't, since the tail may be far slower, so this goes by the shape of the fall.
 import ./cooling
 import ./falls
+import ./rounding
 import ./trace { Step }
-import ./units { degree }
 
 // A fall that lasts fewer minutes than this is left to the stove's usual half-life.
 pub const shortest_tail = 40
@@ -34,14 +34,14 @@ pub fn tail_start(steps: [Step], relit: Int, margin: Int) -> Int? {
 
   settled = fall[first..].filter(step => step.start >= fall[first].start + settling_time)
   is_tail = [settled.size, settled.size - 1].any(
-    size => heads_under(margin, settled[..size], doubt_in(settled[..size]), falls.drop)
+    size => heads_under(
+      margin,
+      settled[..size],
+      rounding.in_short_fall(settled[..size]),
+      falls.drop,
+    )
   )
   if is_tail { top + first } else { none }
-}
-
-// A curve has to show despite the logger's rounding to half a degree, or the noise in a finer one.
-fn doubt_in(fall: [Step]) -> Int {
-  if fall.all(step => step.rise() % (degree / 2) == 0) { degree / 2 } else { degree / 4 }
 }
 
 // A stove falls in proportion to its height above where it will settle. So if that's under `level`,

@@ -3,13 +3,14 @@
 import ./cooling { HalfLife }
 import ./falls
 import ./fuel
+import ./rounding
 import ./slow_tails
 import ./sunshine { Sunshine, strongest_sun }
 import ./trace { Step }
 import ./units { degree }
 
 // That's 55 °C, less what the loggers' rounding can take off it.
-pub const lowest_level = 55 * degree - degree / 2
+pub const lowest_level = 55 * degree - rounding.usual
 
 // A level lasts for at least this many minutes.
 const shortest_level = 20

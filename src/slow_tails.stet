@@ -2,6 +2,7 @@
 import ./cooling { HalfLife }
 import ./falls
 import ./relighting
+import ./rounding
 import ./sunshine { Sunshine }
 import ./trace { Step }
 import ./units { degree }
@@ -72,7 +73,7 @@ fn is_doused(fall: [Step], margin: Int, warmth: Int) -> Bool {
 fn is_out(fall: [Step], margin: Int, warmth: Int, allows_for_weather: Bool) -> Bool {
   if fall.size < 2 or falls.minutes(fall) < cooling.tail_sample { return false }
   (early, late) = (fall.first_items(fall.size / 2), fall.last_items(fall.size / 2))
-  doubt = falls.rounding(fall) + falls.noise(fall)
+  doubt = rounding.in_slow_fall(fall) + falls.noise(fall)
   if falls.is_slower_than(slowest_tail, fall, warmth)
       or falls.excess_drop(early) - falls.excess_drop(late) <= doubt {
     return false
