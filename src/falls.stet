@@ -50,6 +50,29 @@ pub fn noise(fall: [Step]) -> Int {
   4 * max(average - rounding.usual / 2, 0)
 }
 
+// What a fall is searched for.
+pub type Sought = relit_tail | slow_tail | level
+
+// Fuel seldom goes on just at a reading, so the step before the one that shows it may hold some of
+// it. Returns how many of the steps before some fuel can be judged as having none.
+pub fn unlit_count(before_fuel: [Step], sought: Sought) -> Int {
+  claim 0 <= result <= before_fuel.size
+
+  last = before_fuel.last() else return 0
+  is_in_doubt = match sought {
+    // A short fall has no step to spare, so it keeps one that's still falling.
+    :relit_tail => last.rise() >= 0
+
+    // A long one can spare it, and a step that the fuel only slowed would add to its curve.
+    :slow_tail => true
+
+    // A level's own steps are flat, or rise by the logger's rounding, so only more is fuel.
+    :level => last.rise() > degree
+  }
+
+  if is_in_doubt { before_fuel.size - 1 } else { before_fuel.size }
+}
+
 // A knee is looked for over as many as this many minutes on each side.
 const knee_reach = 45
 

@@ -9,6 +9,7 @@
 // a simmer, it was no tail, and the fire goes on with another stretch from the end of that simmer.
 import ./behavior { Behavior }
 import ./cooling
+import ./falls
 import ./fire_rules { has_short_lulls, is_cut_back, is_fireless, is_lull, is_one_fire, is_tail }
 import ./fuel
 import ./lightings
@@ -128,7 +129,8 @@ fn measured_from(steps: [Step], from: Int, last: Int, behavior: Behavior) -> Int
 
   if cooling.half_life_after(steps, last, behavior.margin) is not none { return last }
 
-  // The lighting may be dated to the reading after the fuel.
+  // A lighting is dated a step after its fuel if `lightings.is_mostly_unlit` says so. Either way,
+  // `falls.unlit_count` then decides where the tail before it stops.
   fueled = end_of_fall(steps, last, behavior)
   for lit in fueled..fueled + 2 {
     if is_lit(steps, lit, behavior) and relit_tail_to(steps, from, lit, behavior) is some(first) {
@@ -159,7 +161,7 @@ fn simmer_after(steps: [Step], last: Int, behavior: Behavior) -> Int? {
   claim if result is some(end) { is_one_fire(steps, last, end, behavior) }
 
   fall = cooling.tail_after(steps, last, behavior.margin)
-  is_refueled = is_fueled_next(steps, last + fall.size, behavior)
+  is_refueled = ends_in_fuel(steps, last + 1 + fall.size, behavior)
   count = try simmers.end(fall, is_refueled, behavior.margin, behavior.sunshine)
 
   // Some step near the level's end has to be hot enough, and more than the sun's doing.
@@ -201,8 +203,8 @@ fn relit_tail_to(steps: [Step], from: Int, lit: Int, behavior: Behavior) -> Int?
 fn slow_tail_to(steps: [Step], from: Int, end: Int, behavior: Behavior) -> Int? {
   claim if result is some(first) { from < first }
 
-  // The step before the fuel shows may hold some of it.
-  unlit = if is_fueled_next(steps, end - 1, behavior) { end - 1 } else { end }
+  is_refueled = ends_in_fuel(steps, end, behavior)
+  unlit = if is_refueled { falls.unlit_count(steps[..end], :slow_tail) } else { end }
   var top = unlit
   while top > from + 1 and not fuel.is_fueled(steps, top - 1, behavior.margin) { top -= 1 }
   if top <= from { return none }
@@ -218,8 +220,9 @@ fn is_lit(steps: [Step], at: Int, behavior: Behavior) -> Bool {
   at < steps.size and lightings.catches_at(steps, at, behavior) is not none
 }
 
-fn is_fueled_next(steps: [Step], at: Int, behavior: Behavior) -> Bool {
-  steps.get(at + 1) is some(next)
-    and next.start == steps[at].end
-    and fuel.is_fueled(steps, at + 1, behavior.margin)
+// Whether the fall that stops at `end` runs straight into fresh fuel there.
+fn ends_in_fuel(steps: [Step], end: Int, behavior: Behavior) -> Bool {
+  steps.get(end) is some(next)
+    and next.start == steps[end - 1].end
+    and fuel.is_fueled(steps, end, behavior.margin)
 }

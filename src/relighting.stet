@@ -16,8 +16,7 @@ pub const settling_time = 10
 pub fn tail_start(steps: [Step], relit: Int, margin: Int) -> Int? {
   require 0 <= relit < steps.size
 
-  // A lighting is dated to the nearer reading, so the step before it may hold some of the new fire.
-  end = if relit > 0 and steps[relit - 1].rise() >= 0 { relit - 1 } else { relit }
+  end = falls.unlit_count(steps[..relit], :relit_tail)
   var top = end
   while top > 0 and steps[top - 1].rise() < 0 and steps[top - 1].end == steps[top].start {
     top -= 1
@@ -33,6 +32,8 @@ pub fn tail_start(steps: [Step], relit: Int, margin: Int) -> Int? {
   if last.end - fall[first].start < shortest_tail { return none }
 
   settled = fall[first..].filter(step => step.start >= fall[first].start + settling_time)
+
+  // The last step that was kept may still have been slowed by the fuel, so it's tried without too.
   is_tail = [settled.size, settled.size - 1].any(
     size => heads_under(
       margin,

@@ -37,9 +37,7 @@ pub fn end(fall: [Step], is_refueled: Bool, margin: Int, sunshine: Sunshine) -> 
     0 <= count <= fall.size and every at in 0..count { stays_hot(fall[at], margin) }
   }
 
-  // The step before the fuel shows may hold some of it.
-  is_partly_lit = is_refueled and fall.last() is some(step) and step.rise() > degree
-  unlit = if is_partly_lit { fall.size - 1 } else { fall.size }
+  unlit = if is_refueled { falls.unlit_count(fall, :level) } else { fall.size }
   hot = fall[..unlit].find_where(step => not stays_hot(step, margin)) else unlit
   if is_refueled
       and hot == unlit
