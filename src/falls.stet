@@ -6,6 +6,12 @@ import ./rounding
 import ./trace { Step }
 import ./units { degree }
 
+// A fall that lasts fewer minutes than this is left to the stove's usual half-life.
+pub const shortest_tail = 40
+
+// The fire may have burned into a fall's first minutes, and the logger lags behind it.
+pub const settling_time = 10
+
 pub fn minutes(fall: [Step]) -> Int { fall[fall.size - 1].end - fall[0].start }
 
 // Returns the fewest last steps that take this many minutes.
@@ -32,10 +38,30 @@ pub fn own_drop(fall: [Step]) -> Int {
   excess_drop(fall) + if has_line { 0 } else { max(air_rise(fall), 0) }
 }
 
-// Whether it lost less than a tail with this half-life does, on top of `warmth` from the sun.
-pub fn is_slower_than(half_life: HalfLife, fall: [Step], warmth: Int, doubt: Int = 0) -> Bool {
-  height = fall[0].excess_before() - warmth
+// Whether it lost less than a stove with this half-life does, as it heads for `floor` above the
+// air.
+pub fn is_slower_than(half_life: HalfLife, fall: [Step], floor: Int, doubt: Int = 0) -> Bool {
+  height = fall[0].excess_before() - floor
   1000 * (own_drop(fall) + doubt) < height * cooling.loss(half_life, minutes(fall))
+}
+
+// A stove falls in proportion to its height above where it will settle. So if that's under `level`,
+// the second half of the fall is the faster for its height above `level`.
+pub fn heads_under(level: Int, fall: [Step], doubt: Int, drop: fn([Step]) -> Int) -> Bool {
+  if fall.size < 2 { return false }
+  (early, late) = (fall[..fall.size / 2], fall[fall.size / 2..])
+  if area_above(level, early) <= 0 { return false }
+
+  // A fall gets no credit for speeding up beyond a tail's pace, as noise or a cloud can make it.
+  early_drop = drop(early)
+  tail_drop = early_drop * area_above(0, late) / area_above(0, early)
+  late_drop = min(drop(late), tail_drop)
+  (late_drop - doubt) * area_above(level, early) > (early_drop + doubt) * area_above(level, late)
+}
+
+// The stove's height above `level`, added up over each minute.
+fn area_above(level: Int, steps: [Step]) -> Int {
+  steps.sum(step => ((step.excess_before() + step.excess_after()) / 2 - level) * step.minutes())
 }
 
 // How far noise can put a drop out, beyond what rounding does. A clean fall only speeds up once, so
