@@ -4,7 +4,7 @@ import ./rounding
 import ./trace { Step }
 import ./units { degree }
 
-// The minutes that a stove with no fire takes to lose half of its excess over the outdoor air.
+// The minutes that a stove with no fire takes to lose half of its excess over the air.
 pub type HalfLife = Int where it >= 1
 
 // For a stove that was never seen cooling. It's slow, so that nearly any fall counts as a tail.
@@ -28,7 +28,7 @@ pub fn loss(half_life: HalfLife, minutes: Int) -> Loss {
   max((1000.0 * (1.0 - kept)).round().to_int(0, 1000) else panic("it's a fraction"), 1)
 }
 
-// How far above the outdoor air the stove would settle if it went on as in this step. That's about
+// How far above the air the stove would settle if it went on as in this step. That's about
 // 0 all the way down a tail, however hot the stove still is.
 pub fn heat(step: Step, half_life: HalfLife) -> Int {
   step.excess_before() + step.rise() * 1000 / loss(half_life, step.minutes())
@@ -59,7 +59,7 @@ pub fn learn_slow(steps: [Step], margin: Int) -> HalfLife? {
   if slow > 4.0 * half_lives[half_lives.size / 2] { rounded(slow) } else { none }
 }
 
-// There's one for each tail that began at least `margin` above the outdoor air, shortest first.
+// There's one for each tail that began at least `margin` above the air, shortest first.
 fn half_lives_of(steps: [Step], margin: Int) -> List<F64> {
   var half_lives = List<F64>()
   for at in 0..steps.size {

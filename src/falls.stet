@@ -27,15 +27,16 @@ pub fn excess_drop(fall: [Step]) -> Int {
   fall[0].excess_before() - fall[fall.size - 1].excess_after()
 }
 
-// How far the real air rose, whatever the stove's line did.
+// How far the outdoor air rose. Under a steep line, the first step alone counts at the line's rise.
 pub fn air_rise(fall: [Step]) -> Int {
-  excess_drop(fall) - drop(fall) - (fall[fall.size - 1].raised_by - fall[0].raised_by)
+  fall[0].ambient_rise() + fall[fall.size - 1].outdoor_after - fall[0].outdoor_after
 }
 
-// What the stove would have lost in still weather. One in the sun can gain twice what the air does.
+// What the stove would have lost in still weather. One in the sun can gain twice what the air does,
+// which a steep line already allows for wherever it's above the outdoor air.
 pub fn own_drop(fall: [Step]) -> Int {
-  has_line = fall[0].raised_by > 0
-  excess_drop(fall) + if has_line { 0 } else { max(air_rise(fall), 0) }
+  is_on_line = fall[0].ambient_after > fall[0].outdoor_after
+  excess_drop(fall) + if is_on_line { 0 } else { max(air_rise(fall), 0) }
 }
 
 // Whether it lost less than a stove with this half-life does, as it heads for `floor` above the
@@ -143,7 +144,7 @@ fn falls_faster(fall: [Step], at: Int, reach: Int, margin: Int, doubt: Int) -> B
 }
 
 // Returns the step within `reach` of `at` that starts furthest above a straight fall. A steep line
-// would multiply the outdoor logger's rounding, so this goes by the real air.
+// would multiply the outdoor logger's rounding, so this goes by the outdoor air.
 fn corner(fall: [Step], at: Int, reach: Int) -> Int {
   from = max(at - reach, 0)
   around = fall[from..min(at + reach, fall.size)]

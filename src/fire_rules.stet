@@ -6,29 +6,29 @@ import ./fuel
 import ./trace { Step }
 import ./units { Span }
 
-// The stove warmed, and by more than twice what the outdoor air did.
+// The stove warmed, and by more than twice what the ambient temperature did.
 pub spec fn outpaces_weather(step: Step) -> Bool {
   rise = step.stove_after - step.stove_before
-  rise > 0 and rise > 2 * (step.outdoor_after - step.outdoor_before)
+  rise > 0 and rise > 2 * (step.ambient_after - step.ambient_before)
 }
 
 // The stove lost at least half of what it would have lost with no fire.
 pub spec fn is_tail(step: Step, half_life: HalfLife) -> Bool {
   fall = step.stove_before - step.stove_after
   free_fall =
-    (step.stove_before - step.outdoor_before) * cooling.loss(half_life, step.end - step.start)
+    (step.stove_before - step.ambient_before) * cooling.loss(half_life, step.end - step.start)
   2 * 1000 * fall >= free_fall
 }
 
 // The stove stayed close to the air, and warmed no faster than the weather can explain.
 spec fn follows_weather(step: Step, margin: Int) -> Bool {
-  step.stove_after - step.outdoor_after < margin and not outpaces_weather(step)
+  step.stove_after - step.ambient_after < margin and not outpaces_weather(step)
 }
 
 // The stove did no better than one with no fire would in air that's `margin` warmer.
 spec fn cools_freely(step: Step, margin: Int, half_life: HalfLife) -> Bool {
   fall = step.stove_before - step.stove_after
-  above = step.stove_before - step.outdoor_before - margin
+  above = step.stove_before - step.ambient_before - margin
   1000 * fall >= above * cooling.loss(half_life, step.end - step.start)
 }
 
@@ -79,7 +79,7 @@ pub spec fn climbs_to_a_fire(span: Span, steps: [Step], margin: Int, half_life: 
     any top in first..steps.size {
       steps[first].start == span.start
         and steps[top].end <= span.end
-        and steps[top].stove_after - steps[top].outdoor_after > 5000
+        and steps[top].stove_after - steps[top].ambient_after > 5000
         and fuel.keeps_climbing(steps, first, top, margin)
         and lulls_are_short(steps, steps[top].start, span.end, margin, half_life)
     }
@@ -93,7 +93,7 @@ pub spec fn is_fire(span: Span, steps: [Step], margin: Int, half_life: HalfLife)
 
   // It takes the stove the margin above the air.
   gets_hot = any step in steps {
-    span.start < step.end <= span.end and step.stove_after - step.outdoor_after >= margin
+    span.start < step.end <= span.end and step.stove_after - step.ambient_after >= margin
   }
 
   // It never ends part of the way down a tail, or on the weather.
@@ -115,8 +115,8 @@ pub spec fn is_fire(span: Span, steps: [Step], margin: Int, half_life: HalfLife)
 
 // The stove climbed 6 °C more than the weather explains, to a degree beyond the margin.
 pub spec fn is_blaze(step: Step, behavior: Behavior) -> Bool {
-  weather = 2 * max(step.outdoor_after - step.outdoor_before, 0)
-  unlit = max(step.outdoor_before, step.outdoor_after) + behavior.sunshine.during(step)
+  weather = 2 * max(step.ambient_after - step.ambient_before, 0)
+  unlit = max(step.ambient_before, step.ambient_after) + behavior.sunshine.during(step)
   step.stove_after - step.stove_before >= weather + 600
     and step.stove_after >= unlit + behavior.margin + 100
 }

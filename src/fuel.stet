@@ -20,9 +20,9 @@ pub fn is_fueled(steps: [Step], at: Int, margin: Int) -> Bool {
 }
 
 // Whether the stove climbs faster than the weather can explain. A stove in the sun can warm by more
-// than the air does, so twice the outdoor rise is set aside.
+// than the air does, so twice the ambient rise is set aside.
 pub fn is_surge(step: Step) -> Bool {
-  unexplained = step.rise() - 2 * max(step.outdoor_rise(), 0)
+  unexplained = step.rise() - 2 * max(step.ambient_rise(), 0)
 
   // That's at least 1.5 °C, which noise seldom gives, and 1 °C in every five minutes.
   2 * unexplained >= 3 * degree and 5 * unexplained >= step.minutes() * degree
@@ -44,13 +44,13 @@ pub fn starts_flare(steps: [Step], first: Int) -> Bool {
 }
 
 // How far the stove and the air rose in some minutes.
-data Pace { minutes: Int, rise: Int, outdoor_rise: Int }
+data Pace { minutes: Int, rise: Int, ambient_rise: Int }
 
 fn pace_between(first: Step, last: Step) -> Pace {
   Pace {
     minutes: last.end - first.start,
     rise: last.stove_after - first.stove_before,
-    outdoor_rise: last.outdoor_after - first.outdoor_before,
+    ambient_rise: last.ambient_after - first.ambient_before,
   }
 }
 
@@ -64,8 +64,8 @@ fn pace_from(steps: [Step], at: Int) -> Pace {
   pace_between(step, step)
 }
 
-// That's 2 °C in ten minutes, beyond twice the outdoor rise.
-fn Pace.can_light(self) -> Bool { 5 * (@rise - 2 * max(@outdoor_rise, 0)) >= @minutes * degree }
+// That's 2 °C in ten minutes, beyond twice the ambient rise.
+fn Pace.can_light(self) -> Bool { 5 * (@rise - 2 * max(@ambient_rise, 0)) >= @minutes * degree }
 
 fn Pace.is_over_twice(self, other: Pace) -> Bool {
   @rise * other.minutes > 2 * other.rise * @minutes
@@ -76,8 +76,8 @@ fn Pace.is_over_twice(self, other: Pace) -> Bool {
 pub spec fn is_stalled(step: Step, margin: Int) -> Bool {
   rise = step.stove_after - step.stove_before
   rise <= 0
-    or (step.stove_after - step.outdoor_after < margin
-      and rise <= 2 * (step.outdoor_after - step.outdoor_before))
+    or (step.stove_after - step.ambient_after < margin
+      and rise <= 2 * (step.ambient_after - step.ambient_before))
 }
 
 spec fn is_stall(steps: [Step], first: Int, last: Int, margin: Int) -> Bool {

@@ -28,13 +28,10 @@ pub fn tail_start(steps: [Step], relit: Int, margin: Int) -> Int? {
   settled = fall[first..].filter(step => step.start >= fall[first].start + falls.settling_time)
 
   // The last step that was kept may still have been slowed by the fuel, so it's tried without too.
-  is_tail = [settled.size, settled.size - 1].any(
-    size => falls.heads_under(
-      margin,
-      settled[..size],
-      rounding.in_short_fall(settled[..size]),
-      falls.drop,
-    )
-  )
+  is_tail = [settled.size, settled.size - 1].any(size => is_heading_out(settled[..size], margin))
   if is_tail { top + first } else { none }
+}
+
+fn is_heading_out(fall: [Step], margin: Int) -> Bool {
+  falls.heads_under(margin, fall, rounding.in_short_fall(fall), falls.drop)
 }

@@ -249,18 +249,18 @@ pub fn learn(steps: [Step]) -> Line? {
 // What the weather alone brings the stove to. It's never taken to be under the air.
 fn lifted(outdoor: Temperature, line: Line) -> Temperature { max(line.at(outdoor), outdoor) }
 
-// Puts the line's temperatures in place of the outdoor ones, so that the later stages measure the
-// stove from there.
+// Raises the ambient temperature to the line, so that the later stages measure the stove from
+// there.
 pub fn lift(steps: [Step], line: Line) -> List<Step> {
+  proved require trace.are_as_measured(steps)
   claim trace.are_raised(steps, result)
   claim if keeps_to(line, steps) {
-    every step in result { step.stove_after <= step.outdoor_after }
+    every step in result { step.stove_after <= step.ambient_after }
   }
 
   steps.map(step => Step {
     ..step,
-    outdoor_before: lifted(step.outdoor_before, line),
-    outdoor_after: lifted(step.outdoor_after, line),
-    raised_by: step.raised_by + lifted(step.outdoor_after, line) - step.outdoor_after,
+    ambient_before: lifted(step.outdoor_before, line),
+    ambient_after: lifted(step.outdoor_after, line),
   })
 }

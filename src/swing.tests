@@ -81,6 +81,8 @@ fn step_at(minute: Int, outdoor: Temperature, stove: Temperature) -> Step {
     stove_after: stove,
     outdoor_before: outdoor,
     outdoor_after: outdoor,
+    ambient_before: outdoor,
+    ambient_after: outdoor,
   }
 }
 
@@ -88,7 +90,7 @@ test "a line is never under the air" {
   steep = List.filled_by(30, at => step_at(10 * at, (20 + at) * degree, (10 + 4 * at) * degree))
   line = Line { gain: 4, offset: -70 * degree }
   expect learn(steep) == line
-  lifted_to = lift(steep, line).map(step => Int(step.outdoor_after) / degree)
+  lifted_to = lift(steep, line).map(step => Int(step.ambient_after) / degree)
   expect lifted_to[..6] == [20, 21, 22, 23, 26, 30]
 }
 

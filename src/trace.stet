@@ -12,7 +12,9 @@ pub const longest_step = 30
 const longest_outdoor_gap = 180
 
 // The time between two of a stove's readings. Only time that's inside a step was observed.
-// `swing.lift` raises the outdoor temperatures for a stove that the weather swings further.
+//
+// A fire is measured from the ambient temperature, which is what other modules' comments mean by
+// "the air". It's the outdoor temperature, until `swing.lift` raises it to a stove's steep line.
 pub data Step {
   start: Minute,
   end: Minute,
@@ -20,22 +22,23 @@ pub data Step {
   stove_after: Temperature,
   outdoor_before: Temperature,
   outdoor_after: Temperature,
-  raised_by: Temperature = 0,  // how much of `outdoor_after` is the line's, and not the air's
+  ambient_before: Temperature,
+  ambient_after: Temperature,
 } where start < end, end - start <= longest_step
 
 pub fn Step.minutes(self) -> Int { @end - @start }
 pub fn Step.rise(self) -> Int { @stove_after - @stove_before }
-pub fn Step.outdoor_rise(self) -> Int { @outdoor_after - @outdoor_before }
+pub fn Step.ambient_rise(self) -> Int { @ambient_after - @ambient_before }
 
-// How much warmer the stove is than the air outside.
-pub fn Step.excess_before(self) -> Int { @stove_before - @outdoor_before }
-pub fn Step.excess_after(self) -> Int { @stove_after - @outdoor_after }
+// How far the stove is above the ambient temperature.
+pub fn Step.excess_before(self) -> Int { @stove_before - @ambient_before }
+pub fn Step.excess_after(self) -> Int { @stove_after - @ambient_after }
 
-// How far the stove ends above the real air, whatever its line.
-pub fn Step.height(self) -> Int { @excess_after() + @raised_by }
+// How far the stove ends above the outdoor air, whatever its line.
+pub fn Step.height(self) -> Int { @stove_after - @outdoor_after }
 
-// A stove in the sun can warm by more than the air does, so twice the outdoor rise is set aside.
-pub fn Step.outpaces_air(self) -> Bool { @rise() > 2 * max(@outdoor_rise(), 0) }
+// A stove in the sun can warm by more than the air does, so twice the ambient rise is set aside.
+pub fn Step.outpaces_air(self) -> Bool { @rise() > 2 * max(@ambient_rise(), 0) }
 
 pub fn Step.is_weather(self, margin: Int) -> Bool {
   @excess_after() < margin and not @outpaces_air()
@@ -61,14 +64,22 @@ pub spec fn is_watched(steps: [Step], minute: Int) -> Bool {
   any step in steps { step.start <= minute < step.end }
 }
 
-// It's the same step, set against air that's no cooler, and that warms no less.
+// No step has been lifted to a line.
+pub spec fn are_as_measured(steps: [Step]) -> Bool {
+  every step in steps {
+    step.ambient_before == step.outdoor_before and step.ambient_after == step.outdoor_after
+  }
+}
+
+// It's the same step, with an ambient temperature that's no cooler, and that rises no less.
 pub spec fn is_raised(measured: Step, step: Step) -> Bool {
   (step.start, step.end) == (measured.start, measured.end)
     and (step.stove_before, step.stove_after) == (measured.stove_before, measured.stove_after)
-    and step.outdoor_before >= measured.outdoor_before
-    and step.outdoor_after >= measured.outdoor_after
-    and step.height() == measured.height()
-    and max(step.outdoor_rise(), 0) >= measured.outdoor_rise()
+    and step.outdoor_before == measured.outdoor_before
+    and step.outdoor_after == measured.outdoor_after
+    and step.ambient_before >= measured.ambient_before
+    and step.ambient_after >= measured.ambient_after
+    and max(step.ambient_rise(), 0) >= measured.ambient_rise()
 }
 
 pub spec fn are_raised(measured: [Step], steps: [Step]) -> Bool {
@@ -116,6 +127,7 @@ pub fn steps(stove: [Reading], outdoor: [Reading]) -> List<Step> {
   }
 
   // The air is never taken to be warmer or cooler than the readings on either side.
+  claim are_as_measured(result)
   claim every step in result {
     is_between_readings(outdoor, step.start, step.outdoor_before)
       and is_between_readings(outdoor, step.end, step.outdoor_after)
@@ -180,13 +192,17 @@ fn step_between(before: Reading, after: Reading, outdoor: [Reading]) -> Step? {
   }
 
   if not (0 < after.at - before.at <= longest_step) { return none }
+  outdoor_before = try outdoor_at(outdoor, before.at)
+  outdoor_after = try outdoor_at(outdoor, after.at)
   Step {
     start: before.at,
     end: after.at,
     stove_before: before.temperature,
     stove_after: after.temperature,
-    outdoor_before: try outdoor_at(outdoor, before.at),
-    outdoor_after: try outdoor_at(outdoor, after.at),
+    outdoor_before,
+    outdoor_after,
+    ambient_before: outdoor_before,
+    ambient_after: outdoor_after,
   }
 }
 

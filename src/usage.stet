@@ -128,7 +128,7 @@ pub fn study(stove: Stove, readings: [Reading], outdoor: [Reading], margin: Marg
     if exact.gain >= 3 {
       prove line == exact
     } else {
-      prove every step in measured { step.rise() <= 2 * max(step.outdoor_rise(), 0) }
+      prove every step in measured { step.rise() <= 2 * max(step.ambient_rise(), 0) }
     }
 
     if found.first() is some(episode) {
