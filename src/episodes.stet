@@ -1,11 +1,9 @@
 // Finds each time that a stove was lit, when it was refueled, and when the cooking ended.
-import ./behavior { Behavior, Margin }
-import ./cooling { HalfLife }
+import ./behavior { Behavior }
 import ./fire_end { End }
 import ./fire_rules { is_blaze, is_fire }
 import ./lightings { catches_at, is_mostly_unlit }
 import ./phases { is_hot }
-import ./sunshine { Sunshine }
 import ./trace { Step }
 import ./units { Minute, Span, Temperature }
 
@@ -31,11 +29,6 @@ pub fn find(steps: [Step], behavior: Behavior) -> List<Episode> {
 
   claim every episode in result {
     fire_rules.is_lit_in_view(episode.span, steps, behavior.margin)
-  }
-
-  // A stove that stays close to the outdoor temperature is never cooking.
-  claim if steps.all(step => step.stove_after - step.outdoor_after < behavior.margin) {
-    result.is_empty()
   }
 
   // A plain fire is never missed, though its lighting may be dated to the next reading.
@@ -89,25 +82,4 @@ pub fn find(steps: [Step], behavior: Behavior) -> List<Episode> {
   }
 
   episodes
-}
-
-// Learns the stove's sunshine from its own trace, and then finds its episodes. Steps that
-// `swing.lift` has raised have the sunshine in them already.
-pub fn detect(steps: [Step], margin: Margin, learned: HalfLife?, is_lifted: Bool) -> List<Episode> {
-  proved require trace.are_in_order(steps)
-  claim units.are_apart(result.map(episode => episode.span))
-  claim every episode in result { fire_rules.is_lit_in_view(episode.span, steps, margin) }
-  claim every episode in result {
-    is_fire(episode.span, steps, margin, learned else cooling.assumed_half_life)
-  }
-
-  half_life = learned else cooling.assumed_half_life
-  warmth = if is_lifted {
-    Sunshine {}
-  } else {
-    // By the usual half-life, a slower tail would seem to be warmed by the sun.
-    sunshine.learn(steps, cooling.learn_slow(steps, margin) else half_life)
-  }
-
-  find(steps, Behavior { margin, half_life, sunshine: warmth })
 }

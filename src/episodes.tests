@@ -1,3 +1,5 @@
+import ./behavior { Margin }
+import ./cooling
 import ./kitchen { Fire, Kitchen, steps_through, three_meals }
 import ./logs
 import ./roster
@@ -40,8 +42,8 @@ test "a stove that's usually doused isn't cooking while it's left to cool" {
   doused: List<Int> = [20, 120, 120, 120, 60, 36, 26, 22]
   left: List<Int> = [20, 120, 120, 120, 107, 96, 86, 77, 70, 63, 58, 53, 49, 45, 42, 39, 36, 34, 32]
   steps = steps_through(doused + doused + left)
-  expect times(detect(steps, margin, cooling.learn(steps, margin), is_lifted: false))
-    == [(0, 30), (80, 110), (160, 190)]
+  learned = Behavior(steps, margin, cooling.learn(steps, margin), line: none)
+  expect times(find(steps, learned)) == [(0, 30), (80, 110), (160, 190)]
 }
 
 test "a steady fire isn't a tail, however slowly the stove falls after it" {

@@ -113,7 +113,7 @@ spec fn is_nearest_percent(percent: Int, part: Int, whole: Int) -> Bool {
   (2 * percent - 1) * whole <= 200 * part < (2 * percent + 1) * whole
 }
 
-// The same, with these households pooled.
+// Adds up the tallies of these households over the same days.
 pub fn pool(households: [HouseholdUse], days: [Day]) -> Tally {
   claim result.new_minutes
     == households.sum(household => days.sum(day => comparable_minutes(household, :new, day)))

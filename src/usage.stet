@@ -1,5 +1,5 @@
 // What the logs show of each stove, once the readings themselves are no longer needed.
-import ./behavior { Margin }
+import ./behavior { Behavior, Margin }
 import ./cooling { HalfLife }
 import ./days { Diary }
 import ./episodes { Episode }
@@ -110,7 +110,7 @@ pub fn study(stove: Stove, readings: [Reading], outdoor: [Reading], margin: Marg
   line = swing.learn(steps)
   if line is some(steep) { steps = swing.lift(steps, steep) }
   half_life = cooling.learn(steps, margin)
-  found = episodes.detect(steps, margin, half_life, is_lifted: line is not none)
+  found = episodes.find(steps, Behavior(steps, margin, half_life, line))
 
   // What's a fire against the raised air is one against the real air too.
   spec used_half_life = half_life else cooling.assumed_half_life
