@@ -6,6 +6,7 @@ import io
 import printf
 import system
 import ./behavior { Margin }
+import ./households { HouseholdUse }
 import ./input { Mistake }
 import ./logs { Entry, Reading, Sensor }
 import ./meals { Pause }
@@ -15,7 +16,7 @@ import ./roster { Household, Stove }
 import ./sunshine
 import ./trace
 import ./units { Day, degree }
-import ./usage { HouseholdUse }
+import ./usage
 
 const outdoor_log = "outdoor.csv"
 const placements_file = "placements.csv"

@@ -1,10 +1,12 @@
 // Lays out each of the tables.
+import ./calendar
 import ./episodes { Episode }
+import ./households { HouseholdUse }
 import ./meals { Pause }
 import ./shares { Comparison, Tally }
 import ./sheet { Column, Sheet, figures, words }
 import ./units { Day, degree }
-import ./usage { HouseholdUse, StoveUse }
+import ./usage { StoveUse }
 
 pub type Table = stoves | households | weeks | household_weeks | meals | episodes | days
 
@@ -73,7 +75,7 @@ fn stoves_sheet(trial: [HouseholdUse]) -> Sheet {
     ],
   }
 
-  all_days = usage.trial_days(trial)
+  all_days = calendar.trial_days(trial)
   for household in trial {
     for stove in household.stoves {
       complete = all_days.filter(day => stove.diary.status(day).is_complete)
@@ -131,7 +133,7 @@ fn tally_cells(tally: Tally) -> List<Text> {
 
 fn households_sheet(trial: [HouseholdUse]) -> Sheet {
   var out = Sheet { columns: [words("household")] + tally_columns }
-  all_days = usage.trial_days(trial)
+  all_days = calendar.trial_days(trial)
   for household in trial {
     out.add([household.name] + tally_cells(shares.tally(household, all_days)))
   }
@@ -164,7 +166,7 @@ fn change_cell(change: Int?) -> Text {
 fn weeks_sheet(trial: [HouseholdUse]) -> Sheet {
   Sheet {
     columns: [words("week of")] + tally_columns + comparison_columns,
-    rows: week_rows(trial, usage.trial_days(trial)),
+    rows: week_rows(trial, calendar.trial_days(trial)),
   }
 }
 
@@ -173,7 +175,7 @@ fn household_weeks_sheet(trial: [HouseholdUse]) -> Sheet {
     columns: [words("household"), words("week of")] + tally_columns + comparison_columns,
   }
 
-  all_days = usage.trial_days(trial)
+  all_days = calendar.trial_days(trial)
   for at, household in trial {
     for row in week_rows(trial[at..at + 1], all_days) { out.add([household.name] + row) }
   }
@@ -257,7 +259,7 @@ fn days_sheet(trial: [HouseholdUse]) -> Sheet {
     ],
   }
 
-  all_days = usage.trial_days(trial)
+  all_days = calendar.trial_days(trial)
   for household in trial {
     for stove in household.stoves {
       for day in all_days {

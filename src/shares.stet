@@ -1,8 +1,9 @@
 // Adds up how a household's cooking divides between its new and old stoves.
+import ./households { HouseholdUse }
 import ./meals { Pause }
 import ./roster { Kind }
 import ./units { Day }
-import ./usage { HouseholdUse }
+import ./usage
 
 // Minutes and meals come only from the days that were counted.
 pub data Tally {
