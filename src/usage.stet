@@ -9,8 +9,10 @@ import ./logs { Reading }
 import ./observed
 import ./roster { Kind, Stove }
 import ./swing
-import ./trace
+import ./trace { Step }
 import ./units { Dates, Day, Span }
+
+part usage_proofs
 
 pub data StoveUse {
   name: Text,
@@ -100,59 +102,13 @@ pub fn study(stove: Stove, readings: [Reading], outdoor: [Reading], margin: Marg
   if line is some(steep) { steps = swing.lift(steps, steep) }
   half_life = cooling.learn(steps, margin)
   found = episodes.find(steps, Behavior(steps, margin, half_life, line))
-
-  // What's a fire against the raised air is one against the real air too.
-  spec used_half_life = half_life else cooling.assumed_half_life
-  prove trace.are_raised(measured, steps)
-  prove every episode in found {
-    fire_rules.is_fire(episode.span, measured, margin, used_half_life)
-  } by {
-    fire_rules.is_fire_as_measured(episode.span, measured, steps, margin, used_half_life)
-  }
-
-  // A stove on a steep line never gets hot, and one on a gentle line never outpaces the weather.
-  prove every exact: swing.Line {
-    if swing.keeps_to(exact, measured) and swing.shows_a_slope(measured) { found.is_empty() }
-  } by {
-    if exact.gain >= 3 {
-      prove line == exact
-    } else {
-      prove every step in measured { step.rise() <= 2 * max(step.ambient_rise(), 0) }
-    }
-
-    if found.first() is some(episode) {
-      prove fire_rules.is_fire(episode.span, measured, margin, used_half_life)
-      prove false
-    }
-  }
-
   seen = observed.spans(steps, margin)
-  prove every span in seen {
-    every minute in span.start..span.end { are_alive(readings, outdoor, minute) }
-  }
 
-  prove every day: Day {
-    days.minutes_covered(seen, day) <= minutes_alive(readings, outdoor, day)
-  }
-
-  prove every day: Day {
-    if are_within(readings, stove.dates) and not units.is_day_within(stove.dates, day) {
-      days.minutes_covered(seen, day) == 0
-    }
-  } by {
-    if are_within(readings, stove.dates) and not units.is_day_within(stove.dates, day) {
-      prove every span in seen {
-        units.is_minute_within(stove.dates, span.start)
-          and units.is_minute_within(stove.dates, span.end)
-      }
-
-      prove every minute in day * 1440..(day + 1) * 1440 { not units.covers(seen, minute) }
-    }
-  }
-
-  prove every minute: Int {
-    if units.covers(spans_of(found), minute) { units.covers(seen, minute) }
-  }
+  spec usual = half_life else cooling.assumed_half_life
+  proof all_fires_as_measured(found, measured, steps, margin, usual)
+  proof no_fire_on_a_line(found, measured, steps, margin, usual)
+  proof seen_only_while_alive(seen, readings, outdoor, stove.dates)
+  proof cooking_is_seen(found, seen)
 
   diary = Diary(seen, found.map(episode => episode.span), stove.dates)
   hot_unused_days = hot_days.find(readings, outdoor).filter(day => diary.status(day) is :unused)
