@@ -3,7 +3,6 @@
 // Reads a trial's folder and prints the report. This is the only module that touches files.
 import cli
 import io
-import printf
 import system
 import ./behavior { Margin }
 import ./households { HouseholdUse }
@@ -13,10 +12,9 @@ import ./meals { Pause }
 import ./placements { FileId, Placement, Stay }
 import ./report
 import ./roster { Household, Stove }
-import ./sunshine
-import ./trace
-import ./units { Day, degree }
+import ./units { degree }
 import ./usage
+import ./warnings
 
 const outdoor_log = "outdoor.csv"
 const placements_file = "placements.csv"
@@ -54,34 +52,8 @@ fn read_file<T: Owned>(folder: Path, name: Str, parse: fn(Str) -> T fails Mistak
   }
 }
 
-fn say(message: Str) {
-  io.print_error("stove-meals: {printf.replace_control_chars(message)}")
-}
-
 fn read_log(folder: Path, name: Str, sensor: Sensor) -> List<Entry> {
   read_file(folder, name, text => logs.parse(text, sensor))
-}
-
-fn clean_log(name: Str, entries: [Entry], sensor: Sensor) -> List<Reading> {
-  log = logs.clean(entries, sensor)
-  if log.faulty_count > 0 {
-    say("{name}: left out {log.faulty_count.with_noun("reading", "readings")} as blank or faulty")
-  }
-
-  if log.stuck_count > 0 {
-    say(
-      "{name}: left out {log.stuck_count} readings that held one value for {sensor.stuck_hours} hours or more"
-    )
-  }
-
-  if sensor is :stove and log.disputed.first() is some(first) {
-    count = log.disputed.size.with_noun("minute", "minutes")
-    say(
-      "{name}: readings disagree by more than {logs.largest_spread / degree} °C in {count}, first at {units.minute_text(first)}"
-    )
-  }
-
-  log.readings
 }
 
 // Refuses a file that already has an owner, and returns none for one that's missing.
@@ -165,9 +137,7 @@ fn read_entries(
     }
 
     own = waiting.swap_remove(row.line) else panic("its file has been read")
-    if own.all(entry => entry.temperature is none) {
-      say("{placements_file}, line {row.line}: no reading of {row.log} counts, so check its times")
-    }
+    if own.all(entry => entry.temperature is none) { warnings.about_empty_row(row) }
 
     entries.append(own)
   }
@@ -175,13 +145,10 @@ fn read_entries(
   entries
 }
 
-fn warn_of_hot_days(name: Str, days: [Day]) {
-  first = days.first() else return
-  count = days.size.with_noun("unused day", "unused days")
-  heat = sunshine.strongest_sun / degree
-  say(
-    "{name}: rose to more than {heat} °C above the outdoor air on {count}, first on {units.date_text(first)}"
-  )
+fn clean_log(name: Str, entries: [Entry], sensor: Sensor) -> List<Reading> {
+  log = logs.clean(entries, sensor)
+  warnings.about_log(name, log, sensor)
+  log.readings
 }
 
 // Only one stove's readings are in memory at a time, beside those of loggers that it shared.
@@ -196,13 +163,7 @@ fn read_trial(folder: Path, margin: Margin, pause: Pause) -> List<HouseholdUse> 
       name = stove.log else household.name_of(stove)
       readings = clean_log(name, read_entries(folder, stove, rows, edit waiting), :stove)
       found = usage.study(stove, readings, outdoor, margin)
-      if found.diary.observed.is_empty() {
-        say(
-          "{name}: no data, which takes readings at most {trace.longest_step} minutes apart while outdoor.csv has them too"
-        )
-      }
-
-      warn_of_hot_days(name, found.hot_unused_days)
+      warnings.about_stove(name, found)
       found
     })
 
