@@ -3,21 +3,12 @@ import server/scenarios { CommandResult, run_command, write_file }
 import ./hearth as written { Hearth }
 import ./kitchen { Fire, Kitchen }
 
-const stoves = "household,stove,kind,log\nAkinyi,jiko,new,jiko.csv\nAkinyi,hearth,old,hearth.csv\n"
-
-// The trial's three days run from this Saturday into the next week.
-const trial_start = units.parse_minute("2026-03-07 00:00") else panic("it's a time")
+const akinyis_stoves =
+  "household,stove,kind,log\nAkinyi,jiko,new,jiko.csv\nAkinyi,hearth,old,hearth.csv\n"
 
 fn fire(day: Int, hour: Int, minutes: Int) -> Fire {
   start = day * 1440 + hour * 60
   Fire { start, end: start + minutes }
-}
-
-fn csv_of(readings: [Reading]) -> Text {
-  rows = readings.map(
-    each => "{units.minute_text(trial_start + each.at)},{F64(each.temperature) / 100.0}\n"
-  )
-  "time,celsius\n{rows.join("")}"
 }
 
 fn jiko() -> List<Reading> {
@@ -36,14 +27,50 @@ fn hearth() -> List<Reading> {
   Kitchen { fires: [fire(0, 19, 120), fire(2, 12, 50)], half_life: 40, seed: 1 }.stove()
 }
 
-fn with_trial(scene: fn()) {
-  files = [
-    ("trial/stoves.csv", Text(stoves)),
-    ("trial/outdoor.csv", csv_of(Kitchen {}.outdoor())),
-    ("trial/jiko.csv", csv_of(jiko())),
-    ("trial/hearth.csv", csv_of(hearth())),
-  ]
+// The files of a trial's folder. Each log is its file's name and its text.
+data Trial { outdoor: Text, stoves: Text, placements: Text? = none, logs: List<(Text, Text)> = [] }
+
+// Runs `scene` on a simulated machine that has this trial in the folder `trial`.
+fn with_trial(trial: Trial, scene: fn()) {
+  var named: List<(Text, Text)> = [("outdoor.csv", trial.outdoor), ("stoves.csv", trial.stoves)]
+  if trial.placements is some(rows) { named.push(("placements.csv", rows)) }
+  files = (named + trial.logs).map(((name, text)) => ("trial/{name}", text))
   scenarios.run(main, autostart: false, files: files.map(file => (file.0[..], file.1[..])), scene)
+}
+
+// Each stove is its row of stoves.csv, with the text of the log that the row names.
+fn trial_of(outdoor: Str, listed: [(Text, Text)]) -> Trial {
+  var trial = Trial { outdoor, stoves: "household,stove,kind,log\n" }
+  for (row, log) in listed {
+    trial.stoves.add("{row}\n")
+    trial.logs.push((row.cut_last(',').1 else panic("it has a log"), log))
+  }
+
+  trial
+}
+
+// Every trial's days and minutes count from this Monday.
+const first_monday = units.parse_minute("2026-03-02 00:00") else panic("it's a time")
+
+// Each row is a minute and a temperature.
+fn log_with(rows: [(Int, Text)]) -> Text {
+  lines = rows.map(((minute, celsius)) => "{units.minute_text(first_monday + minute)},{celsius}\n")
+  "time,celsius\n{lines.join("")}"
+}
+
+fn log_of(readings: [Reading], from_day: Int = 0) -> Text {
+  log_with(readings.map(each => (from_day * 1440 + each.at, "{F64(each.temperature) / 100.0}")))
+}
+
+// The weekend trial's three days run from this day into the next week.
+const saturday = 5
+
+fn weekend() -> Trial {
+  Trial {
+    outdoor: log_of(Kitchen {}.outdoor(), saturday),
+    stoves: akinyis_stoves,
+    logs: [("jiko.csv", log_of(jiko(), saturday)), ("hearth.csv", log_of(hearth(), saturday))],
+  }
 }
 
 fn printed(lines: Str) -> CommandResult { CommandResult { stdout: "{lines}\n" } }
@@ -53,7 +80,7 @@ fn refusal(message: Str) -> CommandResult {
 }
 
 test "each stove's cooking is added up" with scenarios {
-  with_trial(() => {
+  with_trial(weekend(), () => {
     expect run_command("trial --table stoves") == printed("""
       household  stove   kind  minutes  per day  lightings  refuelings  days used  unused  unknown  half-life
       Akinyi     jiko    new       330      110          5           0          3       0        0         21
@@ -63,7 +90,7 @@ test "each stove's cooking is added up" with scenarios {
 }
 
 test "each episode is listed" with scenarios {
-  with_trial(() => {
+  with_trial(weekend(), () => {
     lines = run_command("trial --table episodes").stdout.lines().map(line => Text(line))
     expect lines.size == 8
     expect lines[7].starts_with("Akinyi     hearth  2026-03-09 12:00  2026-03-09 12:50       50")
@@ -71,8 +98,8 @@ test "each episode is listed" with scenarios {
 }
 
 test "an episode that a dead logger cuts short says so" with scenarios {
-  with_trial(() => {
-    write_file("trial/hearth.csv", csv_of(hearth().filter(reading => reading.at <= 1200)))
+  with_trial(weekend(), () => {
+    write_file("trial/hearth.csv", log_of(hearth().filter(reading => reading.at <= 1200), saturday))
     output = run_command("trial --table episodes").stdout
     expect output.count("readings stop") == 1
     expect output.lines()[6].starts_with("Akinyi     hearth  2026-03-07 19:00  2026-03-07 20:00")
@@ -82,9 +109,9 @@ test "an episode that a dead logger cuts short says so" with scenarios {
 
 test "an idle stove that reads four times the outdoor swing is unused" with scenarios {
   idle = Kitchen { gain: 4.0, sky: :broken, outdoor_interval: 60 }
-  with_trial(() => {
-    write_file("trial/outdoor.csv", csv_of(idle.outdoor()))
-    write_file("trial/hearth.csv", csv_of(idle.stove()))
+  with_trial(weekend(), () => {
+    write_file("trial/outdoor.csv", log_of(idle.outdoor(), saturday))
+    write_file("trial/hearth.csv", log_of(idle.stove(), saturday))
     row = run_command("trial --table stoves").stdout.lines()[2].words().list().join(" ")
     expect row == "Akinyi hearth old 0 0 0 0 0 3 0 -"
   })
@@ -92,7 +119,7 @@ test "an idle stove that reads four times the outdoor swing is unused" with scen
 
 // No simulated fire takes its stove more than 120 °C above the air.
 test "a higher margin leaves out the fires that don't reach it" with scenarios {
-  with_trial(() => {
+  with_trial(weekend(), () => {
     expect run_command("trial --table episodes --margin 130") == CommandResult {
       stdout: "household  stove  lit  ended  minutes  peak  refueled  note\n",
       stderr: hot_warning("jiko.csv", "3 unused days", "2026-03-07")
@@ -104,7 +131,7 @@ test "a higher margin leaves out the fires that don't reach it" with scenarios {
 }
 
 test "two stoves burning together make one meal" with scenarios {
-  with_trial(() => {
+  with_trial(weekend(), () => {
     expect run_command("trial --table meals") == printed("""
       household  began             ended             minutes  cooked on  stoves
       Akinyi     2026-03-07 07:00  2026-03-07 07:30       30  new only   jiko
@@ -118,15 +145,15 @@ test "two stoves burning together make one meal" with scenarios {
 }
 
 test "the stoves of different households never share a meal" with scenarios {
-  with_trial(() => {
-    write_file("trial/stoves.csv", stoves.replace("Akinyi,hearth", "Baraka,hearth"))
+  with_trial(weekend(), () => {
+    write_file("trial/stoves.csv", akinyis_stoves.replace("Akinyi,hearth", "Baraka,hearth"))
     output = run_command("trial --table meals").stdout
     expect output.lines().size == 8 and not output.contains("both")
   })
 }
 
 test "the new stove's share is given by household and by week" with scenarios {
-  with_trial(() => {
+  with_trial(weekend(), () => {
     expect run_command("trial --table households") == printed("""
       household  days  left out  new only  old only  both  new min  old min  new %
       Akinyi        3         0         4         1     1      330      170     66
@@ -140,7 +167,7 @@ test "the new stove's share is given by household and by week" with scenarios {
 }
 
 test "the report has the stoves, the households and the weeks" with scenarios {
-  with_trial(() => {
+  with_trial(weekend(), () => {
     output = run_command("trial").stdout
     for name in ["stoves", "households", "weeks"] {
       expect output.contains(run_command("trial --table {name}").stdout)
@@ -149,13 +176,13 @@ test "the report has the stoves, the households and the weeks" with scenarios {
 }
 
 test "a table can be CSV, where an unknown is empty and a name is never a formula" with scenarios {
-  with_trial(() => {
+  with_trial(weekend(), () => {
     expect run_command("trial --table household-weeks --csv") == printed("""
       household,week of,days,left out,new only,old only,both,new min,old min,new %,compared,change
       Akinyi,2026-03-02,2,0,2,0,1,180,120,60,0,
       Akinyi,2026-03-09,1,0,2,1,0,150,50,75,0,
       """)
-    write_file("trial/stoves.csv", stoves.replace("Akinyi", "=A1"))
+    write_file("trial/stoves.csv", akinyis_stoves.replace("Akinyi", "=A1"))
     expect run_command("trial --table households --csv").stdout.contains("\n\"'=A1\",")
     expect run_command("trial --csv").exit_code == 2
   })
@@ -165,7 +192,7 @@ test "a table can be CSV, where an unknown is empty and a name is never a formul
 type Death = falls_silent | writes_blanks | writes_error_codes | sticks
 
 fn hearth_log(death: Death) -> Text {
-  var text = csv_of(hearth().filter(reading => reading.at <= 2160))
+  var text = log_of(hearth().filter(reading => reading.at <= 2160), saturday)
   value = match death {
     :falls_silent => return text
     :writes_blanks => ""
@@ -174,7 +201,7 @@ fn hearth_log(death: Death) -> Text {
   }
 
   for minute in 2170..=4320 by 10 {
-    text.add("{units.minute_text(trial_start + minute)},{value}\n")
+    text.add("{units.minute_text(first_monday + saturday * 1440 + minute)},{value}\n")
   }
 
   text
@@ -182,7 +209,7 @@ fn hearth_log(death: Death) -> Text {
 
 test "however a logger dies, its days aren't unused" with scenarios {
   death = each(Death.all)
-  with_trial(() => {
+  with_trial(weekend(), () => {
     write_file("trial/hearth.csv", hearth_log(death))
     result = run_command("trial --table days")
     expect result.stdout == """
@@ -201,7 +228,7 @@ test "however a logger dies, its days aren't unused" with scenarios {
 }
 
 test "a meal isn't called new only while the old stove's logger is dead" with scenarios {
-  with_trial(() => {
+  with_trial(weekend(), () => {
     write_file("trial/hearth.csv", hearth_log(:falls_silent))
     output = run_command("trial --table meals").stdout
     expect [output.count("new only"), output.count("both"), output.count("unsure")] == [1, 1, 3]
@@ -210,10 +237,10 @@ test "a meal isn't called new only while the old stove's logger is dead" with sc
 
 test "a dead logger takes its household's whole day out of the share, and not a neighbor's"
     with scenarios {
-  with_trial(() => {
+  with_trial(weekend(), () => {
     write_file("trial/hearth.csv", hearth_log(:sticks))
-    write_file("trial/neighbor.csv", csv_of(hearth()))
-    write_file("trial/stoves.csv", "{stoves}Baraka,hearth,old,neighbor.csv\n")
+    write_file("trial/neighbor.csv", log_of(hearth(), saturday))
+    write_file("trial/stoves.csv", "{akinyis_stoves}Baraka,hearth,old,neighbor.csv\n")
     expect run_command("trial --table household-weeks").stdout == """
       household  week of     days  left out  new only  old only  both  new min  old min  new %  compared  change
       Akinyi     2026-03-02     1         1         1         0     1      120      120     50         0       -
@@ -232,17 +259,17 @@ test "a dead logger takes its household's whole day out of the share, and not a 
 }
 
 test "a day without the outdoor logger is left out" with scenarios {
-  with_trial(() => {
+  with_trial(weekend(), () => {
     write_file(
       "trial/outdoor.csv",
-      csv_of(Kitchen {}.outdoor().filter(each => not (2000 < each.at < 2400))),
+      log_of(Kitchen {}.outdoor().filter(each => not (2000 < each.at < 2400)), saturday),
     )
     expect run_command("trial --table days").stdout.count("2026-03-08  partial") == 2
   })
 }
 
 test "a stove that was never observed has no totals" with scenarios {
-  with_trial(() => {
+  with_trial(weekend(), () => {
     write_file("trial/hearth.csv", "")
     result = run_command("trial --table stoves")
     expect result.stdout.lines()[2].words().list().join(" ") == "Akinyi hearth old - - - - 0 0 3 -"
@@ -251,40 +278,36 @@ test "a stove that was never observed has no totals" with scenarios {
 }
 
 test "a trial that can't be read is refused, with the file and the line" with scenarios {
-  with_trial(() => {
+  with_trial(weekend(), () => {
     expect run_command("other") == refusal("other/stoves.csv: no such file or folder")
     write_file("trial/jiko.csv", "time,celsius\n2026-03-07 00:00,hot\n")
     expect run_command("trial") == refusal("jiko.csv, line 2: \"hot\" isn't a temperature")
     write_file("trial/stoves.csv", "household,stove,kind,log\nBaraka,jiko,new,../b.csv\n")
     expect run_command("trial") == refusal("../b.csv is outside the trial's folder")
-    write_file("trial/stoves.csv", "{stoves}Baraka,jiko,newer,b.csv\n")
+    write_file("trial/stoves.csv", "{akinyis_stoves}Baraka,jiko,newer,b.csv\n")
     expect run_command("trial")
       == refusal("stoves.csv, line 4: the kind must be new or old, not \"newer\"")
   })
 }
 
 test "a log's name may start with ./" with scenarios {
-  with_trial(() => {
+  with_trial(weekend(), () => {
     plain = run_command("trial")
-    write_file("trial/stoves.csv", stoves.replace("hearth.csv", "./hearth.csv"))
+    write_file("trial/stoves.csv", akinyis_stoves.replace("hearth.csv", "./hearth.csv"))
     expect run_command("trial") == plain
-    write_file("trial/stoves.csv", stoves.replace("hearth.csv", "./jiko.csv"))
+    write_file("trial/stoves.csv", akinyis_stoves.replace("hearth.csv", "./jiko.csv"))
     expect run_command("trial") == refusal("./jiko.csv is already the log of Akinyi's jiko")
   })
 }
 
 test "one logger's file can't stand for two" with scenarios {
   (log, owner) = each(("outdoor.csv", "the outdoor air"), ("Jiko.csv", "Akinyi's jiko"))
-  with_trial(() => {
+  with_trial(weekend(), () => {
     scenarios.main_host().edit_disk(disk => { disk.ignores_case = true })
-    write_file("trial/stoves.csv", stoves.replace("hearth.csv", log))
+    write_file("trial/stoves.csv", akinyis_stoves.replace("hearth.csv", log))
     expect run_command("trial") == refusal("{log} is already the log of {owner}")
   })
 }
-
-// The trials below are tidy ones, whose minutes come out exactly. Their days count from this
-// Monday.
-const first_monday = units.parse_minute("2026-03-02 00:00") else panic("it's a time")
 
 // The days on which a stove's logger was alive, each with the minutes that it cooked from noon.
 type Lunches = List<(Int, Int)>
@@ -293,7 +316,7 @@ data Home { name: Text, jiko: Lunches, hearth: Lunches }
 
 // A cold stove wavers by a degree, so that its logger doesn't look stuck.
 fn tidy_log(lunches: Lunches, interval: Int) -> Text {
-  var text = "time,celsius\n"
+  var rows = List<(Int, Text)>()
   for (day, cooked) in lunches {
     for minute in 0..=1440 by interval {
       cold = 20 + day / 7 % 2 + minute / interval % 2
@@ -305,28 +328,24 @@ fn tidy_log(lunches: Lunches, interval: Int) -> Text {
         [70, 45, 32, 26].get((minute - 750 - cooked) / 30) else cold
       }
 
-      text.add("{units.minute_text(first_monday + day * 1440 + minute)},{celsius}\n")
+      rows.push((day * 1440 + minute, "{celsius}"))
     }
   }
 
-  text
+  log_with(rows)
 }
 
 // The outdoor logger is alive whenever the first household's jiko's is.
-fn with_homes(homes: [Home], scene: fn()) {
-  var list = "household,stove,kind,log\n"
-  outdoor = tidy_log(homes[0].jiko.map(((day, _)) => (day, 0)), 180)
-  var files: List<(Text, Text)> = [("trial/outdoor.csv", outdoor)]
+fn tidy_trial(homes: [Home]) -> Trial {
+  var listed = List<(Text, Text)>()
   for home in homes {
     for (stove, kind, lunches) in [("jiko", "new", home.jiko), ("hearth", "old", home.hearth)] {
       log = "{home.name.lower_ascii()}-{stove}.csv"
-      list.add("{home.name},{stove},{kind},{log}\n")
-      files.push(("trial/{log}", tidy_log(lunches, 30)))
+      listed.push(("{home.name},{stove},{kind},{log}", tidy_log(lunches, 30)))
     }
   }
 
-  files.push(("trial/stoves.csv", list))
-  scenarios.run(main, autostart: false, files: files.map(file => (file.0[..], file.1[..])), scene)
+  trial_of(tidy_log(homes[0].jiko.map(((day, _)) => (day, 0)), 180), listed)
 }
 
 // Nobody cooks differently in the second week, when the logger on Baraka's hearth is dead.
@@ -336,7 +355,7 @@ const steady_homes: List<Home> = [
 ]
 
 test "a dead logger isn't a change in the weekly share" with scenarios {
-  with_homes(steady_homes, () => {
+  with_trial(tidy_trial(steady_homes), () => {
     expect run_command("trial --table weeks") == printed("""
       week of     days  left out  new only  old only  both  new min  old min  new %  compared  change
       2026-03-02     2        12         1         1     0       90       90     50         0       -
@@ -353,7 +372,7 @@ test "a real change has its sign" with scenarios {
     hearth: [(0, 60), (7, 30), (14, 90)],
   }
 
-  with_homes([home], () => {
+  with_trial(tidy_trial([home]), () => {
     expect run_command("trial --table household-weeks --csv") == printed("""
       household,week of,days,left out,new only,old only,both,new min,old min,new %,compared,change
       Akinyi,2026-03-02,1,6,0,0,1,60,60,50,0,
@@ -364,7 +383,7 @@ test "a real change has its sign" with scenarios {
 }
 
 test "the report says which days are compared" with scenarios {
-  with_homes(steady_homes, () => {
+  with_trial(tidy_trial(steady_homes), () => {
     expect run_command("trial").stdout.ends_with("""
       THE NEW STOVE'S SHARE BY WEEK
       The same days, with all households together. The change is in percentage points.
@@ -382,7 +401,7 @@ test "a day that's left out takes the day a week before it out of the change" wi
     hearth: [(0, 0), (1, 180), (7, 0)],
   }
 
-  with_homes([home], () => {
+  with_trial(tidy_trial([home]), () => {
     expect run_command("trial --table household-weeks --csv") == printed("""
       household,week of,days,left out,new only,old only,both,new min,old min,new %,compared,change
       Akinyi,2026-03-02,2,5,1,1,0,60,180,25,0,
@@ -397,7 +416,7 @@ test "a household that joins late isn't in that week's change" with scenarios {
     Home { name: "Akinyi", jiko: [(0, 60), (7, 120)], hearth: [(0, 120), (7, 60)] },
     Home { name: "Baraka", jiko: [(7, 0)], hearth: [(7, 300)] },
   ]
-  with_homes(homes, () => {
+  with_trial(tidy_trial(homes), () => {
     expect run_command("trial --table weeks") == printed("""
       week of     days  left out  new only  old only  both  new min  old min  new %  compared  change
       2026-03-02     1        13         0         0     1       60      120     33         0       -
@@ -415,7 +434,7 @@ test "each week's change pools the minutes of the households that it can compare
     },
     Home { name: "Baraka", jiko: [(0, 180), (7, 0)], hearth: [(0, 0), (7, 120)] },
   ]
-  with_homes(homes, () => {
+  with_trial(tidy_trial(homes), () => {
     expect run_command("trial --table weeks") == printed("""
       week of     days  left out  new only  old only  both  new min  old min  new %  compared  change
       2026-03-02     2        12         1         0     1      240       60     80         0       -
@@ -432,7 +451,7 @@ test "a day is compared with the one seven days before, and no other" with scena
     hearth: [(0, 60), (8, 0), (14, 180)],
   }
 
-  with_homes([home], () => {
+  with_trial(tidy_trial([home]), () => {
     expect run_command("trial --table weeks") == printed("""
       week of     days  left out  new only  old only  both  new min  old min  new %  compared  change
       2026-03-02     1         6         0         0     1       60       60     50         0       -
@@ -449,7 +468,7 @@ test "the change is unknown if the compared days had no cooking a week before" w
     hearth: [(0, 0), (1, 60), (7, 0)],
   }
 
-  with_homes([home], () => {
+  with_trial(tidy_trial([home]), () => {
     expect run_command("trial --table weeks --csv") == printed("""
       week of,days,left out,new only,old only,both,new min,old min,new %,compared,change
       2026-03-02,2,5,0,0,1,60,60,50,0,
@@ -458,21 +477,13 @@ test "the change is unknown if the compared days had no cooking a week before" w
   })
 }
 
-// The trials below have one stove, whose readings are written out.
+// The temperatures are written out, with spaces between them.
 fn log_through(celsius: Str, interval: Int, from: Int = 0) -> Text {
-  var text = "time,celsius\n"
-  for at, value in celsius.words().list() {
-    text.add("{units.minute_text(first_monday + from + at * interval)},{value}\n")
-  }
-
-  text
+  cells = celsius.words().list()
+  log_with(List.filled_by(cells.size, at => (from + at * interval, Text(cells[at]))))
 }
 
-fn with_stove(log: Str, outdoor: Str, scene: fn()) {
-  list: Str = "household,stove,kind,log\nH1,jiko,new,jiko.csv\n"
-  files = [("trial/stoves.csv", list), ("trial/outdoor.csv", outdoor), ("trial/jiko.csv", log)]
-  scenarios.run(main, autostart: false, files: files.map(x => (x.0, x.1.bytes)), scene)
-}
+fn lone_jiko(log: Str, outdoor: Str) -> Trial { trial_of(outdoor, [("H1,jiko,new,jiko.csv", log)]) }
 
 const hourly_air = """
   15 14.3 13.9 13.6 13.4 13.3 13.2 13.3 14.8 17.1 19.9 21.7 24.1 26.2 27.4 26.1 24.6 23.6 20.9
@@ -492,7 +503,7 @@ const beans_in_the_sun = """
 
 test "a heavy stove that simmers through the hottest hours is cooking" with scenarios {
   two_days = hourly_air.words().list()[..49].join(" ")
-  with_stove(log_through(beans_in_the_sun, 30), log_through(two_days, 60), () => {
+  with_trial(lone_jiko(log_through(beans_in_the_sun, 30), log_through(two_days, 60)), () => {
     expect run_command("trial --table episodes --csv") == printed("""
       household,stove,lit,ended,minutes,peak,refueled,note
       H1,jiko,2026-03-02 10:00,2026-03-02 15:00,300,109,,
@@ -513,7 +524,7 @@ const dawn_to_night = """
   """
 
 test "a heavy stove that burns from dawn to night is used" with scenarios {
-  with_stove(log_through(dawn_to_night, 30), log_through(hourly_air, 60), () => {
+  with_trial(lone_jiko(log_through(dawn_to_night, 30), log_through(hourly_air, 60)), () => {
     expect run_command("trial --table days --csv") == printed("""
       household,stove,date,status,observed,minutes
       H1,jiko,2026-03-02,used,1440,900
@@ -544,7 +555,7 @@ fn hot_warning(log: Str, days: Str, first: Str) -> Text {
 }
 
 test "a stove that follows the air by night and day is idle, however hot it gets" with scenarios {
-  with_stove(log_through(idle_tin, 30), log_through(half_hourly_air, 30), () => {
+  with_trial(lone_jiko(log_through(idle_tin, 30), log_through(half_hourly_air, 30)), () => {
     result = run_command("trial --table days --csv")
     expect result.exit_code == 0
     expect result.stdout == """
@@ -576,7 +587,7 @@ fn brick_log(interval: Int) -> Text {
 const still_air = "20 20.1 20.2 20.1 20 20.1 20.2 20.1 20"
 
 test "a slow fire is found whether it's logged every five minutes or every ten" with scenarios {
-  with_stove(brick_log(each(5, 10)), log_through(still_air, 180), () => {
+  with_trial(lone_jiko(brick_log(each(5, 10)), log_through(still_air, 180)), () => {
     expect run_command("trial --table episodes --csv") == printed("""
       household,stove,lit,ended,minutes,peak,refueled,note
       H1,jiko,2026-03-02 06:00,2026-03-02 10:20,260,88,,
@@ -586,14 +597,14 @@ test "a slow fire is found whether it's logged every five minutes or every ten" 
 
 // The stove is doused after every fire but its third. These readings follow that from 09:20 to
 // 10:30.
-fn with_relit_stove(between: Str, scene: fn()) {
+fn relit_jiko(between: Str) -> Trial {
   doused = "20 120 120 120 60 36 26 22"
   celsius = "{doused} {doused} 20 120 120 120 {between} 130 130 130 60 36 26 22 21"
-  with_stove(log_through(celsius, 10, from: 360), log_through("20 20.5 20", 180, from: 360), scene)
+  lone_jiko(log_through(celsius, 10, from: 360), log_through("20 20.5 20", 180, from: 360))
 }
 
 test "a slow tail isn't cooking when the stove is lit again" with scenarios {
-  with_relit_stove("107 96 86 77 70 63 58 53", () => {
+  with_trial(relit_jiko("107 96 86 77 70 63 58 53"), () => {
     expect run_command("trial --table episodes --csv") == printed("""
       household,stove,lit,ended,minutes,peak,refueled,note
       H1,jiko,2026-03-02 06:00,2026-03-02 06:30,30,120,,
@@ -605,7 +616,7 @@ test "a slow tail isn't cooking when the stove is lit again" with scenarios {
 }
 
 test "a simmer that levels off before a refueling is cooking" with scenarios {
-  with_relit_stove("100 91 87 85 84 84 83.5 83.5", () => {
+  with_trial(relit_jiko("100 91 87 85 84 84 83.5 83.5"), () => {
     expect run_command("trial --table episodes --csv") == printed("""
       household,stove,lit,ended,minutes,peak,refueled,note
       H1,jiko,2026-03-02 06:00,2026-03-02 06:30,30,120,,
@@ -619,8 +630,8 @@ test "a simmer that levels off before a refueling is cooking" with scenarios {
 test "each stove is warned of once, for its hot unused days alone, whatever is printed"
     with scenarios {
   options = each("", "--table meals", "--table days --csv")
-  with_trial(() => {
-    write_file("trial/hearth.csv", csv_of(hearth().filter(reading => reading.at <= 3700)))
+  with_trial(weekend(), () => {
+    write_file("trial/hearth.csv", log_of(hearth().filter(reading => reading.at <= 3700), saturday))
     result = run_command("trial --margin 130 {options}")
     expect result.exit_code == 0
     expect result.stderr
@@ -636,35 +647,34 @@ test "last night's tail gives no warning" with scenarios {
     interval: 1,
   }
 
-  with_trial(() => {
-    write_file("trial/hearth.csv", csv_of(late.stove()))
+  with_trial(weekend(), () => {
+    write_file("trial/hearth.csv", log_of(late.stove(), saturday))
     result = run_command("trial --table days --csv")
     expect result.stdout.contains("hearth,2026-03-08,unused") and result.stderr == ""
   })
 }
 
-// The trials below have stoves that come and go. Their air is at 20 °C, give or take half a degree.
+// The air is at 20 °C, give or take half a degree.
 fn mild_air(minute: Int) -> F64 { 20.0 + F64(minute / 180 % 2) / 2.0 }
 
-// It has a reading every half hour through these days. A fire is at 120 °C, and then fades quickly.
-fn mild_log(from_day: Int, to_day: Int, fires: [Fire]) -> Text {
-  var celsius = List<Text>(), excess = 0.0
-  for minute in from_day * 1440..=to_day * 1440 by 30 {
+// It has a reading at both ends of these days, and `offset` minutes into each half hour between. A
+// fire is at 120 °C, and then fades quickly.
+fn mild_log(from_day: Int, to_day: Int, fires: [Fire], offset: Int = 0) -> Text {
+  (from, to) = (from_day * 1440, to_day * 1440)
+  var rows = List<(Int, Text)>(), excess = 0.0
+  for minute in from..=to {
+    if from < minute < to and minute % 30 != offset { continue }
     air = mild_air(minute)
     is_lit = fires.any(each => each.start < minute <= each.end)
     excess = if is_lit { 120.0 - air } else { excess / 4.0 }
-    celsius.push("{if excess < 1.0 { air } else { (air + excess).round() }}")
+    rows.push((minute, "{if excess < 1.0 { air } else { (air + excess).round() }}"))
   }
 
-  log_through(celsius.join(" "), 30, from: from_day * 1440)
+  log_with(rows)
 }
 
-// Adds an outdoor log of this many days.
-fn with_files(days: Int, files: [(Str, Text)], scene: fn()) {
-  air = List.filled_by(days * 8 + 1, at => "{mild_air(at * 180)}")
-  var all = files.map(((name, text)) => ("trial/{name}", text))
-  all.push(("trial/outdoor.csv", log_through(air.join(" "), 180)))
-  scenarios.run(main, autostart: false, files: all.map(file => (file.0[..], file.1[..])), scene)
+fn mild_outdoor(days: Int) -> Text {
+  log_with(List.filled_by(days * 8 + 1, at => (at * 180, "{mild_air(at * 180)}")))
 }
 
 const dated_header = "household,stove,kind,log,first,last\n"
@@ -672,8 +682,13 @@ const dated_header = "household,stove,kind,log,first,last\n"
 test "a stove is absent outside its dates, and only unknown within them" with scenarios {
   list = "{dated_header}H1,hearth,old,hearth.csv,,\nH1,jiko,new,jiko.csv,2026-03-03,2026-03-05\n"
   jiko_log = mild_log(0, 3, [fire(0, 12, 60), fire(1, 12, 90)]) + "2026-03-06 00:01,NA\n"
-  files = [("stoves.csv"[..], list), ("hearth.csv", mild_log(0, 5, [])), ("jiko.csv", jiko_log)]
-  with_files(5, files, () => {
+  trial = Trial {
+    outdoor: mild_outdoor(5),
+    stoves: list,
+    logs: [("hearth.csv", mild_log(0, 5, [])), ("jiko.csv", jiko_log)],
+  }
+
+  with_trial(trial, () => {
     days = run_command("trial --table days --csv")
     expect days.stderr == "" and days.stdout.ends_with("""
       H1,jiko,2026-03-02,absent,0,
@@ -689,7 +704,13 @@ test "a stove is absent outside its dates, and only unknown within them" with sc
 
 test "a fire stops at the midnight that ends its stove's last day" with scenarios {
   list = "{dated_header}H1,jiko,new,jiko.csv,,2026-03-02\n"
-  with_files(2, [("stoves.csv", list), ("jiko.csv", mild_log(0, 2, [fire(0, 23, 120)]))], () => {
+  trial = Trial {
+    outdoor: mild_outdoor(2),
+    stoves: list,
+    logs: [("jiko.csv", mild_log(0, 2, [fire(0, 23, 120)]))],
+  }
+
+  with_trial(trial, () => {
     expect run_command("trial --table episodes --csv") == printed("""
       household,stove,lit,ended,minutes,peak,refueled,note
       H1,jiko,2026-03-02 23:00,2026-03-03 00:00,60,120,,readings stop
@@ -702,12 +723,16 @@ test "a fire stops at the midnight that ends its stove's last day" with scenario
 // The jiko's logger was tried on a fire on Sunday, the day before it was delivered.
 test "a baseline week counts in the share and the change" with scenarios {
   suppers = List.filled_by(8, day => fire(day, 18, if day < 7 { 120 } else { 30 }))
-  files: List<(Str, Text)> = [
-    ("stoves.csv", "{dated_header}H1,hearth,old,hearth.csv,,\nH1,jiko,new,jiko.csv,2026-03-09,\n"),
-    ("hearth.csv", mild_log(0, 8, suppers)),
-    ("jiko.csv", mild_log(6, 8, [fire(6, 10, 60), fire(7, 12, 90)])),
-  ]
-  with_files(8, files, () => {
+  trial = Trial {
+    outdoor: mild_outdoor(8),
+    stoves: "{dated_header}H1,hearth,old,hearth.csv,,\nH1,jiko,new,jiko.csv,2026-03-09,\n",
+    logs: [
+      ("hearth.csv", mild_log(0, 8, suppers)),
+      ("jiko.csv", mild_log(6, 8, [fire(6, 10, 60), fire(7, 12, 90)])),
+    ],
+  }
+
+  with_trial(trial, () => {
     expect run_command("trial --table weeks") == printed("""
       week of     days  left out  new only  old only  both  new min  old min  new %  compared  change
       2026-03-02     7         0         0         7     0        0      840      0         0       -
@@ -718,12 +743,16 @@ test "a baseline week counts in the share and the change" with scenarios {
 }
 
 test "a household with no stove keeps its weeks, with no day counted or left out" with scenarios {
-  files: List<(Str, Text)> = [
-    ("stoves.csv", "{dated_header}H1,jiko,new,a.csv,,\nH2,hearth,old,b.csv,,2026-03-02\n"),
-    ("a.csv", mild_log(0, 8, [])),
-    ("b.csv", mild_log(0, 8, [fire(0, 7, 90), fire(7, 7, 60)])),
-  ]
-  with_files(8, files, () => {
+  trial = Trial {
+    outdoor: mild_outdoor(8),
+    stoves: "{dated_header}H1,jiko,new,a.csv,,\nH2,hearth,old,b.csv,,2026-03-02\n",
+    logs: [
+      ("a.csv", mild_log(0, 8, [])),
+      ("b.csv", mild_log(0, 8, [fire(0, 7, 90), fire(7, 7, 60)])),
+    ],
+  }
+
+  with_trial(trial, () => {
     expect run_command("trial --table household-weeks --csv").stdout.ends_with("""
       H2,2026-03-02,1,0,0,1,0,0,90,0,0,
       H2,2026-03-09,0,0,,,,,,,0,
@@ -739,12 +768,14 @@ fn placed(rows: [Str]) -> Text { "household,stove,log,placed,removed\n{rows.join
 
 test "what a logger read in the office isn't its stove's" with scenarios {
   fires = [fire(0, 9, 60), fire(0, 18, 90), fire(1, 12, 60), fire(2, 19, 60)]
-  files: List<(Str, Text)> = [
-    ("stoves.csv", placed_jiko),
-    ("placements.csv", placed(["H1,jiko,a.csv,2026-03-02 11:50,2026-03-04 18:00"])),
-    ("a.csv", mild_log(0, 3, fires)),
-  ]
-  with_files(3, files, () => {
+  trial = Trial {
+    outdoor: mild_outdoor(3),
+    stoves: placed_jiko,
+    placements: placed(["H1,jiko,a.csv,2026-03-02 11:50,2026-03-04 18:00"]),
+    logs: [("a.csv", mild_log(0, 3, fires))],
+  }
+
+  with_trial(trial, () => {
     expect run_command("trial --table days --csv") == printed("""
       household,stove,date,status,observed,minutes
       H1,jiko,2026-03-02,partial,720,90
@@ -755,7 +786,7 @@ test "what a logger read in the office isn't its stove's" with scenarios {
 }
 
 // The first swap is in the middle of lunch, and the second in the tail of supper.
-fn with_swaps(second_placed: Str, scene: fn()) {
+fn swapped_jiko(second_placed: Str) -> Trial {
   tail = "100 84 71 61 53 46 41 37 33 31 29 27 26 25 24 23 23 22 22 22"
   hour = "120 ".repeat(6)
   a = "{"20.5 ".repeat(6)} 20 {hour} {tail} {"20.5 ".repeat(9)} 20 {"120 ".repeat(5)} 24 25 24 25"
@@ -766,18 +797,20 @@ fn with_swaps(second_placed: Str, scene: fn()) {
     "H1,jiko,a.csv,,2026-03-02 12:52",
     "H1,jiko,c.csv,2026-03-02 19:25,",
   ])
-  files: List<(Str, Text)> = [
-    ("stoves.csv", placed_jiko),
-    ("placements.csv", rows),
-    ("a.csv", log_through(a, 10, from: 300)),
-    ("b.csv", log_through(b, 10, from: 720)),
-    ("c.csv", log_through(c, 10, from: 1110)),
-  ]
-  with_files(1, files, scene)
+  Trial {
+    outdoor: mild_outdoor(1),
+    stoves: placed_jiko,
+    placements: rows,
+    logs: [
+      ("a.csv", log_through(a, 10, from: 300)),
+      ("b.csv", log_through(b, 10, from: 720)),
+      ("c.csv", log_through(c, 10, from: 1110)),
+    ],
+  }
 }
 
 test "a fire that burns through a swap is one episode" with scenarios {
-  with_swaps(each("12:52", "12:55", "13:10"), () => {
+  with_trial(swapped_jiko(each("12:52", "12:55", "13:10")), () => {
     expect run_command("trial --table episodes --csv") == printed("""
       household,stove,lit,ended,minutes,peak,refueled,note
       H1,jiko,2026-03-02 06:00,2026-03-02 07:00,60,120,,
@@ -789,7 +822,7 @@ test "a fire that burns through a swap is one episode" with scenarios {
 }
 
 test "a swap that leaves a gap of over half an hour is a dead logger" with scenarios {
-  with_swaps("13:11", () => {
+  with_trial(swapped_jiko("13:11"), () => {
     expect run_command("trial --table episodes --csv").stdout
       .contains("H1,jiko,2026-03-02 12:00,2026-03-02 12:50,50,120,,readings stop\n")
   })
@@ -798,7 +831,14 @@ test "a swap that leaves a gap of over half an hour is a dead logger" with scena
 test "a logger can be moved to another stove" with scenarios {
   rows = placed(["H1,jiko,a.csv,,2026-03-02 12:00", "H2,hearth,a.csv,2026-03-02 12:00,"])
   log = mild_log(0, 1, [fire(0, 6, 60), fire(0, 18, 90)])
-  with_files(1, [("stoves.csv", placed_pair), ("placements.csv", rows), ("a.csv", log)], () => {
+  trial = Trial {
+    outdoor: mild_outdoor(1),
+    stoves: placed_pair,
+    placements: rows,
+    logs: [("a.csv", log)],
+  }
+
+  with_trial(trial, () => {
     expect run_command("trial --table days --csv") == printed("""
       household,stove,date,status,observed,minutes
       H1,jiko,2026-03-02,partial,720,60
@@ -809,14 +849,18 @@ test "a logger can be moved to another stove" with scenarios {
 
 test "a stove that came before its logger has a day with no data" with scenarios {
   list = "{dated_header}H1,hearth,old,one.csv,,\nH1,jiko,new,,2026-03-03,\nH2,hearth,old,two.csv,,2026-03-02\n"
-  files: List<(Str, Text)> = [
-    ("stoves.csv", list),
-    ("placements.csv", placed(["H1,jiko,a.csv,2026-03-03 23:50,"])),
-    ("one.csv", mild_log(0, 3, List.filled_by(3, day => fire(day, 18, 60)))),
-    ("a.csv", mild_log(1, 3, [fire(2, 12, 180)])),
-    ("two.csv", mild_log(0, 2, [fire(0, 7, 90), fire(1, 7, 60)])),
-  ]
-  with_files(3, files, () => {
+  trial = Trial {
+    outdoor: mild_outdoor(3),
+    stoves: list,
+    placements: placed(["H1,jiko,a.csv,2026-03-03 23:50,"]),
+    logs: [
+      ("one.csv", mild_log(0, 3, List.filled_by(3, day => fire(day, 18, 60)))),
+      ("a.csv", mild_log(1, 3, [fire(2, 12, 180)])),
+      ("two.csv", mild_log(0, 2, [fire(0, 7, 90), fire(1, 7, 60)])),
+    ],
+  }
+
+  with_trial(trial, () => {
     expect run_command("trial --table days --csv") == printed("""
       household,stove,date,status,observed,minutes
       H1,hearth,2026-03-02,used,1440,60
@@ -838,7 +882,13 @@ test "a stove that came before its logger has a day with no data" with scenarios
 }
 
 test "a stove needs either a log or rows" with scenarios {
-  with_files(1, [("stoves.csv", placed_pair), ("a.csv", ""), ("b.csv", "")], () => {
+  trial = Trial {
+    outdoor: mild_outdoor(1),
+    stoves: placed_pair,
+    logs: [("a.csv", ""), ("b.csv", "")],
+  }
+
+  with_trial(trial, () => {
     expect run_command("trial")
       == refusal("stoves.csv, line 2: H1's jiko needs a log, or a row in placements.csv")
     write_file("trial/placements.csv", placed(["H1,jiko,a.csv,,"]))
@@ -854,13 +904,14 @@ test "rows that overlap on one stove or one file are refused" with scenarios {
   (second, shared) =
     each(("H1,jiko,b.csv", "stove"), ("H2,hearth,a.csv", "file"), ("H2,hearth,./A.csv", "file"))
   rows = placed(["H1,jiko,a.csv,,2026-03-02 12:01", "{second},2026-03-02 12:00,"])
-  files: List<(Str, Text)> = [
-    ("stoves.csv", placed_pair),
-    ("placements.csv", rows),
-    ("a.csv", ""),
-    ("b.csv", ""),
-  ]
-  with_files(1, files, () => {
+  trial = Trial {
+    outdoor: mild_outdoor(1),
+    stoves: placed_pair,
+    placements: rows,
+    logs: [("a.csv", ""), ("b.csv", "")],
+  }
+
+  with_trial(trial, () => {
     scenarios.main_host().edit_disk(disk => { disk.ignores_case = true })
     expect run_command("trial") == refusal(
       "placements.csv, line 3: its times overlap those of line 2, which has the same {shared}"
@@ -877,13 +928,14 @@ test "a row needs a readable log that's nobody else's" with scenarios {
     ("lost.csv", "placements.csv, line 2: lost.csv: no such file or folder"),
     ("bad.csv", "bad.csv, line 2: \"hot\" isn't a temperature"),
   )
-  files: List<(Str, Text)> = [
-    ("stoves.csv", "{dated_header}H1,jiko,new,,,2026-03-02\nH2,hearth,old,a.csv,,2026-03-02\n"),
-    ("placements.csv", placed(["H1,jiko,{log},2026-03-09 12:00,"])),
-    ("a.csv", ""),
-    ("bad.csv", "time,celsius\n2026-03-05 00:00,hot\n"),
-  ]
-  with_files(1, files, () => { expect run_command("trial") == refusal(message) })
+  trial = Trial {
+    outdoor: mild_outdoor(1),
+    stoves: "{dated_header}H1,jiko,new,,,2026-03-02\nH2,hearth,old,a.csv,,2026-03-02\n",
+    placements: placed(["H1,jiko,{log},2026-03-09 12:00,"]),
+    logs: [("a.csv", ""), ("bad.csv", "time,celsius\n2026-03-05 00:00,hot\n")],
+  }
+
+  with_trial(trial, () => { expect run_command("trial") == refusal(message) })
 }
 
 fn empty_row_warning(line: Int) -> Text {
@@ -899,12 +951,14 @@ test "each row in which no reading counts is warned of" with scenarios {
     "H1,jiko,a.csv,2026-03-02 01:00,2026-03-03 00:00",
     "H1,jiko,a.csv,2026-03-03 00:00,",
   ])
-  files: List<(Str, Text)> = [
-    ("stoves.csv", "{dated_header}H1,jiko,new,,,2026-03-02\n"),
-    ("placements.csv", rows),
-    ("a.csv", mild_log(0, 2, []) + "2026-03-02 00:45,NA\n2026-03-02 00:55,NA\n"),
-  ]
-  with_files(2, files, () => {
+  trial = Trial {
+    outdoor: mild_outdoor(2),
+    stoves: "{dated_header}H1,jiko,new,,,2026-03-02\n",
+    placements: rows,
+    logs: [("a.csv", mild_log(0, 2, []) + "2026-03-02 00:45,NA\n2026-03-02 00:55,NA\n")],
+  }
+
+  with_trial(trial, () => {
     expect run_command("trial --table days --csv") == CommandResult {
       stdout: "household,stove,date,status,observed,minutes\nH1,jiko,2026-03-02,partial,1350,\n",
       stderr: [2, 3, 4, 6].map(line => empty_row_warning(line)).join("")
@@ -920,14 +974,18 @@ test "warnings about a stove with rows name the household and the stove" with sc
     "H2,hearth,b.csv,,2026-03-02 03:00",
     "H2,hearth,c.csv,2026-03-02 03:00,",
   ])
-  files: List<(Str, Text)> = [
-    ("stoves.csv", placed_pair),
-    ("placements.csv", rows),
-    ("a.csv", mild_log(0, 1, [fire(0, 12, 60)])),
-    ("b.csv", log_through("33 ".repeat(7), 30)),
-    ("c.csv", log_through("33 ".repeat(6), 30, from: 210)),
-  ]
-  with_files(1, files, () => {
+  trial = Trial {
+    outdoor: mild_outdoor(1),
+    stoves: placed_pair,
+    placements: rows,
+    logs: [
+      ("a.csv", mild_log(0, 1, [fire(0, 12, 60)])),
+      ("b.csv", log_through("33 ".repeat(7), 30)),
+      ("c.csv", log_through("33 ".repeat(6), 30, from: 210)),
+    ],
+  }
+
+  with_trial(trial, () => {
     expect run_command("trial --margin 130").stderr
       == hot_warning("H1's jiko", "1 unused day", "2026-03-02") + """
         stove-meals: H2's hearth: left out 13 readings that held one value for 6 hours or more
@@ -973,13 +1031,14 @@ test "a day is unused exactly if the stove was there and watched, whatever was r
     )) => "H1,jiko,a.csv,{units.minute_text(first_monday + from)},{units.minute_text(first_monday + to)}"
   )
   listed = [first, last].map(day => units.date_text(units.day_of(first_monday) + day)).join(",")
-  files: List<(Str, Text)> = [
-    ("stoves.csv", "{dated_header}H1,jiko,new,,{listed}\nH1,hearth,old,b.csv,,\n"),
-    ("placements.csv", placed([rows[0], rows[1]])),
-    ("a.csv", log_through(celsius.join(" "), 10)),
-    ("b.csv", mild_log(0, 4, [])),
-  ]
-  with_files(4, files, () => {
+  trial = Trial {
+    outdoor: mild_outdoor(4),
+    stoves: "{dated_header}H1,jiko,new,,{listed}\nH1,hearth,old,b.csv,,\n",
+    placements: placed([rows[0], rows[1]]),
+    logs: [("a.csv", log_through(celsius.join(" "), 10)), ("b.csv", mild_log(0, 4, []))],
+  }
+
+  with_trial(trial, () => {
     output = run_command("trial --table days --csv").stdout
     for day, minutes in observed {
       status = match minutes {
@@ -998,38 +1057,25 @@ test "a day is unused exactly if the stove was there and watched, whatever was r
   })
 }
 
-// The trials below have pauses. A fire's times are on the clock, where 2430 is 00:30 the next day.
-fn fire_from(lit: Int, ended: Int) -> Fire {
-  Fire { start: lit / 100 * 60 + lit % 100, end: ended / 100 * 60 + ended % 100 }
+// The times are on the clock, where 2430 is 00:30 the next day.
+fn fire_from(lit: Int, ended: Int, day: Int = 0) -> Fire {
+  midnight = day * 1440
+  Fire {
+    start: midnight + lit / 100 * 60 + lit % 100,
+    end: midnight + ended / 100 * 60 + ended % 100,
+  }
 }
 
-// Like `mild_log`, but its readings keep in step with the first fire, and also fall on both ends.
-fn offset_log(from_day: Int, to_day: Int, fires: [Fire]) -> Text {
-  (from, to) = (from_day * 1440, to_day * 1440)
-  var text = "time,celsius\n", excess = 0.0
-  for minute in from..=to {
-    if from < minute < to and minute % 30 != fires[0].start % 30 { continue }
-    air = mild_air(minute)
-    is_lit = fires.any(each => each.start < minute - from <= each.end)
-    excess = if is_lit { 120.0 - air } else { excess / 4.0 }
-    celsius = if excess < 1.0 { air } else { (air + excess).round() }
-    text.add("{units.minute_text(first_monday + minute)},{celsius}\n")
-  }
-
-  text
-}
-
-// Each stove is its household, name and kind, with its fires.
-fn with_fires(listed: [(Str, List<Fire>)], scene: fn(), from_day: Int = 0, to_day: Int = 1) {
-  names = listed.map(((stove, _)) => "{stove.replace(",", "-")}.csv")
-  var list = "household,stove,kind,log\n", files = List<(Str, Text)>()
-  for at, (stove, fires) in listed {
-    list.add("{stove},{names[at]}\n")
-    files.push((names[at], offset_log(from_day, to_day, fires)))
-  }
-
-  files.push(("stoves.csv", list))
-  with_files(to_day, files, scene)
+// Each stove is its household, name and kind, with its fires. Its readings keep in step with the
+// first of those.
+fn mild_trial(listed: [(Str, List<Fire>)], from_day: Int = 0, to_day: Int = 1) -> Trial {
+  trial_of(
+    mild_outdoor(to_day),
+    listed.map(((stove, fires)) => {
+      log = mild_log(from_day, to_day, fires, offset: fires[0].start % 30)
+      ("{stove},{stove.replace(",", "-")}.csv", log)
+    }),
+  )
 }
 
 const h1_jiko = "H1,jiko,new"
@@ -1037,14 +1083,14 @@ const h1_hearth = "H1,three-stone,old"
 const meals_header = "household,began,ended,minutes,cooked on,stoves"
 const households_header = "household,days,left out,new only,old only,both,new min,old min,new %"
 
-fn with_tea_after_ugali(scene: fn()) {
+fn tea_after_ugali() -> Trial {
   teas: List<Fire> = [fire_from(640, 710), fire_from(1910, 1940)]
-  with_fires([(h1_jiko, teas), (h1_hearth, [fire_from(1800, 1900)])], scene)
+  mild_trial([(h1_jiko, teas), (h1_hearth, [fire_from(1800, 1900)])])
 }
 
 test "tea ten minutes after ugali is one meal from a pause of 11, with no more cooking"
     with scenarios {
-  with_tea_after_ugali(() => {
+  with_trial(tea_after_ugali(), () => {
     expect run_command("trial --table meals --csv --pause 10") == printed("""
       {meals_header}
       H1,2026-03-02 06:40,2026-03-02 07:10,30,new only,jiko
@@ -1062,7 +1108,7 @@ test "tea ten minutes after ugali is one meal from a pause of 11, with no more c
 }
 
 test "the report says which pauses are joined" with scenarios {
-  with_tea_after_ugali(() => {
+  with_trial(tea_after_ugali(), () => {
     expect run_command("trial --pause 30") == printed("""
       COOKING ON EACH STOVE
       A day is unknown, and not in the minutes per day, if a logger was dead for part of it.
@@ -1093,7 +1139,7 @@ test "the report says which pauses are joined" with scenarios {
 }
 
 test "a pause is a whole number from 0 to 120" with scenarios {
-  with_tea_after_ugali(() => {
+  with_trial(tea_after_ugali(), () => {
     for wrong in ["121", "-1", "1.5", "10m", "ten", "0x10", "1e1", "99999999999999999999", ""] {
       result = run_command("trial --pause {wrong}")
       expect result.exit_code == 2 and result.stdout == "" and result.stderr.contains("pause")
@@ -1104,7 +1150,8 @@ test "a pause is a whole number from 0 to 120" with scenarios {
 }
 
 test "a pause of 1 joins episodes that touch, and the default doesn't" with scenarios {
-  with_fires([(h1_jiko, [fire_from(1900, 1930)]), (h1_hearth, [fire_from(1800, 1900)])], () => {
+  trial = mild_trial([(h1_jiko, [fire_from(1900, 1930)]), (h1_hearth, [fire_from(1800, 1900)])])
+  with_trial(trial, () => {
     expect run_command("trial --table meals --csv --pause 1") == printed("""
       {meals_header}
       "H1","2026-03-02 18:00","2026-03-02 19:30","90","both","three-stone + jiko"
@@ -1119,7 +1166,7 @@ test "a meal may have several pauses, and never takes in a neighbor's fire" with
     (h1_hearth, [fire_from(1000, 1300), fire_from(1400, 1430)]),
     ("H2,jiko,new", [fire_from(1440, 1510)]),
   ]
-  with_fires(listed, () => {
+  with_trial(mild_trial(listed), () => {
     expect run_command("trial --table households --csv --pause 30")
       == printed("{households_header}\nH1,1,0,0,0,1,60,210,22\nH2,1,0,1,0,0,30,0,100")
     expect run_command("trial --table meals --csv --pause 30") == printed("""
@@ -1132,7 +1179,7 @@ test "a meal may have several pauses, and never takes in a neighbor's fire" with
 
 test "the longest pause joins one stove's fires, unless they're two hours apart" with scenarios {
   fires: List<Fire> = [fire_from(1200, 1300), fire_from(1430, 1500), fire_from(1700, 1800)]
-  with_fires([(h1_jiko, fires)], () => {
+  with_trial(mild_trial([(h1_jiko, fires)]), () => {
     expect run_command("trial --table households --csv --pause 120")
       == printed("{households_header}\nH1,1,0,2,0,0,150,0,100")
   })
@@ -1140,22 +1187,30 @@ test "the longest pause joins one stove's fires, unless they're two hours apart"
 
 test "a meal that pauses over Sunday midnight is Sunday's, and its minutes stay in their weeks"
     with scenarios {
-  with_fires([(h1_jiko, [fire_from(2400, 2430)]), (h1_hearth, [fire_from(2240, 2340)])], () => {
+  listed: List<(Str, List<Fire>)> = [
+    (h1_jiko, [fire_from(2400, 2430, day: 6)]),
+    (h1_hearth, [fire_from(2240, 2340, day: 6)]),
+  ]
+  with_trial(mild_trial(listed, from_day: 6, to_day: 8), () => {
     expect run_command("trial --table weeks --csv --pause 30") == printed("""
       week of,days,left out,new only,old only,both,new min,old min,new %,compared,change
       2026-03-02,1,0,0,0,1,0,60,0,0,
       2026-03-09,1,0,0,0,0,30,0,100,0,
       """)
-  }, from_day: 6, to_day: 8)
+  })
 }
 
 test "a meal is unsure if it goes on after a pause into a day with a dead logger" with scenarios {
-  files: List<(Str, Text)> = [
-    ("stoves.csv", stoves),
-    ("jiko.csv", mild_log(0, 2, [fire_from(2200, 2300), fire_from(2430, 2500)])),
-    ("hearth.csv", mild_log(0, 1, [])),
-  ]
-  with_files(2, files, () => {
+  trial = Trial {
+    outdoor: mild_outdoor(2),
+    stoves: akinyis_stoves,
+    logs: [
+      ("jiko.csv", mild_log(0, 2, [fire_from(2200, 2300), fire_from(2430, 2500)])),
+      ("hearth.csv", mild_log(0, 1, [])),
+    ],
+  }
+
+  with_trial(trial, () => {
     expect run_command("trial --table meals --csv --pause 90").stdout.contains("23:00,60,new only")
     expect run_command("trial --table meals --csv --pause 91")
       == printed("{meals_header}\nAkinyi,2026-03-02 22:00,2026-03-03 01:00,90,unsure,jiko")
@@ -1166,7 +1221,7 @@ test "a meal is unsure if it goes on after a pause into a day with a dead logger
 
 test "a meal on two stoves is quoted in CSV at every pause" with scenarios {
   pause = each("", "--pause 0", "--pause 1", "--pause 120")
-  with_trial(() => {
+  with_trial(weekend(), () => {
     expect run_command("trial --table meals --csv {pause}").stdout.lines()[2]
       == `"Akinyi","2026-03-07 18:00","2026-03-07 21:00","180","both","jiko + hearth"`
   })
@@ -1174,33 +1229,21 @@ test "a meal on two stoves is quoted in CSV at every pause" with scenarios {
 
 test "with a pause, a name is still never a formula" with scenarios {
   name = each("=A1", "+A1", "-A1", "@A1", "a;=A1", "a,=A1", "a\t=A1", "a;")
-  with_trial(() => {
-    write_file("trial/stoves.csv", stoves.replace(",jiko,", ",\"{name}\","))
+  with_trial(weekend(), () => {
+    write_file("trial/stoves.csv", akinyis_stoves.replace(",jiko,", ",\"{name}\","))
     guarded = run_command("trial --table meals --csv")
     expect guarded.stdout.contains(if name == "a;" { `"a; + hearth"` } else { "'" })
     expect run_command("trial --table meals --csv --pause 1") == guarded
   })
 }
 
-// The trials below have tails and simmers that are far from their stove's usual ones.
-fn log_of(readings: [Reading]) -> Text {
-  rows = readings.map(
-    each => "{units.minute_text(first_monday + each.at)},{F64(each.temperature) / 100.0}\n"
-  )
-  "time,celsius\n{rows.join("")}"
-}
-
 // Each log is the hearth of a household, from H1 on.
-fn with_hearths(readings: [List<Reading>], scene: fn()) {
-  var list = "household,stove,kind,log\n", files = List<(Text, Text)>()
-  for at, log in readings {
-    list.add("H{at + 1},hearth,old,H{at + 1}.csv\n")
-    files.push(("trial/H{at + 1}.csv", log_of(log)))
-  }
-
-  files.push(("trial/stoves.csv", list))
-  files.push(("trial/outdoor.csv", log_of(written.outdoor())))
-  scenarios.run(main, autostart: false, files: files.map(file => (file.0[..], file.1[..])), scene)
+fn trial_of_hearths(readings: [List<Reading>]) -> Trial {
+  listed = List.filled_by(
+    readings.size,
+    at => ("H{at + 1},hearth,old,H{at + 1}.csv", log_of(readings[at])),
+  )
+  trial_of(log_of(written.outdoor()), listed)
 }
 
 // Each fire is the hour in which it burns, and the half-life of its tail.
@@ -1212,7 +1255,7 @@ const episodes_header = "household,stove,lit,ended,minutes,peak,refueled,note"
 
 test "a slow tail isn't cooking if the logger rounds to whole degrees" with scenarios {
   fires = fires_at([(6, 15), (12, 15), (18, 180), (30, 15), (42, 15)])
-  with_hearths([Hearth { fires, rounding: :wholes }.readings()], () => {
+  with_trial(trial_of_hearths([Hearth { fires, rounding: :wholes }.readings()]), () => {
     expect run_command("trial --table episodes --csv") == printed("""
       {episodes_header}
       H1,hearth,2026-03-02 06:00,2026-03-02 07:00,60,117,,
@@ -1226,7 +1269,7 @@ test "a slow tail isn't cooking if the logger rounds to whole degrees" with scen
 
 test "a slow tail isn't cooking as the morning warms" with scenarios {
   fires = fires_at([(6, 15), (12, 15), (18, 15), (30, 180), (42, 15)])
-  with_hearths([Hearth { fires }.readings()], () => {
+  with_trial(trial_of_hearths([Hearth { fires }.readings()]), () => {
     expect run_command("trial --table episodes --csv") == printed("""
       {episodes_header}
       H1,hearth,2026-03-02 06:00,2026-03-02 07:00,60,117,,
@@ -1247,7 +1290,7 @@ test "a slow tail isn't cooking if the readings stop in it" with scenarios {
     Hearth { fires },
     Hearth { fires: burning, until: 1440 },
   ]
-  with_hearths(hearths.map(each => each.readings()), () => {
+  with_trial(trial_of_hearths(hearths.map(each => each.readings())), () => {
     write_file(
       "trial/stoves.csv",
       """
@@ -1294,7 +1337,7 @@ const two_meals_a_day: List<(Int, Int, Int)> = [
 
 test "a long simmer after a hard boil is cooking, and that boil's tail alone isn't" with scenarios {
   boil = two_meals_a_day + [(10, 11, 300)]
-  with_hearths([heavy_hearth(boil + [(11, 14, 80)]), heavy_hearth(boil)], () => {
+  with_trial(trial_of_hearths([heavy_hearth(boil + [(11, 14, 80)]), heavy_hearth(boil)]), () => {
     expect run_command("trial --table episodes --csv") == printed("""
       {episodes_header}
       H1,hearth,2026-03-02 06:00,2026-03-02 07:00,60,80,,
@@ -1326,7 +1369,7 @@ const boil_simmer_boil = """
   """
 
 test "a simmer between two boils is one fire, however fast the stove falls to it" with scenarios {
-  with_stove(log_through(boil_simmer_boil, 10), log_through(one_days_air, 60), () => {
+  with_trial(lone_jiko(log_through(boil_simmer_boil, 10), log_through(one_days_air, 60)), () => {
     expect run_command("trial --table meals --csv")
       == printed("{meals_header}\nH1,2026-03-02 17:00,2026-03-02 20:30,210,new only,jiko")
   })
@@ -1338,7 +1381,7 @@ fn disagreement(name: Str, minutes: Str, first: Str) -> Text {
 }
 
 test "an idle logger's download under a stove's own is warned of" with scenarios {
-  with_hearths([heavy_hearth(two_meals_a_day) + heavy_hearth([])], () => {
+  with_trial(trial_of_hearths([heavy_hearth(two_meals_a_day) + heavy_hearth([])]), () => {
     expect run_command("trial --table days --csv") == CommandResult {
       stdout: """
         household,stove,date,status,observed,minutes
@@ -1367,7 +1410,7 @@ const second_readings = """
 
 test "only readings that count can disagree, and only by more than 20 °C" with scenarios {
   log = log_through(idle_from_ten, 30, from: -120) + second_readings
-  with_stove(log, log_through(one_days_air, 60), () => {
+  with_trial(lone_jiko(log, log_through(one_days_air, 60)), () => {
     write_file("trial/stoves.csv", "{dated_header}H1,jiko,new,jiko.csv,2026-03-02,\n")
     expect run_command("trial --table days --csv") == CommandResult {
       stdout: "household,stove,date,status,observed,minutes\nH1,jiko,2026-03-02,unused,1440,0\n",
@@ -1401,7 +1444,7 @@ test "a stove is warned of exactly the minutes in which readings that count disa
     (has[0] and (has[2] or has[3])) or (has[3] and (has[1] or has[2]))
   })
 
-  with_stove(log, log, () => {
+  with_trial(lone_jiko(log, log), () => {
     write_file("trial/stoves.csv", "{dated_header}H1,jiko,new,,,\n")
     write_file("trial/placements.csv", placed([
       "H1,jiko,jiko.csv,2026-03-02 11:52,2026-03-02 12:03",
