@@ -63,7 +63,7 @@ fn run(options: Options) -> Text {
   if options.csv { sheet.csv() } else { sheet.aligned() }
 }
 
-fn main() -> u8 {
+pub fn main() -> u8 {
   options = cli.read<Options>("stove-meals") catch e { return cli.report(e) }
   output = run(options) catch e {
     return io.report(1, "stove-meals: {system.unquoted_line(e.message)}")

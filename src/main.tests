@@ -1,132 +1,23 @@
 // These tests run the real main on a simulated machine.
 import server/scenarios { CommandResult, run_command, write_file }
-import ./hearth as written { Hearth }
 import ./kitchen { Fire, Kitchen }
-
-const akinyis_stoves =
-  "household,stove,kind,log\nAkinyi,jiko,new,jiko.csv\nAkinyi,hearth,old,hearth.csv\n"
-
-fn fire(day: Int, hour: Int, minutes: Int) -> Fire {
-  start = day * 1440 + hour * 60
-  Fire { start, end: start + minutes }
-}
-
-fn jiko() -> List<Reading> {
-  fires: List<Fire> = [
-    fire(0, 7, 30),
-    fire(0, 18, 90),
-    fire(1, 18, 60),
-    fire(2, 7, 30),
-    fire(2, 18, 120),
-  ]
-  Kitchen { fires, half_life: 20, sun: 20 }.stove()
-}
-
-// It's lit beside the jiko on Saturday night, rests on Sunday, and cooks Monday's lunch alone.
-fn hearth() -> List<Reading> {
-  Kitchen { fires: [fire(0, 19, 120), fire(2, 12, 50)], half_life: 40, seed: 1 }.stove()
-}
-
-// The files of a trial's folder. Each log is its file's name and its text.
-data Trial { outdoor: Text, stoves: Text, placements: Text? = none, logs: List<(Text, Text)> = [] }
-
-// Runs `scene` on a simulated machine that has this trial in the folder `trial`.
-fn with_trial(trial: Trial, scene: fn()) {
-  var named: List<(Text, Text)> = [("outdoor.csv", trial.outdoor), ("stoves.csv", trial.stoves)]
-  if trial.placements is some(rows) { named.push(("placements.csv", rows)) }
-  files = (named + trial.logs).map(((name, text)) => ("trial/{name}", text))
-  scenarios.run(main, autostart: false, files: files.map(file => (file.0[..], file.1[..])), scene)
-}
-
-// Each stove is its row of stoves.csv, with the text of the log that the row names.
-fn trial_of(outdoor: Str, listed: [(Text, Text)]) -> Trial {
-  var trial = Trial { outdoor, stoves: "household,stove,kind,log\n" }
-  for (row, log) in listed {
-    trial.stoves.add("{row}\n")
-    trial.logs.push((row.cut_last(',').1 else panic("it has a log"), log))
-  }
-
-  trial
-}
-
-// Every trial's days and minutes count from this Monday.
-const first_monday = units.parse_minute("2026-03-02 00:00") else panic("it's a time")
-
-// Each row is a minute and a temperature.
-fn log_with(rows: [(Int, Text)]) -> Text {
-  lines = rows.map(((minute, celsius)) => "{units.minute_text(first_monday + minute)},{celsius}\n")
-  "time,celsius\n{lines.join("")}"
-}
-
-fn log_of(readings: [Reading], from_day: Int = 0) -> Text {
-  log_with(readings.map(each => (from_day * 1440 + each.at, "{F64(each.temperature) / 100.0}")))
-}
-
-// The weekend trial's three days run from this day into the next week.
-const saturday = 5
-
-fn weekend() -> Trial {
-  Trial {
-    outdoor: log_of(Kitchen {}.outdoor(), saturday),
-    stoves: akinyis_stoves,
-    logs: [("jiko.csv", log_of(jiko(), saturday)), ("hearth.csv", log_of(hearth(), saturday))],
-  }
-}
-
-fn printed(lines: Str) -> CommandResult { CommandResult { stdout: "{lines}\n" } }
-
-fn refusal(message: Str) -> CommandResult {
-  CommandResult { exit_code: 1, stderr: "stove-meals: {message}\n" }
-}
-
-test "each stove's cooking is added up" with scenarios {
-  with_trial(weekend(), () => {
-    expect run_command("trial --table stoves") == printed("""
-      household  stove   kind  minutes  per day  lightings  refuelings  days used  unused  unknown  half-life
-      Akinyi     jiko    new       330      110          5           0          3       0        0         21
-      Akinyi     hearth  old       170       57          2           0          2       1        0         37
-      """)
-  })
-}
-
-test "each episode is listed" with scenarios {
-  with_trial(weekend(), () => {
-    lines = run_command("trial --table episodes").stdout.lines().map(line => Text(line))
-    expect lines.size == 8
-    expect lines[7].starts_with("Akinyi     hearth  2026-03-09 12:00  2026-03-09 12:50       50")
-  })
+import ./command/trials {
+  Trial, akinyis_stoves, dated_header, fire, first_monday, heavy_hearth, hot_warning, log_of,
+  log_through, log_with, lone_jiko, meals_header, mild_log, mild_outdoor, one_days_air, placed,
+  placed_jiko, placed_pair, printed, refusal, saturday, trial_of, trial_of_hearths, two_meals_a_day,
+  weekend, weekend_hearth, with_trial,
 }
 
 test "an episode that a dead logger cuts short says so" with scenarios {
   with_trial(weekend(), () => {
-    write_file("trial/hearth.csv", log_of(hearth().filter(reading => reading.at <= 1200), saturday))
+    write_file(
+      "trial/hearth.csv",
+      log_of(weekend_hearth().filter(reading => reading.at <= 1200), saturday),
+    )
     output = run_command("trial --table episodes").stdout
     expect output.count("readings stop") == 1
     expect output.lines()[6].starts_with("Akinyi     hearth  2026-03-07 19:00  2026-03-07 20:00")
     expect output.lines()[6].ends_with("readings stop")
-  })
-}
-
-test "an idle stove that reads four times the outdoor swing is unused" with scenarios {
-  idle = Kitchen { gain: 4.0, sky: :broken, outdoor_interval: 60 }
-  with_trial(weekend(), () => {
-    write_file("trial/outdoor.csv", log_of(idle.outdoor(), saturday))
-    write_file("trial/hearth.csv", log_of(idle.stove(), saturday))
-    row = run_command("trial --table stoves").stdout.lines()[2].words().list().join(" ")
-    expect row == "Akinyi hearth old 0 0 0 0 0 3 0 -"
-  })
-}
-
-// No simulated fire takes its stove more than 120 °C above the air.
-test "a higher margin leaves out the fires that don't reach it" with scenarios {
-  with_trial(weekend(), () => {
-    expect run_command("trial --table episodes --margin 130") == CommandResult {
-      stdout: "household  stove  lit  ended  minutes  peak  refueled  note\n",
-      stderr: hot_warning("jiko.csv", "3 unused days", "2026-03-07")
-        + hot_warning("hearth.csv", "2 unused days", "2026-03-07"),
-    }
-
-    expect run_command("trial --margin 4").exit_code == 2
   })
 }
 
@@ -152,47 +43,11 @@ test "the stoves of different households never share a meal" with scenarios {
   })
 }
 
-test "the new stove's share is given by household and by week" with scenarios {
-  with_trial(weekend(), () => {
-    expect run_command("trial --table households") == printed("""
-      household  days  left out  new only  old only  both  new min  old min  new %
-      Akinyi        3         0         4         1     1      330      170     66
-      """)
-    expect run_command("trial --table weeks") == printed("""
-      week of     days  left out  new only  old only  both  new min  old min  new %  compared  change
-      2026-03-02     2         0         2         0     1      180      120     60         0       -
-      2026-03-09     1         0         2         1     0      150       50     75         0       -
-      """)
-  })
-}
-
-test "the report has the stoves, the households and the weeks" with scenarios {
-  with_trial(weekend(), () => {
-    output = run_command("trial").stdout
-    for name in ["stoves", "households", "weeks"] {
-      expect output.contains(run_command("trial --table {name}").stdout)
-    }
-  })
-}
-
-test "a table can be CSV, where an unknown is empty and a name is never a formula" with scenarios {
-  with_trial(weekend(), () => {
-    expect run_command("trial --table household-weeks --csv") == printed("""
-      household,week of,days,left out,new only,old only,both,new min,old min,new %,compared,change
-      Akinyi,2026-03-02,2,0,2,0,1,180,120,60,0,
-      Akinyi,2026-03-09,1,0,2,1,0,150,50,75,0,
-      """)
-    write_file("trial/stoves.csv", akinyis_stoves.replace("Akinyi", "=A1"))
-    expect run_command("trial --table households --csv").stdout.contains("\n\"'=A1\",")
-    expect run_command("trial --csv").exit_code == 2
-  })
-}
-
 // The ways in which the hearth's logger can die at noon on Sunday.
 type Death = falls_silent | writes_blanks | writes_error_codes | sticks
 
 fn hearth_log(death: Death) -> Text {
-  var text = log_of(hearth().filter(reading => reading.at <= 2160), saturday)
+  var text = log_of(weekend_hearth().filter(reading => reading.at <= 2160), saturday)
   value = match death {
     :falls_silent => return text
     :writes_blanks => ""
@@ -239,7 +94,7 @@ test "a dead logger takes its household's whole day out of the share, and not a 
     with scenarios {
   with_trial(weekend(), () => {
     write_file("trial/hearth.csv", hearth_log(:sticks))
-    write_file("trial/neighbor.csv", log_of(hearth(), saturday))
+    write_file("trial/neighbor.csv", log_of(weekend_hearth(), saturday))
     write_file("trial/stoves.csv", "{akinyis_stoves}Baraka,hearth,old,neighbor.csv\n")
     expect run_command("trial --table household-weeks").stdout == """
       household  week of     days  left out  new only  old only  both  new min  old min  new %  compared  change
@@ -477,161 +332,15 @@ test "the change is unknown if the compared days had no cooking a week before" w
   })
 }
 
-// The temperatures are written out, with spaces between them.
-fn log_through(celsius: Str, interval: Int, from: Int = 0) -> Text {
-  cells = celsius.words().list()
-  log_with(List.filled_by(cells.size, at => (from + at * interval, Text(cells[at]))))
-}
-
-fn lone_jiko(log: Str, outdoor: Str) -> Trial { trial_of(outdoor, [("H1,jiko,new,jiko.csv", log)]) }
-
-const hourly_air = """
-  15 14.3 13.9 13.6 13.4 13.3 13.2 13.3 14.8 17.1 19.9 21.7 24.1 26.2 27.4 26.1 24.6 23.6 20.9
-  18.5 16.7 15.4 14.6 14.1 13.7 13.5 13.3 13.2 13.1 13.1 13.1 13.1 14.2 16.7 19.6 22.5 24.9 26.8
-  27.8 27.9 27 25.2 22.4 19.3 17.2 15.8 14.9 14.3 13.8 13.6 13.4 13.3 13.2 13.1 13.1 13.3 14.7
-  16.1 16.5 20.4 23.5 25.8 27.2 23.7 21.2 19.2 17.5 16.1 15 14.4 13.9 13.6 13.4
-  """
-
-const beans_in_the_sun = """
-  14.9 14.7 14.2 14.1 13.8 13.7 13.6 13.5 13.5 13.3 13.2 13.1 13.2 13 14.5 17.5 21.1 24.6 28.6
-  32.2 35.7 54.6 62.5 77 88.6 96.8 102.4 106.3 108.9 102.2 104.9 83.5 76.2 66.8 57.4 45.1 39.1
-  32.6 27.8 24.2 21.9 20.1 18.7 17.4 16.6 15.7 15.4 14.7 14.4 14.1 13.8 13.7 13.7 13.6 13.3 13.2
-  13.3 13.3 13.2 13 13.2 13.1 13.5 14.2 19.4 23.9 28.1 31.9 35.3 54.3 69.3 81.3 90.6 97.9 103.1
-  107 109.3 110.7 110.8 94.8 81.1 69.4 59.4 50.2 40.5 33.3 28.5 25.1 22.6 20.5 18.9 17.8 16.9 16.1
-  15.3 14.8 14.7
-  """
-
-test "a heavy stove that simmers through the hottest hours is cooking" with scenarios {
-  two_days = hourly_air.words().list()[..49].join(" ")
-  with_trial(lone_jiko(log_through(beans_in_the_sun, 30), log_through(two_days, 60)), () => {
-    expect run_command("trial --table episodes --csv") == printed("""
-      household,stove,lit,ended,minutes,peak,refueled,note
-      H1,jiko,2026-03-02 10:00,2026-03-02 15:00,300,109,,
-      H1,jiko,2026-03-03 10:00,2026-03-03 15:00,300,111,,
-      """)
-  })
-}
-
-const dawn_to_night = """
-  14.9 14.7 14.2 14.1 13.8 13.7 13.6 13.5 13.5 13.3 13.2 13.1 13.2 28.6 41 51 59.2 65.8 71.7 76.4
-  80.5 84.1 85.9 88.4 90.5 92.6 94 95.2 96 95.5 95.4 93.9 94.1 94 93.2 91.8 90.8 89.4 88.5 87.3
-  86.6 85.9 85.5 69.3 57 47.2 39.8 33.7 29.2 25.7 22.8 20.7 19.1 17.8 16.6 15.8 15.3 14.8 14.4 14
-  13.9 29.2 41.3 50.7 58.9 65.6 71.5 76.3 80.2 83.9 86.9 89.5 91.5 93.4 94.7 95.9 96.5 97 97 97.1
-  96.6 95.9 95 93.7 92.2 90.7 89.3 88.2 87.3 86.4 85.7 69.7 57.3 47.6 39.8 33.9 29.5 25.8 23 20.8
-  19.2 17.6 16.7 15.8 15.3 14.9 14.5 14.2 13.9 29.2 41.5 51.2 59.3 66 70.6 74.1 77.1 81.4 84.9
-  87.6 90.1 92.3 93.8 95.1 95.9 94.3 93 91.9 90.8 89.9 89 88 87.3 86.7 86.1 85.3 85.1 84.7 84.2
-  68.6 56.2 46.7 39.2 33.5 29
-  """
-
-test "a heavy stove that burns from dawn to night is used" with scenarios {
-  with_trial(lone_jiko(log_through(dawn_to_night, 30), log_through(hourly_air, 60)), () => {
-    expect run_command("trial --table days --csv") == printed("""
-      household,stove,date,status,observed,minutes
-      H1,jiko,2026-03-02,used,1440,900
-      H1,jiko,2026-03-03,used,1440,900
-      H1,jiko,2026-03-04,used,1440,900
-      """)
-  })
-}
-
-const half_hourly_air = """
-  15 14.6 14.3 14.1 13.9 13.7 13.6 13.5 13.4 13.3 13.3 13.2 13.2 13.1 13.3 13.9 14.8 15.9 17.1
-  18.5 19.9 21.3 21.7 22.7 24.1 25.2 26.2 26.9 27.4 26.4 26.1 24.6 24.6 24.2 23.6 22.1 20.9 19.7
-  18.5 17.5 16.7 16 15.4 15 14.6 14.3 14.1 13.9 13.7 13.6 13.5 13.4 13.3 13.3 13.2 13.2 13.1 13.1
-  13.1 13.1 13.1 13.1 13.1 13.2 14.2 15.4 16.7 18.2 19.6 21.1 22.5 23.8 24.9 26 26.8 27.4 27.8 28
-  27.9 27.6 27 26.2 25.2 24 22.4 20.7 19.3 18.2 17.2 16.5 15.8 15.3 14.9 14.6 14.3 14 13.8
-  """
-
-const idle_tin = """
-  27.8 26 24.2 22.4 21.4 20.6 19.8 19.4 18 18.2 17.4 17.4 17.2 17 17.6 21.2 27 33.8 41 49.2 57.6
-  65.6 68 74 83 89.4 94.8 99 102.2 96.8 94.2 85.6 85.2 83.2 79.8 71 63.6 56.4 49.2 43.4 38.4 33.8
-  30.4 27.6 25.2 23.6 22.8 21.2 20.2 19.8 19 18.6 18.2 18 17.6 17.2 17 17 16.8 17 16.4 16.6 16.2
-  17.2 23.6 30.2 38.2 47.6 56 65 72.6 80.6 87.8 94 98.8 102 104.4 106.2 105.6 103.2 100 94.8 89.4
-  81.8 72 62.2 54 47.4 40.8 36.6 33.2 30.2 27 25.8 24.2 22 21.2
-  """
-
-fn hot_warning(log: Str, days: Str, first: Str) -> Text {
-  "stove-meals: {log}: rose to more than 50 °C above the outdoor air on {days}, first on {first}\n"
-}
-
-test "a stove that follows the air by night and day is idle, however hot it gets" with scenarios {
-  with_trial(lone_jiko(log_through(idle_tin, 30), log_through(half_hourly_air, 30)), () => {
-    result = run_command("trial --table days --csv")
-    expect result.exit_code == 0
-    expect result.stdout == """
-      household,stove,date,status,observed,minutes
-      H1,jiko,2026-03-02,unused,1440,0
-      H1,jiko,2026-03-03,unused,1440,0
-
-      """
-    expect result.stderr == hot_warning("jiko.csv", "2 unused days", "2026-03-02")
-  })
-}
-
-// It gains 1.3 °C every five minutes from 06:00 to 10:20, and then has a half-life of three hours.
-fn brick_log(interval: Int) -> Text {
-  var celsius = List<Text>()
-  for minute in 0..=1440 by interval {
-    reading = if minute < 360 {
-      20.0 + [0.0, 0.1, 0.2, 0.1][minute / 30 % 4]
-    } else {
-      20.0 + 0.26 * F64(min(minute, 620) - 360) * F64(0.5).pow(F64(max(minute - 620, 0)) / 180.0)
-    }
-
-    celsius.push(reading.to_fixed(1))
-  }
-
-  log_through(celsius.join(" "), interval)
-}
-
-const still_air = "20 20.1 20.2 20.1 20 20.1 20.2 20.1 20"
-
-test "a slow fire is found whether it's logged every five minutes or every ten" with scenarios {
-  with_trial(lone_jiko(brick_log(each(5, 10)), log_through(still_air, 180)), () => {
-    expect run_command("trial --table episodes --csv") == printed("""
-      household,stove,lit,ended,minutes,peak,refueled,note
-      H1,jiko,2026-03-02 06:00,2026-03-02 10:20,260,88,,
-      """)
-  })
-}
-
-// The stove is doused after every fire but its third. These readings follow that from 09:20 to
-// 10:30.
-fn relit_jiko(between: Str) -> Trial {
-  doused = "20 120 120 120 60 36 26 22"
-  celsius = "{doused} {doused} 20 120 120 120 {between} 130 130 130 60 36 26 22 21"
-  lone_jiko(log_through(celsius, 10, from: 360), log_through("20 20.5 20", 180, from: 360))
-}
-
-test "a slow tail isn't cooking when the stove is lit again" with scenarios {
-  with_trial(relit_jiko("107 96 86 77 70 63 58 53"), () => {
-    expect run_command("trial --table episodes --csv") == printed("""
-      household,stove,lit,ended,minutes,peak,refueled,note
-      H1,jiko,2026-03-02 06:00,2026-03-02 06:30,30,120,,
-      H1,jiko,2026-03-02 07:20,2026-03-02 07:50,30,120,,
-      H1,jiko,2026-03-02 08:40,2026-03-02 09:10,30,120,,
-      H1,jiko,2026-03-02 10:30,2026-03-02 11:00,30,130,,
-      """)
-  })
-}
-
-test "a simmer that levels off before a refueling is cooking" with scenarios {
-  with_trial(relit_jiko("100 91 87 85 84 84 83.5 83.5"), () => {
-    expect run_command("trial --table episodes --csv") == printed("""
-      household,stove,lit,ended,minutes,peak,refueled,note
-      H1,jiko,2026-03-02 06:00,2026-03-02 06:30,30,120,,
-      H1,jiko,2026-03-02 07:20,2026-03-02 07:50,30,120,,
-      H1,jiko,2026-03-02 08:40,2026-03-02 11:00,140,130,10:30,
-      """)
-  })
-}
-
 // The hearth rests on Sunday, and its logger dies after Monday's lunch.
 test "each stove is warned of once, for its hot unused days alone, whatever is printed"
     with scenarios {
   options = each("", "--table meals", "--table days --csv")
   with_trial(weekend(), () => {
-    write_file("trial/hearth.csv", log_of(hearth().filter(reading => reading.at <= 3700), saturday))
+    write_file(
+      "trial/hearth.csv",
+      log_of(weekend_hearth().filter(reading => reading.at <= 3700), saturday),
+    )
     result = run_command("trial --margin 130 {options}")
     expect result.exit_code == 0
     expect result.stderr
@@ -653,31 +362,6 @@ test "last night's tail gives no warning" with scenarios {
     expect result.stdout.contains("hearth,2026-03-08,unused") and result.stderr == ""
   })
 }
-
-// The air is at 20 °C, give or take half a degree.
-fn mild_air(minute: Int) -> F64 { 20.0 + F64(minute / 180 % 2) / 2.0 }
-
-// It has a reading at both ends of these days, and `offset` minutes into each half hour between. A
-// fire is at 120 °C, and then fades quickly.
-fn mild_log(from_day: Int, to_day: Int, fires: [Fire], offset: Int = 0) -> Text {
-  (from, to) = (from_day * 1440, to_day * 1440)
-  var rows = List<(Int, Text)>(), excess = 0.0
-  for minute in from..=to {
-    if from < minute < to and minute % 30 != offset { continue }
-    air = mild_air(minute)
-    is_lit = fires.any(each => each.start < minute <= each.end)
-    excess = if is_lit { 120.0 - air } else { excess / 4.0 }
-    rows.push((minute, "{if excess < 1.0 { air } else { (air + excess).round() }}"))
-  }
-
-  log_with(rows)
-}
-
-fn mild_outdoor(days: Int) -> Text {
-  log_with(List.filled_by(days * 8 + 1, at => (at * 180, "{mild_air(at * 180)}")))
-}
-
-const dated_header = "household,stove,kind,log,first,last\n"
 
 test "a stove is absent outside its dates, and only unknown within them" with scenarios {
   list = "{dated_header}H1,hearth,old,hearth.csv,,\nH1,jiko,new,jiko.csv,2026-03-03,2026-03-05\n"
@@ -760,11 +444,6 @@ test "a household with no stove keeps its weeks, with no day counted or left out
       """)
   })
 }
-
-const placed_jiko = "household,stove,kind,log\nH1,jiko,new,\n"
-const placed_pair = "{placed_jiko}H2,hearth,old,\n"
-
-fn placed(rows: [Str]) -> Text { "household,stove,log,placed,removed\n{rows.join("\n")}\n" }
 
 test "what a logger read in the office isn't its stove's" with scenarios {
   fires = [fire(0, 9, 60), fire(0, 18, 90), fire(1, 12, 60), fire(2, 19, 60)]
@@ -1080,7 +759,7 @@ fn mild_trial(listed: [(Str, List<Fire>)], from_day: Int = 0, to_day: Int = 1) -
 
 const h1_jiko = "H1,jiko,new"
 const h1_hearth = "H1,three-stone,old"
-const meals_header = "household,began,ended,minutes,cooked on,stoves"
+
 const households_header = "household,days,left out,new only,old only,both,new min,old min,new %"
 
 fn tea_after_ugali() -> Trial {
@@ -1219,163 +898,6 @@ test "a meal is unsure if it goes on after a pause into a day with a dead logger
   })
 }
 
-test "a meal on two stoves is quoted in CSV at every pause" with scenarios {
-  pause = each("", "--pause 0", "--pause 1", "--pause 120")
-  with_trial(weekend(), () => {
-    expect run_command("trial --table meals --csv {pause}").stdout.lines()[2]
-      == `"Akinyi","2026-03-07 18:00","2026-03-07 21:00","180","both","jiko + hearth"`
-  })
-}
-
-test "with a pause, a name is still never a formula" with scenarios {
-  name = each("=A1", "+A1", "-A1", "@A1", "a;=A1", "a,=A1", "a\t=A1", "a;")
-  with_trial(weekend(), () => {
-    write_file("trial/stoves.csv", akinyis_stoves.replace(",jiko,", ",\"{name}\","))
-    guarded = run_command("trial --table meals --csv")
-    expect guarded.stdout.contains(if name == "a;" { `"a; + hearth"` } else { "'" })
-    expect run_command("trial --table meals --csv --pause 1") == guarded
-  })
-}
-
-// Each log is the hearth of a household, from H1 on.
-fn trial_of_hearths(readings: [List<Reading>]) -> Trial {
-  listed = List.filled_by(
-    readings.size,
-    at => ("H{at + 1},hearth,old,H{at + 1}.csv", log_of(readings[at])),
-  )
-  trial_of(log_of(written.outdoor()), listed)
-}
-
-// Each fire is the hour in which it burns, and the half-life of its tail.
-fn fires_at(hours: [(Int, Int)]) -> List<written.Fire> {
-  hours.map(((hour, half_life)) => written.Fire { lit: hour * 60, half_life })
-}
-
-const episodes_header = "household,stove,lit,ended,minutes,peak,refueled,note"
-
-test "a slow tail isn't cooking if the logger rounds to whole degrees" with scenarios {
-  fires = fires_at([(6, 15), (12, 15), (18, 180), (30, 15), (42, 15)])
-  with_trial(trial_of_hearths([Hearth { fires, rounding: :wholes }.readings()]), () => {
-    expect run_command("trial --table episodes --csv") == printed("""
-      {episodes_header}
-      H1,hearth,2026-03-02 06:00,2026-03-02 07:00,60,117,,
-      H1,hearth,2026-03-02 12:00,2026-03-02 13:00,60,127,,
-      H1,hearth,2026-03-02 18:00,2026-03-02 19:00,60,116,,
-      H1,hearth,2026-03-03 06:00,2026-03-03 07:00,60,117,,
-      H1,hearth,2026-03-03 18:00,2026-03-03 19:00,60,116,,
-      """)
-  })
-}
-
-test "a slow tail isn't cooking as the morning warms" with scenarios {
-  fires = fires_at([(6, 15), (12, 15), (18, 15), (30, 180), (42, 15)])
-  with_trial(trial_of_hearths([Hearth { fires }.readings()]), () => {
-    expect run_command("trial --table episodes --csv") == printed("""
-      {episodes_header}
-      H1,hearth,2026-03-02 06:00,2026-03-02 07:00,60,117,,
-      H1,hearth,2026-03-02 12:00,2026-03-02 13:00,60,128,,
-      H1,hearth,2026-03-02 18:00,2026-03-02 19:00,60,117,,
-      H1,hearth,2026-03-03 06:00,2026-03-03 07:00,60,117,,
-      H1,hearth,2026-03-03 18:00,2026-03-03 19:00,60,117,,
-      """)
-  })
-}
-
-// H2's log goes on past its last day, and H3's fire is still burning.
-test "a slow tail isn't cooking if the readings stop in it" with scenarios {
-  fires = fires_at([(6, 15), (12, 15), (20, 120)])
-  burning = fires[..2] + [written.Fire { lit: 1200, minutes: 240 }]
-  hearths = [
-    Hearth { fires, until: 1440 },
-    Hearth { fires },
-    Hearth { fires: burning, until: 1440 },
-  ]
-  with_trial(trial_of_hearths(hearths.map(each => each.readings())), () => {
-    write_file(
-      "trial/stoves.csv",
-      """
-        household,stove,kind,log,last
-        H1,hearth,old,H1.csv,
-        H2,hearth,old,H2.csv,2026-03-02
-        H3,hearth,old,H3.csv,
-        """,
-    )
-    expect run_command("trial --table episodes --csv") == printed("""
-      {episodes_header}
-      H1,hearth,2026-03-02 06:00,2026-03-02 07:00,60,117,,
-      H1,hearth,2026-03-02 12:00,2026-03-02 13:00,60,128,,
-      H1,hearth,2026-03-02 20:00,2026-03-02 21:00,60,116,,
-      H2,hearth,2026-03-02 06:00,2026-03-02 07:00,60,117,,
-      H2,hearth,2026-03-02 12:00,2026-03-02 13:00,60,128,,
-      H2,hearth,2026-03-02 20:00,2026-03-02 21:00,60,116,,
-      H3,hearth,2026-03-02 06:00,2026-03-02 07:00,60,117,,
-      H3,hearth,2026-03-02 12:00,2026-03-02 13:00,60,128,,
-      H3,hearth,2026-03-02 20:00,2026-03-03 00:00,240,116,,readings stop
-      """)
-  })
-}
-
-// Each fire is the hours from and to which it burns, and the heat that it would settle at. A hot
-// stove cools faster.
-fn heavy_hearth(fires: [(Int, Int, Int)]) -> List<Reading> {
-  var heats: List<F64> = [0.0]
-  for minute in 0..2880 {
-    level = F64(fires.filter(fire => fire.0 <= minute / 60 < fire.1).sum(fire => fire.2))
-    heat = heats[minute]
-    heats.push(heat + (level * (1.0 + level / 300.0) - heat * (1.0 + heat / 300.0)) / 90.0)
-  }
-
-  Hearth {}.readings_of(minute => heats[minute])
-}
-
-const two_meals_a_day: List<(Int, Int, Int)> = [
-  (6, 7, 100),
-  (18, 19, 100),
-  (30, 31, 100),
-  (42, 43, 100),
-]
-
-test "a long simmer after a hard boil is cooking, and that boil's tail alone isn't" with scenarios {
-  boil = two_meals_a_day + [(10, 11, 300)]
-  with_trial(trial_of_hearths([heavy_hearth(boil + [(11, 14, 80)]), heavy_hearth(boil)]), () => {
-    expect run_command("trial --table episodes --csv") == printed("""
-      {episodes_header}
-      H1,hearth,2026-03-02 06:00,2026-03-02 07:00,60,80,,
-      H1,hearth,2026-03-02 10:00,2026-03-02 14:00,240,273,,
-      H1,hearth,2026-03-02 18:00,2026-03-02 19:00,60,80,,
-      H1,hearth,2026-03-03 06:00,2026-03-03 07:00,60,80,,
-      H1,hearth,2026-03-03 18:00,2026-03-03 19:00,60,78,,
-      H2,hearth,2026-03-02 06:00,2026-03-02 07:00,60,80,,
-      H2,hearth,2026-03-02 10:00,2026-03-02 11:00,60,273,,
-      H2,hearth,2026-03-02 18:00,2026-03-02 19:00,60,79,,
-      H2,hearth,2026-03-03 06:00,2026-03-03 07:00,60,80,,
-      H2,hearth,2026-03-03 18:00,2026-03-03 19:00,60,78,,
-      """)
-  })
-}
-
-const one_days_air = """
-  16 15.5 15 14.5 14 13.5 13 15 18 21 23.5 25.5 27 27.5 27 26 24.5 22.5 20.5 19 18 17.5 17 16.5 16
-  """
-
-const boil_simmer_boil = """
-  16 16 16 16 15.5 15.5 15.5 15.5 15.5 15.5 15 15 15 15 15 15 14.5 14.5 14.5 14.5 14.5 14.5 14 14 14
-  14 14 14 13.5 13.5 13.5 13.5 13.5 13.5 13 13 13 13.5 13.5 14 14.5 14.5 15 15.5 16 16.5 17 17.5 18
-  18.5 19 19.5 20 20.5 21 21.5 22 22.5 22.5 23 23.5 24 24 24.5 25 25 25.5 26 26 26.5 26.5 27 27 27
-  27 27.5 27.5 27.5 27.5 27.5 27.5 27.5 27 27 27 27 26.5 26.5 26.5 26 26 26 25.5 25.5 25 25 24.5 24
-  24 23.5 23 23 22.5 90.5 131 155 169.5 178 182.5 141.5 116.5 101.5 92.5 87 83.5 81.5 80.5 79.5 123
-  149 164.5 174 179.5 182.5 116.5 76.5 53 38.5 30 25 21.5 20 18.5 18 17.5 17 17 16.5 16.5 16.5 16.5
-  16.5 16 16 16
-  """
-
-test "a simmer between two boils is one fire, however fast the stove falls to it" with scenarios {
-  with_trial(lone_jiko(log_through(boil_simmer_boil, 10), log_through(one_days_air, 60)), () => {
-    expect run_command("trial --table meals --csv")
-      == printed("{meals_header}\nH1,2026-03-02 17:00,2026-03-02 20:30,210,new only,jiko")
-  })
-}
-
-// The logs below have downloads that overlap.
 fn disagreement(name: Str, minutes: Str, first: Str) -> Text {
   "stove-meals: {name}: readings disagree by more than 20 °C in {minutes}, first at {first}\n"
 }
