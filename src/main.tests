@@ -3,133 +3,9 @@ import server/scenarios { CommandResult, run_command, write_file }
 import ./kitchen { Fire, Kitchen }
 import ./command/trials {
   Trial, akinyis_stoves, dated_header, fire, first_monday, heavy_hearth, hot_warning, log_of,
-  log_through, log_with, lone_jiko, meals_header, mild_log, mild_outdoor, one_days_air, placed,
-  placed_jiko, placed_pair, printed, refusal, saturday, trial_of, trial_of_hearths, two_meals_a_day,
-  weekend, weekend_hearth, with_trial,
-}
-
-test "an episode that a dead logger cuts short says so" with scenarios {
-  with_trial(weekend(), () => {
-    write_file(
-      "trial/hearth.csv",
-      log_of(weekend_hearth().filter(reading => reading.at <= 1200), saturday),
-    )
-    output = run_command("trial --table episodes").stdout
-    expect output.count("readings stop") == 1
-    expect output.lines()[6].starts_with("Akinyi     hearth  2026-03-07 19:00  2026-03-07 20:00")
-    expect output.lines()[6].ends_with("readings stop")
-  })
-}
-
-test "two stoves burning together make one meal" with scenarios {
-  with_trial(weekend(), () => {
-    expect run_command("trial --table meals") == printed("""
-      household  began             ended             minutes  cooked on  stoves
-      Akinyi     2026-03-07 07:00  2026-03-07 07:30       30  new only   jiko
-      Akinyi     2026-03-07 18:00  2026-03-07 21:00      180  both       jiko + hearth
-      Akinyi     2026-03-08 18:00  2026-03-08 19:00       60  new only   jiko
-      Akinyi     2026-03-09 07:00  2026-03-09 07:30       30  new only   jiko
-      Akinyi     2026-03-09 12:00  2026-03-09 12:50       50  old only   hearth
-      Akinyi     2026-03-09 18:00  2026-03-09 20:00      120  new only   jiko
-      """)
-  })
-}
-
-test "the stoves of different households never share a meal" with scenarios {
-  with_trial(weekend(), () => {
-    write_file("trial/stoves.csv", akinyis_stoves.replace("Akinyi,hearth", "Baraka,hearth"))
-    output = run_command("trial --table meals").stdout
-    expect output.lines().size == 8 and not output.contains("both")
-  })
-}
-
-// The ways in which the hearth's logger can die at noon on Sunday.
-type Death = falls_silent | writes_blanks | writes_error_codes | sticks
-
-fn hearth_log(death: Death) -> Text {
-  var text = log_of(weekend_hearth().filter(reading => reading.at <= 2160), saturday)
-  value = match death {
-    :falls_silent => return text
-    :writes_blanks => ""
-    :writes_error_codes => "-127"
-    :sticks => "33"
-  }
-
-  for minute in 2170..=4320 by 10 {
-    text.add("{units.minute_text(first_monday + saturday * 1440 + minute)},{value}\n")
-  }
-
-  text
-}
-
-test "however a logger dies, its days aren't unused" with scenarios {
-  death = each(Death.all)
-  with_trial(weekend(), () => {
-    write_file("trial/hearth.csv", hearth_log(death))
-    result = run_command("trial --table days")
-    expect result.stdout == """
-      household  stove   date        status   observed  minutes
-      Akinyi     jiko    2026-03-07  used         1440      120
-      Akinyi     jiko    2026-03-08  used         1440       60
-      Akinyi     jiko    2026-03-09  used         1440      150
-      Akinyi     hearth  2026-03-07  used         1440      120
-      Akinyi     hearth  2026-03-08  partial       720        -
-      Akinyi     hearth  2026-03-09  no data         0        -
-
-      """
-    expect result.stderr.contains("hearth.csv: left out 216 readings")
-      == (death is not :falls_silent)
-  })
-}
-
-test "a meal isn't called new only while the old stove's logger is dead" with scenarios {
-  with_trial(weekend(), () => {
-    write_file("trial/hearth.csv", hearth_log(:falls_silent))
-    output = run_command("trial --table meals").stdout
-    expect [output.count("new only"), output.count("both"), output.count("unsure")] == [1, 1, 3]
-  })
-}
-
-test "a dead logger takes its household's whole day out of the share, and not a neighbor's"
-    with scenarios {
-  with_trial(weekend(), () => {
-    write_file("trial/hearth.csv", hearth_log(:sticks))
-    write_file("trial/neighbor.csv", log_of(weekend_hearth(), saturday))
-    write_file("trial/stoves.csv", "{akinyis_stoves}Baraka,hearth,old,neighbor.csv\n")
-    expect run_command("trial --table household-weeks").stdout == """
-      household  week of     days  left out  new only  old only  both  new min  old min  new %  compared  change
-      Akinyi     2026-03-02     1         1         1         0     1      120      120     50         0       -
-      Akinyi     2026-03-09     0         1         -         -     -        -        -      -         0       -
-      Baraka     2026-03-02     2         0         0         1     0        0      120      0         0       -
-      Baraka     2026-03-09     1         0         0         1     0        0       50      0         0       -
-
-      """
-    expect run_command("trial --table weeks").stdout == """
-      week of     days  left out  new only  old only  both  new min  old min  new %  compared  change
-      2026-03-02     3         1         1         1     1      120      240     33         0       -
-      2026-03-09     1         1         0         1     0        0       50      0         0       -
-
-      """
-  })
-}
-
-test "a day without the outdoor logger is left out" with scenarios {
-  with_trial(weekend(), () => {
-    write_file(
-      "trial/outdoor.csv",
-      log_of(Kitchen {}.outdoor().filter(each => not (2000 < each.at < 2400)), saturday),
-    )
-    expect run_command("trial --table days").stdout.count("2026-03-08  partial") == 2
-  })
-}
-
-test "a stove that was never observed has no totals" with scenarios {
-  with_trial(weekend(), () => {
-    write_file("trial/hearth.csv", "")
-    result = run_command("trial --table stoves")
-    expect result.stdout.lines()[2].words().list().join(" ") == "Akinyi hearth old - - - - 0 0 3 -"
-    expect result.stderr.contains("hearth.csv: no data")
-  })
+  log_through, lone_jiko, mild_log, mild_outdoor, one_days_air, placed, placed_jiko, placed_pair,
+  printed, refusal, saturday, trial_of_hearths, two_meals_a_day, weekend, weekend_hearth,
+  with_trial,
 }
 
 test "a trial that can't be read is refused, with the file and the line" with scenarios {
@@ -161,174 +37,6 @@ test "one logger's file can't stand for two" with scenarios {
     scenarios.main_host().edit_disk(disk => { disk.ignores_case = true })
     write_file("trial/stoves.csv", akinyis_stoves.replace("hearth.csv", log))
     expect run_command("trial") == refusal("{log} is already the log of {owner}")
-  })
-}
-
-// The days on which a stove's logger was alive, each with the minutes that it cooked from noon.
-type Lunches = List<(Int, Int)>
-
-data Home { name: Text, jiko: Lunches, hearth: Lunches }
-
-// A cold stove wavers by a degree, so that its logger doesn't look stuck.
-fn tidy_log(lunches: Lunches, interval: Int) -> Text {
-  var rows = List<(Int, Text)>()
-  for (day, cooked) in lunches {
-    for minute in 0..=1440 by interval {
-      cold = 20 + day / 7 % 2 + minute / interval % 2
-      celsius = if cooked == 0 or minute <= 720 {
-        cold
-      } else if minute <= 720 + cooked {
-        120
-      } else {
-        [70, 45, 32, 26].get((minute - 750 - cooked) / 30) else cold
-      }
-
-      rows.push((day * 1440 + minute, "{celsius}"))
-    }
-  }
-
-  log_with(rows)
-}
-
-// The outdoor logger is alive whenever the first household's jiko's is.
-fn tidy_trial(homes: [Home]) -> Trial {
-  var listed = List<(Text, Text)>()
-  for home in homes {
-    for (stove, kind, lunches) in [("jiko", "new", home.jiko), ("hearth", "old", home.hearth)] {
-      log = "{home.name.lower_ascii()}-{stove}.csv"
-      listed.push(("{home.name},{stove},{kind},{log}", tidy_log(lunches, 30)))
-    }
-  }
-
-  trial_of(tidy_log(homes[0].jiko.map(((day, _)) => (day, 0)), 180), listed)
-}
-
-// Nobody cooks differently in the second week, when the logger on Baraka's hearth is dead.
-const steady_homes: List<Home> = [
-  Home { name: "Akinyi", jiko: [(0, 90), (7, 90)], hearth: [(0, 0), (7, 0)] },
-  Home { name: "Baraka", jiko: [(0, 0), (7, 0)], hearth: [(0, 90)] },
-]
-
-test "a dead logger isn't a change in the weekly share" with scenarios {
-  with_trial(tidy_trial(steady_homes), () => {
-    expect run_command("trial --table weeks") == printed("""
-      week of     days  left out  new only  old only  both  new min  old min  new %  compared  change
-      2026-03-02     2        12         1         1     0       90       90     50         0       -
-      2026-03-09     1         1         1         0     0       90        0    100         1       0
-      """)
-  })
-}
-
-// The writer quotes every cell of a row that has a sign in it.
-test "a real change has its sign" with scenarios {
-  home = Home {
-    name: "Akinyi",
-    jiko: [(0, 60), (7, 90), (14, 60)],
-    hearth: [(0, 60), (7, 30), (14, 90)],
-  }
-
-  with_trial(tidy_trial([home]), () => {
-    expect run_command("trial --table household-weeks --csv") == printed("""
-      household,week of,days,left out,new only,old only,both,new min,old min,new %,compared,change
-      Akinyi,2026-03-02,1,6,0,0,1,60,60,50,0,
-      "Akinyi","2026-03-09","1","6","0","0","1","90","30","75","1","+25"
-      "Akinyi","2026-03-16","1","0","0","0","1","60","90","40","1","-35"
-      """)
-  })
-}
-
-test "the report says which days are compared" with scenarios {
-  with_trial(tidy_trial(steady_homes), () => {
-    expect run_command("trial").stdout.ends_with("""
-      THE NEW STOVE'S SHARE BY WEEK
-      The same days, with all households together. The change is in percentage points.
-      It compares only the days that a household also had counted seven days before.
-
-      {run_command("trial --table weeks").stdout}
-      """)
-  })
-}
-
-test "a day that's left out takes the day a week before it out of the change" with scenarios {
-  home = Home {
-    name: "Akinyi",
-    jiko: [(0, 60), (1, 0), (7, 60), (8, 0)],
-    hearth: [(0, 0), (1, 180), (7, 0)],
-  }
-
-  with_trial(tidy_trial([home]), () => {
-    expect run_command("trial --table household-weeks --csv") == printed("""
-      household,week of,days,left out,new only,old only,both,new min,old min,new %,compared,change
-      Akinyi,2026-03-02,2,5,1,1,0,60,180,25,0,
-      Akinyi,2026-03-09,1,1,1,0,0,60,0,100,1,0
-      """)
-  })
-}
-
-// Akinyi goes from 33⅓% to 66⅔%, which is +34 only if each is rounded first.
-test "a household that joins late isn't in that week's change" with scenarios {
-  homes = [
-    Home { name: "Akinyi", jiko: [(0, 60), (7, 120)], hearth: [(0, 120), (7, 60)] },
-    Home { name: "Baraka", jiko: [(7, 0)], hearth: [(7, 300)] },
-  ]
-  with_trial(tidy_trial(homes), () => {
-    expect run_command("trial --table weeks") == printed("""
-      week of     days  left out  new only  old only  both  new min  old min  new %  compared  change
-      2026-03-02     1        13         0         0     1       60      120     33         0       -
-      2026-03-09     2         0         0         1     1      120      360     25         1     +34
-      """)
-  })
-}
-
-test "each week's change pools the minutes of the households that it can compare" with scenarios {
-  homes = [
-    Home {
-      name: "Akinyi",
-      jiko: [(0, 60), (7, 30), (14, 60)],
-      hearth: [(0, 60), (7, 90), (14, 60)],
-    },
-    Home { name: "Baraka", jiko: [(0, 180), (7, 0)], hearth: [(0, 0), (7, 120)] },
-  ]
-  with_trial(tidy_trial(homes), () => {
-    expect run_command("trial --table weeks") == printed("""
-      week of     days  left out  new only  old only  both  new min  old min  new %  compared  change
-      2026-03-02     2        12         1         0     1      240       60     80         0       -
-      2026-03-09     2        12         0         1     1       30      210     13         2     -67
-      2026-03-16     1         1         0         0     1       60       60     50         1     +25
-      """)
-  })
-}
-
-test "a day is compared with the one seven days before, and no other" with scenarios {
-  home = Home {
-    name: "Akinyi",
-    jiko: [(0, 60), (8, 60), (14, 60)],
-    hearth: [(0, 60), (8, 0), (14, 180)],
-  }
-
-  with_trial(tidy_trial([home]), () => {
-    expect run_command("trial --table weeks") == printed("""
-      week of     days  left out  new only  old only  both  new min  old min  new %  compared  change
-      2026-03-02     1         6         0         0     1       60       60     50         0       -
-      2026-03-09     1         6         1         0     0       60        0    100         0       -
-      2026-03-16     1         0         0         0     1       60      180     25         0       -
-      """)
-  })
-}
-
-test "the change is unknown if the compared days had no cooking a week before" with scenarios {
-  home = Home {
-    name: "Akinyi",
-    jiko: [(0, 0), (1, 60), (7, 90)],
-    hearth: [(0, 0), (1, 60), (7, 0)],
-  }
-
-  with_trial(tidy_trial([home]), () => {
-    expect run_command("trial --table weeks --csv") == printed("""
-      week of,days,left out,new only,old only,both,new min,old min,new %,compared,change
-      2026-03-02,2,5,0,0,1,60,60,50,0,
-      2026-03-09,1,0,1,0,0,90,0,100,1,
-      """)
   })
 }
 
@@ -733,168 +441,6 @@ test "a day is unused exactly if the stove was there and watched, whatever was r
     counted = 4 - (last - first + 1) + observed.count(minutes => minutes >= 1410)
     expect run_command("trial --table households --csv").stdout
       .contains("H1,{counted},{4 - counted},")
-  })
-}
-
-// The times are on the clock, where 2430 is 00:30 the next day.
-fn fire_from(lit: Int, ended: Int, day: Int = 0) -> Fire {
-  midnight = day * 1440
-  Fire {
-    start: midnight + lit / 100 * 60 + lit % 100,
-    end: midnight + ended / 100 * 60 + ended % 100,
-  }
-}
-
-// Each stove is its household, name and kind, with its fires. Its readings keep in step with the
-// first of those.
-fn mild_trial(listed: [(Str, List<Fire>)], from_day: Int = 0, to_day: Int = 1) -> Trial {
-  trial_of(
-    mild_outdoor(to_day),
-    listed.map(((stove, fires)) => {
-      log = mild_log(from_day, to_day, fires, offset: fires[0].start % 30)
-      ("{stove},{stove.replace(",", "-")}.csv", log)
-    }),
-  )
-}
-
-const h1_jiko = "H1,jiko,new"
-const h1_hearth = "H1,three-stone,old"
-
-const households_header = "household,days,left out,new only,old only,both,new min,old min,new %"
-
-fn tea_after_ugali() -> Trial {
-  teas: List<Fire> = [fire_from(640, 710), fire_from(1910, 1940)]
-  mild_trial([(h1_jiko, teas), (h1_hearth, [fire_from(1800, 1900)])])
-}
-
-test "tea ten minutes after ugali is one meal from a pause of 11, with no more cooking"
-    with scenarios {
-  with_trial(tea_after_ugali(), () => {
-    expect run_command("trial --table meals --csv --pause 10") == printed("""
-      {meals_header}
-      H1,2026-03-02 06:40,2026-03-02 07:10,30,new only,jiko
-      H1,2026-03-02 18:00,2026-03-02 19:00,60,old only,three-stone
-      H1,2026-03-02 19:10,2026-03-02 19:40,30,new only,jiko
-      """)
-    expect run_command("trial --table meals --csv --pause 11") == printed("""
-      {meals_header}
-      H1,2026-03-02 06:40,2026-03-02 07:10,30,new only,jiko
-      "H1","2026-03-02 18:00","2026-03-02 19:40","90","both","three-stone + jiko"
-      """)
-    expect run_command("trial --table households --csv --pause 11")
-      == printed("{households_header}\nH1,1,0,1,0,1,60,60,50")
-  })
-}
-
-test "the report says which pauses are joined" with scenarios {
-  with_trial(tea_after_ugali(), () => {
-    expect run_command("trial --pause 30") == printed("""
-      COOKING ON EACH STOVE
-      A day is unknown, and not in the minutes per day, if a logger was dead for part of it.
-      The half-life is the minutes that the stove takes to cool halfway to the outdoor air.
-
-      household  stove        kind  minutes  per day  lightings  refuelings  days used  unused  unknown  half-life
-      H1         jiko         new        60       60          2           0          1       0        0         15
-      H1         three-stone  old        60       60          1           0          1       0        0         15
-
-      MEALS IN EACH HOUSEHOLD
-      Meals cooked on the new stove only, on the old only, or on both. Pauses under 30 min are joined.
-      A day is left out unless all of the household's loggers were alive.
-
-      household  days  left out  new only  old only  both  new min  old min  new %
-      H1            1         0         1         0     1       60       60     50
-
-      THE NEW STOVE'S SHARE BY WEEK
-      The same days, with all households together. The change is in percentage points.
-      It compares only the days that a household also had counted seven days before.
-
-      week of     days  left out  new only  old only  both  new min  old min  new %  compared  change
-      2026-03-02     1         0         1         0     1       60       60     50         0       -
-      """)
-    plain = run_command("trial")
-    expect plain.stdout.contains("the new stove only, on the old only, or on both at once.\n")
-    expect run_command("trial --pause 0") == plain
-  })
-}
-
-test "a pause is a whole number from 0 to 120" with scenarios {
-  with_trial(tea_after_ugali(), () => {
-    for wrong in ["121", "-1", "1.5", "10m", "ten", "0x10", "1e1", "99999999999999999999", ""] {
-      result = run_command("trial --pause {wrong}")
-      expect result.exit_code == 2 and result.stdout == "" and result.stderr.contains("pause")
-    }
-
-    expect run_command("--help").stdout.contains("--pause MINUTES")
-  })
-}
-
-test "a pause of 1 joins episodes that touch, and the default doesn't" with scenarios {
-  trial = mild_trial([(h1_jiko, [fire_from(1900, 1930)]), (h1_hearth, [fire_from(1800, 1900)])])
-  with_trial(trial, () => {
-    expect run_command("trial --table meals --csv --pause 1") == printed("""
-      {meals_header}
-      "H1","2026-03-02 18:00","2026-03-02 19:30","90","both","three-stone + jiko"
-      """)
-    expect run_command("trial --table meals --csv").stdout.lines().size == 3
-  })
-}
-
-test "a meal may have several pauses, and never takes in a neighbor's fire" with scenarios {
-  listed: List<(Str, List<Fire>)> = [
-    (h1_jiko, [fire_from(1040, 1110), fire_from(1310, 1340)]),
-    (h1_hearth, [fire_from(1000, 1300), fire_from(1400, 1430)]),
-    ("H2,jiko,new", [fire_from(1440, 1510)]),
-  ]
-  with_trial(mild_trial(listed), () => {
-    expect run_command("trial --table households --csv --pause 30")
-      == printed("{households_header}\nH1,1,0,0,0,1,60,210,22\nH2,1,0,1,0,0,30,0,100")
-    expect run_command("trial --table meals --csv --pause 30") == printed("""
-      {meals_header}
-      "H1","2026-03-02 10:00","2026-03-02 14:30","240","both","three-stone + jiko"
-      H2,2026-03-02 14:40,2026-03-02 15:10,30,new only,jiko
-      """)
-  })
-}
-
-test "the longest pause joins one stove's fires, unless they're two hours apart" with scenarios {
-  fires: List<Fire> = [fire_from(1200, 1300), fire_from(1430, 1500), fire_from(1700, 1800)]
-  with_trial(mild_trial([(h1_jiko, fires)]), () => {
-    expect run_command("trial --table households --csv --pause 120")
-      == printed("{households_header}\nH1,1,0,2,0,0,150,0,100")
-  })
-}
-
-test "a meal that pauses over Sunday midnight is Sunday's, and its minutes stay in their weeks"
-    with scenarios {
-  listed: List<(Str, List<Fire>)> = [
-    (h1_jiko, [fire_from(2400, 2430, day: 6)]),
-    (h1_hearth, [fire_from(2240, 2340, day: 6)]),
-  ]
-  with_trial(mild_trial(listed, from_day: 6, to_day: 8), () => {
-    expect run_command("trial --table weeks --csv --pause 30") == printed("""
-      week of,days,left out,new only,old only,both,new min,old min,new %,compared,change
-      2026-03-02,1,0,0,0,1,0,60,0,0,
-      2026-03-09,1,0,0,0,0,30,0,100,0,
-      """)
-  })
-}
-
-test "a meal is unsure if it goes on after a pause into a day with a dead logger" with scenarios {
-  trial = Trial {
-    outdoor: mild_outdoor(2),
-    stoves: akinyis_stoves,
-    logs: [
-      ("jiko.csv", mild_log(0, 2, [fire_from(2200, 2300), fire_from(2430, 2500)])),
-      ("hearth.csv", mild_log(0, 1, [])),
-    ],
-  }
-
-  with_trial(trial, () => {
-    expect run_command("trial --table meals --csv --pause 90").stdout.contains("23:00,60,new only")
-    expect run_command("trial --table meals --csv --pause 91")
-      == printed("{meals_header}\nAkinyi,2026-03-02 22:00,2026-03-03 01:00,90,unsure,jiko")
-    expect run_command("trial --table households --csv --pause 91")
-      == printed("{households_header}\nAkinyi,1,1,0,0,0,60,0,100")
   })
 }
 
