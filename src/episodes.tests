@@ -2,7 +2,6 @@ import ./behavior { Margin }
 import ./cooling
 import ./kitchen { Fire, Kitchen, steps_through, three_meals }
 import ./logs
-import ./roster
 import ./units { degree }
 import ./usage
 
@@ -17,8 +16,7 @@ fn times(episodes: [Episode]) -> List<(Int, Int)> {
 
 // This goes by the same stages as main does.
 fn found_in(kitchen: Kitchen, at_margin: Margin = margin) -> List<Episode> {
-  stove = roster.Stove { line: 2, name: "jiko", kind: :new, log: "" }
-  usage.study(stove, kitchen.stove(), kitchen.outdoor(), at_margin).episodes
+  usage.studied(kitchen.stove(), kitchen.outdoor(), at_margin).episodes
 }
 
 test "cooking runs from the lighting to the start of the tail" {
@@ -346,8 +344,7 @@ fn Climb.readings(self) -> List<logs.Reading> {
 }
 
 fn study_in_still_air(readings: [logs.Reading], at_margin: Margin = margin) -> usage.StoveUse {
-  stove = roster.Stove { line: 2, name: "brick", kind: :new, log: "" }
-  usage.study(stove, readings, kitchen.readings_through(List.filled(145, 20)), at_margin)
+  usage.studied(readings, kitchen.readings_through(List.filled(145, 20)), at_margin)
 }
 
 type ClimbStart = Int where 300 <= it <= 400

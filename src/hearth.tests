@@ -4,18 +4,18 @@ import math { pi }
 import random
 import ./episodes { Episode }
 import ./logs { Reading }
-import ./roster
 import ./units { degree }
 import ./usage
 
-// The stove is `heat` degrees above the air from `lit`, and then falls toward `level`.
-pub data Fire { lit: Int, minutes: Int = 60, heat: Int = 100, half_life: Int = 15, level: Int = 0 }
+// The stove is `heat` degrees above the air for `minutes` from `lit`, and then falls toward `level`
+// until the next spell. One of 0 minutes only changes how it falls.
+pub data Spell { lit: Int, minutes: Int = 60, heat: Int = 100, half_life: Int = 15, level: Int = 0 }
 
 pub type Rounding = halves | wholes
 
 pub data Hearth {
-  fires: List<Fire> = [],  // in order of time
-  sun: Int = 0,            // degrees that the midday sun adds
+  spells: List<Spell> = [],  // in order of time
+  sun: Int = 0,              // degrees that the midday sun adds
   rounding: Rounding = :halves,
   noise: F64 = 0.0,   // in degrees
   interval: Int = 5,  // minutes between readings
@@ -24,7 +24,7 @@ pub data Hearth {
 }
 
 // The first day's three meals, which are doused.
-pub fn usual_fires() -> List<Fire> { [6, 12, 18].map(hour => Fire { lit: hour * 60 }) }
+pub fn doused_meals() -> List<Spell> { [6, 12, 18].map(hour => Spell { lit: hour * 60 }) }
 
 fn daylight(minute: Int) -> F64 { max((F64(minute % 1440 - 390) * pi / 720.0).sin(), 0.0) }
 
@@ -32,9 +32,10 @@ fn daylight(minute: Int) -> F64 { max((F64(minute % 1440 - 390) * pi / 720.0).si
 fn air(minute: Int) -> F64 { 15.0 + 12.0 * daylight(minute) + F64(minute / 60 % 2) / 2.0 }
 
 fn Hearth.heat(self, minute: Int) -> F64 {
-  fire = @fires.last_where(fire => fire.lit < minute) else return 0.0
-  falling = max(minute - fire.lit - fire.minutes, 0)
-  F64(fire.level) + F64(fire.heat - fire.level) * F64(0.5).pow(F64(falling) / F64(fire.half_life))
+  spell = @spells.last_where(spell => spell.lit < minute) else return 0.0
+  falling = max(minute - spell.lit - spell.minutes, 0)
+  F64(spell.level)
+    + F64(spell.heat - spell.level) * F64(0.5).pow(F64(falling) / F64(spell.half_life))
 }
 
 // What the logger reads on a stove with this heat in each minute.
@@ -56,9 +57,7 @@ pub fn outdoor() -> List<Reading> { Hearth { until: 3 * 1440 }.readings() }
 
 // The episodes from the second day on.
 pub fn Hearth.later_episodes(self) -> List<Episode> {
-  stove = roster.Stove { line: 2, name: "hearth", kind: :old, log: "" }
-  usage.study(stove, @readings(), outdoor(), 25 * degree).episodes
-    .filter(episode => episode.span.start >= 1440)
+  usage.studied(@readings(), outdoor()).episodes.filter(episode => episode.span.start >= 1440)
 }
 
 pub type Hour = Int where 0 <= it < 24
@@ -67,10 +66,10 @@ type Interval = Int where 1 <= it <= 15
 
 pub data Setting { rounding: Rounding, is_noisy: Bool, sun: Sun, interval: Interval, seed: u8 }
 
-// The stove is doused on the first day, and has these fires after that.
-pub fn Setting.hearth(self, fires: [Fire]) -> Hearth {
+// The stove is doused on the first day, and has these spells after that.
+pub fn Setting.hearth(self, spells: [Spell]) -> Hearth {
   Hearth {
-    fires: usual_fires() + fires,
+    spells: doused_meals() + spells,
     rounding: @rounding,
     noise: if @is_noisy { 0.15 } else { 0.0 },
     sun: @sun,

@@ -1,4 +1,4 @@
-import ./hearth { Fire, Hearth, Hour, Setting }
+import ./hearth { Hearth, Hour, Setting, Spell }
 
 type Boil = Int where 120 <= it <= 400
 type Level = Int where 55 <= it <= 110
@@ -11,12 +11,12 @@ data Pot { hour: Hour, boil: Boil, level: Level, quickness: Quickness, usual: Us
 
 fn Pot.lit(self) -> Int { 1755 + @hour * 45 }
 
-fn Pot.on(self, setting: Setting, next: Fire) -> Hearth {
-  fire = Fire { lit: @lit(), heat: @boil, half_life: @quickness, level: @level }
-  usual = hearth.usual_fires().map(each => Fire { ..each, half_life: @usual })
+fn Pot.on(self, setting: Setting, next: Spell) -> Hearth {
+  spell = Spell { lit: @lit(), heat: @boil, half_life: @quickness, level: @level }
+  usual = hearth.doused_meals().map(each => Spell { ..each, half_life: @usual })
 
   // More sun can give the stove a steep line, whose whole-number slope may hide a low level.
-  Hearth { ..setting.hearth([]), fires: usual + [fire, next], sun: min(setting.sun, 15) }
+  Hearth { ..setting.hearth([]), spells: usual + [spell, next], sun: min(setting.sun, 15) }
 }
 
 test "a stove that levels off at 55 °C or more and then falls faster was only turned down" (
@@ -24,7 +24,7 @@ test "a stove that levels off at 55 °C or more and then falls faster was only t
   pot: Pot,
   minutes: SimmerMinutes,
 ) {
-  out = Fire { lit: pot.lit() + 60 + minutes, minutes: 0, heat: pot.level, half_life: pot.usual }
+  out = Spell { lit: pot.lit() + 60 + minutes, minutes: 0, heat: pot.level, half_life: pot.usual }
   found = pot.on(setting, out).later_episodes()
   expect found.size == 1 and setting.is_near(found[0].span.end, out.lit)
 }
@@ -34,7 +34,7 @@ test "so was one that levels off there and is refueled" (
   pot: Pot,
   minutes: SimmerMinutes,
 ) {
-  boil = Fire { lit: pot.lit() + 60 + minutes, heat: pot.boil + 30, half_life: pot.usual }
+  boil = Spell { lit: pot.lit() + 60 + minutes, heat: pot.boil + 30, half_life: pot.usual }
   found = pot.on(setting, boil).later_episodes()
   expect found.size == 1 and setting.is_near(found[0].span.end, boil.lit + 60)
   expect not found[0].refuelings.is_empty()
@@ -50,52 +50,52 @@ test "a hot stove that falls fast and then slowly, but never levels off, wasn't"
   minutes: TailMinutes,
 ) {
   lit = 1755 + hour * 45
-  fires = hearth.usual_fires().map(each => Fire { ..each, half_life: 90 }) + [
-    Fire { lit, heat: 400, half_life: 20 },
-    Fire { lit: lit + 100, minutes: 0, half_life },
-    Fire { lit: lit + 100 + minutes, heat: 200 },
+  spells = hearth.doused_meals().map(each => Spell { ..each, half_life: 90 }) + [
+    Spell { lit, heat: 400, half_life: 20 },
+    Spell { lit: lit + 100, minutes: 0, half_life },
+    Spell { lit: lit + 100 + minutes, heat: 200 },
   ]
-  found = Hearth { ..setting.hearth([]), fires }.later_episodes()
+  found = Hearth { ..setting.hearth([]), spells }.later_episodes()
   expect found.size == 2 and setting.is_near(found[0].span.end, lit + 60)
 }
 
 test "a level that's cooler than that, or that the readings stop in, is left out" {
   (level, until) = each((52, 2 * 1440), (80, 2400))
-  usual = hearth.usual_fires().map(each => Fire { ..each, half_life: 60 })
-  fires = usual + [
-    Fire { lit: 2160, heat: 300, half_life: 20, level },
-    Fire { lit: 2460, minutes: 0, heat: level },
+  usual = hearth.doused_meals().map(each => Spell { ..each, half_life: 60 })
+  spells = usual + [
+    Spell { lit: 2160, heat: 300, half_life: 20, level },
+    Spell { lit: 2460, minutes: 0, heat: level },
   ]
-  expect Hearth { fires, until }.later_episodes().map(episode => episode.span.minutes()) == [60]
+  expect Hearth { spells, until }.later_episodes().map(episode => episode.span.minutes()) == [60]
 }
 
 test "a fire may be turned down more than once" {
-  usual = hearth.usual_fires().map(each => Fire { ..each, half_life: 60 })
-  fires = usual + [
-    Fire { lit: 2160, heat: 400, half_life: 15, level: 160 },
-    Fire { lit: 2340, minutes: 0, heat: 160, half_life: 15, level: 60 },
-    Fire { lit: 2460, minutes: 0, heat: 60 },
+  usual = hearth.doused_meals().map(each => Spell { ..each, half_life: 60 })
+  spells = usual + [
+    Spell { lit: 2160, heat: 400, half_life: 15, level: 160 },
+    Spell { lit: 2340, minutes: 0, heat: 160, half_life: 15, level: 60 },
+    Spell { lit: 2460, minutes: 0, heat: 60 },
   ]
-  expect Hearth { fires }.later_episodes().map(episode => episode.span.minutes()) == [300]
+  expect Hearth { spells }.later_episodes().map(episode => episode.span.minutes()) == [300]
 }
 
 test "a level of just 55 °C is found although rounding blurs its last readings" {
   pot = Pot { hour: 12, boil: 207, level: 55, quickness: 19, usual: 88 }
   setting = Setting { rounding: :wholes, is_noisy: false, sun: 0, interval: 11, seed: 0 }
-  out = Fire { lit: 2535, minutes: 0, heat: 55, half_life: 88 }
+  out = Spell { lit: 2535, minutes: 0, heat: 55, half_life: 88 }
   expect pot.on(setting, out).later_episodes().map(episode => episode.span.end) == [2530]
 }
 
 test "a level is found although the fire goes out between two readings" {
   pot = Pot { hour: 5, boil: 347, level: 55, quickness: 20, usual: 24 }
   setting = Setting { rounding: :halves, is_noisy: false, sun: 2, interval: 11, seed: 0 }
-  out = Fire { lit: 2220, minutes: 0, heat: 55, half_life: 24 }
+  out = Spell { lit: 2220, minutes: 0, heat: 55, half_life: 24 }
   expect pot.on(setting, out).later_episodes().map(episode => episode.span.end) == [2222]
 }
 
 test "a heavy stove's simmer isn't cut short as the evening sun fades" {
   pot = Pot { hour: 11, boil: 120, level: 55, quickness: 1, usual: 89 }
   setting = Setting { rounding: :halves, is_noisy: true, sun: 11, interval: 1, seed: 11 }
-  out = Fire { lit: 2491, minutes: 0, heat: 55, half_life: 89 }
+  out = Spell { lit: 2491, minutes: 0, heat: 55, half_life: 89 }
   expect pot.on(setting, out).later_episodes().map(episode => episode.span.end) == [2490]
 }

@@ -1,4 +1,4 @@
-import ./hearth { Fire, Hearth, Hour, Setting }
+import ./hearth { Hearth, Hour, Setting, Spell }
 
 type Heat = Int where 80 <= it <= 200
 type TailHalfLife = Int where 15 <= it <= 180
@@ -9,10 +9,10 @@ test "a fire ends where its tail begins, however slow that is, and whatever the 
   heat: Heat,
   half_life: TailHalfLife,
 ) {
-  fire = Fire { lit: 1455 + hour * 60, heat, half_life }
-  found = setting.hearth([fire]).later_episodes()
+  spell = Spell { lit: 1455 + hour * 60, heat, half_life }
+  found = setting.hearth([spell]).later_episodes()
   expect found.size == 1 and not found[0].is_cut_short
-  expect setting.is_near(found[0].span.end, fire.lit + 60)
+  expect setting.is_near(found[0].span.end, spell.lit + 60)
 }
 
 test "nor is a tail cooking if it's fast at first, and then slow" (
@@ -21,11 +21,11 @@ test "nor is a tail cooking if it's fast at first, and then slow" (
   half_life: TailHalfLife,
 ) {
   lit = 1455 + hour * 60
-  fires: List<Fire> = [
-    Fire { lit, heat: 200, half_life: 10 },
-    Fire { lit: lit + 70, minutes: 0, half_life },
+  spells: List<Spell> = [
+    Spell { lit, heat: 200, half_life: 10 },
+    Spell { lit: lit + 70, minutes: 0, half_life },
   ]
-  found = setting.hearth(fires).later_episodes()
+  found = setting.hearth(spells).later_episodes()
   expect found.size == 1 and setting.is_near(found[0].span.end, lit + 60)
 }
 
@@ -40,11 +40,11 @@ test "a long tail isn't cooking, and leaves no note, wherever in it the readings
   half_life: CurvedHalfLife,
   minutes: TailMinutes,
 ) {
-  fire = Fire { lit: 1455 + hour * 60, heat, half_life }
-  until = fire.lit + 60 + minutes
-  found = Hearth { ..setting.hearth([fire]), sun: 0, until }.later_episodes()
+  spell = Spell { lit: 1455 + hour * 60, heat, half_life }
+  until = spell.lit + 60 + minutes
+  found = Hearth { ..setting.hearth([spell]), sun: 0, until }.later_episodes()
   expect found.size == 1 and not found[0].is_cut_short
-  expect setting.is_near(found[0].span.end, fire.lit + 60)
+  expect setting.is_near(found[0].span.end, spell.lit + 60)
 }
 
 test "nor is it cooking wherever in it the stove is lit again" (
@@ -55,8 +55,8 @@ test "nor is it cooking wherever in it the stove is lit again" (
   minutes: TailMinutes,
 ) {
   lit = 1455 + hour * 60
-  fires: List<Fire> = [Fire { lit, heat, half_life }, Fire { lit: lit + 60 + minutes, heat }]
-  found = Hearth { ..setting.hearth(fires), sun: 0 }.later_episodes()
+  spells: List<Spell> = [Spell { lit, heat, half_life }, Spell { lit: lit + 60 + minutes, heat }]
+  found = Hearth { ..setting.hearth(spells), sun: 0 }.later_episodes()
   expect found.size == 2 and setting.is_near(found[0].span.end, lit + 60)
 }
 
@@ -71,16 +71,16 @@ test "a fire that's still settling to a simmer when the readings stop keeps its 
   half_life: Settling,
   minutes: FallMinutes,
 ) {
-  fire = Fire { lit: 1455 + hour * 60, heat: level + 50, half_life, level }
-  until = fire.lit + 60 + minutes
-  found = Hearth { ..setting.hearth([fire]), until }.later_episodes()
+  spell = Spell { lit: 1455 + hour * 60, heat: level + 50, half_life, level }
+  until = spell.lit + 60 + minutes
+  found = Hearth { ..setting.hearth([spell]), until }.later_episodes()
   expect found.size == 1 and found[0].is_cut_short
   expect setting.is_near(found[0].span.end, until)
 }
 
 test "a steep line that outruns the morning sun doesn't turn such a simmer into a tail" {
-  fires = hearth.usual_fires() + [Fire { lit: 1635, heat: 105, half_life: 63, level: 55 }]
-  sunny = Hearth { fires, sun: 20, noise: 0.15, interval: 1, seed: 142, until: 1928 }
+  spells = hearth.doused_meals() + [Spell { lit: 1635, heat: 105, half_life: 63, level: 55 }]
+  sunny = Hearth { spells, sun: 20, noise: 0.15, interval: 1, seed: 142, until: 1928 }
   expect sunny.later_episodes().map(episode => episode.span.end) == [1928]
 }
 
@@ -97,11 +97,11 @@ test "nor is it cooking if the stove is doused later on" (
   lit = 1455 + hour * 60
   left =
     (F64(heat) * F64(0.5).pow(F64(minutes) / F64(half_life))).to_int() else panic("it's finite")
-  fires: List<Fire> = [
-    Fire { lit, heat, half_life },
-    Fire { lit: lit + 60 + minutes, minutes: 0, heat: left, half_life: 10 },
+  spells: List<Spell> = [
+    Spell { lit, heat, half_life },
+    Spell { lit: lit + 60 + minutes, minutes: 0, heat: left, half_life: 10 },
   ]
-  found = Hearth { ..setting.hearth(fires), sun: 0 }.later_episodes()
+  found = Hearth { ..setting.hearth(spells), sun: 0 }.later_episodes()
   expect found.size == 1 and setting.is_near(found[0].span.end, lit + 60)
 }
 
@@ -121,10 +121,10 @@ test "a steady simmer before a slow tail isn't taken for part of it" (
   half_life: KneeHalfLife,
 ) {
   lit = 1455 + hour * 60
-  fires: List<Fire> = [
-    Fire { lit, heat: level + 30, level },
-    Fire { lit: lit + 60 + minutes, minutes: 0, heat: level, half_life },
+  spells: List<Spell> = [
+    Spell { lit, heat: level + 30, level },
+    Spell { lit: lit + 60 + minutes, minutes: 0, heat: level, half_life },
   ]
-  found = setting.hearth(fires).later_episodes()
-  expect found.size == 1 and setting.is_near(found[0].span.end, fires[1].lit)
+  found = setting.hearth(spells).later_episodes()
+  expect found.size == 1 and setting.is_near(found[0].span.end, spells[1].lit)
 }

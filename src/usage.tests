@@ -2,16 +2,16 @@ import ./kitchen { Fire, Kitchen }
 import ./logs
 import ./units { degree }
 
+// Studies these readings as those of a stove that has no dates.
+pub fn studied(readings: [Reading], outdoor: [Reading], margin: Margin = 25 * degree) -> StoveUse {
+  study(Stove { line: 2, name: "jiko", kind: :new, log: "jiko.csv" }, readings, outdoor, margin)
+}
+
 // Studies a stove whose logger is silent between these minutes.
 fn with_silence(fires: [Fire], from: Int, to: Int) -> StoveUse {
   kitchen = Kitchen { fires }
   readings = kitchen.stove().filter(reading => not (from < reading.at < to))
-  study(
-    Stove { line: 2, name: "jiko", kind: :new, log: "" },
-    readings,
-    kitchen.outdoor(),
-    25 * degree,
-  )
+  studied(readings, kitchen.outdoor())
 }
 
 test "a day isn't unused if its fire was lit while the logger was dead the night before" {
@@ -22,8 +22,7 @@ test "a day isn't unused if its fire was lit while the logger was dead the night
 test "a logger that reads every minute doesn't lose its day to a pause of 28 minutes" {
   kitchen = Kitchen { interval: 1 }
   readings = kitchen.stove().filter(reading => not (1744 < reading.at < 1772))
-  stove = Stove { line: 2, name: "jiko", kind: :new, log: "" }
-  expect study(stove, readings, kitchen.outdoor(), 25 * degree).diary.status(1) == :unused
+  expect studied(readings, kitchen.outdoor()).diary.status(1) == :unused
 }
 
 type Start = Int where 0 <= it <= 4000
@@ -81,8 +80,7 @@ test "however and whenever either logger dies, its dead days aren't unused and o
   var stove = idle.stove(), outdoor = idle.outdoor()
   edit dying = if sensor is :stove { stove } else { outdoor }
   dying = log_with(dying, sensor, fault, died, back)
-  diary =
-    study(Stove { line: 2, name: "jiko", kind: :new, log: "" }, stove, outdoor, 25 * degree).diary
+  diary = studied(stove, outdoor).diary
   for day in 0..5 {
     dead_minutes = min(back, (day + 1) * 1440) - max(died, day * 1440)
     if dead_minutes > 30 { expect diary.status(day) is :partial | :no_data }

@@ -1,6 +1,6 @@
 // Where a fire ends, if its tail or its simmer is far from the stove's usual ones.
 import server/scenarios { run_command, write_file }
-import ../hearth { Hearth }
+import ../hearth { Hearth, Spell }
 import ./trials {
   Trial, heavy_hearth, log_through, lone_jiko, meals_header, one_days_air, printed,
   trial_of_hearths, two_meals_a_day, with_trial,
@@ -26,16 +26,16 @@ test "a slow tail isn't cooking when the stove is lit again" with scenarios {
   })
 }
 
-// Each fire is the hour in which it burns, and the half-life of its tail.
-fn fires_at(hours: [(Int, Int)]) -> List<hearth.Fire> {
-  hours.map(((hour, half_life)) => hearth.Fire { lit: hour * 60, half_life })
+// Each spell is the hour in which its fire burns, and the half-life of its tail.
+fn spells_at(hours: [(Int, Int)]) -> List<Spell> {
+  hours.map(((hour, half_life)) => Spell { lit: hour * 60, half_life })
 }
 
 const episodes_header = "household,stove,lit,ended,minutes,peak,refueled,note"
 
 test "a slow tail isn't cooking if the logger rounds to whole degrees" with scenarios {
-  fires = fires_at([(6, 15), (12, 15), (18, 180), (30, 15), (42, 15)])
-  with_trial(trial_of_hearths([Hearth { fires, rounding: :wholes }.readings()]), () => {
+  spells = spells_at([(6, 15), (12, 15), (18, 180), (30, 15), (42, 15)])
+  with_trial(trial_of_hearths([Hearth { spells, rounding: :wholes }.readings()]), () => {
     expect run_command("trial --table episodes --csv") == printed("""
       {episodes_header}
       H1,hearth,2026-03-02 06:00,2026-03-02 07:00,60,117,,
@@ -48,8 +48,8 @@ test "a slow tail isn't cooking if the logger rounds to whole degrees" with scen
 }
 
 test "a slow tail isn't cooking as the morning warms" with scenarios {
-  fires = fires_at([(6, 15), (12, 15), (18, 15), (30, 180), (42, 15)])
-  with_trial(trial_of_hearths([Hearth { fires }.readings()]), () => {
+  spells = spells_at([(6, 15), (12, 15), (18, 15), (30, 180), (42, 15)])
+  with_trial(trial_of_hearths([Hearth { spells }.readings()]), () => {
     expect run_command("trial --table episodes --csv") == printed("""
       {episodes_header}
       H1,hearth,2026-03-02 06:00,2026-03-02 07:00,60,117,,
@@ -63,12 +63,12 @@ test "a slow tail isn't cooking as the morning warms" with scenarios {
 
 // H2's log goes on past its last day, and H3's fire is still burning.
 test "a slow tail isn't cooking if the readings stop in it" with scenarios {
-  fires = fires_at([(6, 15), (12, 15), (20, 120)])
-  burning = fires[..2] + [hearth.Fire { lit: 1200, minutes: 240 }]
+  spells = spells_at([(6, 15), (12, 15), (20, 120)])
+  burning = spells[..2] + [Spell { lit: 1200, minutes: 240 }]
   hearths = [
-    Hearth { fires, until: 1440 },
-    Hearth { fires },
-    Hearth { fires: burning, until: 1440 },
+    Hearth { spells, until: 1440 },
+    Hearth { spells },
+    Hearth { spells: burning, until: 1440 },
   ]
   with_trial(trial_of_hearths(hearths.map(each => each.readings())), () => {
     write_file(
