@@ -5,7 +5,7 @@ const margin = 25 * degree
 expect loss(10, 10) == 500 and loss(10, 20) == 750 and loss(1, 30) == 1000
 
 // The claims on tails take `loss` as given.
-test "a stove that loses this much in each step is halved in its half-life" {
+test "a stove that loses its `loss` in each step is halved in its half-life" {
   (minutes, steps) = (each(5, 10, 15, 30), each(1..=8))
   var excess = 1.0
   for _ in 0..steps { excess *= 1.0 - F64(loss(minutes * steps, minutes)) / 1000.0 }
@@ -17,7 +17,7 @@ test "a clean tail gives its half-life" {
   expect learn(steps_through([20, 180, 133, 100, 77, 60, 48]), margin) == 20
 }
 
-test "one doused fire doesn't sway it" {
+test "one doused fire doesn't sway the learned half-life" {
   tail: List<Int> = [20, 180, 133, 100, 77, 60, 48, 40, 34, 30, 27, 25, 24, 23, 22, 21]
   expect learn(steps_through(tail + [20, 180, 21] + tail), margin) == 20
 }

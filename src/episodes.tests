@@ -367,7 +367,7 @@ test "a slow climb to great heat is one fire, however often it's logged and howe
   expect (episodes[0].span.end - climb.end()).abs() <= step
 }
 
-test "a climb that's cooler or slower than that isn't a lighting" {
+test "a slow climb isn't a lighting if it stops at 50 °C, or gains under 2 °C in ten minutes" {
   (pace, height) = each((260, 50 * degree), (190, 70 * degree))
   expect study_in_still_air(Climb { pace, height }.readings()).episodes == []
 }

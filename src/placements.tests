@@ -14,7 +14,7 @@ test "a row finds its stove however it's capitalized, and its times are read as 
     == [(2, 4, Stay { placed: 60 }), (4, 2, Stay { removed: 180 })]
 }
 
-test "a mistake in a row names its line" {
+test "a mistake in placements.csv names its line" {
   row = each(
     "Akinyi,jiko,b,noon,",
     "Akinyi,jiko,b,,2026-02-30 12:00",

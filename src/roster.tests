@@ -14,7 +14,7 @@ test "columns are found by name" {
   expect households[0].stoves == [Stove { line: 2, name: "hearth", kind: :old, log: "a" }]
 }
 
-test "a mistake names its line" {
+test "a mistake in stoves.csv names its line" {
   row = each("A,hearth,older,b", "A,,old,b", "A,Jiko,old,b", "B,jiko,new,a", "A,hearth,old")
   expect parse("{header}A,jiko,new,a\n{row}\n") fails Mistake { line: 3, .. }
 }

@@ -29,7 +29,7 @@ test "a stove that levels off at 55 °C or more and then falls faster was only t
   expect found.size == 1 and setting.is_near(found[0].span.end, out.lit)
 }
 
-test "so was one that levels off there and is refueled" (
+test "a stove that levels off at 55 °C or more and is refueled was only turned down" (
   setting: Setting,
   pot: Pot,
   minutes: SimmerMinutes,
@@ -43,7 +43,7 @@ test "so was one that levels off there and is refueled" (
 type TailHalfLife = Int where 30 <= it <= 120
 type TailMinutes = Int where 30 <= it <= 180
 
-test "a hot stove that falls fast and then slowly, but never levels off, wasn't" (
+test "a hot stove that falls fast and then slowly, but never levels off, isn't simmering" (
   setting: Setting,
   hour: Hour,
   half_life: TailHalfLife,
@@ -59,7 +59,7 @@ test "a hot stove that falls fast and then slowly, but never levels off, wasn't"
   expect found.size == 2 and setting.is_near(found[0].span.end, lit + 60)
 }
 
-test "a level that's cooler than that, or that the readings stop in, is left out" {
+test "a level under 55 °C, or one that the readings stop in, isn't cooking" {
   (level, until) = each((52, 2 * 1440), (80, 2400))
   usual = hearth.doused_meals().map(each => Spell { ..each, half_life: 60 })
   spells = usual + [

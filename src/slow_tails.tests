@@ -15,7 +15,7 @@ test "a fire ends where its tail begins, however slow that is, and whatever the 
   expect setting.is_near(found[0].span.end, spell.lit + 60)
 }
 
-test "nor is a tail cooking if it's fast at first, and then slow" (
+test "a tail that's fast at first, and then slow, isn't cooking" (
   setting: Setting,
   hour: Hour,
   half_life: TailHalfLife,
@@ -47,7 +47,7 @@ test "a long tail isn't cooking, and leaves no note, wherever in it the readings
   expect setting.is_near(found[0].span.end, spell.lit + 60)
 }
 
-test "nor is it cooking wherever in it the stove is lit again" (
+test "a long tail isn't cooking, wherever in it the stove is lit again" (
   setting: Setting,
   hour: Hour,
   heat: Heat,
@@ -78,7 +78,7 @@ test "a fire that's still settling to a simmer when the readings stop keeps its 
   expect setting.is_near(found[0].span.end, until)
 }
 
-test "a steep line that outruns the morning sun doesn't turn such a simmer into a tail" {
+test "a steep line that outruns the morning sun doesn't make a settling simmer a tail" {
   spells = hearth.doused_meals() + [Spell { lit: 1635, heat: 105, half_life: 63, level: 55 }]
   sunny = Hearth { spells, sun: 20, noise: 0.15, interval: 1, seed: 142, until: 1928 }
   expect sunny.later_episodes().map(episode => episode.span.end) == [1928]
@@ -87,7 +87,7 @@ test "a steep line that outruns the morning sun doesn't turn such a simmer into 
 // A short or slow tail that's doused looks just like a simmer that's put out.
 type DousedHalfLife = Int where 30 <= it <= 120
 
-test "nor is it cooking if the stove is doused later on" (
+test "a long tail isn't cooking if the stove is doused later on" (
   setting: Setting,
   hour: Hour,
   heat: Heat,

@@ -58,7 +58,7 @@ test "a dead logger isn't a change in the weekly share" with scenarios {
 }
 
 // The writer quotes every cell of a row that has a sign in it.
-test "a real change has its sign" with scenarios {
+test "a real change in the weekly share has its sign" with scenarios {
   home = Home {
     name: "Akinyi",
     jiko: [(0, 60), (7, 90), (14, 60)],
