@@ -1,6 +1,8 @@
 // What the command refuses. The rest of its tests are in command/, by subject.
 import server/scenarios { run_command, write_file }
-import ./command/trials { akinyis_stoves, refusal, weekend, with_trial }
+import ./command/trials {
+  akinyis_stoves, idle_except, log_with, lone_jiko, mild_outdoor, refusal, weekend, with_trial,
+}
 
 test "a trial that can't be read is refused, with the file and the line" with scenarios {
   with_trial(weekend(), () => {
@@ -31,5 +33,11 @@ test "one logger's file can't stand for two" with scenarios {
     scenarios.main_host().edit_disk(disk => { disk.ignores_case = true })
     write_file("trial/stoves.csv", akinyis_stoves.replace("hearth.csv", log))
     expect run_command("trial") == refusal("{log} is already the log of {owner}")
+  })
+}
+
+test "one temperature that can't be read stops the run, however good the rest are" with scenarios {
+  with_trial(lone_jiko(log_with(idle_except(1, [(60, "warm")])), mild_outdoor(1)), () => {
+    expect run_command("trial") == refusal("jiko.csv, line 4: \"warm\" isn't a temperature")
   })
 }

@@ -1,9 +1,10 @@
 // What becomes of the days, meals and shares that a dead logger leaves unknown.
-import server/scenarios { run_command, write_file }
+import server/scenarios { CommandResult, run_command, write_file }
 import ../kitchen { Kitchen }
 import ../units
 import ./trials {
-  akinyis_stoves, first_monday, log_of, saturday, weekend, weekend_hearth, with_trial,
+  akinyis_stoves, first_monday, idle_except, log_of, log_with, meals_header, mild_outdoor, printed,
+  quick_tail, saturday, trial_of, weekend, weekend_hearth, with_trial,
 }
 
 test "an episode that a dead logger cuts short says so" with scenarios {
@@ -105,5 +106,56 @@ test "a stove that was never observed has no totals" with scenarios {
     result = run_command("trial --table stoves")
     expect result.stdout.lines()[2].words().list().join(" ") == "Akinyi hearth old - - - - 0 0 3 -"
     expect result.stderr.contains("hearth.csv: no data")
+  })
+}
+
+test "a logger is stuck once it holds one value for six hours, and not before" with scenarios {
+  trial = trial_of(mild_outdoor(1), [
+    ("H1,jiko,new,H1.csv", log_with(idle_except(1, [(720, "22 ".repeat(13))]))),
+    ("H2,jiko,new,H2.csv", log_with(idle_except(1, [(720, "22 ".repeat(12))]))),
+  ])
+  with_trial(trial, () => {
+    expect run_command("trial --table days --csv") == CommandResult {
+      stdout: """
+        household,stove,date,status,observed,minutes
+        H1,jiko,2026-03-02,partial,1020,
+        H2,jiko,2026-03-02,unused,1440,0
+
+        """,
+      stderr: "stove-meals: H1.csv: left out 13 readings that held one value for 6 hours or more\n",
+    }
+  })
+}
+
+test "a meal is unsure if it burns past midnight into a day with a dead logger" with scenarios {
+  jiko = idle_except(2, [(450, "120 120 {quick_tail}"), (1410, "120 120 120 120 {quick_tail}")])
+  trial = trial_of(mild_outdoor(2), [
+    ("H1,jiko,new,jiko.csv", log_with(jiko)),
+    ("H1,hearth,old,hearth.csv", log_with(idle_except(1, []))),
+  ])
+  with_trial(trial, () => {
+    expect run_command("trial --table meals --csv") == printed("""
+      {meals_header}
+      H1,2026-03-02 07:00,2026-03-02 08:00,60,new only,jiko
+      H1,2026-03-02 23:00,2026-03-03 01:00,120,unsure,jiko
+      """)
+  })
+}
+
+test "a lost logger leaves its stove's totals empty in CSV, and changes no other's" with scenarios {
+  jiko = idle_except(3, [(450, "120 120 {quick_tail}"), (1410, "120 120 120 {quick_tail}")])
+  trial = trial_of(mild_outdoor(3), [
+    ("H1,jiko,new,jiko.csv", log_with(jiko)),
+    ("H1,hearth,old,hearth.csv", ""),
+  ])
+  with_trial(trial, () => {
+    result = run_command("trial --table stoves --csv")
+    expect result.exit_code == 0 and result.stderr.contains("hearth.csv: no data")
+    expect result.stdout == """
+      household,stove,kind,minutes,per day,lightings,refuelings,days used,unused,unknown,half-life
+      H1,jiko,new,150,50,2,0,2,1,0,15
+      H1,hearth,old,,,,,0,0,3,
+
+      """
   })
 }

@@ -2,7 +2,8 @@
 import server/scenarios { CommandResult, run_command, write_file }
 import ../kitchen { Kitchen }
 import ./trials {
-  hot_warning, log_of, log_through, lone_jiko, printed, saturday, weekend, with_trial,
+  episodes_header, hot_warning, idle_except, log_of, log_through, log_with, lone_jiko, mild_outdoor,
+  printed, saturday, trial_of, weekend, with_trial,
 }
 
 // No simulated fire takes its stove more than 120 °C above the air.
@@ -131,5 +132,30 @@ test "a slow fire is found whether it's logged every five minutes or every ten" 
       household,stove,lit,ended,minutes,peak,refueled,note
       H1,jiko,2026-03-02 06:00,2026-03-02 10:20,260,88,,
       """)
+  })
+}
+
+test "fuel after 20 minutes of tail is a refueling, and after 30 a new lighting" with scenarios {
+  breakfast = "20 120 120 120 70 45 120 120 70 45 32.5 26 23 21.5 21 20.5 20 20.5"
+  lunch = "20 120 120 120 70 45 32.5 120 120 70 45 32.5 26 23 21.5 21 20.5"
+  log = log_through("{breakfast} {lunch}", 10, from: 360)
+  with_trial(lone_jiko(log, mild_outdoor(1)), () => {
+    expect run_command("trial --table episodes --csv") == printed("""
+      {episodes_header}
+      H1,jiko,2026-03-02 06:00,2026-03-02 07:10,70,120,06:50,
+      H1,jiko,2026-03-02 09:00,2026-03-02 09:30,30,120,,
+      H1,jiko,2026-03-02 10:00,2026-03-02 10:20,20,120,,
+      """)
+  })
+}
+
+test "a lower margin finds a fire that reaches it, and not one that falls short" with scenarios {
+  trial = trial_of(mild_outdoor(1), [
+    ("H1,jiko,new,H1.csv", log_with(idle_except(1, [(1110, "40 40 25 21.25")]))),
+    ("H2,jiko,new,H2.csv", log_with(idle_except(1, [(1110, "34 34 23.5")]))),
+  ])
+  with_trial(trial, () => {
+    expect run_command("trial --table episodes --csv --margin 15")
+      == printed("{episodes_header}\nH1,jiko,2026-03-02 18:00,2026-03-02 19:00,60,40,,")
   })
 }

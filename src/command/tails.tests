@@ -2,7 +2,7 @@
 import server/scenarios { run_command, write_file }
 import ../hearth { Hearth, Spell }
 import ./trials {
-  Trial, heavy_hearth, log_through, lone_jiko, meals_header, one_days_air, printed,
+  Trial, episodes_header, heavy_hearth, log_through, lone_jiko, meals_header, one_days_air, printed,
   trial_of_hearths, two_meals_a_day, with_trial,
 }
 
@@ -30,8 +30,6 @@ test "a slow tail isn't cooking when the stove is lit again" with scenarios {
 fn spells_at(hours: [(Int, Int)]) -> List<Spell> {
   hours.map(((hour, half_life)) => Spell { lit: hour * 60, half_life })
 }
-
-const episodes_header = "household,stove,lit,ended,minutes,peak,refueled,note"
 
 test "a slow tail isn't cooking if the logger rounds to whole degrees" with scenarios {
   spells = spells_at([(6, 15), (12, 15), (18, 180), (30, 15), (42, 15)])

@@ -133,6 +133,20 @@ pub fn mild_log(from_day: Int, to_day: Int, fires: [Fire], offset: Int = 0) -> T
   log_with(rows)
 }
 
+// An idle stove's readings, every half hour through these days. Each of `written` is a minute, and
+// the temperatures that take the place of those from then on.
+pub fn idle_except(days: Int, written: [(Int, Str)]) -> List<(Int, Text)> {
+  var rows = List.filled_by(days * 48 + 1, at => (at * 30, "{20.0 + F64(at % 2) / 2.0}"))
+  for (from, celsius) in written {
+    for at, value in celsius.words().list() { rows[from / 30 + at].1 = value }
+  }
+
+  rows
+}
+
+// From 120 °C, it loses three quarters of its heat in each half hour.
+pub const quick_tail = "45 26.25 21.5625"
+
 pub const dated_header = "household,stove,kind,log,first,last\n"
 
 pub const placed_jiko = "household,stove,kind,log\nH1,jiko,new,\n"
@@ -140,6 +154,7 @@ pub const placed_pair = "{placed_jiko}H2,hearth,old,\n"
 
 pub fn placed(rows: [Str]) -> Text { "household,stove,log,placed,removed\n{rows.join("\n")}\n" }
 
+pub const episodes_header = "household,stove,lit,ended,minutes,peak,refueled,note"
 pub const meals_header = "household,began,ended,minutes,cooked on,stoves"
 
 // Each log is the hearth of a household, from H1 on.

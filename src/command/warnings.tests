@@ -1,10 +1,11 @@
 // What is said on standard error about a trial that can be read.
 import server/scenarios { CommandResult, run_command, write_file }
 import ../kitchen { Fire, Kitchen }
+import ../units
 import ./trials {
-  Trial, dated_header, fire, heavy_hearth, hot_warning, log_of, log_through, lone_jiko, mild_log,
-  mild_outdoor, one_days_air, placed, placed_pair, saturday, trial_of_hearths, two_meals_a_day,
-  weekend, weekend_hearth, with_trial,
+  Trial, dated_header, episodes_header, fire, first_monday, heavy_hearth, hot_warning, idle_except,
+  log_of, log_through, lone_jiko, mild_log, mild_outdoor, one_days_air, placed, placed_pair,
+  quick_tail, saturday, trial_of_hearths, two_meals_a_day, weekend, weekend_hearth, with_trial,
 }
 
 // The hearth rests on Sunday, and its logger dies after Monday's lunch.
@@ -173,6 +174,21 @@ test "a stove is warned of exactly the minutes in which readings that count disa
     if disputed.first() is some(first) {
       minutes = if disputed.size == 1 { "1 minute" } else { "2 minutes" }
       expect result.stderr.contains(disagreement("H1's jiko", minutes, "2026-03-02 12:0{first}"))
+    }
+  })
+}
+
+test "a log in UTC and newest first is read, without its blank and its spike" with scenarios {
+  rows = idle_except(1, [(1110, "120 120 120 {quick_tail}")]) + [(190, "NA"), (615, "90")]
+  lines = rows.sorted().reversed().map(((minute, celsius)) => {
+    utc = units.minute_text(first_monday + minute - 180)
+    "{utc.replace(" ", "T")}:00Z,{celsius}\n"
+  })
+
+  with_trial(lone_jiko("time,celsius\n{lines.join("")}", mild_outdoor(1)), () => {
+    expect run_command("trial --table episodes --csv") == CommandResult {
+      stdout: "{episodes_header}\nH1,jiko,2026-03-02 18:00,2026-03-02 19:30,90,120,,\n",
+      stderr: "stove-meals: jiko.csv: left out 2 readings as blank or faulty\n",
     }
   })
 }
