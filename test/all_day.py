@@ -1,19 +1,14 @@
 #!/usr/bin/env python3
 """Runs the built program on stoves that burn through the warm hours of every day. Their
 fires mustn't be learned as weather, so it has to find each one, from its lighting to its end."""
-import collections
-import csv
-import datetime
 import itertools
-import os
 import pathlib
 import random
-import subprocess
 import sys
 
 sys.dont_write_bytecode = True
-sys.path.insert(0, str(pathlib.Path(__file__).resolve().parent.parent / "example"))
-import make_trial
+import program
+from program import make_trial
 
 HOURS = [(6, 21), (7, 18), (8, 20), (10, 15)]
 
@@ -37,8 +32,7 @@ def stove_temperatures(air, sun, fires, power, time_constant, exposure):
 def wrong_stoves(seed, day_count, stoves, exposures):
     rng, folder = random.Random(seed), pathlib.Path(f"trial-{seed}")
     air, sun = make_trial.weather(rng, day_count)
-    times = [f"{make_trial.START + datetime.timedelta(minutes=n):%Y-%m-%d %H:%M}" for n in range(len(air))]
-    minute_of = {time: minute for minute, time in enumerate(times)}
+    times = [program.time_of(minute) for minute in range(len(air))]
     folder.mkdir()
     make_trial.write_log(folder / "outdoor.csv", rng, times, air, 30)
 
@@ -51,22 +45,9 @@ def wrong_stoves(seed, day_count, stoves, exposures):
         temperatures = stove_temperatures(air, sun, real[name], power, time_constant, exposure)
         make_trial.write_log(folder / f"{name}.csv", rng, times, temperatures, interval)
 
-    rows = [f"{name},jiko,new,{name}.csv\n" for name in real]
-    (folder / "stoves.csv").write_text("household,stove,kind,log\n" + "".join(rows))
-    command = [os.environ["PROGRAM"], folder, "--table", "episodes", "--csv"]
-    output = subprocess.run(command, check=True, capture_output=True, text=True).stdout
-    found = collections.defaultdict(list)
-    for row in csv.DictReader(output.splitlines()):
-        found[row["household"]].append((minute_of[row["lit"]], minute_of[row["ended"]]))
-
-    return [name for name, fires in real.items() if not are_close(found[name], fires)]
-
-
-def are_close(episodes, fires):
-    return len(episodes) == len(fires) and all(
-        abs(lit - real_lit) <= 20 and abs(ended - real_ended) <= 20
-        for (lit, ended), (real_lit, real_ended) in zip(episodes, fires)
-    )
+    program.list_jikos(folder, real)
+    found = program.fires(program.table(folder, "episodes"))
+    return [name for name, fires in real.items() if not program.are_close(found[name], fires, 20)]
 
 
 wrong = [name for seed in [1, 2, 3] for name in wrong_stoves(seed, 7, STOVES, [0])]

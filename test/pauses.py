@@ -4,23 +4,18 @@ episodes and days that it finds with none."""
 import collections
 import csv
 import datetime
-import os
 import pathlib
-import subprocess
 import sys
 
-MAKE_TRIAL = pathlib.Path(__file__).resolve().parent.parent / "example" / "make_trial.py"
+sys.dont_write_bytecode = True
+import program
+from program import make_trial
+
 HOUSEHOLDS, WEEKS = sys.argv[1:] or ("6", "8")
 MINUTE = datetime.timedelta(minutes=1)
 KINDS = {"jiko": "new", "three-stone": "old"}
 COUNTS = ["new only", "old only", "both"]
 TALLIES = ["households", "weeks", "household-weeks"]
-
-
-def table(name, *options):
-    command = [os.environ["PROGRAM"], "trial", "--table", name, "--csv", *options]
-    output = subprocess.run(command, check=True, capture_output=True, text=True).stdout
-    return list(csv.DictReader(output.splitlines()))
 
 
 def without_counts(rows):
@@ -50,7 +45,7 @@ def plain_row(home, meal, unknown):
     return [home, *times, str(len(cooking)), label, " + ".join(stoves)]
 
 
-subprocess.run([sys.executable, MAKE_TRIAL, "trial", HOUSEHOLDS, WEEKS], check=True)
+make_trial.main("trial", HOUSEHOLDS, WEEKS)
 
 # The made-up meals are hours apart, so move the old stoves' fires an hour or two into the gaps.
 for number, log in enumerate(sorted(pathlib.Path("trial/logs").glob("*-three-stone.csv"))):
@@ -58,7 +53,7 @@ for number, log in enumerate(sorted(pathlib.Path("trial/logs").glob("*-three-sto
     late = [f"{line[:16]}+0{1 + number % 2}:00{line[16:]}" for line in lines]
     log.write_text("\n".join([header, *late]) + "\n")
 
-usual = {name: table(name) for name in ["stoves", "episodes", "days", *TALLIES]}
+usual = {name: program.table("trial", name) for name in ["stoves", "episodes", "days", *TALLIES]}
 unknown = {
     (row["household"], row["stove"], row["date"])
     for row in usual["days"] if row["status"] in ("partial", "no data")
@@ -70,7 +65,7 @@ for row in usual["episodes"]:
 
 meal_counts, cooking_times = [], set()
 for pause in (0, 1, 30, 31, 120):
-    found = {name: table(name, "--pause", str(pause)) for name in ["meals", *usual]}
+    found = {name: program.table("trial", name, "--pause", str(pause)) for name in ["meals", *usual]}
     for name, rows in usual.items():
         assert without_counts(found[name]) == without_counts(rows), (pause, name)
 

@@ -1,25 +1,19 @@
 #!/usr/bin/env python3
 """Runs the built program on stoves that the sun takes far over the margin, under broken cloud and
 with hourly outdoor readings. It has to find the real fires and nothing else."""
-import collections
-import csv
-import datetime
 import os
-import pathlib
 import random
-import subprocess
 import sys
 
 sys.dont_write_bytecode = True
-sys.path.insert(0, str(pathlib.Path(__file__).resolve().parent.parent / "example"))
-import make_trial
+import program
+from program import make_trial
 
 DAYS, MARGIN = 56, 25
 
 rng = random.Random(1)
 air, sun = make_trial.weather(rng, DAYS)
-times = [f"{make_trial.START + datetime.timedelta(minutes=n):%Y-%m-%d %H:%M}" for n in range(len(air))]
-minute_of = {time: minute for minute, time in enumerate(times)}
+times = [program.time_of(minute) for minute in range(len(air))]
 os.mkdir("trial")
 make_trial.write_log("trial/outdoor.csv", rng, times, air, 60)
 
@@ -41,15 +35,7 @@ for exposure in [30, 40]:
             temperatures = make_trial.stove_temperatures(rng, fires, air, sun, time_constant, [exposure])
             add_stove(f"{use}-sun-{exposure}-{time_constant}", fires, temperatures)
 
-rows = [f"{name},jiko,new,{name}.csv\n" for name in real]
-pathlib.Path("trial/stoves.csv").write_text("household,stove,kind,log\n" + "".join(rows))
-command = [os.environ["PROGRAM"], "trial", "--table", "episodes", "--csv"]
-output = subprocess.run(command, check=True, capture_output=True, text=True).stdout
-found = collections.defaultdict(list)
-for row in csv.DictReader(output.splitlines()):
-    found[row["household"]].append((minute_of[row["lit"]], minute_of[row["ended"]]))
-
+program.list_jikos("trial", real)
+found = program.fires(program.table("trial", "episodes"))
 for name, fires in real.items():
-    assert len(found[name]) == len(fires), (name, len(found[name]), len(fires))
-    for (lit, ended), (real_lit, real_ended) in zip(found[name], fires):
-        assert abs(lit - real_lit) <= 10 and abs(ended - real_ended) <= 10, (name, times[real_lit])
+    assert program.are_close(found[name], fires, 10), (name, found[name], fires)

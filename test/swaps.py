@@ -5,11 +5,13 @@ import csv
 import os
 import pathlib
 import random
-import subprocess
 import sys
 import time
 
-MAKE_TRIAL = pathlib.Path(__file__).resolve().parent.parent / "example" / "make_trial.py"
+sys.dont_write_bytecode = True
+import program
+from program import make_trial
+
 HOUSEHOLDS, WEEKS = sys.argv[1:] or ("12", "12")
 READINGS_PER_DAY = 288
 TABLES = ["stoves", "households", "weeks", "household-weeks", "meals", "episodes", "days"]
@@ -26,13 +28,12 @@ def write_rows(path, header, rows):
 
 def tables(folder):
     began = time.monotonic()
-    commands = [[os.environ["PROGRAM"], folder, "--table", name, "--csv"] for name in TABLES]
-    found = [subprocess.run(each, check=True, capture_output=True).stdout for each in commands]
+    found = [program.printed(folder, name) for name in TABLES]
     print(f"{folder}: {(time.monotonic() - began) / len(TABLES):.2f} s a run")
     return found
 
 
-subprocess.run([sys.executable, MAKE_TRIAL, "pasted", HOUSEHOLDS, WEEKS], check=True)
+make_trial.main("pasted", HOUSEHOLDS, WEEKS)
 os.mkdir("swapped")
 os.link("pasted/outdoor.csv", "swapped/outdoor.csv")
 stoves = read_rows("pasted/stoves.csv")
