@@ -61,7 +61,7 @@ pub fn find(steps: [Step], behavior: Behavior) -> List<Episode> {
     End { last, is_cut_short } = fire_end.find(steps, caught, behavior)
     fire = steps[at..last + 1]
     if fire.any(step => is_hot(step, behavior)) {
-      spec span = Span { start: steps[at].start, end: steps[last].end }
+      span = Span { start: steps[at].start, end: steps[last].end }
       proof trace.all_in_order(steps)
       proof fire_rules.all_watched(steps, at, last)
       proof fire_rules.all_lulls_short(steps, caught, last, behavior)
@@ -71,7 +71,7 @@ pub fn find(steps: [Step], behavior: Behavior) -> List<Episode> {
 
       prove is_fire(span, steps, behavior.margin, behavior.half_life)
       episodes.push(Episode {
-        span: Span { start: steps[at].start, end: steps[last].end },
+        span,
         refuelings: lightings.refuelings(steps[caught..last + 1]),
         peak: fire.map(step => step.stove_after).max() else panic("a fire has a step"),
         is_cut_short,

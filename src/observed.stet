@@ -36,14 +36,7 @@ pub fn spans(steps: [Step], margin: Margin) -> List<Span> {
 
   var seen = List<Span>(), is_blind = true
   for at, step in steps {
-    invariant if seen.last() is some(latest) { at > 0 and latest.end <= steps[at - 1].end }
-
     invariant is_blind == not is_in_view(steps, at - 1, margin)
-    invariant every span in seen {
-      any done in 0..at {
-        span == span_of(steps[done]) and is_in_view(steps, done, margin)
-      }
-    }
 
     invariant every done in 0..at {
       if is_in_view(steps, done, margin) { seen.has(span_of(steps[done])) }
@@ -61,7 +54,6 @@ pub fn spans(steps: [Step], margin: Margin) -> List<Span> {
       }
     }
   } by {
-    prove every at in first..last + 1 { is_in_view(steps, at, margin) }
     all_covered(steps, first, last, seen)
   }
 

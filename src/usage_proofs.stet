@@ -10,7 +10,7 @@ proof fn all_fires_as_measured(
   found: [Episode],
   measured: [Step],
   steps: [Step],
-  margin: Int,
+  margin: Margin,
   half_life: HalfLife,
 ) {
   require trace.are_raised(measured, steps), are_fires(found, steps, margin, half_life)
@@ -43,15 +43,6 @@ proof fn no_fire_on_a_line(
 
   claim every exact: swing.Line {
     if only_follows(exact, measured) { found.is_empty() }
-  } by {
-    if exact.gain < 3 {
-      prove every step in measured { step.rise() <= 2 * max(step.ambient_rise(), 0) }
-    }
-
-    if found.first() is some(episode) {
-      prove fire_rules.is_fire(episode.span, measured, margin, half_life)
-      prove false
-    }
   }
 }
 
@@ -79,17 +70,10 @@ proof fn seen_only_while_alive(
     if are_within(readings, dates) and not units.is_day_within(dates, day) {
       days.minutes_covered(seen, day) == 0
     }
-  } by {
-    if are_within(readings, dates) and not units.is_day_within(dates, day) {
-      prove every span in seen {
-        units.is_minute_within(dates, span.start) and units.is_minute_within(dates, span.end)
-      }
-
-      prove every minute in day * 1440..(day + 1) * 1440 { not units.covers(seen, minute) }
-    }
   }
 }
 
+// No day has more cooking than observed time.
 proof fn cooking_is_seen(found: [Episode], seen: [Span]) {
   require every episode in found {
     every minute in episode.span.start..episode.span.end { units.covers(seen, minute) }
@@ -97,9 +81,5 @@ proof fn cooking_is_seen(found: [Episode], seen: [Span]) {
 
   claim every day: Day {
     days.minutes_covered(spans_of(found), day) <= days.minutes_covered(seen, day)
-  }
-
-  prove every minute: Int {
-    if units.covers(spans_of(found), minute) { units.covers(seen, minute) }
   }
 }
