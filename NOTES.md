@@ -19,6 +19,7 @@ Readings
 - A blank, NA, N/A or NaN is no reading. Nor is one outside 1 to 1,400 °C on a stove, or -20 to 70 °C outdoors, or a lone spike of 20 °C between two like readings under 50 °C.
 - A logger is stuck even if there's a silence among its equal readings. The outdoor logger is stuck after 24 hours of them.
 - The readings that count for a stove are joined into one log. Readings that disagree are looked for first, and then spikes and stuck runs. Warnings count no other readings.
+- A warning names a stove by its log, or by its household and name if it has rows in placements.csv.
 - Names of households and stoves ignore case.
 - The outdoor log and each `log` in stoves.csv need a file of their own, under any name, even for stoves whose dates don't meet.
 
